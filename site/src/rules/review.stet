@@ -1,0 +1,103 @@
+// The committee's table, which gives each kind of work its level of review.
+
+// The levels of review, from the lightest to the strictest.
+pub table Level | label: Str {
+  exempt        | "No review"
+  staff         | "Staff review"
+  hearing       | "Public hearing"
+  full          | "Full committee"
+}
+
+// How much a property matters to the district.
+pub table Significance | label: Str {
+  non_contributing     | "Non-contributing"
+  contributing         | "Contributing"
+  landmark             | "Landmark"
+}
+
+// The parts of a property that work can touch, and that can be protected.
+pub table Element | label: Str {
+  porch           | "Porch"
+  windows         | "Windows"
+  doors           | "Doors"
+  roof            | "Roof"
+  chimney         | "Chimney"
+  walls           | "Walls and trim"
+  storefront      | "Storefront"
+  fence           | "Fence"
+  grounds         | "Grounds"
+}
+
+pub type KindId = distinct Int
+
+pub data Feature { element: Element, description: Text }
+
+// What the district protects about one property.
+pub data Listing { significance: Significance, features: List<Feature> }
+
+// One row of the table. It has a level for each significance, and one for a protected feature.
+pub data WorkKind {
+  name: Text,
+  touches: List<Element>,
+  non_contributing: Level,
+  contributing: Level,
+  landmark: Level,
+  protected: Level,
+}
+
+// One piece of proposed work. It keeps the name that its kind had when it was filed, so that
+// renaming a row doesn't reword an application or a letter.
+pub data Work { kind: KindId, name: Text, details: Text }
+
+pub type ReviewTable = Map<KindId, WorkKind>
+
+pub fn Level.is_at_least(self, other: Level) -> Bool { Int(self) >= Int(other) }
+
+pub fn Level.needs_hearing(self) -> Bool { self is :hearing | :full }
+
+fn stricter(a: Level, b: Level) -> Level {
+  if a.is_at_least(b) { a } else { b }
+}
+
+pub fn WorkKind.usual_level(self, significance: Significance) -> Level {
+  match significance {
+    :non_contributing => @non_contributing
+    :contributing => @contributing
+    :landmark => @landmark
+  }
+}
+
+// The review that one piece of work needs. Work that the table doesn't list gets the strictest.
+pub fn level_of(work: Work, listing: Listing, kinds: ReviewTable) -> Level {
+  claim if kinds.get(work.kind) is some(row) {
+    // Protecting a feature never lightens a review, however the table is filled in.
+    result.is_at_least(row.usual_level(listing.significance))
+      and if (any feature in listing.features { row.touches.has(feature.element) }) {
+        result.is_at_least(row.protected)
+          and (result == row.protected or result == row.usual_level(listing.significance))
+      } else {
+        result == row.usual_level(listing.significance)
+      }
+  }
+
+  kind = kinds.get(work.kind) else return :full
+  usual = kind.usual_level(listing.significance)
+  is_protected = listing.features.any(feature => kind.touches.has(feature.element))
+  if is_protected { stricter(usual, kind.protected) } else { usual }
+}
+
+// An application gets the strictest review that any of its work requires, and no more than that.
+pub fn required_level(all_work: [Work], listing: Listing, kinds: ReviewTable) -> Level {
+  claim every work in all_work { result.is_at_least(level_of(work, listing, kinds)) }
+  claim result == :exempt or any work in all_work { result == level_of(work, listing, kinds) }
+
+  // Work that needs a hearing can't escape it by being filed along with something small.
+  claim every work in all_work {
+    if level_of(work, listing, kinds).needs_hearing() { result.needs_hearing() }
+  }
+
+  var level = Level.exempt
+  for work in all_work { level = stricter(level, level_of(work, listing, kinds)) }
+
+  level
+}
