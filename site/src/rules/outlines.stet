@@ -1,0 +1,91 @@
+// A parcel's outline, and the distance between two of them.
+import ./edges { Coordinate, Edge, Feet, Point }
+
+// The corners, in order round the parcel.
+pub type Outline = List<Point> where it.size >= 3
+
+pub fn rectangle(
+  left: Coordinate,
+  top: Coordinate,
+  right: Coordinate,
+  bottom: Coordinate,
+) -> Outline {
+  [
+    Point { x: left, y: top },
+    Point { x: right, y: top },
+    Point { x: right, y: bottom },
+    Point { x: left, y: bottom },
+  ]
+}
+
+// The edge that starts at a corner. The last one closes the outline.
+pub fn edge_at(corners: [Point], index: Int) -> Edge {
+  require 0 <= index < corners.size
+  claim result.from == corners[index] and result.to == corners[(index + 1) % corners.size]
+
+  Edge { from: corners[index], to: corners[if index + 1 < corners.size { index + 1 } else { 0 }] }
+}
+
+pub fn edges_of(corners: [Point]) -> List<Edge> {
+  List.filled_by(corners.size, index => edge_at(corners, index))
+}
+
+// A line that runs east from a point inside an outline crosses it an odd number of times.
+pub fn encloses(corners: [Point], point: Point) -> Bool {
+  var is_inside = false
+  for index in 0..corners.size {
+    edge = edge_at(corners, index)
+    if (edge.from.y > point.y) == (edge.to.y > point.y) { continue }
+    side = edges.turn(edge, Edge { from: edge.from, to: point })
+    if (side > 0) == (edge.to.y > edge.from.y) { is_inside = not is_inside }
+  }
+
+  is_inside
+}
+
+// Whether two parcels are at most `feet` apart, edge to edge. One inside the other always is.
+pub fn are_within(a: Outline, b: Outline, feet: Feet) -> Bool {
+  spec have_close_edges = any i in 0..a.size {
+    any j in 0..b.size { edges.are_within(edge_at(a, i), edge_at(b, j), feet) }
+  }
+
+  claim result == (have_close_edges or encloses(a, b[0]) or encloses(b, a[0]))
+
+  for i in 0..a.size {
+    for j in 0..b.size {
+      if edges.are_within(edge_at(a, i), edge_at(b, j), feet) { return true }
+    }
+  }
+
+  encloses(a, b[0]) or encloses(b, a[0])
+}
+
+// The distance between two parcels, rounded up to a whole foot. It's found by asking `are_within`,
+// so that the figure beside an owner's name can't disagree with whether they get a letter.
+pub fn distance(a: Outline, b: Outline) -> Feet {
+  var low: Feet = 0, high: Feet = 15_000
+  while low < high {
+    middle = (low + high) / 2
+    if are_within(a, b, middle) { high = middle } else { low = middle + 1 }
+  }
+
+  low
+}
+
+// The area in square feet, rounded down.
+pub fn area(corners: [Point]) -> Int {
+  edges_of(corners).sum(edge => edge.from.x * edge.to.y - edge.to.x * edge.from.y).abs() / 2
+}
+
+// Whether the corners go once round some land, with no edge touching any but its two neighbors.
+pub fn is_simple(corners: [Point]) -> Bool {
+  sides = edges_of(corners)
+  for later in 2..sides.size {
+    first_apart = if later == sides.size - 1 { 1 } else { 0 }
+    for earlier in first_apart..later - 1 {
+      if edges.are_within(sides[earlier], sides[later], 0) { return false }
+    }
+  }
+
+  area(corners) > 0
+}
