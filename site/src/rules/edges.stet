@@ -1,5 +1,6 @@
 // The distance between two straight edges. It's all in whole numbers, so a neighbor who is exactly
 // at the notice distance is never lost to rounding.
+part proofs/edges
 
 pub const map_feet = 10_000
 
@@ -42,10 +43,50 @@ fn cross(a: Edge, b: Edge) -> Bool {
   whole < 0 and whole <= on_a <= 0 and whole <= on_b <= 0
 }
 
+// A spot on each of two edges, which is `on_a / whole` or `on_b / whole` of the way along it.
+pub spec data Spots { on_a: Int, on_b: Int, whole: Int }
+
+pub spec fn are_on_edges(spots: Spots) -> Bool {
+  spots.whole > 0 and 0 <= spots.on_a <= spots.whole and 0 <= spots.on_b <= spots.whole
+}
+
+// How far east the spot on a is from the one on b, times `whole`.
+pub spec fn gap_east(a: Edge, b: Edge, spots: Spots) -> Int {
+  spots.whole * (a.from.x - b.from.x)
+    + spots.on_a * (a.to.x - a.from.x)
+    - spots.on_b * (b.to.x - b.from.x)
+}
+
+pub spec fn gap_south(a: Edge, b: Edge, spots: Spots) -> Int {
+  spots.whole * (a.from.y - b.from.y)
+    + spots.on_a * (a.to.y - a.from.y)
+    - spots.on_b * (b.to.y - b.from.y)
+}
+
+pub spec fn is_in_circle(x: Int, y: Int, radius: Int) -> Bool { x * x + y * y <= radius * radius }
+
+pub spec fn are_close(a: Edge, b: Edge, feet: Feet, spots: Spots) -> Bool {
+  are_on_edges(spots)
+    and is_in_circle(gap_east(a, b, spots), gap_south(a, b, spots), feet * spots.whole)
+}
+
 // Edges that don't cross are nearest at an end of one of them.
 pub fn are_within(a: Edge, b: Edge, feet: Feet) -> Bool {
-  cross(a, b)
-    or a.passes_within(feet, b.from)
+  // No spot along either edge is overlooked, and nobody farther off is counted.
+  claim result == any spots: Spots { are_close(a, b, feet, spots) }
+
+  proof nothing_is_invented(a, b, feet)
+  prove every spots: Spots {
+    if are_close(a, b, feet, spots) { cross(a, b) or is_near_an_end(a, b, feet) }
+  } by {
+    nothing_is_missed(a, b, feet, spots)
+  }
+
+  cross(a, b) or is_near_an_end(a, b, feet)
+}
+
+fn is_near_an_end(a: Edge, b: Edge, feet: Feet) -> Bool {
+  a.passes_within(feet, b.from)
     or a.passes_within(feet, b.to)
     or b.passes_within(feet, a.from)
     or b.passes_within(feet, a.to)
