@@ -1,0 +1,77 @@
+// What neighbors have been told, and whether that still counts as notice.
+import time { Date }
+import ./edges { Feet }
+import ./parcels { OwnerId }
+import ./review { Level, Work }
+
+pub type Days = Int where 1 <= it <= 365, "Enter from 1 to 365 days."
+
+pub data NoticeRule { feet: Feet, days: Days }
+
+// Adding stricter work to an application can never cost a neighbor their notice, or shorten it.
+pub data NoticeRules { hearing: NoticeRule, full: NoticeRule }
+  where full.feet >= hearing.feet and full.days >= hearing.days
+
+pub fn NoticeRules.at(self, level: Level) -> NoticeRule? {
+  claim (result is not none) == level.needs_hearing()
+
+  match level {
+    :exempt | :staff => none
+    :hearing => @hearing
+    :full => @full
+  }
+}
+
+// What a letter announces.
+pub data Notice { work: List<Work>, level: Level, hearing: Date, venue: Text }
+
+// A letter keeps the name and address that it went to. `holdings` are the owner's parcels in range.
+pub data Letter { owner: OwnerId, name: Text, address: Text, holdings: List<Text> }
+
+// The letters that went out together. `site` is the property's address.
+pub data Mailing { sent: Date, site: Text, feet: Feet, notice: Notice, letters: List<Letter> }
+
+// Why an owner needs a letter.
+pub table Lapse  | reason: Str {
+  never_told     | "not yet told"
+  other_work     | "told of different work"
+  lighter_review | "told of a lighter review"
+  other_hearing  | "told of a different hearing"
+  too_late       | "told too late"
+}
+
+// A neighbor goes by the last letter that they got, so earlier ones don't count.
+pub fn latest_to(owner: OwnerId, mailings: [Mailing]) -> read Mailing? {
+  mailings.last_where(mailing => mailing.letters.any(letter => letter.owner == owner))
+}
+
+// A notice period is in clear days: neither the day of mailing nor that of the hearing counts.
+pub fn gives_full_period(sent: Date, hearing: Date, days: Days) -> Bool {
+  hearing.day_number() - sent.day_number() > days
+}
+
+// Whether a mailing announced at least this notice, with `days` whole days before the hearing.
+pub spec fn announces(mailing: Mailing, due: Notice, days: Days) -> Bool {
+  (every work in due.work { mailing.notice.work.has(work) })
+    and mailing.notice.level.is_at_least(due.level)
+    and mailing.notice.hearing == due.hearing
+    and mailing.notice.venue == due.venue
+    and mailing.sent.day_number() + days + 1 <= due.hearing.day_number()
+}
+
+pub spec fn has_notice(owner: OwnerId, mailings: [Mailing], due: Notice, days: Days) -> Bool {
+  latest_to(owner, mailings) is some(mailing) and announces(mailing, due, days)
+}
+
+// Why an owner still needs a letter with this notice, or none if the one that they have stands.
+pub fn lapse(owner: OwnerId, mailings: [Mailing], due: Notice, days: Days) -> Lapse? {
+  claim (result is none) == has_notice(owner, mailings, due, days)
+
+  mailing = latest_to(owner, mailings) else return :never_told
+  told = mailing.notice
+  if not due.work.all(work => told.work.has(work)) { return :other_work }
+  if not told.level.is_at_least(due.level) { return :lighter_review }
+  if told.hearing != due.hearing or told.venue != due.venue { return :other_hearing }
+  if not gives_full_period(mailing.sent, due.hearing, days) { return :too_late }
+  none
+}

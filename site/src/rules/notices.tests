@@ -1,0 +1,48 @@
+import ./review { KindId }
+
+const porch = Work { kind: KindId(1), name: "Replace a porch", details: "In cedar" }
+const fence = Work { kind: KindId(2), name: "Build a fence", details: "" }
+const ada = OwnerId(1)
+
+fn march(day: Int) -> Date { Date { year: 2027, month: 3, day } }
+
+const announced = Notice {
+  work: [porch, fence],
+  level: :hearing,
+  hearing: march(16),
+  venue: "Town Hall",
+}
+
+fn mailed(day: Int, notice: Notice, owner: OwnerId = ada) -> Mailing {
+  letter = Letter { owner, name: "", address: "", holdings: [] }
+  Mailing { sent: march(day), site: "", feet: 100, notice, letters: [letter] }
+}
+
+fn lapse_if(due: Notice) -> Lapse? { lapse(ada, [mailed(1, announced)], due, 14) }
+
+test "a letter stands if work is dropped or reordered" {
+  expect lapse_if(announced) is none
+  expect lapse_if(Notice { ..announced, work: [fence] }) is none
+  expect lapse_if(Notice { ..announced, work: [fence, porch] }) is none
+}
+
+test "a letter lapses if the work, the level or the hearing goes beyond it" {
+  vinyl = Work { ..porch, details: "In vinyl" }
+  expect lapse_if(Notice { ..announced, work: [vinyl, fence] }) == :other_work
+  expect lapse_if(Notice { ..announced, level: :full }) == :lighter_review
+  expect lapse_if(Notice { ..announced, hearing: march(30) }) == :other_hearing
+  expect lapse_if(Notice { ..announced, venue: "Library" }) == :other_hearing
+}
+
+test "fourteen days' notice needs fourteen whole days in between" {
+  expect lapse(ada, [mailed(1, announced)], announced, 14) is none
+  expect lapse(ada, [mailed(2, announced)], announced, 14) == :too_late
+}
+
+test "only an owner's own latest letter counts" {
+  moved = Notice { ..announced, hearing: march(30) }
+  expect lapse(ada, [mailed(1, announced), mailed(2, moved)], announced, 14) == :other_hearing
+  expect lapse(ada, [mailed(1, announced), mailed(2, moved, owner: OwnerId(2))], announced, 14)
+    is none
+  expect lapse(OwnerId(2), [mailed(1, announced)], announced, 14) == :never_told
+}
