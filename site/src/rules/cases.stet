@@ -1,0 +1,36 @@
+// An application, and all that has happened to it.
+import time { Date }
+import ./notices { Mailing }
+import ./parcels { ParcelId }
+import ./review { Level, Work }
+
+pub type CaseId = distinct Int
+
+// The work as it was filed, or as it was amended.
+pub data Version { date: Date, work: List<Work> }
+
+pub table Outcome | label: Str {
+  approved        | "Approved"
+  denied          | "Denied"
+  withdrawn       | "Withdrawn"
+}
+
+// A decision keeps the level that it was made at, whatever happens to the table later.
+pub data Decision { date: Date, outcome: Outcome, level: Level, note: Text }
+
+pub data Case {
+  parcel: ParcelId,
+  applicant: Text,
+  current: Version,
+  earlier: List<Version> = [],
+  mailings: List<Mailing> = [],
+  hearing: Date? = none,
+  decision: Decision? = none,
+}
+
+pub fn Case.is_open(self) -> Bool { @decision is none }
+
+pub fn Case.filed(self) -> Date { @earlier.first()?.date else @current.date }
+
+// The number that the case goes by in letters, such as HD-2027-004.
+pub fn Case.number(self, id: CaseId) -> Text { "HD-{@filed().year}-{Int(id).zero_pad(3)}" }

@@ -1,0 +1,77 @@
+// Everything that the clerk keeps. Only this module can change it.
+import time { Date }
+import unicode
+import ./cases { Case, CaseId, Version }
+import ./edges { Edge }
+import ./hearings { Hearing }
+import ./notices { NoticeRules }
+import ./outlines
+import ./parcels { Owner, OwnerId, Parcel, ParcelId, Parcels }
+import ./review { KindId, Level, ReviewTable, Work, WorkKind }
+
+part register/records, register/casework
+
+// Streets are only drawn. They play no part in any distance.
+pub data Street { name: Text, line: Edge }
+
+pub data District { name: Text, streets: List<Street> = [] }
+
+pub type Register {
+  pub district: District,
+  pub notice_rules: NoticeRules,
+  pub readonly kinds: ReviewTable = Map(),
+  pub readonly owners: Map<OwnerId, Owner> = Map(),
+  pub readonly parcels: Parcels = Map(),
+  pub readonly hearings: Map<Date, Hearing> = Map(),
+  pub readonly cases: Map<CaseId, Case> = Map(),
+  last_id: Int = 0,
+}
+  // There's someone to write to about every parcel, and every case is about a real one.
+  claim every _, parcel in @parcels { @owners.has(parcel.owner) }
+  claim every _, case in @cases { @parcels.has(case.parcel) }
+  // No agenda has more cases than seats, and no case waits for a hearing that's been canceled.
+  claim every date, hearing in @hearings {
+    hearing.date == date and seats_taken(@cases, date) <= hearing.seats
+  }
+  claim every _, case in @cases {
+    if case.hearing is some(date) { @hearings.has(date) }
+  }
+  // An id is never given out twice, so a new owner can't inherit an old one's letters.
+  claim every id, _ in @owners { Int(id) <= @last_id }
+  claim every id, _ in @parcels { Int(id) <= @last_id }
+  claim every id, _ in @kinds { Int(id) <= @last_id }
+  claim every id, _ in @cases { Int(id) <= @cases.size }
+
+pub table Refusal | message: Str {
+  missing         | "That record is no longer in the register."
+  same_owner      | "That owner is already listed. Use the one record, so that they get one letter."
+  owns_land       | "This owner still has a parcel. Give it a new owner first."
+  tangled_outline | "An outline needs three or more corners, and edges that don't cross."
+  has_cases       | "This parcel has cases, so it has to stay in the register."
+  kind_in_use     | "An application lists this kind of work, so it has to stay in the table."
+  day_taken       | "There's already a hearing on that day."
+  too_few_seats   | "More cases than that are already on the agenda."
+  no_work         | "List at least one piece of work."
+}
+
+pub fn Register.new(district: District, notice_rules: NoticeRules) -> Register {
+  Register { district, notice_rules }
+}
+
+fn seats_taken(all_cases: Map<CaseId, Case>, date: Date) -> Int {
+  all_cases.values().count(case => case.hearing == date)
+}
+
+fn Register.new_id(edit self) -> Int {
+  @last_id += 1
+  @last_id
+}
+
+pub fn Register.site_of(self, case: Case) -> read Parcel { @parcels[case.parcel] }
+
+pub fn Register.owner_of(self, parcel: Parcel) -> read Owner { @owners[parcel.owner] }
+
+// The review that a case's work needs, by the table and the parcel as they are now.
+pub fn Register.level_of(self, case: Case) -> Level {
+  review.required_level(case.current.work, @site_of(case).listing, @kinds)
+}

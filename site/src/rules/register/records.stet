@@ -1,0 +1,69 @@
+// Keeping the owners, parcels, table and calendar. A `save` with no id adds a record.
+part of register
+
+// Capitals, spacing, commas and periods don't make a different name or address.
+fn plain_form(text: Str) -> Text {
+  unicode.name_key(text.replace(".", "").replace(",", " ").words().list().join(" "))
+}
+
+fn is_same_owner(a: Owner, b: Owner) -> Bool {
+  plain_form(a.name) == plain_form(b.name) and plain_form(a.address) == plain_form(b.address)
+}
+
+pub fn Register.save_owner(edit self, id: OwnerId?, owner: Owner) -> OwnerId {
+  if id is some(known) and not @owners.has(known) { fail Refusal.missing }
+  if @owners.any((other_id, other) => id != other_id and is_same_owner(other, owner)) {
+    fail Refusal.same_owner
+  }
+
+  saved = id else OwnerId(@new_id())
+  @owners[saved] = owner
+  saved
+}
+
+pub fn Register.remove_owner(edit self, id: OwnerId) {
+  if @parcels.any((_, parcel) => parcel.owner == id) { fail Refusal.owns_land }
+  @owners.retain((other, _) => other != id)
+}
+
+pub fn Register.save_parcel(edit self, id: ParcelId?, parcel: Parcel) -> ParcelId {
+  if id is some(known) and not @parcels.has(known) { fail Refusal.missing }
+  if not @owners.has(parcel.owner) { fail Refusal.missing }
+  if not outlines.is_simple(parcel.outline) { fail Refusal.tangled_outline }
+
+  saved = id else ParcelId(@new_id())
+  @parcels[saved] = parcel
+  saved
+}
+
+pub fn Register.remove_parcel(edit self, id: ParcelId) {
+  if @cases.any((_, case) => case.parcel == id) { fail Refusal.has_cases }
+  @parcels.retain((other, _) => other != id)
+}
+
+pub fn Register.save_kind(edit self, id: KindId?, kind: WorkKind) -> KindId {
+  if id is some(known) and not @kinds.has(known) { fail Refusal.missing }
+
+  saved = id else KindId(@new_id())
+  @kinds[saved] = kind
+  saved
+}
+
+pub fn Register.remove_kind(edit self, id: KindId) {
+  if @cases.any((_, case) => case.current.work.any(work => work.kind == id)) {
+    fail Refusal.kind_in_use
+  }
+
+  @kinds.retain((other, _) => other != id)
+}
+
+pub fn Register.add_hearing(edit self, hearing: Hearing) {
+  if @hearings.has(hearing.date) { fail Refusal.day_taken }
+  @hearings[hearing.date] = hearing
+}
+
+pub fn Register.change_hearing(edit self, hearing: Hearing) {
+  if not @hearings.has(hearing.date) { fail Refusal.missing }
+  if seats_taken(@cases, hearing.date) > hearing.seats { fail Refusal.too_few_seats }
+  @hearings[hearing.date] = hearing
+}
