@@ -31,6 +31,18 @@ pub data Letter { owner: OwnerId, name: Text, address: Text, holdings: List<Text
 // The letters that went out together. `site` is the property's address.
 pub data Mailing { sent: Date, site: Text, feet: Feet, notice: Notice, letters: List<Letter> }
 
+pub fn Mailing.goes_to(self, owner: OwnerId) -> Bool {
+  @letters.any(letter => letter.owner == owner)
+}
+
+pub spec fn has_one_letter_each(mailing: Mailing) -> Bool {
+  every later in 0..mailing.letters.size {
+    every earlier in 0..later {
+      mailing.letters[earlier].owner != mailing.letters[later].owner
+    }
+  }
+}
+
 // Why an owner needs a letter.
 pub table Lapse  | reason: Str {
   never_told     | "not yet told"
@@ -42,7 +54,7 @@ pub table Lapse  | reason: Str {
 
 // A neighbor goes by the last letter that they got, so earlier ones don't count.
 pub fn latest_to(owner: OwnerId, mailings: [Mailing]) -> read Mailing? {
-  mailings.last_where(mailing => mailing.letters.any(letter => letter.owner == owner))
+  mailings.last_where(mailing => mailing.goes_to(owner))
 }
 
 // A notice period is in clear days: neither the day of mailing nor that of the hearing counts.
@@ -74,4 +86,15 @@ pub fn lapse(owner: OwnerId, mailings: [Mailing], due: Notice, days: Days) -> La
   if told.hearing != due.hearing or told.venue != due.venue { return :other_hearing }
   if not gives_full_period(mailing.sent, due.hearing, days) { return :too_late }
   none
+}
+
+// Adds a mailing to a case's record, unless it has no letters.
+pub fn record(edit mailings: List<Mailing>, mailing: Mailing) {
+  claim mailings == if mailing.letters.is_empty() { old mailings } else { old mailings + [mailing] }
+  claim every owner: OwnerId {
+    latest_to(owner, mailings)
+      == if mailing.goes_to(owner) { some(mailing) } else { latest_to(owner, old mailings) }
+  }
+
+  if not mailing.letters.is_empty() { mailings.push(mailing) }
 }

@@ -3,13 +3,13 @@ import time { Date }
 import unicode
 import ./cases { Case, CaseId, Version }
 import ./edges { Edge }
-import ./hearings { Hearing }
-import ./notices { NoticeRules }
+import ./hearings { Hearing, Request, Slot }
+import ./notices { Letter, Mailing, Notice, NoticeRules, has_notice }
 import ./outlines
 import ./parcels { Owner, OwnerId, Parcel, ParcelId, Parcels }
 import ./review { KindId, Level, ReviewTable, Work, WorkKind }
 
-part register/records, register/casework
+part register/records, register/planning, register/casework
 
 // Streets are only drawn. They play no part in any distance.
 pub data Street { name: Text, line: Edge }
@@ -52,6 +52,8 @@ pub table Refusal | message: Str {
   day_taken       | "There's already a hearing on that day."
   too_few_seats   | "More cases than that are already on the agenda."
   no_work         | "List at least one piece of work."
+  case_closed     | "This case is already closed."
+  not_eligible    | "That hearing can't take this case any more."
 }
 
 pub fn Register.new(district: District, notice_rules: NoticeRules) -> Register {

@@ -100,3 +100,56 @@ test "a day has one hearing, and an application has some work" {
   expect register.add_hearing(hearing_on(5)) fails Refusal.day_taken
   expect register.file(site, "Ann", [], march(1)) fails Refusal.no_work
 }
+
+const first_case = CaseId(1)
+
+// A porch was filed on March 1, and its notices were mailed that day for the 15th.
+fn with_booked_porch() -> Register {
+  var register = elm_street()
+  register.book(register.file(site, "Ann", [porch], march(1)), march(15), march(1))
+  register
+}
+
+fn plan_on(register: Register, day: Int, id: CaseId = first_case) -> (Stage, Int?, List<OwnerId>) {
+  plan = register.plan(register.cases[id], march(day))
+  (plan.stage, plan.hearing.map(hearing => Int(hearing.date.day)), plan.owed)
+}
+
+test "work for the staff needs no letters and can't take a seat" {
+  var register = elm_street()
+  id = register.file(site, "Ann", [paint], march(1))
+  expect plan_on(register, 1) == (:to_sign, none, [])
+  expect register.book(id, march(15), march(1)) fails Refusal.not_eligible
+}
+
+test "booking writes once to each owner, even if it's done twice" {
+  var register = with_booked_porch()
+  register.book(first_case, march(15), march(9))
+  expect register.cases[first_case].mailings.size == 1
+  letters = register.cases[first_case].mailings[0].letters
+  expect letters.map(it => "{it.name}: {it.holdings.join(", ")}")
+    == ["Ann: 0 Elm", "Bo: 50 Elm, 100 Elm"]
+  expect plan_on(register, 14) == (:waiting, 15, [])
+  expect plan_on(register, 15) == (:to_decide, 15, [])
+}
+
+test "a hearing that's too soon or full is refused" {
+  var register = with_booked_porch()
+  id = register.file(site, "Ann", [porch], march(1))
+  expect plan_on(register, 1, id: id) == (:first_notices, 25, [ann, bo])
+  expect register.book(id, march(5), march(1)) fails Refusal.not_eligible
+  expect register.book(id, march(15), march(1)) fails Refusal.not_eligible
+  register.change_hearing(hearing_on(15, seats: 2))
+  register.book(id, march(15), march(1))
+  expect register.change_hearing(hearing_on(15)) fails Refusal.too_few_seats
+}
+
+test "a new neighbor is owed a letter, and the date holds only while there's time for it" {
+  var register = with_booked_porch()
+  _ = register.save_parcel(ParcelId(5), lot(cy, 50))
+  expect plan_on(register, 4) == (:fresh_notices, 15, [cy])
+  expect plan_on(register, 5) == (:fresh_notices, 25, [ann, cy, bo])
+  register.book(first_case, march(15), march(4))
+  expect register.cases[first_case].mailings.map(it => it.letters.size) == [2, 1]
+  expect plan_on(register, 5) == (:waiting, 15, [])
+}

@@ -17,3 +17,68 @@ pub fn Register.file(
   @cases[id] = Case { parcel, applicant, current: Version { date: today, work } }
   id
 }
+
+fn Register.open_case(self, id: CaseId) -> Case {
+  case = @cases.get(id) else fail Refusal.missing
+  if not case.is_open() { fail Refusal.case_closed }
+  case
+}
+
+// Puts a case on an agenda, and records a letter to each owner who needs one as mailed today.
+pub fn Register.book(edit self, id: CaseId, date: Date, today: Date) {
+  claim if fails {
+    identical(self, old self)
+  } else {
+    @cases.get(id) is some(case)
+      and @hearings.get(date) is some(hearing)
+      and case.hearing == date
+      and neighbors_have_notice(self, case, hearing)
+  }
+
+  // It adds at most one mailing, in which nobody has two letters, however many parcels they own.
+  spec sent_before = (old @cases).get(id)?.mailings else []
+  claim if succeeds and @cases.get(id) is some(case) and case.mailings != sent_before {
+    case.mailings.last() is some(added)
+      and case.mailings == sent_before + [added]
+      and added.sent == today
+      and notices.has_one_letter_each(added)
+  }
+
+  var case = @open_case(id)
+  hearing = @hearings.get(date) else fail Refusal.not_eligible
+  request = @request(case) else fail Refusal.not_eligible
+  if request.obstacle(@slot(case, hearing), today) is not none { fail Refusal.not_eligible }
+
+  mailing = @mailing(@site_of(case), request, hearing, today)
+  notices.record(edit case.mailings, mailing)
+  prove every owner in request.owners {
+    has_notice(owner, case.mailings, mailing.notice, request.rule.days)
+  }
+
+  case.hearing = date
+  @cases[id] = case
+}
+
+fn Register.mailing(
+  self,
+  site: Parcel,
+  request: Request,
+  hearing: Hearing,
+  today: Date,
+) -> Mailing {
+  spec owed = request.owed(hearing)
+  claim result.sent == today and result.notice == request.notice_for(hearing)
+  claim result.letters.size == owed.size
+  claim every index, owner in owed { result.letters[index].owner == owner }
+  claim every owner in owed { result.goes_to(owner) }
+
+  feet = request.rule.feet
+  in_range = @parcels.values().filter(parcel => parcel.is_within(feet, site))
+  letters = request.owed(hearing).map(owner => @letter_to(owner, in_range))
+  Mailing { sent: today, site: site.address, feet, notice: request.notice_for(hearing), letters }
+}
+
+fn Register.letter_to(self, owner: OwnerId, in_range: [Parcel]) -> Letter {
+  holdings = in_range.filter(parcel => parcel.owner == owner).map(parcel => parcel.address)
+  Letter { owner, name: @owners[owner].name, address: @owners[owner].address, holdings }
+}

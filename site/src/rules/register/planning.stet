@@ -1,0 +1,91 @@
+// Where a case stands. None of this is stored, so it follows every change to the register.
+part of register
+
+pub table Stage | label: Str {
+  fresh_notices | "Fresh notices needed"
+  first_notices | "Notices to mail"
+  unbooked      | "Hearing to book"
+  to_decide     | "Decision to record"
+  to_sign       | "Ready to sign"
+  waiting       | "Awaiting hearing"
+  closed        | "Closed"
+}
+
+// `request` is none unless the case is open and needs a hearing. `hearing` is the one that it's
+// booked for if that still stands, or else the earliest that can take it. `owed` need letters.
+pub data Plan {
+  level: Level,
+  stage: Stage,
+  request: Request? = none,
+  hearing: Hearing? = none,
+  owed: List<OwnerId> = [],
+}
+
+// What the case asks of a hearing, or none if it doesn't need one.
+pub fn Register.request(self, case: Case) -> Request? {
+  level = @level_of(case)
+  rule = try @notice_rules.at(level)
+  owners = parcels.owners_within(@parcels, rule.feet, @site_of(case))
+  Request { work: case.current.work, level, rule, owners, mailings: case.mailings }
+}
+
+// A case doesn't compete with itself for a seat.
+pub fn Register.slot(self, case: Case, hearing: Hearing) -> Slot {
+  own_seat = if case.hearing == hearing.date { 1 } else { 0 }
+  Slot { hearing, taken: seats_taken(@cases, hearing.date) - own_seat }
+}
+
+// The promise to the neighbors: whoever owns land in range has had full notice of this hearing.
+pub spec fn neighbors_have_notice(register: Register, case: Case, hearing: Hearing) -> Bool {
+  site = register.parcels.get(case.parcel) else return false
+  level = review.required_level(case.current.work, site.listing, register.kinds)
+  rule = if level == :full { register.notice_rules.full } else { register.notice_rules.hearing }
+  due = Notice { work: case.current.work, level, hearing: hearing.date, venue: hearing.venue }
+  every _, parcel in register.parcels {
+    if parcel.is_within(rule.feet, site) { has_notice(parcel.owner, case.mailings, due, rule.days) }
+  }
+}
+
+fn Register.booked_hearing(self, case: Case) -> Hearing? { @hearings.get(try case.hearing) }
+
+// The case needn't be in the register, so a form can ask about one that's still being typed.
+pub fn Register.plan(self, case: Case, today: Date) -> Plan {
+  // The clerk is told that no letters are needed only if every neighbor has notice.
+  claim if result.hearing is some(hearing) and result.owed.is_empty() {
+    neighbors_have_notice(self, case, hearing)
+  }
+
+  // If any are needed, the hearing leaves them the full period.
+  claim if result.hearing is some(hearing) and not result.owed.is_empty() {
+    @notice_rules.at(@level_of(case)) is some(rule)
+      and today.day_number() + rule.days + 1 <= hearing.date.day_number()
+  }
+
+  if case.decision is some(decision) { return Plan { level: decision.level, stage: :closed } }
+  level = @level_of(case)
+  request = @request(case) else return Plan { level, stage: :to_sign }
+
+  if @booked_hearing(case) is some(booked) and request.owed(booked).is_empty() {
+    stage: Stage = if booked.date <= today { :to_decide } else { :waiting }
+    return Plan { level, stage, request, hearing: booked }
+  }
+
+  hearing = @best_hearing(case, request, today)
+  owed = if hearing is some(best) { request.owed(best) } else { request.owners }
+  Plan { level, stage: booking_stage(case, owed), request, hearing, owed }
+}
+
+// A case keeps its date if fresh letters can still go out in time.
+fn Register.best_hearing(self, case: Case, request: Request, today: Date) -> Hearing? {
+  if @booked_hearing(case) is some(booked)
+      and request.obstacle(@slot(case, booked), today) is none {
+    return booked
+  }
+
+  request.earliest(@hearings.values().map(hearing => @slot(case, hearing)), today)
+}
+
+fn booking_stage(case: Case, owed: [OwnerId]) -> Stage {
+  if case.mailings.is_empty() { return :first_notices }
+  if owed.is_empty() { :unbooked } else { :fresh_notices }
+}
