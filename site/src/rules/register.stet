@@ -1,7 +1,7 @@
 // Everything that the clerk keeps. Only this module can change it.
 import time { Date }
 import unicode
-import ./cases { Case, CaseId, Version }
+import ./cases { Case, CaseId, Decision, Outcome, Version }
 import ./edges { Edge }
 import ./hearings { Hearing, Request, Slot }
 import ./notices { Letter, Mailing, Notice, NoticeRules, has_notice }
@@ -54,6 +54,9 @@ pub table Refusal | message: Str {
   no_work         | "List at least one piece of work."
   case_closed     | "This case is already closed."
   not_eligible    | "That hearing can't take this case any more."
+  unchanged       | "The work is the same as before."
+  not_heard       | "This case can't be decided until it has had a hearing with full notice."
+  already_used    | "A case was decided at this hearing, so it has to stay."
 }
 
 pub fn Register.new(district: District, notice_rules: NoticeRules) -> Register {

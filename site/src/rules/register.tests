@@ -8,6 +8,7 @@ const cy = OwnerId(3)
 const site = ParcelId(4)
 const paint = Work { kind: KindId(8), name: "Paint", details: "" }
 const porch = Work { kind: KindId(9), name: "Porch", details: "" }
+const demolition = Work { kind: KindId(10), name: "Demolish", details: "" }
 
 fn march(day: Int) -> Date { Date { year: 2027, month: 3, day } }
 
@@ -152,4 +153,43 @@ test "a new neighbor is owed a letter, and the date holds only while there's tim
   register.book(first_case, march(15), march(4))
   expect register.cases[first_case].mailings.map(it => it.letters.size) == [2, 1]
   expect plan_on(register, 5) == (:waiting, 15, [])
+}
+
+test "stricter work widens the notice, and taking it out again restores the old letters" {
+  var register = with_booked_porch()
+  register.amend(first_case, [porch, demolition], march(2))
+  expect plan_on(register, 2) == (:fresh_notices, 25, [ann, bo, cy])
+  register.amend(first_case, [porch], march(3))
+  expect plan_on(register, 3) == (:waiting, 15, [])
+  expect register.amend(first_case, [porch], march(3)) fails Refusal.unchanged
+}
+
+test "a case gives up its seat when it's amended down to the staff, or withdrawn" {
+  var amended = with_booked_porch(), withdrawn = with_booked_porch()
+  amended.amend(first_case, [paint], march(2))
+  withdrawn.decide(first_case, :withdrawn, "", march(2))
+  expect seats_taken(amended.cases, march(15)) == 0 and seats_taken(withdrawn.cases, march(15)) == 0
+}
+
+test "a decision waits for the hearing, and then closes the case" {
+  var register = with_booked_porch()
+  expect register.decide(first_case, :approved, "", march(14)) fails Refusal.not_heard
+  register.decide(first_case, :approved, "", march(15))
+  expect register.amend(first_case, [paint], march(15)) fails Refusal.case_closed
+  expect register.cancel_hearing(march(15)) fails Refusal.already_used
+  register.reopen(first_case)
+  expect plan_on(register, 16) == (:to_decide, 15, [])
+}
+
+test "work that's added after the hearing can't be approved on the strength of it" {
+  var register = with_booked_porch()
+  register.amend(first_case, [porch, paint], march(16))
+  expect register.decide(first_case, :approved, "", march(16)) fails Refusal.not_heard
+  expect plan_on(register, 16) == (:fresh_notices, none, [ann, bo])
+}
+
+test "canceling a hearing sends its cases to the next one, with fresh letters" {
+  var register = with_booked_porch()
+  register.cancel_hearing(march(15))
+  expect plan_on(register, 2) == (:fresh_notices, 25, [ann, bo])
 }

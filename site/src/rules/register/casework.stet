@@ -82,3 +82,49 @@ fn Register.letter_to(self, owner: OwnerId, in_range: [Parcel]) -> Letter {
   holdings = in_range.filter(parcel => parcel.owner == owner).map(parcel => parcel.address)
   Letter { owner, name: @owners[owner].name, address: @owners[owner].address, holdings }
 }
+
+// The case as it would be with this work. It gives up its seat if it no longer needs one.
+pub fn Register.amended(self, case: Case, work: [Work], today: Date) -> Case {
+  var next = Case {
+    ..case,
+    current: Version { date: today, work },
+    earlier: case.earlier + [case.current],
+  }
+
+  if not @level_of(next).needs_hearing() { next.hearing = none }
+  next
+}
+
+pub fn Register.amend(edit self, id: CaseId, work: [Work], today: Date) {
+  case = @open_case(id)
+  if work.is_empty() { fail Refusal.no_work }
+  if work == case.current.work { fail Refusal.unchanged }
+  @cases[id] = @amended(case, work, today)
+}
+
+pub fn Register.decide(edit self, id: CaseId, outcome: Outcome, note: Str, today: Date) {
+  // Work that needs a hearing is never approved or denied behind the neighbors' backs.
+  claim if succeeds
+      and outcome != :withdrawn
+      and (old @cases).get(id) is some(case)
+      and (old self).level_of(case).needs_hearing() {
+    case.hearing is some(date)
+      and date <= today
+      and @hearings.get(date) is some(hearing)
+      and neighbors_have_notice(old self, case, hearing)
+  }
+
+  var case = @open_case(id)
+  plan = @plan(case, today)
+  if outcome != :withdrawn and not plan.can_be_decided() { fail Refusal.not_heard }
+
+  // A case stays on an agenda only if it was heard.
+  if plan.stage != :to_decide { case.hearing = none }
+  case.decision = Decision { date: today, outcome, level: plan.level, note }
+  @cases[id] = case
+}
+
+pub fn Register.reopen(edit self, id: CaseId) {
+  edit case = @cases.get(id) else fail Refusal.missing
+  case.decision = none
+}

@@ -67,3 +67,16 @@ pub fn Register.change_hearing(edit self, hearing: Hearing) {
   if seats_taken(@cases, hearing.date) > hearing.seats { fail Refusal.too_few_seats }
   @hearings[hearing.date] = hearing
 }
+
+// The cases on its agenda go back to waiting for a hearing.
+pub fn Register.cancel_hearing(edit self, date: Date) {
+  if @cases.any((_, case) => case.hearing == date and not case.is_open()) {
+    fail Refusal.already_used
+  }
+
+  for _, edit case in @cases {
+    if case.hearing == date { case.hearing = none }
+  }
+
+  @hearings.retain((other, _) => other != date)
+}
