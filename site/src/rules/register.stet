@@ -1,4 +1,5 @@
 // Everything that the clerk keeps. Only this module can change it.
+import json { Json }
 import time { Date }
 import unicode
 import ./cases { Case, CaseId, Decision, Outcome, Version }
@@ -41,6 +42,8 @@ pub type Register {
   claim every id, _ in @parcels { Int(id) <= @last_id }
   claim every id, _ in @kinds { Int(id) <= @last_id }
   claim every id, _ in @cases { Int(id) <= @cases.size }
+
+pub Register is Json
 
 pub table Refusal | message: Str {
   missing         | "That record is no longer in the register."
