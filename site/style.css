@@ -50,3 +50,40 @@ h2 { font-size: 1.25rem }
   border-radius: 50%;
   background: var(--tone);
 }
+
+/* Maps */
+.tint-plain { --tint: light-dark(#f4ecd8, #2b2922) }
+.tint-site { --tint: light-dark(#eeb3a3, #74372b) }
+.tint-owed { --tint: light-dark(#f7d88b, #5f4a1a) }
+.tint-told { --tint: light-dark(#bfdcc6, #28503c) }
+.pickable { cursor: pointer }
+.pickable:hover { filter: brightness(0.92) }
+
+.map {
+  margin: 0;
+  overflow: hidden;
+  border: 1px solid var(--border);
+  border-radius: 10px;
+  background: var(--card);
+}
+
+.map-key {
+  display: flex;
+  flex-wrap: wrap;
+  gap: 0.25rem 1.25rem;
+  margin: 0;
+  padding: 0.5rem 0.875rem;
+  color: var(--muted-foreground);
+  font-size: 0.8125rem;
+  list-style: none;
+}
+
+.map-key li { display: flex; align-items: center; gap: 0.4rem; margin: 0 }
+.map-key svg { height: 1.25rem }
+
+/* Two columns, which become one on a narrow screen. */
+.spread { display: grid; grid-template-columns: minmax(0, 1fr); gap: 2rem; align-items: start }
+
+@media (width > 60rem) {
+  .spread { grid-template-columns: minmax(0, 5fr) minmax(0, 7fr) }
+}

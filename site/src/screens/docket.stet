@@ -2,8 +2,12 @@
 import fields
 import time { Date }
 import extra/data_table { DataTable, column }
+import extra/zoomable { Zoomable }
 import ../app { Layout }
 import ../desk
+import ../map/drawing
+import ../map/plat { BuildingKey, Lot, Pin, Plat }
+import ../rules/edges { Point }
 import ../rules/cases { Case, CaseId }
 import ../rules/register { Register, Stage }
 import ../rules/review { Level }
@@ -14,6 +18,7 @@ data CaseRow {
   id: Int,
   number: Text,
   property: Text,
+  spot: Point,
   applicant: Text,
   work: Text,
   level: Level,
@@ -30,6 +35,7 @@ fn case_row(register: Register, id: CaseId, case: Case, today: Date) -> CaseRow 
     id: Int(id),
     number: case.number(id),
     property: register.site_of(case).address,
+    spot: drawing.label_spot(register.site_of(case).outline),
     applicant: case.applicant,
     work: wording.work_summary(case.current.work),
     level: plan.level,
@@ -45,7 +51,27 @@ view Docket() at "/" in Layout {
 
   <title>"Cases"</title>
   <header><h1>"Case register"</h1></header>
+  <CaseMap open={@rows.filter(row => row.stage != :closed).sorted_by(row => Int(row.stage))}/>
   <CaseTable rows={@rows}/>
+}
+
+view CaseMap(open: List<CaseRow>) {
+  <figure class="map">
+    <Zoomable label="District map">
+      <Plat
+        frame={plat.whole_district(desk.register, 20, 58)}
+        streets={desk.register.district.streets}
+        aria-label="The open cases"
+      >
+        for id, parcel in desk.register.parcels { <Lot parcel={parcel}/> }
+        // Where a parcel has several cases, the most pressing is drawn last, on top.
+        for row in open.reversed() key row.id {
+          <Pin at={row.spot} number={row.id} class="stage-{row.stage.name}"/>
+        }
+      </Plat>
+    </Zoomable>
+    <BuildingKey/>
+  </figure>
 }
 
 view CaseTable(rows: List<CaseRow>) {

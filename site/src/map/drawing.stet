@@ -1,0 +1,52 @@
+// Where things go on a map. No rule depends on any of this.
+import ../rules/edges { Edge, Point }
+import ../rules/outlines
+
+// The part of the ground that a map shows, in feet.
+pub data Frame { left: Int, top: Int, width: Int, height: Int }
+
+// A frame with `margin` to spare round the points. It's `shape` hundredths as tall as it's wide.
+pub fn frame_around(points: [Point], margin: Int, shape: Int) -> Frame {
+  if points.is_empty() {
+    return Frame { left: 0, top: 0, width: 1000, height: 10 * shape }
+  }
+
+  (xs, ys) =
+    (points.map(point => Int(point.x)).sorted(), points.map(point => Int(point.y)).sorted())
+  (west, east, north, south) = (xs[0], xs[xs.size - 1], ys[0], ys[ys.size - 1])
+  width = max(east - west + 2 * margin, ((south - north + 2 * margin) * 100).ceil_div(shape))
+  height = width * shape / 100
+  Frame { left: (west + east - width) / 2, top: (north + south - height) / 2, width, height }
+}
+
+// A round length for the scale bar, at most a fifth of the map's width.
+pub fn Frame.scale_feet(self) -> Int {
+  [2000, 1000, 500, 200, 100, 50, 20].first_where(feet => feet * 5 <= @width) else 10
+}
+
+// A spot inside a parcel for its label. The middle of an L-shaped one may be next door.
+pub fn label_spot(corners: [Point]) -> Point {
+  middle = average(corners)
+  if outlines.encloses(corners, middle) { return middle }
+  for index in 2..corners.size {
+    spot = average(corners[index - 2..=index])
+    if outlines.encloses(corners, spot) { return spot }
+  }
+
+  middle
+}
+
+fn average(points: [Point]) -> Point {
+  Point {
+    x: points.sum(it => Int(it.x)) / points.size,
+    y: points.sum(it => Int(it.y)) / points.size,
+  }
+}
+
+// The angle in degrees for writing along a line, which is never upside down.
+pub fn text_angle(line: Edge) -> F64 {
+  if line.from.x == line.to.x { return 90.0 }
+  (F64(line.to.y - line.from.y) / F64(line.to.x - line.from.x)).atan().to_degrees()
+}
+
+pub fn svg_points(corners: [Point]) -> Text { corners.map(it => "{it.x},{it.y}").join(" ") }
