@@ -60,7 +60,7 @@ h2 { font-size: 1.25rem }
 .pickable:hover { filter: brightness(0.92) }
 
 .map {
-  margin: 0;
+  margin-inline: 0;
   overflow: hidden;
   border: 1px solid var(--border);
   border-radius: 10px;
@@ -86,4 +86,49 @@ h2 { font-size: 1.25rem }
 
 @media (width > 60rem) {
   .spread { grid-template-columns: minmax(0, 5fr) minmax(0, 7fr) }
+}
+
+.sections { display: grid; grid-template-columns: minmax(0, 1fr); gap: 2rem }
+
+/* Cases */
+.next-step {
+  display: flex;
+  flex-wrap: wrap;
+  align-items: center;
+  justify-content: space-between;
+  gap: 0.75rem 2rem;
+  padding: 1rem 1.25rem;
+  border: 1px solid color-mix(in srgb, var(--tone) 35%, transparent);
+  border-radius: 10px;
+  background: color-mix(in srgb, var(--tone) 8%, var(--card));
+}
+
+.next-step h2 { color: var(--tone) }
+
+.findings {
+  display: grid;
+  grid-template-columns: repeat(auto-fit, minmax(11rem, 1fr));
+  gap: 1px;
+  overflow: hidden;
+  border: 1px solid var(--border);
+  border-radius: 10px;
+  background: var(--border);
+}
+
+.findings > div { padding: 0.875rem 1.25rem; background: var(--card) }
+.findings dt { display: flex; align-items: center; gap: 0.4rem }
+.findings :is(dt, dd) { margin: 0; color: var(--muted-foreground); font-size: 0.875rem }
+.findings dt + dd { color: var(--tone, var(--foreground)); font: 700 1.5rem/1.5 var(--font-heading) }
+.notice-list { max-height: 40rem }
+
+.case-number {
+  display: grid;
+  flex: none;
+  place-items: center;
+  width: 2rem;
+  height: 2rem;
+  border-radius: 50%;
+  background: var(--tone);
+  color: var(--card);
+  font-weight: 700;
 }

@@ -1,6 +1,7 @@
 import calls { CallError }
 import icons { Icon }
 import ./desk
+import ./screens/case_file
 import ./screens/docket
 
 pub view Layout(children: view()) {
@@ -15,5 +16,11 @@ pub view Layout(children: view()) {
 view NotFound(error: CallError) at else in Layout {
   <title>"Not found"</title>
   <h1>{error.message}</h1>
+  <p><a href="/">"Back to the cases"</a></p>
+}
+
+pub view Missing(what: Str) {
+  <title>"Not found"</title>
+  <h1>"There's no such {what}"</h1>
   <p><a href="/">"Back to the cases"</a></p>
 }

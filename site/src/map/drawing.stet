@@ -50,3 +50,26 @@ pub fn text_angle(line: Edge) -> F64 {
 }
 
 pub fn svg_points(corners: [Point]) -> Text { corners.map(it => "{it.x},{it.y}").join(" ") }
+
+pub data Tape { x1: F64, y1: F64, x2: F64, y2: F64 }
+
+fn Tape.length(self) -> F64 {
+  ((@x2 - @x1) * (@x2 - @x1) + (@y2 - @y1) * (@y2 - @y1)).sqrt()
+}
+
+// The shortest line from a corner of either outline to an edge of the other.
+pub fn shortest_tape(a: [Point], b: [Point]) -> Tape? {
+  (tapes(a, b) + tapes(b, a)).min_by(tape => tape.length())
+}
+
+fn tapes(corners: [Point], other: [Point]) -> List<Tape> {
+  outlines.edges_of(other).flat_map(edge => corners.map(corner => tape_to(edge, corner)))
+}
+
+fn tape_to(edge: Edge, point: Point) -> Tape {
+  (run, rise) = (F64(edge.to.x - edge.from.x), F64(edge.to.y - edge.from.y))
+  along = F64(point.x - edge.from.x) * run + F64(point.y - edge.from.y) * rise
+  share = (along / max(run * run + rise * rise, 1.0)).clamp(0.0, 1.0)
+  (x2, y2) = (F64(edge.from.x) + share * run, F64(edge.from.y) + share * rise)
+  Tape { x1: F64(point.x), y1: F64(point.y), x2, y2 }
+}

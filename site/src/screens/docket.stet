@@ -1,5 +1,6 @@
 // The first screen: every case, with those that need the clerk first.
 import fields
+import locale
 import time { Date }
 import extra/data_table { DataTable, column }
 import extra/zoomable { Zoomable }
@@ -24,6 +25,7 @@ data CaseRow {
   level: Level,
   stage: Stage,
   status: Text,
+  next_step: Text,
   hearing: Date?,
 }
 
@@ -41,6 +43,7 @@ fn case_row(register: Register, id: CaseId, case: Case, today: Date) -> CaseRow 
     level: plan.level,
     stage: plan.stage,
     status: wording.status(case, plan.stage),
+    next_step: wording.next_step(case, plan),
     // A date whose notices have lapsed isn't one to rely on.
     hearing: if plan.owed.is_empty() { case.hearing } else { none },
   }
@@ -48,11 +51,42 @@ fn case_row(register: Register, id: CaseId, case: Case, today: Date) -> CaseRow 
 
 view Docket() at "/" in Layout {
   live rows = desk.register.cases.map((id, case) => case_row(desk.register, id, case, desk.today))
+  live open = @rows.filter(row => row.stage != :closed).sorted_by(row => Int(row.stage))
 
-  <title>"Cases"</title>
-  <header><h1>"Case register"</h1></header>
-  <CaseMap open={@rows.filter(row => row.stage != :closed).sorted_by(row => Int(row.stage))}/>
-  <CaseTable rows={@rows}/>
+  <title>"Case register"</title>
+  <header>
+    <hgroup>
+      <h1>"Case register"</h1>
+      <p>"What review each alteration needs, who has to be told, and when it can be heard."</p>
+    </hgroup>
+  </header>
+  <div class="spread">
+    <OpenCases open={@open}/>
+    <CaseMap open={@open}/>
+  </div>
+  <section>
+    <h2>"All cases"</h2>
+    <CaseTable rows={@rows}/>
+  </section>
+}
+
+view OpenCases(open: List<CaseRow>) {
+  <section class="stack">
+    <h2>{open.size.with_noun("open case", "open cases")}</h2>
+    if open.is_empty() { <p class="empty">"Nothing is waiting for you."</p> }
+    <ul class="list open-cases">
+      for row in open key row.id {
+        <li>
+          <a href="/cases/{row.id}">
+            <span class="case-number stage-{row.stage.name}">"{row.id}"</span>
+            <div>
+              <strong>"{row.property} · {row.status}"</strong><small>{row.next_step}</small>
+            </div>
+          </a>
+        </li>
+      }
+    </ul>
+  </section>
 }
 
 view CaseMap(open: List<CaseRow>) {
@@ -89,7 +123,8 @@ view CaseTable(rows: List<CaseRow>) {
   <DataTable table={@table} label="Cases" empty="No applications have been filed yet.">
     view cell(row, field) {
       match field {
-        "property" => <strong>{row.property}</strong>
+        "property" => <a class="row-link" href="/cases/{row.id}">{row.property}</a>
+        "hearing" => if row.hearing is some(date) { "{locale.date(date)}" }
         "level" => <LevelBadge level={row.level}/>
         "stage" => <span class="stage stage-{row.stage.name}">{row.status}</span>
         else => "{@table.cell_text(row, field)}"

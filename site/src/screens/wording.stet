@@ -1,8 +1,55 @@
 // Phrases that several screens share.
+import locale
 import ../rules/cases { Case }
-import ../rules/register { Stage }
-import ../rules/review { Work }
+import ../rules/register { Plan, Register, Stage }
+import ../rules/review { Level, Work }
 
 pub fn work_summary(all_work: [Work]) -> Text { all_work.map(work => work.name).join("; ") }
 
 pub fn status(case: Case, stage: Stage) -> Text { case.decision?.outcome.label else stage.label }
+
+// Which piece of work sets a case's level, and which column of the table that comes from.
+pub fn level_cause(register: Register, case: Case, level: Level) -> Text {
+  listing = register.site_of(case).listing
+  strictest =
+    case.current.work.first_where(it => review.level_of(it, listing, register.kinds) == level)
+  work = strictest else return ""
+  kind = register.kinds.get(work.kind) else return "{work.name}: not in the table"
+  touched = listing.features.first_where(it => kind.touches.has(it.element))
+  if touched is some(feature) and kind.usual_level(listing.significance) != level {
+    return "{work.name}: touches the protected {feature.element.label.lower_ascii()}"
+  }
+
+  "{work.name}: on a {listing.significance.label.lower_ascii()} property"
+}
+
+pub table hearing_terms(is_booked: Bool, are_all_told: Bool) -> Str {
+  true  | true  => "Booked, with full notice"
+  true  | false => "Still possible if letters go out today"
+  false | true  => "Earliest eligible"
+  false | false => "Earliest eligible if letters go out today"
+}
+
+// What the clerk has to do next, or how the case ended.
+pub fn next_step(case: Case, plan: Plan) -> Text {
+  if case.decision is some(decision) {
+    return "{decision.level.label}, closed on {locale.date(decision.date)}. {decision.note}".trim()
+  }
+
+  if plan.level == :exempt {
+    return "This work needs no review. Record it to close the case."
+  }
+
+  if plan.level == :staff { return "A staff signature is all that this work needs." }
+  hearing =
+    plan.hearing else return "No hearing on the calendar can take this case. Schedule another."
+  day = locale.date(hearing.date, :month_and_day)
+  match plan.stage {
+    :waiting => "Every owner in range has notice of the {day} hearing."
+    :to_decide => "Record what the committee decided on {day}."
+    :unbooked => "The letters already mailed cover the {day} hearing."
+    else => "Mail {letter_count(plan.owed.size)} today to make the {day} hearing."
+  }
+}
+
+pub fn letter_count(count: Int) -> Text { count.with_noun("letter", "letters") }

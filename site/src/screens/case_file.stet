@@ -1,0 +1,66 @@
+// One case: where it stands, and why.
+import locale
+import ../app { Layout, Missing }
+import ../desk
+import ../rules/cases { Case, CaseId }
+import ../rules/review
+import ./badges { LevelBadge }
+import ./findings { Findings, NoticeArea }
+import ./wording
+
+view CaseScreen(id: Int) at "/cases/{id}" in Layout {
+  if desk.register.cases.get(CaseId(id)) is some(case) {
+    <CaseFile id={CaseId(id)} case={case}/>
+  } else {
+    <Missing what="case"/>
+  }
+}
+
+view CaseFile(id: CaseId, case: Case) {
+  live plan = desk.register.plan(case, desk.today)
+  live in_range = findings.neighbors_of(desk.register, case, @plan)
+
+  site = desk.register.site_of(case)
+
+  <title>"{case.number(id)}, {site.address}"</title>
+  <header>
+    <hgroup>
+      <h1>{site.address}</h1>
+      <p>"{case.number(id)} · Filed {locale.date(case.filed())} by {case.applicant}"</p>
+    </hgroup>
+  </header>
+  <div class="next-step stage-{@plan.stage.name}">
+    <div>
+      <h2>{wording.status(case, @plan.stage)}</h2>
+      <p>{wording.next_step(case, @plan)}</p>
+    </div>
+  </div>
+  if case.is_open() {
+    <Findings case={case} plan={@plan} in_range={@in_range}/>
+  }
+  <div class="spread">
+    <div class="sections">
+      <ProposedWork case={case}/>
+    </div>
+    <div class="stack"><NoticeArea case={case} plan={@plan} in_range={@in_range}/></div>
+  </div>
+}
+
+view ProposedWork(case: Case) {
+  listing = desk.register.site_of(case).listing
+
+  <section class="stack">
+    <h2>"Proposed work"</h2>
+    <ul class="list work">
+      for index, work in case.current.work key index {
+        <li>
+          <div><strong>{work.name}</strong><small>{work.details}</small></div>
+          // The table may have changed since a closed case was decided.
+          if case.is_open() {
+            <LevelBadge level={review.level_of(work, listing, desk.register.kinds)}/>
+          }
+        </li>
+      }
+    </ul>
+  </section>
+}

@@ -1,0 +1,51 @@
+import test_tabs { css, open_tab }
+
+with test_tabs
+
+// 14 Elm Street runs from 130, 215 to 220, 345. Its neighbors are 90 feet wide, and the street 50.
+// So 18 Elm is 90 feet off, and 17 Elm, across the corner, is out of range at 103.
+test "a protected porch gets a hearing, and each owner in range is listed once" {
+  tab = open_tab("/")
+  tab.click("14 Elm Street")
+  expect tab.texts(css(".work .level")) == ["No review", "Public hearing"]
+  expect tab.texts(css(".findings dd")) == [
+    "Public hearing",
+    "Replace a porch: touches the protected porch",
+    "9 owners",
+    "11 parcels within 100 ft",
+    "Mar 9, 2027",
+    "Booked, with full notice",
+  ]
+  expect tab.texts(css(".notice-list td")).chunks(4).map(cells => cells.join(" | ")) == [
+    "Marguerite Ellison | 14 Elm Street | 0 ft | Mailed Feb 17",
+    "Harlow Rentals LLC | 12 Elm Street, 16 Elm Street, 43 Mill Street | 0 ft | Mailed Feb 17",
+    "Felix Novak | 41 Mill Street | 0 ft | Mailed Feb 17",
+    "Ruth Abernathy | 45 Mill Street | 0 ft | Mailed Feb 17",
+    "Beatrice Lund | 11 Elm Street | 50 ft | Mailed Feb 17",
+    "Samuel Okafor | 13 Elm Street | 50 ft | Mailed Feb 17",
+    "Noor and Idris Rahman | 15 Elm Street | 50 ft | Mailed Feb 17",
+    "Priya Natarajan | 18 Elm Street | 90 ft | Mailed Feb 17",
+    "Alder Mills Library | 47 Mill Street | 90 ft | Mailed Feb 17",
+  ]
+}
+
+test "the map shows the reach of the notice, and measures the owner that's pointed at" {
+  tab = open_tab("/cases/4")
+  expect tab.texts(css(".tint-site .house-number")) == ["14"]
+  expect tab.texts(css(".tint-told .house-number")).join(" ") == "11 13 15 12 16 18 41 43 45 47"
+  expect tab.attribute(css(".reach"), "points") == "130,215 220,215 220,345 130,345"
+  expect tab.attribute(css(".reach"), "stroke-width") == "200"
+  tab.hover(css("td", text: "Priya Natarajan"))
+  expect tab.texts(css(".tape")) == ["90 ft"]
+}
+
+test "the same work on an ordinary porch needs only a signature" {
+  tab = open_tab("/cases/7")
+  expect tab.texts(css(".findings dd"))
+    == ["Staff review", "Replace a porch: on a contributing property", "Not needed", "Not needed"]
+  expect tab.count(css(".reach")) == 0
+}
+
+test "a case that doesn't exist says so" {
+  expect open_tab("/cases/99").is_visible("There's no such case")
+}

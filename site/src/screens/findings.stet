@@ -1,0 +1,119 @@
+// The three things that the register works out for a case: its review, its notice and its hearing.
+import fields
+import icons { Icon }
+import locale
+import extra/data_table { column }
+import ../desk
+import ../map/notice_map { NoticeMap }
+import ../rules/cases { Case }
+import ../rules/neighbors { Neighbor }
+import ../rules/parcels { OwnerId }
+import ../rules/register { Plan, Register }
+import ./wording
+
+pub fn neighbors_of(register: Register, case: Case, plan: Plan) -> List<Neighbor> {
+  neighbors.list(register, register.site_of(case), plan.request else return [], plan.hearing)
+}
+
+pub view Findings(case: Case, plan: Plan, in_range: [Neighbor]) {
+  <dl class="findings">
+    <div class="level-{plan.level.name}">
+      <dt><Icon name={icons.scale}/>"Review"</dt>
+      <dd>{plan.level.label}</dd>
+      <dd>{wording.level_cause(desk.register, case, plan.level)}</dd>
+    </div>
+    <div>
+      <dt><Icon name={icons.mail}/>"Notice"</dt>
+      if plan.request is some(request) {
+        <dd>{in_range.size.with_noun("owner", "owners")}</dd>
+        parcel_count = in_range.sum(it => it.holdings.size).with_noun("parcel", "parcels")
+        <dd>"{parcel_count} within {request.rule.feet} ft"</dd>
+      } else {
+        <dd>"Not needed"</dd>
+      }
+    </div>
+    <div>
+      <dt><Icon name={icons.gavel}/>"Hearing"</dt>
+      if plan.hearing is some(hearing) {
+        <dd>{locale.date(hearing.date)}</dd>
+        <dd>{wording.hearing_terms(case.hearing == hearing.date, plan.owed.is_empty())}</dd>
+      } else if plan.level.needs_hearing() {
+        <dd>"None eligible"</dd>
+      } else {
+        <dd>"Not needed"</dd>
+      }
+    </div>
+  </dl>
+}
+
+// The map and the notice list. Pointing at an owner in the list measures their parcels on the map.
+pub view NoticeArea(case: Case, plan: Plan, in_range: List<Neighbor>) {
+  var measured: OwnerId? = none
+
+  <NoticeMap
+    register={desk.register}
+    site={desk.register.site_of(case)}
+    feet={plan.request?.rule.feet}
+    neighbors={in_range}
+    measured={@measured}
+  />
+  if not in_range.is_empty() {
+    <NoticeList in_range={in_range} on.point={@measured = value}/>
+  }
+}
+
+data NeighborRow { id: Int, name: Text, parcels: Text, feet: Int, letter: Text, is_owed: Bool }
+NeighborRow is fields.Fields
+
+fn neighbor_row(neighbor: Neighbor) -> NeighborRow {
+  NeighborRow {
+    id: Int(neighbor.owner),
+    name: neighbor.name,
+    parcels: neighbor.holdings.map(it => it.parcel.address).join(", "),
+    feet: neighbor.holdings[0].feet,
+    letter: match neighbor.standing {
+      :told(sent) => "Mailed {locale.date(sent, :month_and_day)}"
+      :owed(lapse) => "Due: {lapse.reason}"
+    },
+    is_owed: neighbor.standing is :owed(_),
+  }
+}
+
+view NoticeList(in_range: List<Neighbor>, on.point: OwnerId?) {
+  live columns = [
+    column("name", "Owner", cell_class: "wrap"),
+    column("parcels", "Parcels in range", cell_class: "wrap"),
+    column("feet", "Edge to edge"),
+    column("letter", "Letter", cell_class: "wrap"),
+  ]
+  live table =
+    data_table.table(in_range.map(neighbor_row), row => "{row.id}", @columns, is_paged: false)
+
+  <data_table.Table
+    table={@table}
+    label="Notice list"
+    class="notice-list"
+    on.pointerleave={on.point(none)}
+  >
+    view row(index, row) {
+      <data_table.TableRow
+        table={@table}
+        index={index}
+        row={row}
+        cell={NeighborCell}
+        on.pointerenter={on.point(OwnerId(row.record.id))}
+      />
+    }
+  </data_table.Table>
+}
+
+view NeighborCell(row: NeighborRow, field: Text) {
+  match field {
+    "name" => "{row.name}"
+    "parcels" => "{row.parcels}"
+    "feet" => "{row.feet} ft"
+    else => <span class={if row.is_owed { "warning" } else { "success" }}>
+      {row.letter}
+    </span>
+  }
+}
