@@ -1,5 +1,7 @@
 import calls { CallError }
 import icons { Icon }
+import widgets/dialog
+import widgets/toasts
 import ./desk
 import ./screens/case_file
 import ./screens/docket
@@ -8,8 +10,30 @@ pub view Layout(children: view()) {
   <div class="shell">
     <header>
       <a class="brand" href="/"><Icon name={icons.landmark}/>{desk.register.district.name}</a>
+      <div class="row">
+        <button
+          class="ghost icon"
+          aria-label="Undo"
+          title="Undo"
+          disabled={not desk.can_undo}
+          on.click={desk.undo_change()}
+        >
+          <Icon name={icons.undo_2}/>
+        </button>
+        <button
+          class="ghost icon"
+          aria-label="Redo"
+          title="Redo"
+          disabled={not desk.can_redo}
+          on.click={desk.redo_change()}
+        >
+          <Icon name={icons.redo_2}/>
+        </button>
+      </div>
     </header>
     <main class="flow">children()</main>
+    <toasts.ToastList/>
+    <dialog.ConfirmDialog/>
   </div>
 }
 

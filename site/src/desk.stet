@@ -1,15 +1,26 @@
-// The page's state: the saved register, and today's date.
+// The page's state: the saved register, its undo history, and today's date.
 import locale
 import storage
 import time { Date }
+import extra/undo
+import widgets/toasts
+import ./rules/register { Refusal, Register }
 import ./sample/sample
 
 pub var today = local_today()
+var history = undo.History<Register>.new(max_steps: 50)
 
 // Nothing is saved until the first change, so an untouched sample keeps up with the calendar.
-live saved = storage.slot("register", sample.alder_mills(@today), area: :unsent)
+live saved = storage.slot(
+  "register",
+  sample.alder_mills(@today),
+  area: :unsent,
+  on.outside_change: @history.clear(),
+)
 
 pub live register = @saved.value
+pub live can_undo = @history.can_undo()
+pub live can_redo = @history.can_redo()
 
 fn local_today() -> Date { locale.local_date(Clock.now()) else time.date(Clock.now()) }
 
@@ -19,4 +30,32 @@ task follow_the_date {
     await sleep(1m)
     @today = local_today()
   }
+}
+
+// Makes a change as one step for Undo, and says `done`. If it's refused, this says why instead.
+pub fn change<R: Owned>(
+  done: Str,
+  make_change: pure fn(edit Register, Date) -> R fails Refusal,
+) -> R? {
+  now = local_today()
+  @today = now
+  before = copy @saved.value
+  made = @saved.change(it => make_change(edit it, now)) catch refusal {
+    toasts.show(refusal.message, kind: :error)
+    return none
+  }
+
+  if @saved.value != before { @history.record(before) }
+  if not done.is_empty() { toasts.show(done, kind: :success) }
+  made
+}
+
+pub fn undo_change() {
+  var restored = copy @saved.value
+  if @history.undo(edit restored) { @saved.set(restored) }
+}
+
+pub fn redo_change() {
+  var restored = copy @saved.value
+  if @history.redo(edit restored) { @saved.set(restored) }
 }

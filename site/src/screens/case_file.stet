@@ -5,8 +5,10 @@ import ../desk
 import ../rules/cases { Case, CaseId }
 import ../rules/review
 import ./badges { LevelBadge }
+import ./booking { HearingChoices }
 import ./findings { Findings, NoticeArea }
 import ./wording
+import ../rules/register { Plan }
 
 view CaseScreen(id: Int) at "/cases/{id}" in Layout {
   if desk.register.cases.get(CaseId(id)) is some(case) {
@@ -29,20 +31,36 @@ view CaseFile(id: CaseId, case: Case) {
       <p>"{case.number(id)} · Filed {locale.date(case.filed())} by {case.applicant}"</p>
     </hgroup>
   </header>
-  <div class="next-step stage-{@plan.stage.name}">
-    <div>
-      <h2>{wording.status(case, @plan.stage)}</h2>
-      <p>{wording.next_step(case, @plan)}</p>
-    </div>
-  </div>
+  <NextStep id={id} case={case} plan={@plan}/>
   if case.is_open() {
     <Findings case={case} plan={@plan} in_range={@in_range}/>
   }
   <div class="spread">
     <div class="sections">
       <ProposedWork case={case}/>
+      if @plan.request is some(request) {
+        <HearingChoices id={id} case={case} plan={@plan} request={request}/>
+      }
     </div>
     <div class="stack"><NoticeArea case={case} plan={@plan} in_range={@in_range}/></div>
+  </div>
+}
+
+view NextStep(id: CaseId, case: Case, plan: Plan) {
+  <div class="next-step stage-{plan.stage.name}">
+    <div>
+      <h2>{wording.status(case, plan.stage)}</h2>
+      <p>{wording.next_step(case, plan)}</p>
+    </div>
+    if plan.stage is :first_notices | :fresh_notices | :unbooked and plan.hearing is some(hearing) {
+      <button class="primary" on.click={booking.book(id, hearing, plan.owed.size)}>
+        if plan.owed.is_empty() {
+          "Book the hearing"
+        } else {
+          "Mail {wording.letter_count(plan.owed.size)}"
+        }
+      </button>
+    }
   </div>
 }
 

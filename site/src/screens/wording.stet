@@ -1,6 +1,7 @@
 // Phrases that several screens share.
 import locale
 import ../rules/cases { Case }
+import ../rules/hearings { Hearing }
 import ../rules/register { Plan, Register, Stage }
 import ../rules/review { Level, Work }
 
@@ -53,3 +54,12 @@ pub fn next_step(case: Case, plan: Plan) -> Text {
 }
 
 pub fn letter_count(count: Int) -> Text { count.with_noun("letter", "letters") }
+
+pub fn body(hearing: Hearing) -> Text {
+  if hearing.is_full_committee { "Full committee" } else { "Regular session" }
+}
+
+pub fn seats(register: Register, hearing: Hearing) -> Text {
+  taken = register.cases.count((_, case) => case.hearing == hearing.date)
+  "{taken} of {hearing.seats} booked"
+}

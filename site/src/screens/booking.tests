@@ -1,0 +1,61 @@
+import test_tabs { css, open_tab, wait }
+
+with test_tabs
+
+// Within 100 feet of 52 Mill Street are 50, 54 and 56 Mill, and the green. Pruitt owns 52 and 54.
+test "mailing the notices books the earliest hearing, and that's saved" {
+  tab = open_tab("/cases/6")
+  expect tab.is_visible("Mail 4 letters today to make the Mar 23 hearing.")
+  expect tab.is_visible("For letters mailed today, the 14-day notice period runs through Mar 15.")
+  tab.click("Mail 4 letters")
+  tab.click("Record and book")
+  tab.reload()
+  expect tab.is_visible("Every owner in range has notice of the Mar 23 hearing.")
+  expect tab.texts(css(".verdict"))[..3] == ["Inside the notice period", "Booked", "Book Apr 6"]
+  expect tab.texts(css(".choices small"))[..2]
+    == ["Regular session · 2 of 3 booked", "Full committee · 1 of 3 booked"]
+}
+
+test "a demolition is offered only to the full committee, after thirty days" {
+  tab = open_tab("/cases/5")
+  regular = "Not the full committee"
+  expect tab.texts(css(".verdict"))
+    == [regular, "Inside the notice period", regular, "Book Apr 20", regular, "Book May 18"]
+}
+
+test "a hearing stops being offered overnight, even while its question is on the screen" {
+  tab = open_tab("/cases/5")
+  tab.click("Book Apr 20")
+  tab.click("Record and book")
+  tab.close()
+  wait(24h * 7 + 14h + 59m)
+  late = open_tab("/cases/6")
+  late.click("Book Mar 23")
+  wait(2m)
+  late.click("Record and book")
+  expect late.is_visible("That hearing can't take this case any more.")
+  expect late.is_visible("Mail 4 letters today to make the Apr 6 hearing.")
+}
+
+test "a booking can be declined, undone and redone" {
+  tab = open_tab("/cases/6")
+  tab.click("Book Apr 6")
+  tab.click("Cancel")
+  expect tab.is_visible("Notices to mail") and tab.is_disabled("Undo")
+  tab.click("Book Apr 6")
+  tab.click("Record and book")
+  tab.click("Undo")
+  expect tab.is_visible("Notices to mail")
+  tab.click("Redo")
+  expect tab.is_visible("Every owner in range has notice of the Apr 6 hearing.")
+}
+
+test "Undo can't erase what another tab has done" {
+  (first, second) = (open_tab("/cases/6"), open_tab("/cases/6"))
+  first.click("Book Apr 6")
+  first.click("Record and book")
+  second.click("Book May 4")
+  second.click("Record and book")
+  expect first.is_visible("Every owner in range has notice of the May 4 hearing.")
+  expect first.is_disabled("Undo")
+}
