@@ -19,7 +19,7 @@
 
 main.flow { max-width: 84rem }
 h1 { font-size: 2rem }
-h2 { font-size: 1.25rem }
+h2 { font-family: var(--font-heading); font-size: 1.25rem }
 .brand { font-family: var(--font-heading); font-size: 1.1rem }
 
 /* Each level and stage has a tone, which its badge and its pin on the map both use. */

@@ -7,6 +7,7 @@ import ../rules/review
 import ./badges { LevelBadge }
 import ./booking { HearingChoices }
 import ./findings { Findings, NoticeArea }
+import ./history { History }
 import ./wording
 import ../rules/register { Plan }
 
@@ -41,6 +42,7 @@ view CaseFile(id: CaseId, case: Case) {
       if @plan.request is some(request) {
         <HearingChoices id={id} case={case} plan={@plan} request={request}/>
       }
+      <History id={id} case={case}/>
     </div>
     <div class="stack"><NoticeArea case={case} plan={@plan} in_range={@in_range}/></div>
   </div>
@@ -60,6 +62,8 @@ view NextStep(id: CaseId, case: Case, plan: Plan) {
           "Mail {wording.letter_count(plan.owed.size)}"
         }
       </button>
+    } else if plan.stage == :waiting {
+      <a class="button" href="/cases/{Int(id)}/letters/{case.mailings.size}">"Print the letters"</a>
     }
   </div>
 }

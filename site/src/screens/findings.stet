@@ -83,8 +83,8 @@ view NoticeList(in_range: List<Neighbor>, on.point: OwnerId?) {
   live columns = [
     column("name", "Owner", cell_class: "wrap"),
     column("parcels", "Parcels in range", cell_class: "wrap"),
-    column("feet", "Edge to edge"),
-    column("letter", "Letter", cell_class: "wrap"),
+    column("feet", "Edge to edge", width: 130),
+    column("letter", "Letter", width: 230, cell_class: "wrap"),
   ]
   live table =
     data_table.table(in_range.map(neighbor_row), row => "{row.id}", @columns, is_paged: false)

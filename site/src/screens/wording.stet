@@ -7,6 +7,10 @@ import ../rules/review { Level, Work }
 
 pub fn work_summary(all_work: [Work]) -> Text { all_work.map(work => work.name).join("; ") }
 
+pub fn work_in_full(work: Work) -> Text {
+  if work.details.is_empty() { work.name } else { "{work.name} ({work.details})" }
+}
+
 pub fn status(case: Case, stage: Stage) -> Text { case.decision?.outcome.label else stage.label }
 
 // Which piece of work sets a case's level, and which column of the table that comes from.

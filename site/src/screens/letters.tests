@@ -1,0 +1,32 @@
+import test_tabs { css, open_tab }
+
+with test_tabs
+
+test "an owner of three parcels gets one letter, which names them all" {
+  tab = open_tab("/cases/4")
+  expect tab.texts(css(".history strong")) == ["Filed", "Mailed 9 letters"]
+  expect tab.texts(css(".history time")) == ["Feb 15, 2027", "Feb 17, 2027"]
+  tab.click("Print the letters")
+  expect tab.count(css(".letter")) == 9
+  expect tab.texts(css("address strong")).count(name => name == "Harlow Rentals LLC") == 1
+  letter = tab.texts(css(".letter"))[3]
+  expect letter.contains("HD-2027-004, for 14 Elm Street, on Tuesday, March 9, 2027, at 7:00 pm")
+  expect letter.contains("Replace a porch (New deck and rails, in cedar)")
+  expect letter.contains("owner of 12 Elm Street, 16 Elm Street, and 43 Mill Street.")
+
+  tab.click("Download addresses")
+  lines = tab.downloads()[0].text().lines().map(line => line.replace(`"`, ""))
+  expect lines.size == 10 and lines[1] == "Beatrice Lund,11 Elm Street, Alder Mills"
+}
+
+test "a fresh letter says that it replaces the first, but only to those who had one" {
+  tab = open_tab("/cases/5")
+  tab.click("Mail 8 letters")
+  tab.click("Record and book")
+  expect tab.texts(css(".history strong"))
+    == ["Filed", "Mailed 4 letters", "Amended", "Mailed 8 letters"]
+  tab.click("Mailed 8 letters")
+  expect tab.texts(css(".letter")).count(it => it.contains("This replaces our earlier notice")) == 4
+  tab.visit("/cases/5/letters/3")
+  expect tab.is_visible("There's no such mailing")
+}
