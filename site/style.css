@@ -79,6 +79,7 @@ h2 { font-family: var(--font-heading); font-size: 1.25rem }
 }
 
 .map-key li { display: flex; align-items: center; gap: 0.4rem; margin: 0 }
+.map-key .hint { margin-inline-start: auto }
 .map-key svg { height: 1.25rem }
 
 /* Two columns, which become one on a narrow screen. */

@@ -5,6 +5,7 @@ import widgets/toasts
 import ./desk
 import ./screens/case_file
 import ./screens/docket
+import ./screens/filing
 import ./screens/letters
 
 pub view Layout(children: view()) {

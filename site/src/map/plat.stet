@@ -65,7 +65,7 @@ table silhouette(significance: Significance) -> Literal {
   :landmark         => "M-19 6 V-12 L-6 -21 V-30 L0 -46 L6 -30 V-21 L19 -12 V6 H5 V-4 A5 5 0 0 0 -5 -4 V6 Z"
 }
 
-view Building(significance: Significance) {
+pub view Building(significance: Significance) {
   <path class="building building-{significance.name}" d={silhouette(significance)}/>
 }
 
@@ -74,17 +74,4 @@ pub view Pin(at: Point, number: Int, ...g) {
     <path d="M0 0 L-17 -25 A22 22 0 1 1 17 -25 Z"/>
     <text y="-31">"{number}"</text>
   </g>
-}
-
-pub view BuildingKey() {
-  <ul class="map-key">
-    for significance in Significance.all.reversed() {
-      <li>
-        <svg viewBox="-22 -46 44 54" aria-hidden="true">
-          <Building significance={significance}/>
-        </svg>
-        {significance.label}
-      </li>
-    }
-  </ul>
 }

@@ -1,4 +1,4 @@
-import test_tabs { css, open_tab }
+import test_tabs { css, open_tab, role }
 
 with test_tabs
 
@@ -6,7 +6,7 @@ with test_tabs
 // So 18 Elm is 90 feet off, and 17 Elm, across the corner, is out of range at 103.
 test "a protected porch gets a hearing, and each owner in range is listed once" {
   tab = open_tab("/")
-  tab.click("14 Elm Street")
+  tab.click(role(:link, "14 Elm Street"))
   expect tab.texts(css(".work .level")) == ["No review", "Public hearing"]
   expect tab.texts(css(".findings dd")) == [
     "Public hearing",

@@ -1,13 +1,15 @@
 // The first screen: every case, with those that need the clerk first.
 import fields
 import locale
+import router
 import time { Date }
 import extra/data_table { DataTable, column }
-import extra/zoomable { Zoomable }
 import ../app { Layout }
 import ../desk
+import ../map/district_map { DistrictMap }
 import ../map/drawing
-import ../map/plat { BuildingKey, Lot, Pin, Plat }
+import ../map/plat { Pin }
+import ../rules/parcels { ParcelId }
 import ../rules/edges { Point }
 import ../rules/cases { Case, CaseId }
 import ../rules/register { Register, Stage }
@@ -18,6 +20,7 @@ import ./wording
 data CaseRow {
   id: Int,
   number: Text,
+  parcel: Int,
   property: Text,
   spot: Point,
   applicant: Text,
@@ -36,6 +39,7 @@ fn case_row(register: Register, id: CaseId, case: Case, today: Date) -> CaseRow 
   CaseRow {
     id: Int(id),
     number: case.number(id),
+    parcel: Int(case.parcel),
     property: register.site_of(case).address,
     spot: drawing.label_spot(register.site_of(case).outline),
     applicant: case.applicant,
@@ -59,6 +63,7 @@ view Docket() at "/" in Layout {
       <h1>"Case register"</h1>
       <p>"What review each alteration needs, who has to be told, and when it can be heard."</p>
     </hgroup>
+    <a class="button primary" href="/apply">"New application"</a>
   </header>
   <div class="spread">
     <OpenCases open={@open}/>
@@ -90,22 +95,23 @@ view OpenCases(open: List<CaseRow>) {
 }
 
 view CaseMap(open: List<CaseRow>) {
-  <figure class="map">
-    <Zoomable label="District map">
-      <Plat
-        frame={plat.whole_district(desk.register, 20, 58)}
-        streets={desk.register.district.streets}
-        aria-label="The open cases"
-      >
-        for id, parcel in desk.register.parcels { <Lot parcel={parcel}/> }
-        // Where a parcel has several cases, the most pressing is drawn last, on top.
-        for row in open.reversed() key row.id {
-          <Pin at={row.spot} number={row.id} class="stage-{row.stage.name}"/>
-        }
-      </Plat>
-    </Zoomable>
-    <BuildingKey/>
-  </figure>
+  fn go_to(parcel: ParcelId) {
+    match open.first_where(row => row.parcel == Int(parcel)) {
+      some(row) => router.push("/cases/{row.id}")
+      none => router.push("/apply?parcel={Int(parcel)}")
+    }
+  }
+
+  <DistrictMap
+    register={desk.register}
+    hint="Click a parcel to open or start a case"
+    on.pick={go_to(value)}
+  >
+    // Where a parcel has several cases, the most pressing is drawn last, on top.
+    for row in open.reversed() key row.id {
+      <Pin at={row.spot} number={row.id} class="stage-{row.stage.name}"/>
+    }
+  </DistrictMap>
 }
 
 view CaseTable(rows: List<CaseRow>) {

@@ -3,7 +3,7 @@ import locale
 import ../rules/cases { Case }
 import ../rules/hearings { Hearing }
 import ../rules/register { Plan, Register, Stage }
-import ../rules/review { Level, Work }
+import ../rules/review { Level, Listing, Work }
 
 pub fn work_summary(all_work: [Work]) -> Text { all_work.map(work => work.name).join("; ") }
 
@@ -66,4 +66,16 @@ pub fn body(hearing: Hearing) -> Text {
 pub fn seats(register: Register, hearing: Hearing) -> Text {
   taken = register.cases.count((_, case) => case.hearing == hearing.date)
   "{taken} of {hearing.seats} booked"
+}
+
+pub fn protected_elements(listing: Listing) -> Text {
+  listing.features.map(it => it.element.label.lower_ascii()).join(", ")
+}
+
+pub fn listing_summary(listing: Listing) -> Text {
+  if listing.features.is_empty() {
+    return "{listing.significance.label}. No protected features."
+  }
+
+  "{listing.significance.label}. Protected: {protected_elements(listing)}."
 }

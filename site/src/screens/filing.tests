@@ -1,0 +1,45 @@
+import test_tabs { css, open_tab }
+
+with test_tabs
+
+const headlines = ".findings dt + dd"
+
+test "the findings follow the work as it's added and removed, and filing opens the case" {
+  tab = open_tab("/")
+  tab.click("New application")
+  tab.type("Property", "11 elm")
+  tab.press("enter")
+  expect tab.is_disabled("File application")
+  tab.click("Add Repaint")
+  expect tab.texts(css(headlines)) == ["No review", "Not needed", "Not needed"]
+
+  // In range are 11, 13, 15, 12 and 14 Elm. At 200 feet, so are 17, 16 and 18 Elm, and 41 and 43
+  // Mill, of which Harlow owns two. 45 Mill is 201.2 feet away.
+  tab.click("Add Remove a chimney")
+  expect tab.texts(css(headlines)) == ["Public hearing", "5 owners", "Mar 23, 2027"]
+  tab.click("Add Demolish a building")
+  expect tab.texts(css(headlines)) == ["Full committee", "8 owners", "Apr 20, 2027"]
+  tab.click("Remove Demolish a building")
+  tab.click("File application")
+  expect tab.is_visible("HD-2027-008 · Filed Mar 1, 2027 by Beatrice Lund")
+  expect tab.is_visible("Mail 5 letters today to make the Mar 23 hearing.")
+}
+
+test "a click on the map opens a parcel's case, or starts one" {
+  tab = open_tab("/")
+  tab.click(css(".house-number", text: "14"))
+  expect tab.address() == "/cases/4"
+  tab.back()
+  tab.click(css(".house-number", text: "18"))
+  expect tab.value("Property") == "18 Elm Street"
+  expect tab.is_visible("Contributing. Protected: roof.")
+}
+
+test "typing over the property takes back the choice" {
+  tab = open_tab("/apply")
+  tab.click(css(".house-number", text: "18"))
+  tab.click("Add Repaint")
+  expect tab.is_enabled("File application")
+  tab.type("Property", "19 Elm")
+  expect tab.is_disabled("File application")
+}

@@ -1,0 +1,63 @@
+// The list of work in an application that's being filed or amended.
+import icons { Icon }
+import ../desk
+import ../rules/review { Listing, Work }
+import ./badges { LevelBadge }
+
+pub data WorkLine { key id: Int, work: Work }
+
+pub fn lines_of(all_work: [Work]) -> List<WorkLine> {
+  List.filled_by(all_work.size, id => WorkLine { id, work: all_work[id] })
+}
+
+// A stray space isn't a change that the neighbors need a letter about.
+pub fn work_of(lines: [WorkLine]) -> List<Work> {
+  lines.map(line => Work { ..line.work, details: line.work.details.words().list().join(" ") })
+}
+
+// `listing` is none until a property has been chosen.
+pub view WorkEditor(edit lines: List<WorkLine>, listing: Listing?) {
+  var next_id = @lines.size
+
+  fn add(work: Work) {
+    @lines.push(WorkLine { id: @next_id, work })
+    @next_id += 1
+  }
+
+  <section class="stack">
+    <h2>"Proposed work"</h2>
+    for index, line in @lines {
+      <div class="work-line">
+        <strong>{line.work.name}</strong>
+        if listing is some(known) {
+          <LevelBadge level={review.level_of(line.work, known, desk.register.kinds)}/>
+        }
+        <button
+          type="button"
+          class="ghost icon small"
+          aria-label="Remove {line.work.name}"
+          on.click={@lines.retain(other => other.id != line.id)}
+        >
+          <Icon name={icons.x}/>
+        </button>
+        <input
+          aria-label="Details of {line.work.name}"
+          placeholder="Details, as the neighbors will read them"
+          value={edit @lines[index].work.details}
+        />
+      </div>
+    }
+    <div class="kinds" role="group" aria-label="Add work">
+      for id, kind in desk.register.kinds {
+        <button
+          type="button"
+          class="small"
+          aria-label="Add {kind.name}"
+          on.click={add(Work { kind: id, name: kind.name, details: "" })}
+        >
+          <Icon name={icons.plus}/>{kind.name}
+        </button>
+      }
+    </div>
+  </section>
+}
