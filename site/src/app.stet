@@ -3,6 +3,7 @@ import icons { Icon }
 import widgets/dialog
 import widgets/toasts
 import ./desk
+import ./screens/amending
 import ./screens/case_file
 import ./screens/docket
 import ./screens/filing

@@ -31,6 +31,9 @@ view CaseFile(id: CaseId, case: Case) {
       <h1>{site.address}</h1>
       <p>"{case.number(id)} · Filed {locale.date(case.filed())} by {case.applicant}"</p>
     </hgroup>
+    <div class="row">
+      if case.is_open() { <a class="button" href="/cases/{Int(id)}/amend">"Amend"</a> }
+    </div>
   </header>
   <NextStep id={id} case={case} plan={@plan}/>
   if case.is_open() {

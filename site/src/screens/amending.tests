@@ -1,0 +1,52 @@
+import test_tabs { BrowserTab, css, open_tab }
+
+with test_tabs
+
+fn shown_verdict(tab: BrowserTab) -> List<Text> { tab.texts(css(".next-step h2, .next-step p")) }
+
+test "dropping work needs no fresh notices" {
+  tab = open_tab("/cases/4")
+  tab.click("Amend")
+  expect tab.is_disabled("Save amendment")
+  tab.click("Remove Repaint")
+  expect shown_verdict(tab) == [
+    "No fresh notices needed",
+    "The letters already mailed cover this work. The Mar 9 hearing stands.",
+  ]
+  tab.click("Save amendment")
+  expect tab.is_visible("Awaiting hearing")
+    and tab.texts(css(".work strong")) == ["Replace a porch"]
+}
+
+// At 200 feet from 14 Elm Street, 17 Elm and 42, 44 and 46 Mill come into range.
+test "stricter work shows who needs a letter and which hearing is lost, before it's saved" {
+  tab = open_tab("/cases/4/amend")
+  tab.click("Add Demolish a building")
+  letters = "13 letters to mail: 4 owners not yet told, 9 owners told of different work."
+  timing = "It loses the Mar 9 hearing, and the earliest is now Apr 20."
+  expect shown_verdict(tab) == ["Fresh notices needed", "{letters} {timing}"]
+  expect tab.count(css(".lot.tint-owed")) == 14 and tab.is_disabled("Undo")
+  tab.click("Save amendment")
+  expect tab.is_visible("Mail 13 letters today to make the Apr 20 hearing.")
+}
+
+test "new details need fresh notices, but stray spaces don't" {
+  tab = open_tab("/cases/4/amend")
+  tab.type("Details of Replace a porch", " New deck and  rails, in cedar ")
+  expect shown_verdict(tab)[0] == "No fresh notices needed"
+  tab.type("Details of Replace a porch", "New deck and rails, in vinyl")
+  expect shown_verdict(tab)[0] == "Fresh notices needed"
+}
+
+test "dropping the work that needed a hearing frees the case, but it can't all be dropped" {
+  tab = open_tab("/cases/4/amend")
+  tab.click("Remove Replace a porch")
+  expect shown_verdict(tab)
+    == ["No notices needed", "This work doesn't need a hearing. The case comes off its agenda."]
+  tab.click("Remove Repaint")
+  expect tab.is_disabled("Save amendment")
+}
+
+test "a closed case can't be amended" {
+  expect open_tab("/cases/1/amend").is_visible("There's no such open case")
+}
