@@ -6,6 +6,7 @@ import ../rules/cases { Case, CaseId }
 import ../rules/review
 import ./badges { LevelBadge }
 import ./booking { HearingChoices }
+import ./deciding { DecisionButton }
 import ./findings { Findings, NoticeArea }
 import ./history { History }
 import ./wording
@@ -32,7 +33,12 @@ view CaseFile(id: CaseId, case: Case) {
       <p>"{case.number(id)} · Filed {locale.date(case.filed())} by {case.applicant}"</p>
     </hgroup>
     <div class="row">
-      if case.is_open() { <a class="button" href="/cases/{Int(id)}/amend">"Amend"</a> }
+      if case.is_open() {
+        <DecisionButton id={id} label="Withdraw" outcomes={[:withdrawn]} class="ghost"/>
+        <a class="button" href="/cases/{Int(id)}/amend">"Amend"</a>
+      } else {
+        <button on.click={deciding.reopen(id)}>"Reopen"</button>
+      }
     </div>
   </header>
   <NextStep id={id} case={case} plan={@plan}/>
@@ -65,6 +71,13 @@ view NextStep(id: CaseId, case: Case, plan: Plan) {
           "Mail {wording.letter_count(plan.owed.size)}"
         }
       </button>
+    } else if plan.can_be_decided() {
+      <DecisionButton
+        id={id}
+        label="Record decision"
+        outcomes={[:approved, :denied]}
+        class="primary"
+      />
     } else if plan.stage == :waiting {
       <a class="button" href="/cases/{Int(id)}/letters/{case.mailings.size}">"Print the letters"</a>
     }

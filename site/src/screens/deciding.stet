@@ -1,0 +1,47 @@
+// Closing a case, and opening it again.
+import widgets/dialog
+import ../desk
+import ../rules/cases { CaseId, Outcome }
+
+pub fn reopen(id: CaseId) {
+  _ = desk.change("Case reopened.", (edit register, _) => register.reopen(id))
+}
+
+fn decide(id: CaseId, outcome: Outcome, note: Str) -> Bool {
+  desk.change("Case closed.", (edit register, today) => register.decide(id, outcome, note, today))
+    is not none
+}
+
+// A button that asks for one of `outcomes` and a note, and then closes the case.
+pub view DecisionButton(id: CaseId, label: Str, outcomes: List<Outcome>, ...button) {
+  var is_open = false
+
+  <button on.click={@is_open = true} ...>{label}</button>
+  if @is_open {
+    <DecisionDialog id={id} label={label} outcomes={outcomes} on.close={@is_open = false}/>
+  }
+}
+
+view DecisionDialog(id: CaseId, label: Str, outcomes: List<Outcome>, on.close) {
+  var outcome = outcomes[0]
+  var note = ""
+
+  <dialog.Dialog aria-label={label} on.close={on.close()}>
+    <form on.submit={if decide(id, @outcome, @note.trim()) { on.close() }}>
+      <h2>{label}</h2>
+      if outcomes.size > 1 {
+        <label>
+          "Outcome"
+          <select value={edit @outcome}>
+            for choice in outcomes { <option value={choice.name}>{choice.label}</option> }
+          </select>
+        </label>
+      }
+      <label>"Conditions or reasons" <textarea value={edit @note}></textarea></label>
+      <footer>
+        <button type="button" on.click={on.close()}>"Cancel"</button>
+        <button class="primary">"Close the case"</button>
+      </footer>
+    </form>
+  </dialog.Dialog>
+}

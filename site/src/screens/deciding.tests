@@ -1,0 +1,38 @@
+import test_tabs { css, open_tab, wait }
+
+with test_tabs
+
+test "a case that's been heard can be decided, and reopened" {
+  tab = open_tab("/cases/3")
+  tab.click("Record decision")
+  tab.type("Outcome", "Denied")
+  tab.type("Conditions or reasons", "It's too tall.")
+  tab.click("Close the case")
+  expect tab.texts(css(".next-step h2, .next-step p"))
+    == ["Denied", "Public hearing, closed on Mar 1, 2027. It's too tall."]
+  expect not tab.is_visible("Amend")
+  tab.click("Reopen")
+  expect tab.is_visible("Decision to record") and tab.is_visible("Amend")
+}
+
+test "a decision isn't offered until the day of the hearing" {
+  // Any change saves the sample, which fixes its dates.
+  earlier = open_tab("/cases/7")
+  earlier.click("Record decision")
+  earlier.click("Close the case")
+  earlier.close()
+  wait(24h * 7 + 14h + 59m)
+  tab = open_tab("/cases/4")
+  expect not tab.is_visible("Record decision")
+  wait(2m)
+  expect tab.is_visible("Record decision")
+}
+
+test "withdrawing a case frees its seat" {
+  tab = open_tab("/cases/4")
+  tab.click("Withdraw")
+  tab.click("Close the case")
+  expect tab.texts(css(".next-step h2")) == ["Withdrawn"]
+  tab.visit("/cases/6")
+  expect tab.texts(css(".choices small"))[0] == "Regular session · 1 of 3 booked"
+}
