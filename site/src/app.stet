@@ -1,5 +1,6 @@
 import calls { CallError }
 import icons { Icon }
+import router
 import widgets/dialog
 import widgets/toasts
 import ./desk
@@ -8,11 +9,13 @@ import ./screens/case_file
 import ./screens/docket
 import ./screens/filing
 import ./screens/letters
+import ./screens/owner_list
 
 pub view Layout(children: view()) {
   <div class="shell">
     <header>
       <a class="brand" href="/"><Icon name={icons.landmark}/>{desk.register.district.name}</a>
+      <Sections/>
       <div class="row">
         <button
           class="ghost icon"
@@ -38,6 +41,19 @@ pub view Layout(children: view()) {
     <toasts.ToastList/>
     <dialog.ConfirmDialog/>
   </div>
+}
+
+view Sections() {
+  live here: Text = router.segments().first() else "cases"
+
+  <nav>
+    <a href="/" aria-current={if @here is "cases" | "apply" { "page" }}>
+      <Icon name={icons.folder_open}/>"Cases"
+    </a>
+    <a href="/owners" aria-current={if @here == "owners" { "page" }}>
+      <Icon name={icons.users}/>"Owners"
+    </a>
+  </nav>
 }
 
 view NotFound(error: CallError) at else in Layout {
