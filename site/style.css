@@ -90,6 +90,9 @@ h2 { font-family: var(--font-heading); font-size: 1.25rem }
 }
 
 .sections { display: grid; grid-template-columns: minmax(0, 1fr); gap: 2rem }
+.chips { display: flex; flex-wrap: wrap; gap: 0.375rem }
+.field-row { display: flex; align-items: end; gap: 0.5rem }
+.field-row > label { flex: 1; min-width: 0 }
 
 /* Cases */
 .next-step {

@@ -10,6 +10,8 @@ import ./screens/docket
 import ./screens/filing
 import ./screens/letters
 import ./screens/owner_list
+import ./screens/parcel_form
+import ./screens/parcel_list
 
 pub view Layout(children: view()) {
   <div class="shell">
@@ -49,6 +51,9 @@ view Sections() {
   <nav>
     <a href="/" aria-current={if @here is "cases" | "apply" { "page" }}>
       <Icon name={icons.folder_open}/>"Cases"
+    </a>
+    <a href="/parcels" aria-current={if @here == "parcels" { "page" }}>
+      <Icon name={icons.map}/>"Parcels"
     </a>
     <a href="/owners" aria-current={if @here == "owners" { "page" }}>
       <Icon name={icons.users}/>"Owners"

@@ -47,6 +47,7 @@ pub fn change<R: Owned>(
 
   if @saved.value != before { @history.record(before) }
   if not done.is_empty() { toasts.show(done, kind: :success) }
+  warn_of_new_notices(before, @saved.value, now)
   made
 }
 
@@ -58,4 +59,18 @@ pub fn undo_change() {
 pub fn redo_change() {
   var restored = copy @saved.value
   if @history.redo(edit restored) { @saved.set(restored) }
+}
+
+// A change to a parcel, a hearing or the table can reach cases that aren't on the screen.
+fn warn_of_new_notices(before: Register, after: Register, date: Date) {
+  var numbers = List<Text>()
+  for id, was in before.cases {
+    now = after.cases.get(id) else continue
+    if before.plan(was, date).owed.is_empty() and not after.plan(now, date).owed.is_empty() {
+      numbers.push(now.number(id))
+    }
+  }
+
+  if numbers.is_empty() { return }
+  toasts.show("Notices are now due for {locale.list(numbers)}.", kind: :warning, duration: 10s)
 }

@@ -11,4 +11,3 @@
 
 .work-line strong { flex: 1 }
 .work-line input { width: 100% }
-.kinds { display: flex; flex-wrap: wrap; gap: 0.375rem }

@@ -47,7 +47,7 @@ pub view WorkEditor(edit lines: List<WorkLine>, listing: Listing?) {
         />
       </div>
     }
-    <div class="kinds" role="group" aria-label="Add work">
+    <div class="chips" role="group" aria-label="Add work">
       for id, kind in desk.register.kinds {
         <button
           type="button"

@@ -1,0 +1,45 @@
+import test_tabs { BrowserTab, css, open_tab }
+
+with test_tabs
+
+fn open_parcel(house_number: Str) -> BrowserTab {
+  tab = open_tab("/parcels")
+  tab.click(css(".house-number", text: house_number))
+  tab
+}
+
+test "protecting a porch sends its open case to a hearing, and the clerk is told" {
+  tab = open_parcel("44")
+  tab.click("Protect Porch")
+  tab.click("Save parcel")
+  expect tab.is_visible("Notices are now due for HD-2027-007.")
+  tab.type("Search", "44 Mill")
+  expect tab.texts(css("tbody td"))
+    == ["44 Mill Street", "Folk Victorian house, 1883", "Mei-Lin Zhao", "Contributing", "porch"]
+  tab.visit("/cases/7")
+  expect tab.texts(css(".work .level")) == ["Public hearing"]
+}
+
+test "a neighbor who moves in after the mailing is owed a letter" {
+  tab = open_parcel("13")
+  tab.click("New owner")
+  tab.type("Name", "Zed Newcomb")
+  tab.type("Address for letters", "13 Elm Street")
+  tab.click("Save owner")
+  tab.click("Save parcel")
+  expect tab.is_visible("Notices are now due for HD-2027-004.")
+  tab.visit("/cases/4")
+  rows = tab.texts(css(".notice-list td")).chunks(4).map(cells => cells.join(" | "))
+  expect rows.has("Zed Newcomb | 13 Elm Street | 50 ft | Due: not yet told")
+  expect tab.is_visible("Mail 9 letters today to make the Mar 23 hearing.")
+}
+
+test "a parcel can be removed only if it has no cases" {
+  tab = open_parcel("14")
+  tab.click("Remove parcel")
+  expect tab.is_visible("This parcel has cases, so it has to stay in the register.")
+  tab.click("Cancel")
+  tab.click(css(".house-number", text: "17"))
+  tab.click("Remove parcel")
+  expect tab.count(css(".lot")) == 36
+}
