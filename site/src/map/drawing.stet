@@ -2,6 +2,8 @@
 import ../rules/edges { Edge, Point }
 import ../rules/outlines
 
+const snap_feet = 6
+
 // The part of the ground that a map shows, in feet.
 pub data Frame { left: Int, top: Int, width: Int, height: Int }
 
@@ -36,7 +38,7 @@ pub fn label_spot(corners: [Point]) -> Point {
   middle
 }
 
-fn average(points: [Point]) -> Point {
+pub fn average(points: [Point]) -> Point {
   Point {
     x: points.sum(it => Int(it.x)) / points.size,
     y: points.sum(it => Int(it.y)) / points.size,
@@ -72,4 +74,23 @@ fn tape_to(edge: Edge, point: Point) -> Tape {
   share = (along / max(run * run + rise * rise, 1.0)).clamp(0.0, 1.0)
   (x2, y2) = (F64(edge.from.x) + share * run, F64(edge.from.y) + share * rise)
   Tape { x1: F64(point.x), y1: F64(point.y), x2, y2 }
+}
+
+pub fn Frame.has(self, point: Point) -> Bool {
+  @left <= point.x <= @left + @width and @top <= point.y <= @top + @height
+}
+
+// The ground at these fractions of the way across and down the frame, or the nearest on the map.
+pub fn Frame.point_at(self, across: F64, down: F64) -> Point {
+  Point { x: coordinate(@left, @width, across), y: coordinate(@top, @height, down) }
+}
+
+fn coordinate(start: Int, length: Int, fraction: F64) -> Int {
+  (F64(start) + fraction.clamp(0.0, 1.0) * F64(length)).round().to_int_clamped(0, edges.map_feet)
+}
+
+// A corner that's put close to a neighbor's lands on it, so that the two parcels touch.
+pub fn snapped(point: Point, targets: [Point]) -> Point {
+  nearby = targets.filter(it => max((it.x - point.x).abs(), (it.y - point.y).abs()) <= snap_feet)
+  nearby.min_by(it => (it.x - point.x).abs() + (it.y - point.y).abs()) else point
 }

@@ -8,10 +8,14 @@ import ./drawing { Frame }
 // How a parcel is filled in.
 pub type Tint = plain | site | owed | told
 
-pub fn whole_district(register: Register, margin: Int, shape: Int) -> Frame {
+pub fn all_points(register: Register) -> List<Point> {
   corners = register.parcels.values().flat_map(parcel => parcel.outline)
   ends = register.district.streets.flat_map(street => [street.line.from, street.line.to])
-  drawing.frame_around(corners + ends, margin, shape)
+  corners + ends
+}
+
+pub fn whole_district(register: Register, margin: Int, shape: Int) -> Frame {
+  drawing.frame_around(all_points(register), margin, shape)
 }
 
 // The streets and the scale bar, with whatever else the map shows in between.

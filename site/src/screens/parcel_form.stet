@@ -2,6 +2,7 @@ import icons { Icon }
 import router
 import ../app { Layout, Missing }
 import ../desk
+import ../map/outline_editor { OutlineEditor }
 import ../rules/parcels { OwnerId, Parcel, ParcelId }
 import ../rules/edges { Point }
 import ../rules/outlines { Outline }
@@ -44,6 +45,10 @@ fn remove(id: ParcelId) {
   if removed is not none { router.replace("/parcels") }
 }
 
+view NewParcel() at "/parcels/new" in Layout {
+  <ParcelForm id={none} title="New parcel" saved={Draft {}}/>
+}
+
 view EditParcel(id: Int) at "/parcels/{id}" in Layout {
   if desk.register.parcels.get(ParcelId(id)) is some(parcel) {
     <ParcelForm id={ParcelId(id)} title={parcel.address} saved={draft_of(parcel)}/>
@@ -70,7 +75,10 @@ view ParcelForm(id: ParcelId?, title: Str, saved: Draft) {
 
   <title>{title}</title>
   <header>
-    <h1>{title}</h1>
+    <hgroup>
+      <h1>{title}</h1>
+      <p>"A parcel needs an address, an owner and an outline."</p>
+    </hgroup>
     <div class="row">
       if id is some(known) {
         <button class="ghost danger" on.click={remove(known)}>"Remove parcel"</button>
@@ -92,6 +100,7 @@ view ParcelForm(id: ParcelId?, title: Str, saved: Draft) {
       <label>"Description (optional)" <input value={edit @draft.description}/></label>
       <ListingFields listing={edit @draft.listing}/>
     </div>
+    <OutlineEditor register={desk.register} parcel={id} corners={edit @draft.corners}/>
   </div>
 }
 

@@ -46,6 +46,7 @@ view ParcelList() at "/parcels" in Layout {
   <title>"Parcels"</title>
   <header>
     <h1>"Parcels"</h1>
+    <a class="button primary" href="/parcels/new">"Add parcel"</a>
   </header>
   <DistrictMap
     register={desk.register}
