@@ -5,6 +5,7 @@ import widgets/dialog
 import widgets/toasts
 import ./desk
 import ./screens/amending
+import ./screens/calendar
 import ./screens/case_file
 import ./screens/docket
 import ./screens/filing
@@ -51,6 +52,9 @@ view Sections() {
   <nav>
     <a href="/" aria-current={if @here is "cases" | "apply" { "page" }}>
       <Icon name={icons.folder_open}/>"Cases"
+    </a>
+    <a href="/hearings" aria-current={if @here == "hearings" { "page" }}>
+      <Icon name={icons.gavel}/>"Hearings"
     </a>
     <a href="/parcels" aria-current={if @here == "parcels" { "page" }}>
       <Icon name={icons.map}/>"Parcels"

@@ -1,0 +1,8 @@
+.calendar {
+  display: grid;
+  grid-template-columns: repeat(auto-fill, minmax(min(22rem, 100%), 1fr));
+  gap: 1rem;
+}
+
+article { --gap: 0.25rem }
+.seats { margin-top: auto }
