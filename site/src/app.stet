@@ -13,6 +13,7 @@ import ./screens/letters
 import ./screens/owner_list
 import ./screens/parcel_form
 import ./screens/parcel_list
+import ./screens/rulebook
 
 pub view Layout(children: view()) {
   <div class="shell">
@@ -61,6 +62,9 @@ view Sections() {
     </a>
     <a href="/owners" aria-current={if @here == "owners" { "page" }}>
       <Icon name={icons.users}/>"Owners"
+    </a>
+    <a href="/rules" aria-current={if @here == "rules" { "page" }}>
+      <Icon name={icons.scale}/>"Rules"
     </a>
   </nav>
 }

@@ -13,7 +13,7 @@ const usual_notice = NoticeRules {
 }
 
 const usual_table: List<WorkKind> = [
-  kind("Repair in kind", [], [:exempt, :exempt, :staff, :staff]),
+  kind("Repair in kind", Element.all, [:exempt, :exempt, :staff, :staff]),
   kind("Repaint", [:walls, :doors], [:exempt, :exempt, :staff, :staff]),
   kind("Replace a porch", [:porch], [:staff, :staff, :hearing, :hearing]),
   kind("Replace windows", [:windows], [:exempt, :staff, :hearing, :hearing]),

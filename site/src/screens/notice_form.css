@@ -1,0 +1,3 @@
+form { max-width: 42rem }
+input { width: 4.5rem; text-align: end }
+.heading { width: 8rem }

@@ -1,0 +1,47 @@
+import test_tabs { css, open_tab, role }
+
+with test_tabs
+
+test "each cell changes its own column, and open cases follow while closed ones don't" {
+  tab = open_tab("/rules")
+  tab.type("Replace a porch, non-contributing", "No review")
+  tab.type("Replace a porch, contributing", "Full committee")
+  tab.type("Replace a porch, protected", "Staff review")
+  tab.type("Replace windows, landmark", "No review")
+  columns = ["non-contributing", "contributing", "landmark", "protected"]
+  expect columns.map(it => tab.value("Replace a porch, {it}"))
+    == ["exempt", "full", "hearing", "staff"]
+  expect tab.value("Replace windows, landmark") == "exempt"
+  tab.click("Cases")
+  tab.click("Case")
+  (staff, hearing, full) = ("Staff review", "Public hearing", "Full committee")
+  expect tab.texts(css("tbody .level")) == [hearing, staff, hearing, full, full, hearing, full]
+}
+
+test "a new kind of work can be applied for" {
+  tab = open_tab("/rules")
+  tab.click("Add a kind of work")
+  tab.type("Name", "Hang a sign")
+  tab.click(role(:checkbox, "Storefront"))
+  tab.click("Save row")
+  tab.type("Hang a sign, protected", "Full committee")
+  tab.visit("/cases/6/amend")
+  tab.click("Add Hang a sign")
+  expect tab.texts(css(".findings dd"))[..2]
+    == ["Full committee", "Hang a sign: touches the protected storefront"]
+}
+
+test "a longer distance reaches another neighbor, and can't pass the full committee's" {
+  tab = open_tab("/rules")
+  tab.type("Public hearing feet", "201")
+  tab.click("Save notice rules")
+  expect tab.has_text(css(".alert.danger"), "can't be nearer or shorter")
+    and tab.is_disabled("Undo")
+  tab.type("Public hearing feet", "103")
+  tab.click("Save notice rules")
+  tab.click("Undo")
+  expect tab.value("Public hearing feet") == "100"
+  tab.click("Redo")
+  tab.visit("/cases/4")
+  expect tab.is_visible("12 parcels within 103 ft") and tab.is_visible("Walter Finch")
+}
