@@ -14,6 +14,7 @@ import ./screens/owner_list
 import ./screens/parcel_form
 import ./screens/parcel_list
 import ./screens/rulebook
+import ./screens/setup
 
 pub view Layout(children: view()) {
   <div class="shell">
@@ -39,9 +40,19 @@ pub view Layout(children: view()) {
         >
           <Icon name={icons.redo_2}/>
         </button>
+        <a class="button ghost icon" href="/setup" aria-label="Setup" title="Setup">
+          <Icon name={icons.settings}/>
+        </a>
       </div>
     </header>
-    <main class="flow">children()</main>
+    <main class="flow">
+      if desk.is_unreadable {
+        <p class="alert danger" role="alert">
+          "The saved register couldn't be read, so this is the sample. Restore a backup in Setup."
+        </p>
+      }
+      children()
+    </main>
     <toasts.ToastList/>
     <dialog.ConfirmDialog/>
   </div>

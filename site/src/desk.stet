@@ -19,6 +19,8 @@ live saved = storage.slot(
 )
 
 pub live register = @saved.value
+pub live is_sample = @saved.found is none
+pub live is_unreadable = @saved.is_unreadable
 pub live can_undo = @history.can_undo()
 pub live can_redo = @history.can_redo()
 

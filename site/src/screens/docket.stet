@@ -65,6 +65,20 @@ view Docket() at "/" in Layout {
     </hgroup>
     <a class="button primary" href="/apply">"New application"</a>
   </header>
+  if desk.is_sample {
+    <p class="alert">
+      <span>
+        "Alder Mills is a made-up district to try things in. "
+        <a href="/setup">"Start your own in Setup."</a>
+      </span>
+    </p>
+  } else if desk.register.parcels.is_empty() {
+    <p class="alert">
+      <span>
+        "An application needs a property. " <a href="/parcels/new">"Add the first parcel."</a>
+      </span>
+    </p>
+  }
   <div class="spread">
     <OpenCases open={@open}/>
     <CaseMap open={@open}/>

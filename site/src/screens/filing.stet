@@ -14,7 +14,7 @@ view NewApplication(parcel: Int? = none) at "/apply" in Layout {
   var chosen = parcel
   var applicant = ""
   var lines: List<WorkLine> = []
-  live site = desk.register.parcels.get(ParcelId(@chosen else 0))
+  live site = if @chosen is some(id) { desk.register.parcels.get(ParcelId(id)) } else { none }
   live owner = @site.map(it => desk.register.owner_of(it).name) else ""
   live work = work_editor.work_of(@lines)
 
