@@ -10,6 +10,8 @@ pub type Seats = Int where 1 <= it <= 99, "Enter from 1 to 99 cases."
 // and place, and `seats` is how many cases it can hear.
 pub data Hearing { date: Date, venue: Text, seats: Seats, is_full_committee: Bool }
 
+pub fn Hearing.may_hear(self, level: Level) -> Bool { @is_full_committee or level != :full }
+
 // A hearing, with how many of its seats other cases hold.
 pub data Slot { hearing: Hearing, taken: Int }
 
@@ -60,7 +62,7 @@ pub fn Request.obstacle(self, slot: Slot, today: Date) -> Obstacle? {
 
   hearing = slot.hearing
   if hearing.date.day_number() < today.day_number() { return :past }
-  if @level == :full and not hearing.is_full_committee { return :wrong_body }
+  if not hearing.may_hear(@level) { return :wrong_body }
   can_mail_in_time = notices.gives_full_period(today, hearing.date, @rule.days)
   if not can_mail_in_time and not @owed(hearing).is_empty() { return :too_soon }
   if slot.taken >= hearing.seats { return :no_room }

@@ -193,3 +193,11 @@ test "canceling a hearing sends its cases to the next one, with fresh letters" {
   register.cancel_hearing(march(15))
   expect plan_on(register, 2) == (:fresh_notices, 25, [ann, bo])
 }
+
+test "a case for the full committee moves if its hearing becomes a regular session" {
+  var register = elm_street()
+  register.book(register.file(site, "Ann", [demolition], march(1)), march(25), march(1))
+  register.change_hearing(Hearing { ..hearing_on(25), is_full_committee: false })
+  expect plan_on(register, 2) == (:fresh_notices, none, [ann, bo, cy])
+  expect register.decide(first_case, :approved, "", march(25)) fails Refusal.not_heard
+}

@@ -112,6 +112,7 @@ pub fn Register.decide(edit self, id: CaseId, outcome: Outcome, note: Str, today
       and date <= today
       and @hearings.get(date) is some(hearing)
       and neighbors_have_notice(old self, case, hearing)
+      and (hearing.is_full_committee or (old self).level_of(case) != :full)
   }
 
   var case = @open_case(id)

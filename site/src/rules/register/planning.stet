@@ -48,7 +48,11 @@ pub spec fn neighbors_have_notice(register: Register, case: Case, hearing: Heari
   }
 }
 
-fn Register.booked_hearing(self, case: Case) -> Hearing? { @hearings.get(try case.hearing) }
+// A booking doesn't count if the case has since outgrown the session, or the session has changed.
+fn Register.booked_hearing(self, case: Case) -> Hearing? {
+  hearing = try @hearings.get(try case.hearing)
+  if hearing.may_hear(@level_of(case)) { hearing } else { none }
+}
 
 // The case needn't be in the register, so a form can ask about one that's still being typed.
 pub fn Register.plan(self, case: Case, today: Date) -> Plan {
