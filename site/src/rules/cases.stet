@@ -6,8 +6,9 @@ import ./review { Level, Work }
 
 pub type CaseId = distinct Int
 
-// The work as it was filed, or as it was amended.
-pub data Version { date: Date, work: List<Work> }
+// The work as it was filed, or as it was amended. `mailings_before` counts the case's mailings at
+// the time, which puts the events of a single day in order.
+pub data Version { date: Date, work: List<Work>, mailings_before: Int = 0 }
 
 pub table Outcome | label: Str {
   approved        | "Approved"

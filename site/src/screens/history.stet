@@ -3,31 +3,29 @@ import time { Date }
 import ../rules/cases { Case, CaseId }
 import ./wording
 
-// `round` is the number of the mailing, for an entry that's about one.
-data Entry { date: Date, title: Text, detail: Text, round: Int? = none }
+data Entry { date: Date, title: Text, detail: Text, mailings_before: Int, is_mailing: Bool = false }
 
 fn entries(case: Case) -> List<Entry> {
   var all = List<Entry>()
   for index, version in case.earlier + [case.current] {
     title = if index == 0 { "Filed" } else { "Amended" }
-    all.push(Entry {
-      date: version.date,
-      title,
-      detail: version.work.map(wording.work_in_full).join("; "),
-    })
+    detail = version.work.map(wording.work_in_full).join("; ")
+    all.push(Entry { date: version.date, title, detail, mailings_before: version.mailings_before })
   }
 
   for index, mailing in case.mailings {
     title = "Mailed {wording.letter_count(mailing.letters.size)}"
-    detail = "For the {locale.date(mailing.notice.hearing)} hearing: {wording.work_summary(mailing.notice.work)}"
-    all.push(Entry { date: mailing.sent, title, detail, round: index + 1 })
+    detail = "For the {locale.date(mailing.notice.hearing)} hearing"
+    all.push(Entry { date: mailing.sent, title, detail, mailings_before: index, is_mailing: true })
   }
 
   if case.decision is some(decision) {
-    all.push(Entry { date: decision.date, title: decision.outcome.label, detail: decision.note })
+    (title, detail) = (decision.outcome.label, decision.note)
+    all.push(Entry { date: decision.date, title, detail, mailings_before: case.mailings.size })
   }
 
-  all.sorted_by(entry => entry.date)
+  // The sort is stable, so a version stays ahead of the mailing that followed it.
+  all.sorted_by(entry => entry.mailings_before)
 }
 
 pub view History(id: CaseId, case: Case) {
@@ -37,8 +35,8 @@ pub view History(id: CaseId, case: Case) {
       for index, entry in entries(case) key index {
         <li>
           <div>
-            if entry.round is some(round) {
-              <a href="/cases/{Int(id)}/letters/{round}"><strong>{entry.title}</strong></a>
+            if entry.is_mailing {
+              <a href="/cases/{Int(id)}/letters/{entry.mailings_before + 1}"><strong>{entry.title}</strong></a>
             } else {
               <strong>{entry.title}</strong>
             }

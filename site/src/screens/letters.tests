@@ -30,3 +30,20 @@ test "a fresh letter says that it replaces the first, but only to those who had 
   tab.visit("/cases/5/letters/3")
   expect tab.is_visible("There's no such mailing")
 }
+
+test "a day's mailings and amendments are listed in the order that they happened" {
+  tab = open_tab("/cases/6")
+  tab.click("Mail 4 letters")
+  tab.click("Record and book")
+  tab.click("Amend")
+  tab.click("Add Repaint")
+  expect tab.has_text(
+    css(".next-step"),
+    "4 owners told of different work. The Mar 23 hearing stands.",
+  )
+  tab.click("Save amendment")
+  tab.click("Mail 4 letters")
+  tab.click("Record and book")
+  expect tab.texts(css(".history strong"))
+    == ["Filed", "Mailed 4 letters", "Amended", "Mailed 4 letters"]
+}

@@ -87,7 +87,7 @@ fn Register.letter_to(self, owner: OwnerId, in_range: [Parcel]) -> Letter {
 pub fn Register.amended(self, case: Case, work: [Work], today: Date) -> Case {
   var next = Case {
     ..case,
-    current: Version { date: today, work },
+    current: Version { date: today, work, mailings_before: case.mailings.size },
     earlier: case.earlier + [case.current],
   }
 
