@@ -1,5 +1,11 @@
 // In page tests, today is Monday, March 1, 2027.
+import json
 import test_tabs { css, open_tab }
+import time
+import ./rules/outlines
+import ./rules/parcels { Owner, Parcel }
+import ./rules/review { KindId, Listing, Work }
+import ./sample/sample
 
 with test_tabs
 
@@ -27,4 +33,42 @@ test "the map draws every parcel, and pins each open case on its own" {
 
   // Case 4 is at 14 Elm Street, which runs from 130, 215 to 220, 345.
   expect tab.attribute(css(".pin.stage-waiting"), "transform") == "translate(175 288)"
+}
+
+// A thousand lots of 60 by 120 feet, in 25 rows, with twenty cases that need a hearing.
+fn large_district() -> Text {
+  var register = sample.blank()
+  listing = Listing { significance: :contributing, features: [] }
+  chimney = Work { kind: KindId(9), name: "Remove a chimney", details: "" }
+  for lot in 0..1000 {
+    (left, top) = (lot % 40 * 60, lot / 40 * 120)
+    outline = outlines.rectangle(left, top, left + 60, top + 120)
+    owner = register.save_owner(none, Owner { name: "Owner {lot}", address: "Box {lot}" })
+    id = register.save_parcel(none, Parcel {
+      address: "{lot} Long Road",
+      description: "",
+      owner,
+      listing,
+      outline,
+    })
+
+    if lot % 50 == 45 { _ = register.file(id, "", [chimney], time.date(Clock.now())) }
+  }
+
+  json.encode(register)
+}
+
+test "a district of a thousand parcels works" {
+  set_time_limit(120s)
+  tab = open_tab("/")
+  tab.store(:unsent, "register", large_district())
+  expect tab.is_visible("20 open cases")
+  tab.click(css(".row-link", text: "45 Long Road"))
+
+  // That's two lots to each side, in its own row and the next each way.
+  expect tab.is_visible("15 parcels within 100 ft")
+  tab.click("Withdraw")
+  tab.click("Close the case")
+  tab.click("Cases")
+  expect tab.is_visible("19 open cases")
 }
