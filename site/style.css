@@ -17,10 +17,17 @@
   body { background: var(--paper) }
 }
 
-main.flow { max-width: 84rem }
+@media print {
+  .shell > header, .toasts { display: none }
+}
+
+.alert { max-width: none }
 h1 { font-size: 2rem }
 h2 { font-family: var(--font-heading); font-size: 1.25rem }
-.brand { font-family: var(--font-heading); font-size: 1.1rem }
+.brand { font-family: var(--font-heading); font-size: 1.1rem; line-height: 1.1 }
+
+/* Details of work are part of the record, so they're never cut short. */
+.list small { white-space: normal }
 
 /* Each level and stage has a tone, which its badge and its pin on the map both use. */
 .level-exempt, .stage-closed { --tone: var(--slate) }
@@ -67,6 +74,8 @@ h2 { font-family: var(--font-heading); font-size: 1.25rem }
   background: var(--card);
 }
 
+.overview { max-width: 50rem; margin-inline: auto }
+
 .map-key {
   display: flex;
   flex-wrap: wrap;
@@ -89,10 +98,12 @@ h2 { font-family: var(--font-heading); font-size: 1.25rem }
   .spread { grid-template-columns: minmax(0, 5fr) minmax(0, 7fr) }
 }
 
+:is(.findings, .alert) + .spread { margin-top: 1.75rem }
 .sections { display: grid; grid-template-columns: minmax(0, 1fr); gap: 2rem }
 .chips { display: flex; flex-wrap: wrap; gap: 0.375rem }
 .field-row { display: flex; align-items: end; gap: 0.5rem }
 .field-row > label { flex: 1; min-width: 0 }
+.field-row [role=combobox] { margin-bottom: -0.375rem }
 
 /* Cases */
 .next-step {
@@ -110,8 +121,8 @@ h2 { font-family: var(--font-heading); font-size: 1.25rem }
 .next-step h2 { color: var(--tone) }
 
 .findings {
-  display: grid;
-  grid-template-columns: repeat(auto-fit, minmax(11rem, 1fr));
+  display: flex;
+  flex-wrap: wrap;
   gap: 1px;
   overflow: hidden;
   border: 1px solid var(--border);
@@ -119,7 +130,7 @@ h2 { font-family: var(--font-heading); font-size: 1.25rem }
   background: var(--border);
 }
 
-.findings > div { padding: 0.875rem 1.25rem; background: var(--card) }
+.findings > div { flex: 1 1 12.5rem; padding: 0.875rem 1.25rem; background: var(--card) }
 .findings dt { display: flex; align-items: center; gap: 0.4rem }
 .findings :is(dt, dd) { margin: 0; color: var(--muted-foreground); font-size: 0.875rem }
 .findings dt + dd { color: var(--tone, var(--foreground)); font: 700 1.5rem/1.5 var(--font-heading) }

@@ -72,3 +72,23 @@ test "a district of a thousand parcels works" {
   tab.click("Cases")
   expect tab.is_visible("19 open cases")
 }
+
+test "each screen fits a phone" {
+  tab = open_tab(
+    each(
+      "/",
+      "/apply",
+      "/cases/5",
+      "/cases/4/amend",
+      "/cases/4/letters/1",
+      "/hearings",
+      "/parcels",
+      "/parcels/new",
+      "/owners",
+      "/rules",
+      "/setup",
+    )
+  )
+  tab.resize(390, 800)
+  expect not tab.overflows_horizontally(css("html"))
+}

@@ -8,11 +8,7 @@ import ./plat { Building, Lot, Plat }
 pub view DistrictMap(register: Register, hint: Str, children: view(), on.pick: ParcelId) {
   <figure class="map">
     <Zoomable label="District map">
-      <Plat
-        frame={plat.whole_district(register, 20, 58)}
-        streets={register.district.streets}
-        aria-label="Every parcel"
-      >
+      <Plat frame={plat.whole_district(register, 20, 66)} streets={register.district.streets}>
         for id, parcel in register.parcels {
           <Lot parcel={parcel} class="pickable" on.click={on.pick(id)}/>
         }

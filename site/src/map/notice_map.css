@@ -1,9 +1,9 @@
 .reach, .site-edge, .measured, .tape { fill: none; pointer-events: none }
 
 .reach {
-  stroke: var(--brick);
+  stroke: var(--foreground);
   stroke-linejoin: round;
-  opacity: 0.17;
+  opacity: 0.11;
   transition: stroke-width 0.4s;
 }
 
@@ -22,4 +22,4 @@
 }
 
 .swatch { width: 0.9rem; height: 0.9rem; border-radius: 2px; background: var(--tint) }
-.in-reach { --tint: color-mix(in srgb, var(--brick) 22%, transparent); border-radius: 50% }
+.in-reach { --tint: color-mix(in srgb, var(--foreground) 16%, transparent); border-radius: 50% }

@@ -18,8 +18,8 @@ pub view NoticeMap(
 
   <figure class="map">
     <Zoomable label="Notice map">
-      <Plat frame={@frame} streets={register.district.streets} aria-label="Around {site.address}">
-        for id, parcel in register.parcels {
+      <Plat frame={@frame} streets={register.district.streets}>
+        for _, parcel in register.parcels {
           <Lot parcel={parcel} tint={tint_of(parcel, site, neighbors)}/>
         }
         // A stroke with round corners covers just the ground within half its width of the outline.

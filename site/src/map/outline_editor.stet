@@ -61,6 +61,7 @@ fn next_corner(corners: [Point]) -> Point {
 }
 
 view Sketch(register: Register, parcel: ParcelId?, edit corners: List<Point>, is_drawing: Bool) {
+  var zoom = zoomable.Zoom.new()
   var held: Int? = none
   live frame = frame_for(register, @corners)
   live others = register.parcels.keys().filter(id => parcel != id).map(id => register.parcels[id])
@@ -74,12 +75,11 @@ view Sketch(register: Register, parcel: ParcelId?, edit corners: List<Point>, is
     if not @corners.has(point) { @corners.push(point) }
   }
 
-  <Zoomable label="Outline map">
+  <Zoomable label="Outline map" zoom={edit @zoom}>
     <Plat
       id="sketch"
       frame={@frame}
       streets={register.district.streets}
-      aria-label="The parcel's outline"
       on.click={if is_drawing { add_corner(point_under(event)) }}
       on.pointermove={
         if @held is some(index) and index < @corners.size { @corners[index] = point_under(event) }
@@ -93,7 +93,7 @@ view Sketch(register: Register, parcel: ParcelId?, edit corners: List<Point>, is
         <g
           class="handle"
           role="presentation"
-          transform="translate({corner.x} {corner.y}) scale({F64(@frame.width) / 700.0})"
+          transform="translate({corner.x} {corner.y}) scale({F64(@frame.width) / 700.0 / @zoom.scale})"
           on.pointerdown={
             event.stop_propagation()
             if event.button == 0 { @held = index }

@@ -18,9 +18,16 @@ pub fn whole_district(register: Register, margin: Int, shape: Int) -> Frame {
   drawing.frame_around(all_points(register), margin, shape)
 }
 
-// The streets and the scale bar, with whatever else the map shows in between.
+// The streets and the scale bar, with whatever else the map shows in between. Everything on a
+// map is also in a list or a field beside it, which is what keyboards and screen readers use.
 pub view Plat(frame: Frame, streets: [Street], children: view(), ...svg) {
-  <svg class="plat" viewBox="{frame.left} {frame.top} {frame.width} {frame.height}" role="img" ...>
+  <svg
+    class="plat"
+    viewBox="{frame.left} {frame.top} {frame.width} {frame.height}"
+    role="presentation"
+    aria-hidden="true"
+    ...
+  >
     for index, street in streets key index {
       line = street.line
       <line class="street" x1={line.from.x} y1={line.from.y} x2={line.to.x} y2={line.to.y}/>
@@ -53,7 +60,7 @@ view ScaleBar(frame: Frame) {
 
 pub view Lot(parcel: Parcel, tint: Tint = :plain, ...g) {
   spot = drawing.label_spot(parcel.outline)
-  <g class="lot tint-{tint.name}" ...>
+  <g class="lot tint-{tint.name}" role="presentation" ...>
     <title>{parcel.address}</title>
     <polygon points={drawing.svg_points(parcel.outline)}/>
     <g transform="translate({spot.x} {spot.y})">

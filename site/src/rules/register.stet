@@ -31,6 +31,7 @@ pub type Register {
   claim every _, parcel in @parcels { @owners.has(parcel.owner) }
   claim every _, case in @cases { @parcels.has(case.parcel) }
   // No agenda has more cases than seats, and no case waits for a hearing that's been canceled.
+  // allow(slow-guard): A committee holds a few dozen hearings a year.
   claim every date, hearing in @hearings {
     hearing.date == date and seats_taken(@cases, date) <= hearing.seats
   }

@@ -46,7 +46,7 @@ view Amendment(id: CaseId, case: Case) {
   </header>
   <div class="spread">
     <form class="stack" on.submit={save(id, @work)}>
-      <WorkEditor lines={edit @lines} listing={site.listing}/>
+      <WorkEditor lines={edit @lines} listing={copy site.listing}/>
       <footer>
         <button class="primary" disabled={not @is_changed or @lines.is_empty()}>
           "Save amendment"

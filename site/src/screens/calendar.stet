@@ -121,7 +121,10 @@ view HearingDialog(saved: Hearing?, on.close) {
   <dialog.Dialog aria-label="Hearing's details" on.close={on.close()}>
     <form on.submit={if save(entered() else return, saved is none) { on.close() }}>
       <h2>"Hearing's details"</h2>
-      <label>"Date" <input type="date" disabled={saved is not none} value={edit @date}/></label>
+      <label>
+        "Date"
+        <input type="date" min="{desk.today}" disabled={saved is not none} value={edit @date}/>
+      </label>
       <label>"Time and place" <input placeholder="7:00 pm, Town Hall" value={edit @venue}/></label>
       <label>"Cases it can hear" <input inputmode="numeric" required value={edit @seats}/></label>
       <label>

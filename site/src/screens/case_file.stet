@@ -80,6 +80,8 @@ view NextStep(id: CaseId, case: Case, plan: Plan) {
       />
     } else if plan.stage == :waiting {
       <a class="button" href="/cases/{Int(id)}/letters/{case.mailings.size}">"Print the letters"</a>
+    } else if case.is_open() {
+      <a class="button primary" href="/hearings">"Go to the calendar"</a>
     }
   </div>
 }

@@ -36,7 +36,9 @@ pub view History(id: CaseId, case: Case) {
         <li>
           <div>
             if entry.is_mailing {
-              <a href="/cases/{Int(id)}/letters/{entry.mailings_before + 1}"><strong>{entry.title}</strong></a>
+              <a href="/cases/{Int(id)}/letters/{entry.mailings_before + 1}">
+                <strong>{entry.title}</strong>
+              </a>
             } else {
               <strong>{entry.title}</strong>
             }

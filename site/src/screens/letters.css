@@ -6,6 +6,7 @@
 }
 
 .letter > * { margin: 0 }
+.letter p { max-width: none }
 .letterhead { padding-bottom: 1rem; border-bottom: 3px double; text-align: center }
 .letterhead p { letter-spacing: 0.12em; text-transform: uppercase; font-size: 0.85rem }
 .letterhead h2 { margin: 0; font-size: 1.6rem }

@@ -47,3 +47,11 @@ test "a day's mailings and amendments are listed in the order that they happened
   expect tab.texts(css(".history strong"))
     == ["Filed", "Mailed 4 letters", "Amended", "Mailed 4 letters"]
 }
+
+test "a printout has the letters, and none of the page round them" {
+  tab = open_tab("/cases/4/letters/1")
+  expect tab.is_visible("Print") and tab.is_visible("Setup")
+  tab.set_printing(true)
+  expect not tab.is_visible("Print") and not tab.is_visible("Setup")
+  expect tab.is_visible("Beatrice Lund")
+}

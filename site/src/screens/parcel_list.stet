@@ -48,11 +48,13 @@ view ParcelList() at "/parcels" in Layout {
     <h1>"Parcels"</h1>
     <a class="button primary" href="/parcels/new">"Add parcel"</a>
   </header>
-  <DistrictMap
-    register={desk.register}
-    hint="Click a parcel to edit it"
-    on.pick={router.push("/parcels/{Int(value)}")}
-  />
+  <div class="overview">
+    <DistrictMap
+      register={desk.register}
+      hint="Click a parcel to edit it"
+      on.pick={router.push("/parcels/{Int(value)}")}
+    />
+  </div>
   <DataTable table={@table} label="Parcels" empty="There are no parcels yet.">
     view cell(row, field) {
       match field {

@@ -45,7 +45,7 @@ view Setup() at "/setup" in Layout {
   <header><h1>"Setup"</h1></header>
   <div class="spread">
     <div class="sections">
-      <form on.submit={rename(form)}>
+      <form key={desk.register.district.name} on.submit={rename(form)}>
         <h2>"District"</h2>
         <div class="field-row">
           <label>"Name on letters" <input name="name" value={desk.register.district.name}/></label>
