@@ -92,3 +92,8 @@ test "each screen fits a phone" {
   tab.resize(390, 800)
   expect not tab.overflows_horizontally(css("html"))
 }
+
+test "clicking about at random breaks nothing" {
+  set_time_limit(120s)
+  open_tab(each("/apply", "/cases/5", "/parcels/new")).run_random_steps(40)
+}

@@ -201,3 +201,58 @@ test "a case for the full committee moves if its hearing becomes a regular sessi
   expect plan_on(register, 2) == (:fresh_notices, none, [ann, bo, cy])
   expect register.decide(first_case, :approved, "", march(25)) fails Refusal.not_heard
 }
+
+type Pick = Int where 0 <= it <= 2
+
+type Step =
+  | wait(Pick)
+  | amend(Pick, Pick)
+  | sell(Pick, Pick)
+  | book(Pick)
+  | book_best
+  | call_off(Pick)
+
+fn take_step(edit register: Register, step: Step, today: Date) {
+  (all_work, days) = ([paint, porch, demolition], [5, 15, 25])
+  match step {
+    :wait(_) => {}
+    :amend(a, b) => register.amend(first_case, [all_work[a], all_work[b]], today)
+    :sell(which, buyer) => {
+      _ = register.save_parcel(
+        ParcelId(5 + which),
+        lot([ann, bo, cy][buyer], [50, 100, 200][which]),
+      )
+    }
+    :book(which) => register.book(first_case, march(days[which]), today)
+    :book_best =>
+      register.book(first_case, march(plan_on(register, today.day).1 else return), today)
+    :call_off(which) => register.cancel_hearing(march(days[which]))
+  }
+}
+
+// This goes by the letters alone, and shares no code with the rules.
+fn could_a_neighbor_complain(register: Register, case: Case) -> Bool {
+  (feet, days) = if case.current.work.has(demolition) { (200, 15) } else { (100, 10) }
+  in_range = register.parcels.values().filter(parcel => parcel.outline[0].x - 50 <= feet)
+  fair = case.mailings.filter(
+    it => case.hearing == it.notice.hearing
+      and it.sent.day + days < it.notice.hearing.day
+      and case.current.work.all(work => it.notice.work.has(work))
+  )
+  told = fair.flat_map(it => it.letters.map(letter => letter.owner))
+  in_range.any(parcel => not told.has(parcel.owner))
+}
+
+test "whatever the clerk does, a case that's shown as in order has fair notice" (
+  steps: List<Step>,
+) {
+  var register = with_booked_porch(), day = 1
+  for step in steps {
+    if step is :wait(days) { day = min(day + 2 * days + 1, 31) }
+    before = copy register
+    take_step(edit register, step, march(day)) catch _ { expect register == before }
+    if plan_on(register, day).0 is :waiting | :to_decide {
+      expect not could_a_neighbor_complain(register, register.cases[first_case])
+    }
+  }
+}

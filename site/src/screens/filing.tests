@@ -43,3 +43,14 @@ test "typing over the property takes back the choice" {
   tab.type("Property", "19 Elm")
   expect tab.is_disabled("File application")
 }
+
+test "a double click files one application" {
+  tab = open_tab("/apply")
+  tab.click(css(".house-number", text: "18"))
+  tab.type("Applicant, if not the owner", "Able Roofing")
+  tab.click("Add Repaint")
+  tab.double_click("File application")
+  expect tab.is_visible("HD-2027-008 · Filed Mar 1, 2027 by Able Roofing")
+  tab.click("Cases")
+  expect tab.is_visible("6 open cases")
+}
