@@ -67,6 +67,16 @@ pub fn Register.plan(self, case: Case, today: Date) -> Plan {
       and today.day_number() + rule.days + 1 <= hearing.date.day_number()
   }
 
+  // An applicant isn't kept waiting: no earlier hearing is passed over, except to keep a booking.
+  claim if case.is_open() and @request(case) is some(needed) {
+    every other in @hearings.values() {
+      if hearings.can_take(@slot(case, other), needed, today) {
+        result.hearing is some(chosen)
+          and (case.hearing == chosen.date or chosen.date.day_number() <= other.date.day_number())
+      }
+    }
+  }
+
   if case.decision is some(decision) { return Plan { level: decision.level, stage: :closed } }
   level = @level_of(case)
   request = @request(case) else return Plan { level, stage: :to_sign }
