@@ -170,10 +170,6 @@ proof fn the_foot_is_close(east: Int, south: Int, run: Int, rise: Int, feet: Int
   claim if across * across <= feet * feet * whole {
     is_in_circle(whole * east - along * run, whole * south - along * rise, feet * whole)
   }
-
-  (x, y) = (whole * east - along * run, whole * south - along * rise)
-  prove x * x + y * y == whole * (across * across)
-  scaling_keeps_order(across * across, feet * feet * whole, whole)
 }
 
 proof fn a_close_point_is_found(edge: Edge, point: Point, feet: Feet, share: Int, whole: Int) {
@@ -205,10 +201,6 @@ proof fn behind_an_end(
   require whole > 0 and share >= 0 and east * run + south * rise <= 0
   require is_in_circle(whole * east - share * run, whole * south - share * rise, feet * whole)
   claim is_in_circle(east, south, feet)
-
-  prove whole * share * (east * run + south * rise) <= 0
-  prove (share * run) * (share * run) + (share * rise) * (share * rise) >= 0
-  prove whole * whole * (east * east + south * south) <= whole * whole * (feet * feet)
 }
 
 // No spot on a line is nearer than the foot of the perpendicular.
@@ -229,6 +221,8 @@ proof fn beside_the_edge(
   (x, y) = (whole * east - share * run, whole * south - share * rise)
   (across, along) = (east * rise - south * run, x * run + y * rise)
   length_squared = run * run + rise * rise
+
+  // By Pythagoras, the gap splits into a part across the line and a part along it.
   prove (x * x + y * y) * length_squared == whole * whole * (across * across) + along * along
   scaling_keeps_order(x * x + y * y, (feet * whole) * (feet * whole), length_squared)
   squares_cancel(across * across, feet * feet * length_squared, whole, along)
