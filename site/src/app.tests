@@ -26,6 +26,11 @@ test "the cases that need the clerk come first" {
   ]
 }
 
+test "a case's hearing is listed only while its notices stand" {
+  dates = open_tab("/").texts(css("tbody td")).filter(cell => cell.ends_with(", 2027"))
+  expect dates == ["Feb 23, 2027", "Mar 9, 2027", "Jan 26, 2027"]
+}
+
 test "the map draws every parcel, and pins each open case on its own" {
   tab = open_tab("/")
   expect tab.count(css(".lot")) == 37

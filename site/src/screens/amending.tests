@@ -50,3 +50,11 @@ test "dropping the work that needed a hearing frees the case, but it can't all b
 test "a closed case can't be amended" {
   expect open_tab("/cases/1/amend").is_visible("There's no such open case")
 }
+
+test "an owner's distance is that of their nearest parcel" {
+  tab = open_tab("/cases/7/amend")
+  tab.click("Add Demolish a building")
+  expect shown_verdict(tab)[0] == "Notices to mail"
+  rows = tab.texts(css(".notice-list td")).chunks(4).map(cells => cells[..3].join(" | "))
+  expect rows.has("Harlow Rentals LLC | 43 Mill Street, 16 Elm Street, 12 Elm Street | 50 ft")
+}

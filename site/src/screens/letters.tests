@@ -11,6 +11,7 @@ test "an owner of three parcels gets one letter, which names them all" {
   expect tab.texts(css("address strong")).count(name => name == "Harlow Rentals LLC") == 1
   letter = tab.texts(css(".letter"))[3]
   expect letter.contains("HD-2027-004, for 14 Elm Street, on Tuesday, March 9, 2027, at 7:00 pm")
+  expect letter.contains("February 17, 2027") and letter.contains("within 100 feet")
   expect letter.contains("Replace a porch (New deck and rails, in cedar)")
   expect letter.contains("owner of 12 Elm Street, 16 Elm Street, and 43 Mill Street.")
 
