@@ -73,7 +73,7 @@ The rules are in site/src/rules, and `stet prove` shows these for every input.
 
 ## Parts
 
-It uses Stet's look, data_table, zoomable, undo, icons, dialog, toasts, tabs and combobox. It leaves
-out diff_view, since what matters in an amendment is its effect on notice and not its changed words;
-panes, since the columns have to stack on a phone; MultiSelect, since nine checkboxes all fit in
-view; and uploads, since a backup is read at once and sent nowhere.
+It uses Stet's look, data_table, zoomable, undo, uploads, icons, dialog, toasts, tabs and combobox.
+It leaves out diff_view, since what matters in an amendment is its effect on notice and not its
+changed words; panes, since the columns have to stack on a phone; and MultiSelect, since nine
+checkboxes all fit in view.

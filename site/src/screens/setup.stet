@@ -2,6 +2,7 @@
 import browser
 import icons { Icon }
 import json
+import uploads
 import widgets/dialog
 import widgets/toasts
 import ../app { Layout }
@@ -69,36 +70,30 @@ view Setup() at "/setup" in Layout {
   </div>
 }
 
-view Backups() {
-  // A new key replaces the field, so that the same file can be chosen again.
-  var files_read = 0
+fn back_up() {
+  Files.download(File([json.encode(desk.register)], "register-{desk.today}.json"))
+}
 
-  action restore(file: File) {
-    skip if running
+action restore(file: File) {
+  skip if running
 
-    text = await Files.read_text(file)
-    @files_read += 1
-    match json.try_decode<Register>(text else "") {
-      some(restored) => replace_with(restored, "Restore this backup?")
-      none => toasts.show("That file isn't a sound backup. Nothing has changed.", kind: :error)
-    }
+  text = await Files.read_text(file)
+  match json.try_decode<Register>(text else "") {
+    some(restored) => replace_with(restored, "Restore this backup?")
+    none => toasts.show("That file isn't a sound backup. Nothing has changed.", kind: :error)
   }
+}
 
+view Backups() {
   <section class="stack">
     <h2>"Backups"</h2>
     <p class="muted">"The register is kept only in this browser, so download a backup often."</p>
     <div class="row">
-      <button
-        class="primary"
-        on.click={Files.download(File([json.encode(desk.register)], "register-{desk.today}.json"))}
-      >
-        "Download a backup"
-      </button>
+      <button class="primary" on.click={back_up()}>"Download a backup"</button>
+      <uploads.FileButton accept=".json" on.files={for file in value { restore(file) }}>
+        "Restore a backup"
+      </uploads.FileButton>
     </div>
-    <label>
-      "Restore a backup"
-      <input type="file" key={@files_read} on.change={for file in event.files { restore(file) }}/>
-    </label>
   </section>
 }
 
