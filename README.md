@@ -67,6 +67,8 @@ The rules are in site/src/rules, and `stet prove` shows these for every input.
 
 - That a parcel wholly inside another is recognized, and that an outline that crosses itself, or a
   second record with an owner's name and address, is refused.
+- The helpers that the claims share with the code, such as the order of the levels, finding an
+  owner's latest letter, and counting the seats that other cases hold.
 - That a valid booking or decision is accepted, and the names and addresses on letters.
 - All that the page shows and does: the maps, the distances and reasons in the notice list, the
   letters' wording, today's date, saving, backups and Undo. One test uses a thousand parcels.
