@@ -80,7 +80,18 @@ pub fn Register.site_of(self, case: Case) -> read Parcel { @parcels[case.parcel]
 
 pub fn Register.owner_of(self, parcel: Parcel) -> read Owner { @owners[parcel.owner] }
 
+// Whether `level` is the strictest review that any of the case's work requires on its own parcel.
+spec fn is_strictest_review(register: Register, case: Case, level: Level) -> Bool {
+  site = register.parcels.get(case.parcel) else return false
+  (all_work, kinds) = (case.current.work, register.kinds)
+  (every work in all_work { level.is_at_least(review.level_of(work, site.listing, kinds)) })
+    and (level == :exempt
+      or any work in all_work { level == review.level_of(work, site.listing, kinds) })
+}
+
 // The review that a case's work needs, by the table and the parcel as they are now.
 pub fn Register.level_of(self, case: Case) -> Level {
+  claim is_strictest_review(self, case, result)
+
   review.required_level(case.current.work, @site_of(case).listing, @kinds)
 }

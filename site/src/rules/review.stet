@@ -51,9 +51,23 @@ pub data Work { kind: KindId, name: Text, details: Text }
 
 pub type ReviewTable = Map<KindId, WorkKind>
 
-pub fn Level.is_at_least(self, other: Level) -> Bool { Int(self) >= Int(other) }
+pub fn Level.is_at_least(self, other: Level) -> Bool {
+  // The order is spelled out, so that moving a row of the table can't change what's strictest.
+  claim result == match other {
+    :exempt => true
+    :staff => self != :exempt
+    :hearing => self is :hearing | :full
+    :full => self == :full
+  }
 
-pub fn Level.needs_hearing(self) -> Bool { self is :hearing | :full }
+  Int(self) >= Int(other)
+}
+
+pub fn Level.needs_hearing(self) -> Bool {
+  claim result == @is_at_least(:hearing)
+
+  self is :hearing | :full
+}
 
 fn stricter(a: Level, b: Level) -> Level {
   if a.is_at_least(b) { a } else { b }
@@ -78,6 +92,8 @@ pub fn level_of(work: Work, listing: Listing, kinds: ReviewTable) -> Level {
       } else {
         result == row.usual_level(listing.significance)
       }
+  } else {
+    result == :full
   }
 
   kind = kinds.get(work.kind) else return :full

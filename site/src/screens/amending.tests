@@ -47,6 +47,15 @@ test "dropping the work that needed a hearing frees the case, but it can't all b
   expect tab.is_disabled("Save amendment")
 }
 
+test "work for the staff still needs their signature beside work that needs no review" {
+  tab = open_tab("/cases/7/amend")
+  tab.click("Add Repaint")
+  tab.click("Save amendment")
+  expect tab.texts(css(".work .level")) == ["Staff review", "No review"]
+  expect tab.texts(css(".findings dd"))[0] == "Staff review"
+  expect shown_verdict(tab) == ["Ready to sign", "A staff signature is all that this work needs."]
+}
+
 test "a closed case can't be amended" {
   expect open_tab("/cases/1/amend").is_visible("There's no such open case")
 }

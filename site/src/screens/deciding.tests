@@ -28,6 +28,19 @@ test "a decision isn't offered until the day of the hearing" {
   expect tab.is_visible("Record decision")
 }
 
+test "a full committee's case is recorded as the full committee's" {
+  earlier = open_tab("/cases/5")
+  earlier.click("Book Apr 20")
+  earlier.click("Record and book")
+  earlier.close()
+  wait(24h * 50)
+  tab = open_tab("/cases/5")
+  tab.click("Record decision")
+  tab.click("Close the case")
+  expect tab.texts(css(".next-step h2, .next-step p"))
+    == ["Approved", "Full committee, closed on Apr 20, 2027."]
+}
+
 test "withdrawing a case frees its seat" {
   tab = open_tab("/cases/4")
   tab.click("Withdraw")

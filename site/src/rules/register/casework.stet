@@ -115,6 +115,15 @@ pub fn Register.decide(edit self, id: CaseId, outcome: Outcome, note: Str, today
       and (hearing.is_full_committee or (old self).level_of(case) != :full)
   }
 
+  // The record says what was decided and when, and at the review that the work required.
+  claim if succeeds {
+    (old @cases).get(id) is some(was)
+      and @cases.get(id)?.decision is some(made)
+      and (made.date, made.outcome) == (today, outcome)
+      and made.note == note
+      and is_strictest_review(old self, was, made.level)
+  }
+
   var case = @open_case(id)
   plan = @plan(case, today)
   if outcome != :withdrawn and not plan.can_be_decided() { fail Refusal.not_heard }

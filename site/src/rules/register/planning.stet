@@ -56,6 +56,13 @@ fn Register.booked_hearing(self, case: Case) -> Hearing? {
 
 // The case needn't be in the register, so a form can ask about one that's still being typed.
 pub fn Register.plan(self, case: Case, today: Date) -> Plan {
+  // An open case shows the strictest review of its work, and a closed one that of its decision.
+  claim if case.decision is some(decision) {
+    result.level == decision.level
+  } else {
+    is_strictest_review(self, case, result.level)
+  }
+
   // The clerk is told that no letters are needed only if every neighbor has notice.
   claim if result.hearing is some(hearing) and result.owed.is_empty() {
     neighbors_have_notice(self, case, hearing)
