@@ -1,0 +1,46 @@
+// Page tests begin at 09:00 UTC on March 1, 2027.
+import test_tabs { BrowserTab, css, open_blank_tab, open_tab, wait }
+
+with test_tabs
+
+// Opens a case later on. Any change saves the sample, which fixes its dates.
+fn open_after(delay: Duration, zone: Str, address: Str) -> BrowserTab {
+  earlier = open_tab("/cases/7")
+  earlier.click("Record decision")
+  earlier.click("Close the case")
+  earlier.close()
+  wait(delay)
+  tab = open_blank_tab()
+  tab.set_time_zone(zone)
+  tab.visit(address)
+  tab
+}
+
+// March 8 is the last day to mail for March 23, and in Tokyo it ends at 15:00 UTC.
+test "east of Greenwich, a hearing stops being offered at the clerk's own midnight" {
+  tab = open_after(24h * 7 + 5h + 59m, "Asia/Tokyo", "/cases/6")
+  expect tab.is_visible("Mail 4 letters today to make the Mar 23 hearing.")
+  wait(2m)
+  expect tab.is_visible("Mail 4 letters today to make the Apr 6 hearing.")
+  tab.click("Mail 4 letters")
+  tab.click("Record and book")
+  expect tab.texts(css(".history time")) == ["Feb 23, 2027", "Mar 9, 2027"]
+}
+
+// The hearing is on March 9, which in Los Angeles begins at 08:00 UTC.
+test "west of Greenwich, a decision isn't offered on the evening before its hearing" {
+  tab = open_after(24h * 7 + 22h + 59m, "America/Los_Angeles", "/cases/4")
+  expect tab.is_visible("Every owner in range has notice of the Mar 9 hearing.")
+  expect not tab.is_visible("Record decision")
+  wait(2m)
+  expect tab.is_visible("Record decision")
+}
+
+test "a booking just after midnight goes by the clock, before the screen has caught up" {
+  tab = open_after(24h * 7 + 5h + 59m + 40s, "Asia/Tokyo", "/cases/6")
+  wait(30s)
+  tab.click("Book Mar 23")
+  tab.click("Record and book")
+  expect tab.is_visible("That hearing can't take this case any more.")
+  expect tab.is_visible("Mail 4 letters today to make the Apr 6 hearing.")
+}
