@@ -35,3 +35,12 @@ pub fn Case.filed(self) -> Date { @earlier.first()?.date else @current.date }
 
 // The number that the case goes by in letters, such as HD-2027-004.
 pub fn Case.number(self, id: CaseId) -> Text { "HD-{@filed().year}-{Int(id).zero_pad(3)}" }
+
+// The filing is as it was, and versions and mailings have only been added to.
+pub spec fn keeps_past(was: Case, now: Case) -> Bool {
+  now.parcel == was.parcel
+    and now.applicant == was.applicant
+    and now.filed() == was.filed()
+    and (was.earlier + [was.current]).is_prefix_of(now.earlier + [now.current])
+    and was.mailings.is_prefix_of(now.mailings)
+}

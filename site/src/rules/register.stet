@@ -43,6 +43,10 @@ pub type Register {
   claim every id, _ in @parcels { Int(id) <= @last_id }
   claim every id, _ in @kinds { Int(id) <= @last_id }
   claim every id, _ in @cases { Int(id) <= @cases.size }
+  // No change loses a case or rewrites its past, including a kind of change that's added later.
+  claim every method {
+    every id, was in old @cases { @cases.get(id) is some(now) and cases.keeps_past(was, now) }
+  }
 
 pub Register is Json
 
@@ -84,7 +88,9 @@ pub fn Register.owner_of(self, parcel: Parcel) -> read Owner { @owners[parcel.ow
 spec fn is_strictest_review(register: Register, case: Case, level: Level) -> Bool {
   site = register.parcels.get(case.parcel) else return false
   (all_work, kinds) = (case.current.work, register.kinds)
-  (every work in all_work { level.is_at_least(review.level_of(work, site.listing, kinds)) })
+  (every work in all_work {
+    level.is_at_least(review.level_of(work, site.listing, kinds))
+  })
     and (level == :exempt
       or any work in all_work { level == review.level_of(work, site.listing, kinds) })
 }

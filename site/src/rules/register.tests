@@ -164,6 +164,17 @@ test "stricter work widens the notice, and taking it out again restores the old 
   expect register.amend(first_case, [porch], march(3)) fails Refusal.unchanged
 }
 
+test "a case that's amended twice keeps its filing, and its number from the year before" {
+  var register = elm_street()
+  filed = Date { year: 2026, month: 12, day: 30 }
+  id = register.file(site, "Ann", [paint], filed)
+  register.amend(id, [porch], march(1))
+  register.amend(id, [demolition], march(2))
+  case = register.cases[id]
+  expect case.earlier.map(it => (it.date, it.work[0])) == [(filed, paint), (march(1), porch)]
+  expect case.filed() == filed and case.number(id) == "HD-2026-001"
+}
+
 test "a case gives up its seat when it's amended down to the staff, or withdrawn" {
   var amended = with_booked_porch(), withdrawn = with_booked_porch()
   amended.amend(first_case, [paint], march(2))

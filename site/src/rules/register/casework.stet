@@ -1,6 +1,15 @@
 // The steps of a case, from filing to decision.
 part of register
 
+spec fn changes_only(id: CaseId, was: Register, now: Register) -> Bool {
+  (every other: CaseId { other == id or now.cases.get(other) == was.cases.get(other) })
+    and identical(now.notice_rules, was.notice_rules)
+    and identical(now.kinds, was.kinds)
+    and identical(now.owners, was.owners)
+    and identical(now.parcels, was.parcels)
+    and identical(now.hearings, was.hearings)
+}
+
 pub fn Register.file(
   edit self,
   parcel: ParcelId,
@@ -9,6 +18,17 @@ pub fn Register.file(
   today: Date,
 ) -> CaseId {
   claim every id, case in old @cases { @cases.get(id) == case }
+  claim succeeds == (@parcels.has(parcel) and not work.is_empty())
+  claim if fails { identical(self, old self) } else { changes_only(result, old self, self) }
+  claim if succeeds {
+    @cases.get(result) is some(case)
+      and (case.parcel, case.filed()) == (parcel, today)
+      and case.applicant == applicant
+      and case.current.work == work
+      and case.mailings.is_empty()
+      and case.hearing is none
+      and case.decision is none
+  }
 
   if not @parcels.has(parcel) { fail Refusal.missing }
   if work.is_empty() { fail Refusal.no_work }
@@ -85,6 +105,11 @@ fn Register.letter_to(self, owner: OwnerId, in_range: [Parcel]) -> Letter {
 
 // The case as it would be with this work. It gives up its seat if it no longer needs one.
 pub fn Register.amended(self, case: Case, work: [Work], today: Date) -> Case {
+  claim cases.keeps_past(case, result) and result.earlier.size == case.earlier.size + 1
+  claim result.current.work == work and result.current.date == today
+  claim result.mailings == case.mailings and result.decision == case.decision
+  claim result.hearing == if @level_of(result).needs_hearing() { case.hearing } else { none }
+
   var next = Case {
     ..case,
     current: Version { date: today, work, mailings_before: case.mailings.size },
@@ -96,6 +121,16 @@ pub fn Register.amended(self, case: Case, work: [Work], today: Date) -> Case {
 }
 
 pub fn Register.amend(edit self, id: CaseId, work: [Work], today: Date) {
+  spec was = (old @cases).get(id)
+  claim succeeds
+    == (was is some(case) and case.decision is none and work.size > 0 and work != case.current.work)
+  claim if fails { identical(self, old self) } else { changes_only(id, old self, self) }
+
+  // What's saved is what the form previewed.
+  claim if succeeds and was is some(case) {
+    @cases.get(id) == (old self).amended(case, work, today)
+  }
+
   case = @open_case(id)
   if work.is_empty() { fail Refusal.no_work }
   if work == case.current.work { fail Refusal.unchanged }
@@ -135,6 +170,11 @@ pub fn Register.decide(edit self, id: CaseId, outcome: Outcome, note: Str, today
 }
 
 pub fn Register.reopen(edit self, id: CaseId) {
+  claim changes_only(id, old self, self)
+  claim if (old @cases).get(id) is some(was) {
+    succeeds and @cases.get(id) == Case { ..was, decision: none }
+  }
+
   edit case = @cases.get(id) else fail Refusal.missing
   case.decision = none
 }
