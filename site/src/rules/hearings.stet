@@ -37,6 +37,13 @@ pub fn Request.notice_for(self, hearing: Hearing) -> Notice {
 
 // The owners who need a letter before the case can go to this hearing.
 pub fn Request.owed(self, hearing: Hearing) -> List<OwnerId> {
+  claim every owner: OwnerId {
+    result.has(owner)
+      == (@owners.has(owner) and not has_notice(owner, @mailings, @notice_for(hearing), @rule.days))
+  }
+
+  claim if @owners.all_distinct(owner => owner) { result.all_distinct(owner => owner) }
+
   due = @notice_for(hearing)
   @owners.filter(owner => notices.lapse(owner, @mailings, due, @rule.days) is not none)
 }

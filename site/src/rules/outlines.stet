@@ -50,6 +50,7 @@ pub fn are_within(a: Outline, b: Outline, feet: Feet) -> Bool {
   }
 
   claim result == (have_close_edges or encloses(a, b[0]) or encloses(b, a[0]))
+  claim if a == b { result }
 
   for i in 0..a.size {
     for j in 0..b.size {

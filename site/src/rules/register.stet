@@ -5,12 +5,12 @@ import unicode
 import ./cases { Case, CaseId, Decision, Outcome, Version }
 import ./edges { Edge }
 import ./hearings { Hearing, Request, Slot }
-import ./notices { Letter, Mailing, Notice, NoticeRules, has_notice }
+import ./notices { Letter, Mailing, Notice, NoticeRule, NoticeRules, has_notice }
 import ./outlines
 import ./parcels { Owner, OwnerId, Parcel, ParcelId, Parcels }
 import ./review { KindId, Level, ReviewTable, Work, WorkKind }
 
-part register/records, register/planning, register/casework
+part register/promises, register/records, register/planning, register/casework, proofs/register
 
 // Streets are only drawn. They play no part in any distance.
 pub data Street { name: Text, line: Edge }
@@ -83,17 +83,6 @@ fn Register.new_id(edit self) -> Int {
 pub fn Register.site_of(self, case: Case) -> read Parcel { @parcels[case.parcel] }
 
 pub fn Register.owner_of(self, parcel: Parcel) -> read Owner { @owners[parcel.owner] }
-
-// Whether `level` is the strictest review that any of the case's work requires on its own parcel.
-spec fn is_strictest_review(register: Register, case: Case, level: Level) -> Bool {
-  site = register.parcels.get(case.parcel) else return false
-  (all_work, kinds) = (case.current.work, register.kinds)
-  (every work in all_work {
-    level.is_at_least(review.level_of(work, site.listing, kinds))
-  })
-    and (level == :exempt
-      or any work in all_work { level == review.level_of(work, site.listing, kinds) })
-}
 
 // The review that a case's work needs, by the table and the parcel as they are now.
 pub fn Register.level_of(self, case: Case) -> Level {

@@ -182,6 +182,18 @@ test "a case gives up its seat when it's amended down to the staff, or withdrawn
   expect seats_taken(amended.cases, march(15)) == 0 and seats_taken(withdrawn.cases, march(15)) == 0
 }
 
+test "a case that's withdrawn and reopened needs its seat again, but no letters" {
+  var register = with_booked_porch()
+  register.decide(first_case, :withdrawn, "", march(2))
+  register.reopen(first_case)
+  expect plan_on(register, 15) == (:unbooked, 15, [])
+  expect register.decide(first_case, :approved, "", march(15)) fails Refusal.not_heard
+  expect plan_on(register, 16) == (:fresh_notices, none, [ann, bo])
+
+  register.book(register.file(site, "Ann", [porch], march(3)), march(15), march(3))
+  expect plan_on(register, 3) == (:fresh_notices, 25, [ann, bo])
+}
+
 test "a decision waits for the hearing, and then closes the case" {
   var register = with_booked_porch()
   expect register.decide(first_case, :approved, "", march(14)) fails Refusal.not_heard

@@ -37,6 +37,19 @@ test "a hearing stops being offered overnight, even while its question is on the
   expect late.is_visible("Mail 4 letters today to make the Apr 6 hearing.")
 }
 
+test "a reopened case is booked again on the letters that it already has" {
+  tab = open_tab("/cases/4")
+  tab.click("Withdraw")
+  tab.click("Close the case")
+  tab.click("Reopen")
+  expect tab.texts(css(".next-step h2, .next-step p"))
+    == ["Hearing to book", "The letters already mailed cover the Mar 9 hearing."]
+  expect tab.texts(css(".findings dd"))[4..] == ["Mar 9, 2027", "Earliest eligible"]
+  tab.click("Book the hearing")
+  expect tab.is_visible("Awaiting hearing")
+  expect tab.texts(css(".history strong")) == ["Filed", "Mailed 9 letters"]
+}
+
 test "a booking can be declined, undone and redone" {
   tab = open_tab("/cases/6")
   tab.click("Book Apr 6")

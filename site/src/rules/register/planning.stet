@@ -25,6 +25,14 @@ pub fn Plan.can_be_decided(self) -> Bool { @stage is :to_sign | :to_decide }
 
 // What the case asks of a hearing, or none if it doesn't need one.
 pub fn Register.request(self, case: Case) -> Request? {
+  claim (result is not none) == due_level(self, case).needs_hearing()
+  claim if result is some(request) { is_request_of(self, case, request) }
+
+  // The property's own owner is always on the list, so it's never empty.
+  claim if result is some(request) {
+    @parcels.get(case.parcel) is some(site) and request.owners.has(site.owner)
+  }
+
   level = @level_of(case)
   rule = try @notice_rules.at(level)
   owners = parcels.owners_within(@parcels, rule.feet, @site_of(case))
@@ -35,17 +43,6 @@ pub fn Register.request(self, case: Case) -> Request? {
 pub fn Register.slot(self, case: Case, hearing: Hearing) -> Slot {
   own_seat = if case.hearing == hearing.date { 1 } else { 0 }
   Slot { hearing, taken: seats_taken(@cases, hearing.date) - own_seat }
-}
-
-// The promise to the neighbors: whoever owns land in range has had full notice of this hearing.
-pub spec fn neighbors_have_notice(register: Register, case: Case, hearing: Hearing) -> Bool {
-  site = register.parcels.get(case.parcel) else return false
-  level = review.required_level(case.current.work, site.listing, register.kinds)
-  rule = if level == :full { register.notice_rules.full } else { register.notice_rules.hearing }
-  due = Notice { work: case.current.work, level, hearing: hearing.date, venue: hearing.venue }
-  every _, parcel in register.parcels {
-    if parcel.is_within(rule.feet, site) { has_notice(parcel.owner, case.mailings, due, rule.days) }
-  }
 }
 
 // A booking doesn't count if the case has since outgrown the session, or the session has changed.
@@ -84,16 +81,50 @@ pub fn Register.plan(self, case: Case, today: Date) -> Plan {
     }
   }
 
+  // The same goes by the records alone, and a booking that can still be kept is kept.
+  claim every _, other in @hearings {
+    if awaits_committee(self, case) and is_eligible(self, case, other, today) {
+      result.hearing is some(chosen)
+        and (case.hearing == chosen.date
+          or (case.hearing != other.date and chosen.date <= other.date))
+    }
+  }
+
+  // The hearing has room and the right members. Only a booking that stands can be in the past.
+  claim if result.hearing is some(hearing) {
+    awaits_committee(self, case)
+      and can_seat(self, case, hearing)
+      and (booking_stands(self, case) or is_eligible(self, case, hearing, today))
+  }
+
+  claim if awaits_committee(self, case) and booking_stands(self, case) {
+    result.hearing?.date == case.hearing
+  }
+
+  // Letters are owed to just the owners in range who lack notice of that hearing.
+  claim every owner: OwnerId {
+    result.owed.has(owner)
+      == (awaits_committee(self, case)
+        and owns_land_in_range(self, case, owner)
+        and not (result.hearing is some(hearing) and was_told(self, case, owner, hearing)))
+  }
+
+  claim result.owed.all_distinct(owner => owner)
+  claim is_true_stage(self, case, result, today)
+
   if case.decision is some(decision) { return Plan { level: decision.level, stage: :closed } }
   level = @level_of(case)
   request = @request(case) else return Plan { level, stage: :to_sign }
 
+  proof if @booked_hearing(case) is some(booked) { request_agrees(self, case, request, booked) }
   if @booked_hearing(case) is some(booked) and request.owed(booked).is_empty() {
     stage: Stage = if booked.date <= today { :to_decide } else { :waiting }
     return Plan { level, stage, request, hearing: booked }
   }
 
+  prove not booking_stands(self, case)
   hearing = @best_hearing(case, request, today)
+  proof if hearing is some(best) { request_agrees(self, case, request, best) }
   owed = if hearing is some(best) { request.owed(best) } else { request.owners }
   Plan { level, stage: booking_stage(case, owed), request, hearing, owed }
 }

@@ -1,0 +1,104 @@
+// The words that the register's claims are written in. They go by the records themselves, and not
+// by a Plan, a Request or a Slot, so a slip in making one of those can't hide in a claim too.
+part of register
+
+// Whether `level` is the strictest review that any of the case's work requires on its own parcel.
+spec fn is_strictest_review(register: Register, case: Case, level: Level) -> Bool {
+  site = register.parcels.get(case.parcel) else return false
+  (all_work, kinds) = (case.current.work, register.kinds)
+  (every work in all_work {
+    level.is_at_least(review.level_of(work, site.listing, kinds))
+  })
+    and (level == :exempt
+      or any work in all_work { level == review.level_of(work, site.listing, kinds) })
+}
+
+spec fn due_level(register: Register, case: Case) -> Level {
+  site = register.parcels.get(case.parcel) else return :full
+  review.required_level(case.current.work, site.listing, register.kinds)
+}
+
+spec fn due_rule(register: Register, case: Case) -> NoticeRule {
+  rules = register.notice_rules
+  if due_level(register, case) == :full { rules.full } else { rules.hearing }
+}
+
+pub spec fn is_in_range(register: Register, case: Case, parcel: Parcel) -> Bool {
+  site = register.parcels.get(case.parcel) else return false
+  outlines.are_within(site.outline, parcel.outline, due_rule(register, case).feet)
+}
+
+pub spec fn owns_land_in_range(register: Register, case: Case, owner: OwnerId) -> Bool {
+  any _, parcel in register.parcels {
+    parcel.owner == owner and is_in_range(register, case, parcel)
+  }
+}
+
+// The owner's latest letter announced this hearing and all of the work, in time.
+pub spec fn was_told(register: Register, case: Case, owner: OwnerId, hearing: Hearing) -> Bool {
+  level = due_level(register, case)
+  due = Notice { work: case.current.work, level, hearing: hearing.date, venue: hearing.venue }
+  has_notice(owner, case.mailings, due, due_rule(register, case).days)
+}
+
+// The promise to the neighbors: whoever owns land in range has had full notice of this hearing.
+pub spec fn neighbors_have_notice(register: Register, case: Case, hearing: Hearing) -> Bool {
+  register.parcels.has(case.parcel) and every _, parcel in register.parcels {
+    if is_in_range(register, case, parcel) { was_told(register, case, parcel.owner, hearing) }
+  }
+}
+
+pub spec fn is_request_of(register: Register, case: Case, request: Request) -> Bool {
+  request.work == case.current.work
+    and request.mailings == case.mailings
+    and request.level == due_level(register, case)
+    and request.rule == due_rule(register, case)
+    and request.owners.all_distinct(owner => owner)
+    and every owner: OwnerId {
+      request.owners.has(owner) == owns_land_in_range(register, case, owner)
+    }
+}
+
+// The hearing is on the calendar, has the members that the case needs, and has a seat for it.
+spec fn can_seat(register: Register, case: Case, hearing: Hearing) -> Bool {
+  agenda_size = register.cases.values().count(other => other.hearing == hearing.date)
+  register.hearings.get(hearing.date) == hearing
+    and (hearing.is_full_committee or due_level(register, case) != :full)
+    and (case.hearing == hearing.date or agenda_size < hearing.seats)
+}
+
+spec fn is_eligible(register: Register, case: Case, hearing: Hearing, today: Date) -> Bool {
+  days_ahead = hearing.date.day_number() - today.day_number()
+  can_seat(register, case, hearing)
+    and days_ahead >= 0
+    and (days_ahead > due_rule(register, case).days
+      or neighbors_have_notice(register, case, hearing))
+}
+
+// The case is on an agenda, and nothing more has to be done before it's heard there.
+spec fn booking_stands(register: Register, case: Case) -> Bool {
+  case.hearing is some(date)
+    and register.hearings.get(date) is some(hearing)
+    and can_seat(register, case, hearing)
+    and neighbors_have_notice(register, case, hearing)
+}
+
+spec fn awaits_committee(register: Register, case: Case) -> Bool {
+  case.decision is none and due_level(register, case).needs_hearing()
+}
+
+// What a plan's stage tells the clerk. Only one of these can be true at a time.
+spec fn is_true_stage(register: Register, case: Case, plan: Plan, today: Date) -> Bool {
+  is_booked = awaits_committee(register, case) and booking_stands(register, case)
+  needs_booking = awaits_committee(register, case) and not booking_stands(register, case)
+  letters_stand = plan.hearing is some(offered) and neighbors_have_notice(register, case, offered)
+  match plan.stage {
+    :closed => case.decision is not none
+    :to_sign => case.decision is none and not due_level(register, case).needs_hearing()
+    :waiting => is_booked and case.hearing is some(date) and today < date
+    :to_decide => is_booked and case.hearing is some(date) and date <= today
+    :first_notices => needs_booking and case.mailings.is_empty()
+    :unbooked => needs_booking and not case.mailings.is_empty() and letters_stand
+    :fresh_notices => needs_booking and not case.mailings.is_empty() and not letters_stand
+  }
+}
