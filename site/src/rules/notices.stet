@@ -52,8 +52,22 @@ pub table Lapse  | reason: Str {
   too_late       | "told too late"
 }
 
+pub spec fn has_letter_to(owner: OwnerId, mailing: Mailing) -> Bool {
+  any letter in mailing.letters { letter.owner == owner }
+}
+
 // A neighbor goes by the last letter that they got, so earlier ones don't count.
 pub fn latest_to(owner: OwnerId, mailings: [Mailing]) -> read Mailing? {
+  claim if result is some(latest) {
+    any at in 0..mailings.size {
+      mailings[at] == latest
+        and has_letter_to(owner, latest)
+        and every later in at + 1..mailings.size { not has_letter_to(owner, mailings[later]) }
+    }
+  } else {
+    every mailing in mailings { not has_letter_to(owner, mailing) }
+  }
+
   mailings.last_where(mailing => mailing.goes_to(owner))
 }
 

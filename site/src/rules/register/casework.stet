@@ -64,12 +64,34 @@ pub fn Register.book(edit self, id: CaseId, date: Date, today: Date) {
       and notices.has_one_letter_each(added)
   }
 
+  // Every eligible hearing can be booked, and no other. Only the case's date and letters change.
+  claim succeeds
+    == ((old @cases).get(id) is some(was)
+      and awaits_committee(old self, was)
+      and (old @hearings).get(date) is some(hearing)
+      and is_eligible(old self, was, hearing, today))
+
+  claim changes_only(id, old self, self)
+  claim if (old @cases).get(id) is some(was) and @cases.get(id) is some(now) {
+    now == Case { ..was, hearing: now.hearing, mailings: now.mailings }
+  }
+
+  claim if (old @cases).get(id) is some(was)
+      and @cases.get(id) is some(now)
+      and now.mailings != was.mailings {
+    now.mailings.last() is some(added)
+      and @hearings.get(date) is some(hearing)
+      and is_due_mailing(old self, was, hearing, added)
+  }
+
   var case = @open_case(id)
   hearing = @hearings.get(date) else fail Refusal.not_eligible
   request = @request(case) else fail Refusal.not_eligible
+  proof request_agrees(self, case, request, hearing)
   if request.obstacle(@slot(case, hearing), today) is not none { fail Refusal.not_eligible }
 
   mailing = @mailing(@site_of(case), request, hearing, today)
+  prove is_due_mailing(self, case, hearing, mailing)
   notices.record(edit case.mailings, mailing)
   prove every owner in request.owners {
     has_notice(owner, case.mailings, mailing.notice, request.rule.days)
@@ -91,6 +113,10 @@ fn Register.mailing(
   claim result.letters.size == owed.size
   claim every index, owner in owed { result.letters[index].owner == owner }
   claim every owner in owed { result.goes_to(owner) }
+  claim result.site == site.address and result.feet == request.rule.feet
+  claim every letter in result.letters {
+    owed.has(letter.owner) and is_addressed_rightly(self, site, request.rule.feet, letter)
+  }
 
   feet = request.rule.feet
   in_range = @parcels.values().filter(parcel => parcel.is_within(feet, site))

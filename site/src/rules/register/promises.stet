@@ -102,3 +102,29 @@ spec fn is_true_stage(register: Register, case: Case, plan: Plan, today: Date) -
     :fresh_notices => needs_booking and not case.mailings.is_empty() and not letters_stand
   }
 }
+
+// The letter has its owner's name and address, and names just their parcels that are in range.
+spec fn is_addressed_rightly(register: Register, site: Parcel, feet: Feet, letter: Letter) -> Bool {
+  owner = register.owners.get(letter.owner) else return false
+  letter.name == owner.name and letter.address == owner.address and every address: Text {
+    letter.holdings.has(address) == any _, parcel in register.parcels {
+      parcel.owner == letter.owner
+        and parcel.address == address
+        and outlines.are_within(site.outline, parcel.outline, feet)
+    }
+  }
+}
+
+// It announces just this case and hearing, and only to owners in range who haven't been told.
+spec fn is_due_mailing(register: Register, case: Case, hearing: Hearing, mailing: Mailing) -> Bool {
+  site = register.parcels.get(case.parcel) else return false
+  (work, level) = (case.current.work, due_level(register, case))
+  mailing.notice == Notice { work, level, hearing: hearing.date, venue: hearing.venue }
+    and mailing.site == site.address
+    and mailing.feet == due_rule(register, case).feet
+    and every letter in mailing.letters {
+      owns_land_in_range(register, case, letter.owner)
+        and not was_told(register, case, letter.owner, hearing)
+        and is_addressed_rightly(register, site, mailing.feet, letter)
+    }
+}
