@@ -1,11 +1,12 @@
 // The notice list for a case, as the clerk reads it.
 import time { Date }
+import ./cases { Case }
 import ./edges { Feet }
 import ./hearings { Hearing, Request }
-import ./notices { Lapse }
+import ./notices { Lapse, has_notice }
 import ./outlines
 import ./parcels { OwnerId, Parcel }
-import ./register { Register }
+import ./register { Plan, Register, awaits_committee, owns_land_in_range }
 
 pub type Standing = told(Date) | owed(Lapse)
 
@@ -14,13 +15,35 @@ pub data Holding { parcel: Parcel, feet: Feet }
 // `holdings` are the owner's parcels in range, nearest first.
 pub data Neighbor { owner: OwnerId, name: Text, holdings: List<Holding>, standing: Standing }
 
-// The owners in range, nearest first, and where each stands for this hearing.
-pub fn list(
-  register: Register,
-  site: Parcel,
-  request: Request,
-  hearing: Hearing?,
-) -> List<Neighbor> {
+// The list that the page draws has each owner of land in range once, and nobody else. It marks as
+// owed a letter just those that the plan counts.
+pub proof fn lists_each_owner_once(register: Register, case: Case, today: Date) {
+  claim if register.plan(case, today) returns plan and list(register, case, plan) returns listed {
+    listed.all_distinct(it => it.owner)
+      and (every owner: OwnerId {
+        (any neighbor in listed { neighbor.owner == owner })
+          == (awaits_committee(register, case) and owns_land_in_range(register, case, owner))
+      })
+      and every neighbor in listed {
+        (neighbor.standing is :owed(_)) == plan.owed.has(neighbor.owner)
+      }
+  }
+}
+
+// The owners in range, nearest first, and where each stands for the plan's hearing.
+pub fn list(register: Register, case: Case, plan: Plan) -> List<Neighbor> {
+  spec owners = plan.request?.owners else []
+  claim is_permutation(result.map(it => it.owner), owners)
+  claim every neighbor in result { register.owners.get(neighbor.owner)?.name == neighbor.name }
+  claim every neighbor in result {
+    (neighbor.standing is :told(_))
+      == (plan.request is some(asked)
+        and plan.hearing is some(hearing)
+        and has_notice(neighbor.owner, asked.mailings, asked.notice_for(hearing), asked.rule.days))
+  }
+
+  request = plan.request else return []
+  site = register.site_of(case)
   in_range = register.parcels.values().filter(parcel => parcel.is_within(request.rule.feet, site))
   measured = in_range.map(parcel => Holding {
     parcel,
@@ -31,7 +54,7 @@ pub fn list(
     owner,
     name: register.owners[owner].name,
     holdings: measured.filter(it => it.parcel.owner == owner).sorted_by(it => it.feet),
-    standing: standing(owner, request, hearing),
+    standing: standing(owner, request, plan.hearing),
   })
 
   neighbors.sorted_by(it => (it.owner != site.owner, it.holdings[0].feet))

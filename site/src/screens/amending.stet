@@ -27,7 +27,7 @@ view Amendment(id: CaseId, case: Case) {
   live is_changed = @work != case.current.work
   live amended = desk.register.amended(case, @work, desk.today)
   live plan = desk.register.plan(@amended, desk.today)
-  live in_range = findings.neighbors_of(desk.register, @amended, @plan)
+  live in_range = neighbors.list(desk.register, @amended, @plan)
 
   task guard_the_draft {
     run while @is_changed

@@ -3,6 +3,7 @@ import locale
 import ../app { Layout, Missing }
 import ../desk
 import ../rules/cases { Case, CaseId }
+import ../rules/neighbors
 import ../rules/review
 import ./badges { LevelBadge }
 import ./booking { HearingChoices }
@@ -22,7 +23,7 @@ view CaseScreen(id: Int) at "/cases/{id}" in Layout {
 
 view CaseFile(id: CaseId, case: Case) {
   live plan = desk.register.plan(case, desk.today)
-  live in_range = findings.neighbors_of(desk.register, case, @plan)
+  live in_range = neighbors.list(desk.register, case, @plan)
 
   site = desk.register.site_of(case)
 

@@ -1,4 +1,4 @@
-import test_tabs { css, open_tab, role }
+import test_tabs { css, open_tab, role, wait }
 
 with test_tabs
 
@@ -27,6 +27,20 @@ test "a protected porch gets a hearing, and each owner in range is listed once" 
     "Priya Natarajan | 18 Elm Street | 90 ft | Mailed Feb 17",
     "Alder Mills Library | 47 Mill Street | 90 ft | Mailed Feb 17",
   ]
+}
+
+test "with no hearing left to go to, every owner in range is due a letter" {
+  earlier = open_tab("/cases/4")
+  earlier.click("Withdraw")
+  earlier.click("Close the case")
+  earlier.close()
+  wait(24h * 365)
+  tab = open_tab("/cases/4")
+  tab.click("Reopen")
+  expect tab.is_visible("No hearing on the calendar can take this case. Schedule another.")
+  expect tab.texts(css(".findings dt + dd")) == ["Public hearing", "9 owners", "None eligible"]
+  expect tab.texts(css(".notice-list td")).count(it => it == "Due: told of a different hearing")
+    == 9
 }
 
 test "the map shows the reach of the notice, and measures the owner that's pointed at" {

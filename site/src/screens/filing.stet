@@ -4,6 +4,7 @@ import ../app { Layout }
 import ../desk
 import ../map/district_map { DistrictMap }
 import ../rules/cases { Case, Version }
+import ../rules/neighbors
 import ../rules/parcels { ParcelId }
 import ./findings { Findings, NoticeArea }
 import ./picker { Choice, Picker }
@@ -73,7 +74,7 @@ view NewApplication(parcel: Int? = none) at "/apply" in Layout {
 
 view Preview(case: Case) {
   live plan = desk.register.plan(case, desk.today)
-  live in_range = findings.neighbors_of(desk.register, case, @plan)
+  live in_range = neighbors.list(desk.register, case, @plan)
 
   <div class="stack">
     if case.current.work.is_empty() {

@@ -8,12 +8,8 @@ import ../map/notice_map { NoticeMap }
 import ../rules/cases { Case }
 import ../rules/neighbors { Neighbor }
 import ../rules/parcels { OwnerId }
-import ../rules/register { Plan, Register }
+import ../rules/register { Plan }
 import ./wording
-
-pub fn neighbors_of(register: Register, case: Case, plan: Plan) -> List<Neighbor> {
-  neighbors.list(register, register.site_of(case), plan.request else return [], plan.hearing)
-}
 
 pub view Findings(case: Case, plan: Plan, in_range: [Neighbor]) {
   <dl class="findings">

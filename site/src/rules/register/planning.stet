@@ -110,6 +110,8 @@ pub fn Register.plan(self, case: Case, today: Date) -> Plan {
   }
 
   claim result.owed.all_distinct(owner => owner)
+  claim (result.request is not none) == awaits_committee(self, case)
+  claim if result.request is some(asked) { is_request_of(self, case, asked) }
   claim is_true_stage(self, case, result, today)
 
   if case.decision is some(decision) { return Plan { level: decision.level, stage: :closed } }

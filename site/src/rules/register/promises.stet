@@ -83,7 +83,7 @@ spec fn booking_stands(register: Register, case: Case) -> Bool {
     and neighbors_have_notice(register, case, hearing)
 }
 
-spec fn awaits_committee(register: Register, case: Case) -> Bool {
+pub spec fn awaits_committee(register: Register, case: Case) -> Bool {
   case.decision is none and due_level(register, case).needs_hearing()
 }
 
