@@ -1,6 +1,8 @@
 // A parcel's outline, and the distance between two of them.
 import ./edges { Coordinate, Edge, Feet, Point }
 
+part proofs/outlines
+
 // The corners, in order round the parcel.
 pub type Outline = List<Point> where it.size >= 3
 
@@ -30,10 +32,59 @@ pub fn edges_of(corners: [Point]) -> List<Edge> {
   List.filled_by(corners.size, index => edge_at(corners, index))
 }
 
+// Where an edge is level with a point: above 0 if that's east of it, and below 0 if it's west. An
+// edge has its north end and not its south one, so a line through a corner meets the outline once.
+spec fn east_of(point: Point, edge: Edge) -> Int? {
+  (north, south) = if edge.from.y < edge.to.y { (edge.from, edge.to) } else { (edge.to, edge.from) }
+  (share, whole) = (point.y - north.y, south.y - north.y)
+  if not 0 <= share < whole { return none }
+  (whole - share) * north.x + share * south.x - whole * point.x
+}
+
+// How many of an outline's first edges are met by a line that runs east from the point.
+spec fn crossings(corners: [Point], point: Point, edge_count: Int) -> Int {
+  range_list(0, edge_count).count(
+    at => 0 <= at < corners.size and east_of(point, edge_at(corners, at)) is some(gap) and gap > 0
+  )
+}
+
 // A line that runs east from a point inside an outline crosses it an odd number of times.
+spec fn surrounds(corners: [Point], point: Point) -> Bool {
+  crossings(corners, point, corners.size) % 2 == 1
+}
+
 pub fn encloses(corners: [Point], point: Point) -> Bool {
+  spec is_on_an_edge = any at in 0..corners.size { east_of(point, edge_at(corners, at)) == some(0) }
+  claim is_on_an_edge or result == surrounds(corners, point)
+
+  // Land that's off to one side of a whole parcel is never taken to be inside it.
+  claim if result {
+    (any corner in corners { corner.x <= point.x })
+      and (any corner in corners { corner.x >= point.x })
+      and (any corner in corners { corner.y <= point.y })
+      and (any corner in corners { corner.y >= point.y })
+  }
+
   var is_inside = false
   for index in 0..corners.size {
+    invariant is_on_an_edge or is_inside == (crossings(corners, point, index) % 2 == 1)
+    invariant if is_inside {
+      any corner in corners { corner.x >= point.x }
+    }
+
+    invariant if is_inside {
+      any corner in corners { corner.y <= point.y }
+    }
+
+    invariant if is_inside {
+      any corner in corners { corner.y >= point.y }
+    }
+
+    invariant if corners.size > 0 and (every corner in corners { corner.x > point.x }) {
+      reached = corners[if index < corners.size { index } else { 0 }]
+      is_inside == ((corners[0].y > point.y) != (reached.y > point.y))
+    }
+
     edge = edge_at(corners, index)
     if (edge.from.y > point.y) == (edge.to.y > point.y) { continue }
     side = edges.turn(edge, Edge { from: edge.from, to: point })
@@ -49,15 +100,23 @@ pub fn are_within(a: Outline, b: Outline, feet: Feet) -> Bool {
     any j in 0..b.size { edges.are_within(edge_at(a, i), edge_at(b, j), feet) }
   }
 
-  claim result == (have_close_edges or encloses(a, b[0]) or encloses(b, a[0]))
+  claim result == (have_close_edges or surrounds(a, b[0]) or surrounds(b, a[0]))
   claim if a == b { result }
 
   for i in 0..a.size {
+    invariant every tried in 0..i {
+      every j in 0..b.size { not edges.are_within(edge_at(a, tried), edge_at(b, j), feet) }
+    }
+
     for j in 0..b.size {
+      invariant every tried in 0..j { not edges.are_within(edge_at(a, i), edge_at(b, tried), feet) }
+
       if edges.are_within(edge_at(a, i), edge_at(b, j), feet) { return true }
     }
   }
 
+  proof an_edge_under_a_corner_is_near(a, b, feet)
+  proof an_edge_under_a_corner_is_near(b, a, feet)
   encloses(a, b[0]) or encloses(b, a[0])
 }
 
