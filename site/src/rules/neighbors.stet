@@ -30,6 +30,22 @@ pub proof fn lists_each_owner_once(register: Register, case: Case, today: Date) 
   }
 }
 
+// Beside a name are all of that owner's parcels in range and no others, each with its distance.
+spec fn has_true_holdings(register: Register, site: Parcel, feet: Feet, listed: Neighbor) -> Bool {
+  none_missed = every parcel in register.parcels.values() {
+    if parcel.owner == listed.owner and parcel.is_within(feet, site) {
+      any holding in listed.holdings { holding.parcel == parcel }
+    }
+  }
+
+  none_missed and every holding in listed.holdings {
+    register.parcels.values().has(holding.parcel)
+      and holding.parcel.owner == listed.owner
+      and holding.parcel.is_within(feet, site)
+      and holding.feet == outlines.distance(site.outline, holding.parcel.outline)
+  }
+}
+
 // The owners in range, nearest first, and where each stands for the plan's hearing.
 pub fn list(register: Register, case: Case, plan: Plan) -> List<Neighbor> {
   spec owners = plan.request?.owners else []
@@ -40,6 +56,12 @@ pub fn list(register: Register, case: Case, plan: Plan) -> List<Neighbor> {
       == (plan.request is some(asked)
         and plan.hearing is some(hearing)
         and has_notice(neighbor.owner, asked.mailings, asked.notice_for(hearing), asked.rule.days))
+  }
+
+  claim if plan.request is some(asked) and register.parcels.get(case.parcel) is some(property) {
+    every neighbor in result {
+      has_true_holdings(register, property, asked.rule.feet, neighbor)
+    }
   }
 
   request = plan.request else return []

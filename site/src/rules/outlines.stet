@@ -123,10 +123,23 @@ pub fn are_within(a: Outline, b: Outline, feet: Feet) -> Bool {
 // The distance between two parcels, rounded up to a whole foot. It's found by asking `are_within`,
 // so that the figure beside an owner's name can't disagree with whether they get a letter.
 pub fn distance(a: Outline, b: Outline) -> Feet {
+  claim every feet: Feet { are_within(a, b, feet) == (result <= feet) }
+
+  proof all_of_the_map_is_near(a, b)
   var low: Feet = 0, high: Feet = 15_000
   while low < high {
+    invariant low <= high and are_within(a, b, high) and (low == 0 or not are_within(a, b, low - 1))
+
     middle = (low + high) / 2
     if are_within(a, b, middle) { high = middle } else { low = middle + 1 }
+  }
+
+  prove every feet: Feet { are_within(a, b, feet) == (low <= feet) } by {
+    if low <= feet {
+      reaching_farther_loses_nobody(a, b, low, feet)
+    } else {
+      reaching_farther_loses_nobody(a, b, feet, low - 1)
+    }
   }
 
   low
