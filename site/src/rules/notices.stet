@@ -4,6 +4,8 @@ import ./edges { Feet }
 import ./parcels { OwnerId }
 import ./review { Level, Work }
 
+part proofs/notices
+
 pub type Days = Int where 1 <= it <= 365, "Enter from 1 to 365 days."
 
 pub data NoticeRule { feet: Feet, days: Days }
@@ -78,7 +80,9 @@ pub fn gives_full_period(sent: Date, hearing: Date, days: Days) -> Bool {
 
 // Whether a mailing announced at least this notice, with `days` whole days before the hearing.
 pub spec fn announces(mailing: Mailing, due: Notice, days: Days) -> Bool {
-  (every work in due.work { mailing.notice.work.has(work) })
+  (every work in due.work {
+    due.work.count_of(work) <= mailing.notice.work.count_of(work)
+  })
     and mailing.notice.level.is_at_least(due.level)
     and mailing.notice.hearing == due.hearing
     and mailing.notice.venue == due.venue
@@ -89,13 +93,26 @@ pub spec fn has_notice(owner: OwnerId, mailings: [Mailing], due: Notice, days: D
   latest_to(owner, mailings) is some(mailing) and announces(mailing, due, days)
 }
 
+// Two pieces of work can be worded alike, and a letter about one chimney doesn't cover a second.
+fn covers(told: [Work], due: [Work]) -> Bool {
+  due.all(work => due.count(it => it == work) <= told.count(it => it == work))
+}
+
 // Why an owner still needs a letter with this notice, or none if the one that they have stands.
 pub fn lapse(owner: OwnerId, mailings: [Mailing], due: Notice, days: Days) -> Lapse? {
   claim (result is none) == has_notice(owner, mailings, due, days)
 
+  // Nobody comes to a hearing and finds work that wasn't in their letter, or more of it.
+  claim if result is none {
+    latest_to(owner, mailings) is some(letter)
+      and (every work in due.work { letter.notice.work.has(work) })
+      and due.work.size <= letter.notice.work.size
+  }
+
   mailing = latest_to(owner, mailings) else return :never_told
   told = mailing.notice
-  if not due.work.all(work => told.work.has(work)) { return :other_work }
+  if not covers(told.work, due.work) { return :other_work }
+  proof covered_work_is_no_longer(told.work, due.work)
   if not told.level.is_at_least(due.level) { return :lighter_review }
   if told.hearing != due.hearing or told.venue != due.venue { return :other_hearing }
   if not gives_full_period(mailing.sent, due.hearing, days) { return :too_late }

@@ -34,6 +34,13 @@ test "a letter lapses if the work, the level or the hearing goes beyond it" {
   expect lapse_if(Notice { ..announced, venue: "Library" }) == :other_hearing
 }
 
+test "a letter about one fence doesn't cover a second, even in the same words" {
+  two_fences = Notice { ..announced, work: [fence, fence] }
+  expect lapse_if(two_fences) == :other_work
+  expect lapse(ada, [mailed(1, two_fences)], two_fences, 14) is none
+  expect lapse(ada, [mailed(1, two_fences)], Notice { ..announced, work: [fence] }, 14) is none
+}
+
 test "fourteen days' notice needs fourteen whole days in between" {
   expect lapse(ada, [mailed(1, announced)], announced, 14) is none
   expect lapse(ada, [mailed(2, announced)], announced, 14) == :too_late

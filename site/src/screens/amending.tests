@@ -38,6 +38,20 @@ test "new details need fresh notices, but stray spaces don't" {
   expect shown_verdict(tab)[0] == "Fresh notices needed"
 }
 
+test "a second porch needs fresh notices, even if it's described just as the first is" {
+  tab = open_tab("/cases/4/amend")
+  tab.type("Details of Replace a porch", "")
+  tab.click("Save amendment")
+  tab.click("Mail 9 letters")
+  tab.click("Record and book")
+  tab.click("Amend")
+  tab.click("Add Replace a porch")
+  expect shown_verdict(tab) == [
+    "Fresh notices needed",
+    "9 letters to mail: 9 owners told of different work. The Mar 23 hearing stands.",
+  ]
+}
+
 test "dropping the work that needed a hearing frees the case, but it can't all be dropped" {
   tab = open_tab("/cases/4/amend")
   tab.click("Remove Replace a porch")
