@@ -46,7 +46,7 @@ pub view HearingChoices(id: CaseId, case: Case, plan: Plan, request: Request) {
             <strong>{day}</strong>
             <small>"{wording.body(hearing)} · {wording.seats(desk.register, hearing)}"</small>
           </div>
-          if case.hearing == hearing.date and plan.owed.is_empty() {
+          if case.hearing == hearing.date and not plan.needs_booking() {
             <span class="verdict badge success">"Booked"</span>
           } else if request.obstacle(slot, desk.today) is some(obstacle) {
             <span class="verdict muted">{obstacle.reason}</span>

@@ -1,4 +1,10 @@
+import json
 import test_tabs { css, open_tab, wait }
+import time { Date }
+import ../rules/outlines
+import ../rules/parcels { Owner, Parcel }
+import ../rules/review { KindId, Listing, Work }
+import ../sample/sample
 
 with test_tabs
 
@@ -48,6 +54,47 @@ test "a reopened case is booked again on the letters that it already has" {
   tab.click("Book the hearing")
   expect tab.is_visible("Awaiting hearing")
   expect tab.texts(css(".history strong")) == ["Filed", "Mailed 9 letters"]
+}
+
+// Ann was told of March 30. The case was moved to March 9 with a letter to her buyer alone, and
+// then the sale fell through.
+fn after_a_failed_sale() -> Text {
+  var register = sample.blank()
+  mailed = Date { year: 2027, month: 2, day: 20 }
+  (sooner, later) = (Date { ..mailed, month: 3, day: 9 }, Date { ..mailed, month: 3, day: 30 })
+  for date in [sooner, later] {
+    register.add_hearing(Hearing { date, venue: "Hall", seats: 3, is_full_committee: false })
+  }
+
+  farm = Parcel {
+    address: "1 Lone Road",
+    description: "",
+    owner: register.save_owner(none, Owner { name: "Ann", address: "Box 1" }),
+    listing: Listing { significance: :contributing, features: [] },
+    outline: outlines.rectangle(0, 0, 50, 100),
+  }
+
+  buyer = register.save_owner(none, Owner { name: "Bo", address: "Box 2" })
+  parcel = register.save_parcel(none, farm)
+  chimney = Work { kind: KindId(9), name: "Remove a chimney", details: "" }
+  id = register.file(parcel, "Ann", [chimney], mailed)
+  register.book(id, later, mailed)
+  _ = register.save_parcel(parcel, Parcel { ..farm, owner: buyer })
+  register.book(id, sooner, mailed)
+  _ = register.save_parcel(parcel, farm)
+  json.encode(register)
+}
+
+test "a hearing isn't shown as booked when the letters that stand are about another" {
+  tab = open_tab("/")
+  tab.store(:unsent, "register", after_a_failed_sale())
+  expect tab.texts(css("tbody .stage")) == ["Hearing to book"]
+  expect not tab.has_text(css("tbody"), "Mar 9")
+  tab.visit("/cases/1")
+  expect tab.texts(css(".verdict")) == ["Inside the notice period", "Book Mar 30"]
+  tab.click("Book Mar 30")
+  tab.click("Cases")
+  expect tab.has_text(css("tbody"), "Mar 30")
 }
 
 test "a booking can be declined, undone and redone" {

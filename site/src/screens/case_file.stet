@@ -64,7 +64,7 @@ view NextStep(id: CaseId, case: Case, plan: Plan) {
       <h2>{wording.status(case, plan.stage)}</h2>
       <p>{wording.next_step(case, plan)}</p>
     </div>
-    if plan.stage is :first_notices | :fresh_notices | :unbooked and plan.hearing is some(hearing) {
+    if plan.needs_booking() and plan.hearing is some(hearing) {
       <button class="primary" on.click={booking.book(id, hearing, plan.owed.size)}>
         if plan.owed.is_empty() {
           "Book the hearing"

@@ -49,7 +49,7 @@ fn case_row(register: Register, id: CaseId, case: Case, today: Date) -> CaseRow 
     status: wording.status(case, plan.stage),
     next_step: wording.next_step(case, plan),
     // A date whose notices have lapsed isn't one to rely on.
-    hearing: if plan.owed.is_empty() { case.hearing } else { none },
+    hearing: if plan.needs_booking() { none } else { case.hearing },
   }
 }
 

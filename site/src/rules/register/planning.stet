@@ -21,6 +21,8 @@ pub data Plan {
   owed: List<OwnerId> = [],
 }
 
+pub fn Plan.needs_booking(self) -> Bool { @stage is :first_notices | :fresh_notices | :unbooked }
+
 pub fn Plan.can_be_decided(self) -> Bool { @stage is :to_sign | :to_decide }
 
 // What the case asks of a hearing, or none if it doesn't need one.
