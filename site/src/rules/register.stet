@@ -47,6 +47,20 @@ pub type Register {
   claim every method {
     every id, was in old @cases { @cases.get(id) is some(now) and cases.keeps_past(was, now) }
   }
+  // A closed case stays just as it is until it's reopened.
+  claim every method except [reopen] {
+    every id, was in old @cases { was.decision is none or @cases.get(id) == was }
+  }
+  // Only `decide` closes a case, and only `book` records a letter or gives a case a hearing.
+  claim every method except [decide] {
+    every id, now in @cases { now.decision is none or (old @cases).get(id) == now }
+  }
+  claim every method except [book] {
+    every id, now in @cases {
+      now.mailings == ((old @cases).get(id)?.mailings else [])
+        and (now.hearing is none or now.hearing == (old @cases).get(id)?.hearing)
+    }
+  }
 
 pub Register is Json
 

@@ -185,6 +185,21 @@ pub fn Register.decide(edit self, id: CaseId, outcome: Outcome, note: Str, today
       and is_strictest_review(old self, was, made.level)
   }
 
+  // An open case can always be withdrawn, and can be decided once any hearing that it needs is
+  // held.
+  claim succeeds
+    == ((old @cases).get(id) is some(was)
+      and was.decision is none
+      and (outcome == :withdrawn
+        or not awaits_committee(old self, was)
+        or was_heard(old self, was, today)))
+
+  claim if fails { identical(self, old self) } else { changes_only(id, old self, self) }
+  claim if succeeds and (old @cases).get(id) is some(was) and @cases.get(id) is some(now) {
+    now == Case { ..was, hearing: now.hearing, decision: now.decision }
+      and now.hearing == if was_heard(old self, was, today) { was.hearing } else { none }
+  }
+
   var case = @open_case(id)
   plan = @plan(case, today)
   if outcome != :withdrawn and not plan.can_be_decided() { fail Refusal.not_heard }

@@ -87,6 +87,13 @@ pub spec fn awaits_committee(register: Register, case: Case) -> Bool {
   case.decision is none and due_level(register, case).needs_hearing()
 }
 
+spec fn was_heard(register: Register, case: Case, today: Date) -> Bool {
+  awaits_committee(register, case)
+    and booking_stands(register, case)
+    and case.hearing is some(date)
+    and date <= today
+}
+
 // What a plan's stage tells the clerk. Only one of these can be true at a time.
 spec fn is_true_stage(register: Register, case: Case, plan: Plan, today: Date) -> Bool {
   is_booked = awaits_committee(register, case) and booking_stands(register, case)
