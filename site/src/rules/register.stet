@@ -43,6 +43,7 @@ pub type Register {
   claim every id, _ in @parcels { Int(id) <= @last_id }
   claim every id, _ in @kinds { Int(id) <= @last_id }
   claim every id, _ in @cases { Int(id) <= @cases.size }
+  claim every method { @last_id >= old @last_id }
   // No change loses a case or rewrites its past, including a kind of change that's added later.
   claim every method {
     every id, was in old @cases { @cases.get(id) is some(now) and cases.keeps_past(was, now) }

@@ -102,6 +102,21 @@ test "a day has one hearing, and an application has some work" {
   expect register.file(site, "Ann", [], march(1)) fails Refusal.no_work
 }
 
+test "a form can't bring back a record that was removed while it was open" {
+  var register = elm_street()
+  register.remove_parcel(ParcelId(7))
+  register.remove_owner(cy)
+  register.remove_kind(paint.kind)
+  register.cancel_hearing(march(5))
+  before = copy register
+  expect register.save_parcel(ParcelId(7), lot(ann, 200)) fails Refusal.missing
+  expect register.file(ParcelId(7), "Cy", [porch], march(1)) fails Refusal.missing
+  expect register.save_owner(cy, Owner { name: "Cy", address: "Box 1" }) fails Refusal.missing
+  expect register.save_kind(paint.kind, kind(:staff, :staff)) fails Refusal.missing
+  expect register.change_hearing(hearing_on(5)) fails Refusal.missing
+  expect register == before
+}
+
 const first_case = CaseId(1)
 
 // A porch was filed on March 1, and its notices were mailed that day for the 15th.

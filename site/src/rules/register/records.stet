@@ -11,6 +11,17 @@ fn is_same_owner(a: Owner, b: Owner) -> Bool {
 }
 
 pub fn Register.save_owner(edit self, id: OwnerId?, owner: Owner) -> OwnerId {
+  claim if fails { identical(self, old self) } else { @owners.get(result) == owner }
+  claim if succeeds {
+    if id is none { Int(result) > old @last_id } else { id == result }
+  }
+
+  claim if succeeds {
+    every other: OwnerId {
+      other == result or @owners.get(other) == (old @owners).get(other)
+    }
+  }
+
   if id is some(known) and not @owners.has(known) { fail Refusal.missing }
   if @owners.any((other_id, other) => id != other_id and is_same_owner(other, owner)) {
     fail Refusal.same_owner
@@ -22,11 +33,26 @@ pub fn Register.save_owner(edit self, id: OwnerId?, owner: Owner) -> OwnerId {
 }
 
 pub fn Register.remove_owner(edit self, id: OwnerId) {
+  claim every other: OwnerId {
+    @owners.get(other) == if succeeds and other == id { none } else { (old @owners).get(other) }
+  }
+
   if @parcels.any((_, parcel) => parcel.owner == id) { fail Refusal.owns_land }
   @owners.retain((other, _) => other != id)
 }
 
 pub fn Register.save_parcel(edit self, id: ParcelId?, parcel: Parcel) -> ParcelId {
+  claim if fails { identical(self, old self) } else { @parcels.get(result) == parcel }
+  claim if succeeds {
+    if id is none { Int(result) > old @last_id } else { id == result }
+  }
+
+  claim if succeeds {
+    every other: ParcelId {
+      other == result or @parcels.get(other) == (old @parcels).get(other)
+    }
+  }
+
   if id is some(known) and not @parcels.has(known) { fail Refusal.missing }
   if not @owners.has(parcel.owner) { fail Refusal.missing }
   if not outlines.is_simple(parcel.outline) { fail Refusal.tangled_outline }
@@ -37,11 +63,26 @@ pub fn Register.save_parcel(edit self, id: ParcelId?, parcel: Parcel) -> ParcelI
 }
 
 pub fn Register.remove_parcel(edit self, id: ParcelId) {
+  claim every other: ParcelId {
+    @parcels.get(other) == if succeeds and other == id { none } else { (old @parcels).get(other) }
+  }
+
   if @cases.any((_, case) => case.parcel == id) { fail Refusal.has_cases }
   @parcels.retain((other, _) => other != id)
 }
 
 pub fn Register.save_kind(edit self, id: KindId?, kind: WorkKind) -> KindId {
+  claim if fails { identical(self, old self) } else { @kinds.get(result) == kind }
+  claim if succeeds {
+    if id is none { Int(result) > old @last_id } else { id == result }
+  }
+
+  claim if succeeds {
+    every other: KindId {
+      other == result or @kinds.get(other) == (old @kinds).get(other)
+    }
+  }
+
   if id is some(known) and not @kinds.has(known) { fail Refusal.missing }
 
   saved = id else KindId(@new_id())
@@ -50,6 +91,10 @@ pub fn Register.save_kind(edit self, id: KindId?, kind: WorkKind) -> KindId {
 }
 
 pub fn Register.remove_kind(edit self, id: KindId) {
+  claim every other: KindId {
+    @kinds.get(other) == if succeeds and other == id { none } else { (old @kinds).get(other) }
+  }
+
   if @cases.any((_, case) => case.current.work.any(work => work.kind == id)) {
     fail Refusal.kind_in_use
   }
@@ -70,6 +115,13 @@ pub fn Register.change_hearing(edit self, hearing: Hearing) {
 
 // The cases on its agenda go back to waiting for a hearing.
 pub fn Register.cancel_hearing(edit self, date: Date) {
+  claim every other: Date {
+    @hearings.get(other)
+      == if succeeds and other == date { none } else { (old @hearings).get(other) }
+  }
+
+  claim every id, was in old @cases { was.hearing == date or @cases.get(id) == was }
+
   if @cases.any((_, case) => case.hearing == date and not case.is_open()) {
     fail Refusal.already_used
   }
