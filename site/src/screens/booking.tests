@@ -119,3 +119,26 @@ test "Undo can't erase what another tab has done" {
   expect first.is_visible("Every owner in range has notice of the May 4 hearing.")
   expect first.is_disabled("Undo")
 }
+
+test "moving a booked case asks first, since everyone needs another letter" {
+  tab = open_tab("/cases/4")
+  tab.click("Book Mar 23")
+  expect tab.is_visible("Record 9 letters as mailed today?") and tab.is_disabled("Undo")
+}
+
+test "when two tabs go for the last seat, one gets it, and the other records no letters" {
+  first = open_tab("/hearings")
+  first.click("Edit Apr 20, 2027")
+  first.type("Cases it can hear", "1")
+  first.click("Save hearing")
+  first.visit("/cases/5")
+  second = open_tab("/cases/6")
+  first.click("Book Apr 20")
+  second.click("Book Apr 20")
+  first.click("Record and book")
+  second.click("Record and book")
+  expect first.is_visible("Every owner in range has notice of the Apr 20 hearing.")
+  expect second.is_visible("That hearing can't take this case any more.")
+  expect second.texts(css(".verdict"))[3] == "Agenda is full"
+  expect second.texts(css(".history strong")) == ["Filed"]
+}

@@ -1,4 +1,4 @@
-import test_tabs { css, open_tab }
+import test_tabs { css, open_tab, role }
 
 with test_tabs
 
@@ -43,4 +43,20 @@ test "calling off a hearing moves its cases on" {
   tab.click("Call it off")
   tab.visit("/cases/4")
   expect tab.is_visible("Mail 9 letters today to make the Mar 23 hearing.")
+}
+
+test "a session is the full committee's just when its box is ticked, and an edit keeps that" {
+  tab = open_tab("/hearings")
+  for day in ["Apr 6", "Apr 20"] {
+    tab.click("Edit {day}, 2027")
+    tab.click(role(:checkbox, "The full committee sits"))
+    tab.click("Save hearing")
+  }
+
+  tab.click("Edit May 18, 2027")
+  tab.type("Cases it can hear", "5")
+  tab.click("Save hearing")
+  tab.visit("/cases/5")
+  regular = "Not the full committee"
+  expect tab.texts(css(".verdict"))[2..] == ["Book Apr 6", regular, regular, "Book May 18"]
 }

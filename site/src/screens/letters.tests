@@ -32,6 +32,31 @@ test "a fresh letter says that it replaces the first, but only to those who had 
   expect tab.is_visible("There's no such mailing")
 }
 
+test "each mailing is printed as it was sent, with its own body, hearing, work and distance" {
+  tab = open_tab("/cases/5")
+  tab.click("Mail 8 letters")
+  expect tab.is_visible("Record 8 letters as mailed today?")
+  tab.click("Record and book")
+  chimney = "Remove a chimney (The cracked boiler stack)"
+  shed = "Demolish a building (The coal shed behind the dye house)"
+  expect tab.texts(css(".history small"))
+    == [chimney, "For the Mar 9, 2027 hearing", "{chimney}; {shed}", "For the Apr 20, 2027 hearing"]
+
+  about = "will hear application HD-2027-005, for 64 Mill Street, on Tuesday"
+  tab.click("Print the letters")
+  fresh = tab.texts(css(".letter"))[0]
+  expect fresh.contains("The full committee {about}, April 20, 2027, at 7:00 pm, Town Hall.")
+  expect fresh.contains("March 1, 2027") and fresh.contains("within 200 feet")
+  expect tab.texts(css(".letter:first-of-type li")) == [chimney, shed]
+
+  tab.back()
+  tab.click("Mailed 4 letters")
+  first = tab.texts(css(".letter"))[0]
+  expect first.contains("The committee {about}, March 9, 2027, at 7:00 pm, Town Hall.")
+  expect first.contains("February 18, 2027") and first.contains("within 100 feet")
+  expect tab.texts(css(".letter:first-of-type li")) == [chimney]
+}
+
 test "a day's mailings and amendments are listed in the order that they happened" {
   tab = open_tab("/cases/6")
   tab.click("Mail 4 letters")

@@ -12,6 +12,8 @@ test "an owner's new address goes on new letters, and not on those already maile
   owned = "12 Elm Street, 16 Elm Street, 43 Mill Street, 56 Mill Street"
   expect tab.texts(css("tbody td")) == ["Harlow Rentals LLC", "PO Box 9", owned]
 
+  tab.visit("/cases/4")
+  expect tab.is_visible("Awaiting hearing")
   tab.visit("/cases/4/letters/1")
   expect not tab.has_text(css("main"), "PO Box 9")
   tab.visit("/cases/6")

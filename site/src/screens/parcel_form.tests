@@ -43,3 +43,18 @@ test "a parcel can be removed only if it has no cases" {
   tab.click("Remove parcel")
   expect tab.count(css(".lot")) == 36
 }
+
+test "a case follows its parcel's significance, and the features that are still protected" {
+  tab = open_parcel("44")
+  tab.type("Significance", "Landmark")
+  tab.click("Save parcel")
+  tab.click(css(".house-number", text: "14"))
+  tab.click("Stop protecting Windows")
+  tab.click("Save parcel")
+  tab.visit("/cases/7")
+  expect tab.texts(css(".findings dd"))[..2]
+    == ["Public hearing", "Replace a porch: on a landmark property"]
+  tab.visit("/cases/4/amend")
+  expect tab.is_visible("14 Elm Street. Contributing. Protected: porch.")
+  expect tab.texts(css(".work-line .level")) == ["No review", "Public hearing"]
+}

@@ -45,3 +45,32 @@ test "a longer distance reaches another neighbor, and can't pass the full commit
   tab.visit("/cases/4")
   expect tab.is_visible("12 parcels within 103 ft") and tab.is_visible("Walter Finch")
 }
+
+// From March 1, 22 days rule out March 23, and 50 rule out April 20.
+test "each level's notice period is the one that was typed for it" {
+  tab = open_tab("/rules")
+  tab.type("Public hearing days", "22")
+  tab.type("Full committee days", "21")
+  expect tab.has_text(css(".alert.danger"), "can't be nearer or shorter")
+  tab.type("Full committee days", "50")
+  tab.type("Full committee feet", "100")
+  tab.click("Save notice rules")
+  tab.visit("/cases/6")
+  expect tab.is_visible("Mail 4 letters today to make the Apr 6 hearing.")
+  tab.visit("/cases/5")
+  expect tab.is_visible("Mail 4 letters today to make the May 18 hearing.")
+}
+
+test "renaming a row changes no case's review, wording or notice, and a row in use stays" {
+  tab = open_tab("/rules")
+  tab.click("Replace a porch")
+  tab.click("Remove")
+  expect tab.has_text(css(".toast"), "has to stay in the table")
+  tab.type("Name", "Rebuild a porch")
+  tab.click("Save row")
+  expect tab.is_visible("Rebuild a porch")
+  tab.visit("/cases/4")
+  expect tab.is_visible("Awaiting hearing")
+  expect tab.texts(css(".findings dd"))[..2]
+    == ["Public hearing", "Replace a porch: touches the protected porch"]
+}

@@ -17,6 +17,14 @@ test "a backup brings back a register that was replaced" {
   expect tab.is_visible("Mail 8 letters today to make the Apr 20 hearing.")
 }
 
+test "the register isn't replaced unless the clerk says yes" {
+  tab = open_tab("/setup")
+  tab.click("Start a blank register")
+  tab.click("Cancel")
+  tab.click("Cases")
+  expect tab.is_visible("5 open cases") and tab.is_disabled("Undo")
+}
+
 test "a backup that overbooks a hearing is refused" {
   tab = open_tab("/setup")
   tab.click("Download a backup")
