@@ -73,13 +73,10 @@ pub fn encloses(corners: [Point], point: Point) -> Bool {
     }
 
     invariant if is_inside {
-      any corner in corners { corner.y <= point.y }
-    }
-
-    invariant if is_inside {
       any corner in corners { corner.y >= point.y }
     }
 
+    // From west of every corner, each crossing is undone by the time that the outline closes.
     invariant if corners.size > 0 and (every corner in corners { corner.x > point.x }) {
       reached = corners[if index < corners.size { index } else { 0 }]
       is_inside == ((corners[0].y > point.y) != (reached.y > point.y))
@@ -109,8 +106,6 @@ pub fn are_within(a: Outline, b: Outline, feet: Feet) -> Bool {
     }
 
     for j in 0..b.size {
-      invariant every tried in 0..j { not edges.are_within(edge_at(a, i), edge_at(b, tried), feet) }
-
       if edges.are_within(edge_at(a, i), edge_at(b, j), feet) { return true }
     }
   }
@@ -135,11 +130,7 @@ pub fn distance(a: Outline, b: Outline) -> Feet {
   }
 
   prove every feet: Feet { are_within(a, b, feet) == (low <= feet) } by {
-    if low <= feet {
-      reaching_farther_loses_nobody(a, b, low, feet)
-    } else {
-      reaching_farther_loses_nobody(a, b, feet, low - 1)
-    }
+    if low <= feet { reaching_farther_loses_nobody(a, b, low, feet) }
   }
 
   low

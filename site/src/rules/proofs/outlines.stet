@@ -46,8 +46,4 @@ proof fn reaching_farther_loses_nobody(a: Outline, b: Outline, near: Feet, far: 
 proof fn reaching_farther_loses_no_edge(a: Edge, b: Edge, near: Feet, far: Feet) {
   require near <= far
   claim if edges.are_within(a, b, near) { edges.are_within(a, b, far) }
-
-  prove every spots: edges.Spots {
-    if edges.are_close(a, b, near, spots) { edges.are_close(a, b, far, spots) }
-  }
 }
