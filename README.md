@@ -31,10 +31,15 @@ The brief leaves these open. The page takes the answer that's safest for the nei
   days from March 1 allows March 16. Weekends and holidays count. A mailing can't be backdated.
 - **What needs a fresh letter?** Work that's added or reworded, a stricter level, or another date,
   time or place. Dropping work doesn't, and nor does correcting an owner's name or address. Record
-  a sale by giving the parcel a different owner. Only an owner's latest letter counts.
+  a sale by giving the parcel a different owner. Only an owner's latest letter counts. A second
+  piece of work is added work, even if it's worded just as the first is.
 - **Which owners and which table apply?** Today's, until the case is closed. So a sale next door or
   a change to the rules can cost an open case its hearing, even one that's been held. The page warns
   when a change makes notices due. Record decisions promptly.
+
+In two cases the old letters stand, though the committee may want fresh ones: when the property's
+own address is corrected, and when work that was announced and then dropped is put back, even after
+the hearing.
 
 ## Other rules
 
@@ -49,29 +54,55 @@ The brief leaves these open. The page takes the answer that's safest for the nei
 The rules are in site/src/rules, and `stet prove` shows these for every input.
 
 - **An application gets the strictest review that any of its work requires,** and none stricter.
+  That's the level worked out for an open case, and the one that its decision records and keeps.
   Protecting a feature never lightens a review.
-- **Distance is measured between parcel edges,** with no rounding: two edges are in range just when
-  some point of one is within the distance of some point of the other.
+- **Distance is measured between parcel edges,** with no rounding: two parcels are in range just when
+  some point on one's edge is within the distance of some point on the other's, or one is inside the
+  other. The distance given for a parcel is the fewest whole feet that put it in range.
 - **An owner of several parcels gets one letter.** The notice list has each owner of a parcel in
-  range once, and nobody else, and a booking never writes twice to one owner.
+  range once, and nobody else, with their parcels in range and whether they're owed a letter. A
+  booking writes once to each who is, and to nobody else. A letter has its owner's name, address and
+  parcels in range, and announces just that work and hearing.
 - **No hearing is offered before the full notice period ends.** A hearing is eligible just when
   it's not past, has room, has the full committee if that's needed, and leaves every owner on the
-  list the full period. No earlier eligible one is passed over, except to keep a booking.
+  list the full period. A case is offered the earliest, unless it can keep its booking. Every
+  eligible hearing can be booked, and no other.
 - Once a hearing is booked, every owner in range has a timely letter about that hearing and all the
-  work. The same holds whenever a case with a hearing is found to need no letters.
+  work. The same holds whenever a case is found to need no letters for the hearing that it's offered.
+- A case's stage is true. "Ready to sign" means that it needs no hearing. "Awaiting hearing" and
+  "Decision to record" mean that its booking and notices stand, before the day and from it. Any other
+  open case has "Notices to mail" if none have gone out, a "Hearing to book" if they cover the one
+  that it's offered, and otherwise "Fresh notices needed".
 - Work that needs a hearing can't be approved or denied before its day, without that notice, or by
-  a regular session if it's the full committee's.
+  a regular session if it's the full committee's. Any other decision on an open case is accepted.
+- No change loses a case, its filing date, an earlier version or a letter, or alters a closed case
+  except to reopen it. Only a booking records letters, and only a decision closes a case.
+- Saving or removing an owner, a parcel or a row of the table leaves the others of its sort alone,
+  and a new one never gets an old one's id.
 - No agenda has more cases than seats. Every parcel has an owner, and every case a parcel.
+
+### Where the proofs stop
+
+- They cover what the rules work out, for the date and records that they're given. They don't cover
+  what a screen passes in or draws, and they don't rule out a panic.
+- Undo, Redo, restoring a backup and starting afresh replace the whole register, so they can remove
+  history. The last rule above is checked at run time whenever a register is loaded or restored.
+  Much else in a hand-edited backup is taken on trust, such as its letters, a second record of an
+  owner, or an outline that crosses itself.
+- "Inside" means that a line running east from one parcel's first corner crosses the other's outline
+  an odd number of times. That this matches the everyday meaning is only tested, on generated shapes
+  against a model that uses angles.
 
 ## What's only tested
 
-- That a parcel wholly inside another is recognized, and that an outline that crosses itself, or a
-  second record with an owner's name and address, is refused.
-- The helpers that the claims share with the code, such as the order of the levels, finding an
-  owner's latest letter, and counting the seats that other cases hold.
-- That a valid booking or decision is accepted, and the names and addresses on letters.
-- All that the page shows and does: the maps, the distances and reasons in the notice list, the
-  letters' wording, today's date, saving, backups and Undo. One test uses a thousand parcels.
+- That saving an outline that crosses itself, or a second record with an owner's name and address,
+  is refused, and that a valid owner, parcel, row or hearing is accepted.
+- That each significance reads its own column of the table, which the claims share with the code.
+- That today is the clerk's own date and changes at their midnight, tried in Tokyo, Los Angeles and
+  UTC. A screen can lag by a minute, but a change goes by the clock.
+- All that the page shows and does: the forms, the maps, the order, dates and reasons in the notice
+  list, why a hearing is ruled out, the letters' wording, saving, backups, Undo, and two tabs going
+  for one seat. One test uses a thousand parcels.
 
 ## Parts
 
