@@ -226,6 +226,32 @@ test "work that's added after the hearing can't be approved on the strength of i
   expect plan_on(register, 16) == (:fresh_notices, none, [ann, bo])
 }
 
+// The letters for March 15 announced a porch and some paint, and the paint was dropped on the 2nd.
+fn with_dropped_paint() -> Register {
+  var register = elm_street()
+  register.book(register.file(site, "Ann", [porch, paint], march(1)), march(15), march(1))
+  register.amend(first_case, [porch], march(2))
+  register
+}
+
+test "work that's put back after the hearing has to be heard, though the letters announced it" {
+  var register = with_dropped_paint()
+  register.amend(first_case, [porch, paint], march(16))
+  expect register.decide(first_case, :approved, "", march(16)) fails Refusal.not_heard
+  register.add_hearing(hearing_on(30))
+  expect plan_on(register, 16) == (:fresh_notices, 30, [ann, bo])
+}
+
+test "work that's put back by the day of the hearing is heard, even if it's dropped again" {
+  var register = with_dropped_paint()
+  register.amend(first_case, [porch, paint], march(15))
+  expect plan_on(register, 15) == (:to_decide, 15, [])
+  register.amend(first_case, [porch], march(16))
+  expect plan_on(register, 16) == (:to_decide, 15, [])
+  register.amend(first_case, [paint, porch], march(17))
+  expect plan_on(register, 17) == (:to_decide, 15, [])
+}
+
 test "canceling a hearing sends its cases to the next one, with fresh letters" {
   var register = with_booked_porch()
   register.cancel_hearing(march(15))

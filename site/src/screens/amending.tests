@@ -1,4 +1,4 @@
-import test_tabs { BrowserTab, css, open_tab }
+import test_tabs { BrowserTab, css, open_tab, wait }
 
 with test_tabs
 
@@ -50,6 +50,20 @@ test "a second porch needs fresh notices, even if it's described just as the fir
     "Fresh notices needed",
     "9 letters to mail: 9 owners told of different work. The Mar 23 hearing stands.",
   ]
+}
+
+test "putting work back after the hearing loses that hearing" {
+  earlier = open_tab("/cases/4/amend")
+  earlier.click("Remove Repaint")
+  earlier.click("Save amendment")
+  earlier.close()
+  wait(24h * 9)
+  tab = open_tab("/cases/4/amend")
+  tab.click("Add Repaint")
+  tab.type("Details of Repaint", "Sage green with cream trim")
+  letters = "9 letters to mail: 9 owners told of a different hearing."
+  timing = "It loses the Mar 9 hearing, and the earliest is now Apr 6."
+  expect shown_verdict(tab) == ["Fresh notices needed", "{letters} {timing}"]
 }
 
 test "dropping the work that needed a hearing frees the case, but it can't all be dropped" {
