@@ -36,6 +36,17 @@ pub fn Case.filed(self) -> Date { @earlier.first()?.date else @current.date }
 // The number that the case goes by in letters, such as HD-2027-004.
 pub fn Case.number(self, id: CaseId) -> Text { "HD-{@filed().year}-{Int(id).zero_pad(3)}" }
 
+// The application asks for no work that it didn't ask for at the end of that day.
+pub spec fn adds_nothing_since(case: Case, date: Date) -> Bool {
+  case.current.date <= date or any at in 0..case.earlier.size {
+    case.earlier[at].date <= date
+      and (every later in at + 1..case.earlier.size { case.earlier[later].date > date })
+      and every work in case.current.work {
+        case.current.work.count_of(work) <= case.earlier[at].work.count_of(work)
+      }
+  }
+}
+
 // The filing is as it was, and versions and mailings have only been added to.
 pub spec fn keeps_past(was: Case, now: Case) -> Bool {
   now.parcel == was.parcel

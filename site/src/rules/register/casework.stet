@@ -176,6 +176,14 @@ pub fn Register.decide(edit self, id: CaseId, outcome: Outcome, note: Str, today
       and (hearing.is_full_committee or (old self).level_of(case) != :full)
   }
 
+  // Nor is any work approved or denied that wasn't in the application when it was heard.
+  claim if succeeds
+      and outcome != :withdrawn
+      and (old @cases).get(id) is some(case)
+      and (old self).level_of(case).needs_hearing() {
+    case.hearing is some(date) and cases.adds_nothing_since(case, date)
+  }
+
   // The record says what was decided and when, and at the review that the work required.
   claim if succeeds {
     (old @cases).get(id) is some(was)
