@@ -36,10 +36,12 @@ The brief leaves these open. The page takes the answer that's safest for the nei
 - **Which owners and which table apply?** Today's, until the case is closed. So a sale next door or
   a change to the rules can cost an open case its hearing, even one that's been held. The page warns
   when a change makes notices due. Record decisions promptly.
+- **Can dropped work be put back?** Up to the day of the hearing, on the letters that announced it.
+  After that day it needs another hearing. The register keeps no time of day, so an amendment on the
+  day itself counts as coming before the hearing.
 
-In two cases the old letters stand, though the committee may want fresh ones: when the property's
-own address is corrected, and when work that was announced and then dropped is put back, even after
-the hearing.
+The old letters stand when the property's own address is corrected, though the committee may want
+fresh ones.
 
 ## Other rules
 
@@ -73,8 +75,9 @@ The rules are in site/src/rules, and `stet prove` shows these for every input.
   "Decision to record" mean that its booking and notices stand, before the day and from it. Any other
   open case has "Notices to mail" if none have gone out, a "Hearing to book" if they cover the one
   that it's offered, and otherwise "Fresh notices needed".
-- Work that needs a hearing can't be approved or denied before its day, without that notice, or by
-  a regular session if it's the full committee's. Any other decision on an open case is accepted.
+- Work that needs a hearing can't be approved or denied before its day, without that notice, by a
+  regular session if it's the full committee's, or along with work that wasn't in the application on
+  that day. Any other decision on an open case is accepted.
 - No change loses a case, its filing date, an earlier version or a letter, or alters a closed case
   except to reopen it. Only a booking records letters, and only a decision closes a case.
 - Saving or removing an owner, a parcel or a row of the table leaves the others of its sort alone,

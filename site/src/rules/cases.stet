@@ -47,6 +47,16 @@ pub spec fn adds_nothing_since(case: Case, date: Date) -> Bool {
   }
 }
 
+// Whether a hearing on that day has all of the work before it. The register doesn't keep the time
+// of day, so an amendment on the day itself is taken to come before the hearing.
+pub fn Case.is_all_heard_on(self, date: Date) -> Bool {
+  claim result == adds_nothing_since(self, date)
+
+  if @current.date <= date { return true }
+  heard = @earlier.last_where(version => version.date <= date) else return false
+  notices.covers(heard.work, @current.work)
+}
+
 // The filing is as it was, and versions and mailings have only been added to.
 pub spec fn keeps_past(was: Case, now: Case) -> Bool {
   now.parcel == was.parcel

@@ -94,7 +94,7 @@ pub spec fn has_notice(owner: OwnerId, mailings: [Mailing], due: Notice, days: D
 }
 
 // Two pieces of work can be worded alike, and a letter about one chimney doesn't cover a second.
-fn covers(told: [Work], due: [Work]) -> Bool {
+pub fn covers(told: [Work], due: [Work]) -> Bool {
   due.all(work => due.count(it => it == work) <= told.count(it => it == work))
 }
 

@@ -121,7 +121,9 @@ pub fn Register.plan(self, case: Case, today: Date) -> Plan {
   request = @request(case) else return Plan { level, stage: :to_sign }
 
   proof if @booked_hearing(case) is some(booked) { request_agrees(self, case, request, booked) }
-  if @booked_hearing(case) is some(booked) and request.owed(booked).is_empty() {
+  if @booked_hearing(case) is some(booked)
+      and case.is_all_heard_on(booked.date)
+      and request.owed(booked).is_empty() {
     stage: Stage = if booked.date <= today { :to_decide } else { :waiting }
     return Plan { level, stage, request, hearing: booked }
   }

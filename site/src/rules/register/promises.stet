@@ -80,6 +80,7 @@ spec fn booking_stands(register: Register, case: Case) -> Bool {
   case.hearing is some(date)
     and register.hearings.get(date) is some(hearing)
     and can_seat(register, case, hearing)
+    and cases.adds_nothing_since(case, date)
     and neighbors_have_notice(register, case, hearing)
 }
 
