@@ -15,6 +15,30 @@ test "a case that's been heard can be decided, and reopened" {
   expect tab.is_visible("Decision to record") and tab.is_visible("Amend")
 }
 
+test "a decision and its conditions stay in the history when the case is reopened" {
+  tab = open_tab("/cases/1")
+  tab.click("Reopen")
+  tab.reload()
+  expect tab.texts(css(".history li"))[2..]
+    == ["Approved The old glass is to be reused. Jan 26, 2027", "Reopened Mar 1, 2027"]
+}
+
+test "a day's decisions are listed in order among its amendments and mailings" {
+  set_time_limit(120s)
+  tab = open_tab("/cases/6")
+  for step in [
+    "Withdraw", "Close the case", "Reopen", "Amend", "Add Repaint", "Save amendment", "Withdraw",
+    "Close the case", "Reopen", "Mail 4 letters", "Record and book", "Withdraw", "Close the case",
+  ] {
+    tab.click(step)
+  }
+
+  expect tab.texts(css(".history strong")) == [
+    "Filed", "Withdrawn", "Reopened", "Amended", "Withdrawn", "Reopened", "Mailed 4 letters",
+    "Withdrawn",
+  ]
+}
+
 test "a decision isn't offered until the day of the hearing" {
   // Any change saves the sample, which fixes its dates.
   earlier = open_tab("/cases/7")
