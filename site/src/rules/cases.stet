@@ -57,11 +57,14 @@ pub fn Case.is_all_heard_on(self, date: Date) -> Bool {
   notices.covers(heard.work, @current.work)
 }
 
-// The filing is as it was, and versions and mailings have only been added to.
+spec fn is_on_record(decision: Decision, case: Case) -> Bool { case.decision == decision }
+
+// The filing is as it was, versions and mailings have only been added to, and no decision is lost.
 pub spec fn keeps_past(was: Case, now: Case) -> Bool {
   now.parcel == was.parcel
     and now.applicant == was.applicant
     and now.filed() == was.filed()
     and (was.earlier + [was.current]).is_prefix_of(now.earlier + [now.current])
     and was.mailings.is_prefix_of(now.mailings)
+    and if was.decision is some(made) { is_on_record(made, now) }
 }
