@@ -50,6 +50,7 @@ fresh ones.
 - The full committee's notice can't be nearer or shorter than an ordinary hearing's.
 - A case that needs fresh notices keeps its date if they can still go out in time. Otherwise it
   holds its old seat until it's rebooked. No letter is written to call off a hearing.
+- Reopening a case sets its decision aside, and keeps it in the case's history.
 
 ## What's proved
 
@@ -78,8 +79,8 @@ The rules are in site/src/rules, and `stet prove` shows these for every input.
 - Work that needs a hearing can't be approved or denied before its day, without that notice, by a
   regular session if it's the full committee's, or along with work that wasn't in the application on
   that day. Any other decision on an open case is accepted.
-- No change loses a case, its filing date, an earlier version or a letter, or alters a closed case
-  except to reopen it. Only a booking records letters, and only a decision closes a case.
+- No change loses a case, its filing date, an earlier version, a letter or a decision, or alters a
+  closed case except to reopen it. Only a booking records letters, and only a decision closes a case.
 - Saving or removing an owner, a parcel or a row of the table leaves the others of its sort alone,
   and a new one never gets an old one's id.
 - No agenda has more cases than seats. Every parcel has an owner, and every case a parcel.

@@ -19,6 +19,9 @@ pub table Outcome | label: Str {
 // A decision keeps the level that it was made at, whatever happens to the table later.
 pub data Decision { date: Date, outcome: Outcome, level: Level, note: Text }
 
+// A decision that was set aside on `date`. The counts put it in order among that day's events.
+pub data Reopening { date: Date, decision: Decision, amendments_before: Int, mailings_before: Int }
+
 pub data Case {
   parcel: ParcelId,
   applicant: Text,
@@ -27,6 +30,7 @@ pub data Case {
   mailings: List<Mailing> = [],
   hearing: Date? = none,
   decision: Decision? = none,
+  reopenings: List<Reopening> = [],
 }
 
 pub fn Case.is_open(self) -> Bool { @decision is none }
@@ -57,7 +61,9 @@ pub fn Case.is_all_heard_on(self, date: Date) -> Bool {
   notices.covers(heard.work, @current.work)
 }
 
-spec fn is_on_record(decision: Decision, case: Case) -> Bool { case.decision == decision }
+spec fn is_on_record(decision: Decision, case: Case) -> Bool {
+  case.decision == decision or any reopening in case.reopenings { reopening.decision == decision }
+}
 
 // The filing is as it was, versions and mailings have only been added to, and no decision is lost.
 pub spec fn keeps_past(was: Case, now: Case) -> Bool {
@@ -66,5 +72,6 @@ pub spec fn keeps_past(was: Case, now: Case) -> Bool {
     and now.filed() == was.filed()
     and (was.earlier + [was.current]).is_prefix_of(now.earlier + [now.current])
     and was.mailings.is_prefix_of(now.mailings)
+    and was.reopenings.is_prefix_of(now.reopenings)
     and if was.decision is some(made) { is_on_record(made, now) }
 }

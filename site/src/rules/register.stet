@@ -2,7 +2,7 @@
 import json { Json }
 import time { Date }
 import unicode
-import ./cases { Case, CaseId, Decision, Outcome, Version }
+import ./cases { Case, CaseId, Decision, Outcome, Reopening, Version }
 import ./edges { Edge, Feet }
 import ./hearings { Hearing, Request, Slot }
 import ./notices { Letter, Mailing, Notice, NoticeRule, NoticeRules, has_notice }

@@ -200,7 +200,7 @@ test "a case gives up its seat when it's amended down to the staff, or withdrawn
 test "a case that's withdrawn and reopened needs its seat again, but no letters" {
   var register = with_booked_porch()
   register.decide(first_case, :withdrawn, "", march(2))
-  register.reopen(first_case)
+  register.reopen(first_case, march(2))
   expect plan_on(register, 15) == (:unbooked, 15, [])
   expect register.decide(first_case, :approved, "", march(15)) fails Refusal.not_heard
   expect plan_on(register, 16) == (:fresh_notices, none, [ann, bo])
@@ -215,7 +215,7 @@ test "a decision waits for the hearing, and then closes the case" {
   register.decide(first_case, :approved, "", march(15))
   expect register.amend(first_case, [paint], march(15)) fails Refusal.case_closed
   expect register.cancel_hearing(march(15)) fails Refusal.already_used
-  register.reopen(first_case)
+  register.reopen(first_case, march(16))
   expect plan_on(register, 16) == (:to_decide, 15, [])
 }
 

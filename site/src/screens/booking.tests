@@ -53,7 +53,7 @@ test "a reopened case is booked again on the letters that it already has" {
   expect tab.texts(css(".findings dd"))[4..] == ["Mar 9, 2027", "Earliest eligible"]
   tab.click("Book the hearing")
   expect tab.is_visible("Awaiting hearing")
-  expect tab.texts(css(".history strong")) == ["Filed", "Mailed 9 letters"]
+  expect tab.texts(css(".history strong")) == ["Filed", "Mailed 9 letters", "Withdrawn", "Reopened"]
 }
 
 // Ann was told of March 30. The case was moved to March 9 with a letter to her buyer alone, and

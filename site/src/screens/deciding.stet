@@ -4,7 +4,7 @@ import ../desk
 import ../rules/cases { CaseId, Outcome }
 
 pub fn reopen(id: CaseId) {
-  _ = desk.change("Case reopened.", (edit register, _) => register.reopen(id))
+  _ = desk.change("Case reopened.", (edit register, today) => register.reopen(id, today))
 }
 
 fn decide(id: CaseId, outcome: Outcome, note: Str) -> Bool {

@@ -218,12 +218,24 @@ pub fn Register.decide(edit self, id: CaseId, outcome: Outcome, note: Str, today
   @cases[id] = case
 }
 
-pub fn Register.reopen(edit self, id: CaseId) {
+// The decision is set aside, and stays in the case's history.
+pub fn Register.reopen(edit self, id: CaseId, today: Date) {
   claim changes_only(id, old self, self)
   claim if (old @cases).get(id) is some(was) {
-    succeeds and @cases.get(id) == Case { ..was, decision: none }
+    succeeds
+      and @cases.get(id) is some(now)
+      and now == Case { ..was, decision: none, reopenings: now.reopenings }
+      and if was.decision is some(made) {
+        now.reopenings.size == was.reopenings.size + 1
+          and now.reopenings.last() is some(added)
+          and (added.date, added.decision) == (today, made)
+      } else {
+        now == was
+      }
   }
 
   edit case = @cases.get(id) else fail Refusal.missing
-  case.decision = none
+  decision = case.decision.take() else return
+  (amendments_before, mailings_before) = (case.earlier.size, case.mailings.size)
+  case.reopenings.push(Reopening { date: today, decision, amendments_before, mailings_before })
 }
