@@ -58,3 +58,25 @@ test "a case follows its parcel's significance, and the features that are still 
   expect tab.is_visible("14 Elm Street. Contributing. Protected: porch.")
   expect tab.texts(css(".work-line .level")) == ["No review", "Public hearing"]
 }
+
+test "letters that name another address aren't notice about this property" {
+  tab = open_parcel("14")
+  tab.type("Address", "41 Elm Street")
+  tab.click("Save parcel")
+  expect tab.is_visible("Notices are now due for HD-2027-004.")
+  tab.visit("/cases/4")
+  expect tab.texts(css(".notice-list td")).count(it => it == "Due: told of a different address")
+    == 9
+  tab.click("Mail 9 letters")
+  tab.click("Record and book")
+  tab.click("Print the letters")
+  expect tab.texts(css(".letter"))[0].contains("for 41 Elm Street, on Tuesday, March 23, 2027")
+}
+
+test "correcting a neighbor's parcel's address leaves the letters standing" {
+  tab = open_parcel("13")
+  tab.type("Address", "13A Elm Street")
+  tab.click("Save parcel")
+  tab.visit("/cases/4")
+  expect tab.is_visible("Every owner in range has notice of the Mar 9 hearing.")
+}
