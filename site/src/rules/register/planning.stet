@@ -67,6 +67,11 @@ pub fn Register.plan(self, case: Case, today: Date) -> Plan {
     neighbors_have_notice(self, case, hearing)
   }
 
+  // Nobody stays away from a hearing because their letter was about some other house.
+  claim if result.hearing is not none and result.owed.is_empty() {
+    neighbors_know_the_address(self, case)
+  }
+
   // If any are needed, the hearing leaves them the full period.
   claim if result.hearing is some(hearing) and not result.owed.is_empty() {
     @notice_rules.at(@level_of(case)) is some(rule)

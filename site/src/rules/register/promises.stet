@@ -48,6 +48,16 @@ pub spec fn neighbors_have_notice(register: Register, case: Case, hearing: Heari
   }
 }
 
+// The last that each neighbor heard of the case was about the address that its property has.
+spec fn neighbors_know_the_address(register: Register, case: Case) -> Bool {
+  site = register.parcels.get(case.parcel) else return false
+  every _, parcel in register.parcels {
+    if is_in_range(register, case, parcel) {
+      notices.latest_to(parcel.owner, case.mailings) is some(latest) and latest.site == site.address
+    }
+  }
+}
+
 pub spec fn is_request_of(register: Register, case: Case, request: Request) -> Bool {
   request.work == case.current.work
     and request.mailings == case.mailings
