@@ -29,19 +29,17 @@ The brief leaves these open. The page takes the answer that's safest for the nei
 
 - **How are days counted?** Neither the day of mailing nor the day of the hearing counts, so 14
   days from March 1 allows March 16. Weekends and holidays count. A mailing can't be backdated.
-- **What needs a fresh letter?** Work that's added or reworded, a stricter level, or another date,
-  time or place. Dropping work doesn't, and nor does correcting an owner's name or address. Record
-  a sale by giving the parcel a different owner. Only an owner's latest letter counts. A second
-  piece of work is added work, even if it's worded just as the first is.
+- **What needs a fresh letter?** Work that's added or reworded, a stricter level, another date,
+  time or place, or any change to the property's own address, even to its spelling. Dropping work
+  doesn't, and nor does correcting an owner's name or address. Record a sale by giving the parcel a
+  different owner. Only an owner's latest letter counts. A second piece of work is added work, even
+  if it's worded just as the first is.
 - **Which owners and which table apply?** Today's, until the case is closed. So a sale next door or
   a change to the rules can cost an open case its hearing, even one that's been held. The page warns
   when a change makes notices due. Record decisions promptly.
 - **Can dropped work be put back?** Up to the day of the hearing, on the letters that announced it.
   After that day it needs another hearing. The register keeps no time of day, so an amendment on the
   day itself counts as coming before the hearing.
-
-The old letters stand when the property's own address is corrected, though the committee may want
-fresh ones.
 
 ## Other rules
 
@@ -70,8 +68,9 @@ The rules are in site/src/rules, and `stet prove` shows these for every input.
   it's not past, has room, has the full committee if that's needed, and leaves every owner on the
   list the full period. A case is offered the earliest, unless it can keep its booking. Every
   eligible hearing can be booked, and no other.
-- Once a hearing is booked, every owner in range has a timely letter about that hearing and all the
-  work. The same holds whenever a case is found to need no letters for the hearing that it's offered.
+- Once a hearing is booked, every owner in range has a timely letter about that hearing, that
+  address and all the work. The same holds whenever a case is found to need no letters for the
+  hearing that it's offered.
 - A case's stage is true. "Ready to sign" means that it needs no hearing. "Awaiting hearing" and
   "Decision to record" mean that its booking and notices stand, before the day and from it. Any other
   open case has "Notices to mail" if none have gone out, a "Hearing to book" if they cover the one

@@ -16,7 +16,9 @@ pub fn Hearing.may_hear(self, level: Level) -> Bool { @is_full_committee or leve
 pub data Slot { hearing: Hearing, taken: Int }
 
 // What a case asks of a hearing: who has to be told what, and what they've been told so far.
+// `site` is the property's address.
 pub data Request {
+  site: Text,
   work: List<Work>,
   level: Level,
   rule: NoticeRule,
@@ -35,23 +37,26 @@ pub fn Request.notice_for(self, hearing: Hearing) -> Notice {
   Notice { work: @work, level: @level, hearing: hearing.date, venue: hearing.venue }
 }
 
+pub spec fn is_told(request: Request, owner: OwnerId, hearing: Hearing) -> Bool {
+  has_notice(owner, request.mailings, request.site, request.notice_for(hearing), request.rule.days)
+}
+
 // The owners who need a letter before the case can go to this hearing.
 pub fn Request.owed(self, hearing: Hearing) -> List<OwnerId> {
   claim every owner: OwnerId {
-    result.has(owner)
-      == (@owners.has(owner) and not has_notice(owner, @mailings, @notice_for(hearing), @rule.days))
+    result.has(owner) == (@owners.has(owner) and not is_told(self, owner, hearing))
   }
 
   claim if @owners.all_distinct(owner => owner) { result.all_distinct(owner => owner) }
 
   due = @notice_for(hearing)
-  @owners.filter(owner => notices.lapse(owner, @mailings, due, @rule.days) is not none)
+  @owners.filter(owner => notices.lapse(owner, @mailings, @site, due, @rule.days) is not none)
 }
 
 // Every owner has had the full notice period, or would have it from a letter that's mailed today.
 pub spec fn leaves_time(request: Request, hearing: Hearing, today: Date) -> Bool {
   every owner in request.owners {
-    has_notice(owner, request.mailings, request.notice_for(hearing), request.rule.days)
+    is_told(request, owner, hearing)
       or today.day_number() + request.rule.days + 1 <= hearing.date.day_number()
   }
 }

@@ -8,7 +8,7 @@ fn slot(day: Int, taken: Int = 0, is_full_committee: Bool = false) -> Slot {
 
 fn unannounced(level: Level = :hearing) -> Request {
   rule = NoticeRule { feet: 100, days: 14 }
-  Request { work: [], level, rule, owners: [OwnerId(1), OwnerId(2)], mailings: [] }
+  Request { site: "", work: [], level, rule, owners: [OwnerId(1), OwnerId(2)], mailings: [] }
 }
 
 // These owners were told on March 1 of the hearing on March 16.

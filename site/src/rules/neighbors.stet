@@ -3,7 +3,7 @@ import time { Date }
 import ./cases { Case }
 import ./edges { Feet }
 import ./hearings { Hearing, Request }
-import ./notices { Lapse, has_notice }
+import ./notices { Lapse }
 import ./outlines
 import ./parcels { OwnerId, Parcel }
 import ./register { Plan, Register, awaits_committee, owns_land_in_range }
@@ -55,7 +55,7 @@ pub fn list(register: Register, case: Case, plan: Plan) -> List<Neighbor> {
     (neighbor.standing is :told(_))
       == (plan.request is some(asked)
         and plan.hearing is some(hearing)
-        and has_notice(neighbor.owner, asked.mailings, asked.notice_for(hearing), asked.rule.days))
+        and hearings.is_told(asked, neighbor.owner, hearing))
   }
 
   claim if plan.request is some(asked) and register.parcels.get(case.parcel) is some(property) {
@@ -85,7 +85,7 @@ pub fn list(register: Register, case: Case, plan: Plan) -> List<Neighbor> {
 fn standing(owner: OwnerId, request: Request, hearing: Hearing?) -> Standing {
   latest = notices.latest_to(owner, request.mailings) else return :owed(:never_told)
   due = request.notice_for(hearing else return :owed(:other_hearing))
-  match notices.lapse(owner, request.mailings, due, request.rule.days) {
+  match notices.lapse(owner, request.mailings, request.site, due, request.rule.days) {
     some(lapse) => :owed(lapse)
     none => :told(latest.sent)
   }

@@ -48,6 +48,7 @@ pub spec fn has_one_letter_each(mailing: Mailing) -> Bool {
 // Why an owner needs a letter.
 pub table Lapse  | reason: Str {
   never_told     | "not yet told"
+  other_site     | "told of a different address"
   other_work     | "told of different work"
   lighter_review | "told of a lighter review"
   other_hearing  | "told of a different hearing"
@@ -78,19 +79,27 @@ pub fn gives_full_period(sent: Date, hearing: Date, days: Days) -> Bool {
   hearing.day_number() - sent.day_number() > days
 }
 
-// Whether a mailing announced at least this notice, with `days` whole days before the hearing.
-pub spec fn announces(mailing: Mailing, due: Notice, days: Days) -> Bool {
+// Whether a mailing announced at least this notice, about the address `site`, with `days` whole
+// days before the hearing.
+pub spec fn announces(mailing: Mailing, site: Str, due: Notice, days: Days) -> Bool {
   (every work in due.work {
     due.work.count_of(work) <= mailing.notice.work.count_of(work)
   })
+    and mailing.site == site
     and mailing.notice.level.is_at_least(due.level)
     and mailing.notice.hearing == due.hearing
     and mailing.notice.venue == due.venue
     and mailing.sent.day_number() + days + 1 <= due.hearing.day_number()
 }
 
-pub spec fn has_notice(owner: OwnerId, mailings: [Mailing], due: Notice, days: Days) -> Bool {
-  latest_to(owner, mailings) is some(mailing) and announces(mailing, due, days)
+pub spec fn has_notice(
+  owner: OwnerId,
+  mailings: [Mailing],
+  site: Str,
+  due: Notice,
+  days: Days,
+) -> Bool {
+  latest_to(owner, mailings) is some(mailing) and announces(mailing, site, due, days)
 }
 
 // Two pieces of work can be worded alike, and a letter about one chimney doesn't cover a second.
@@ -99,8 +108,8 @@ pub fn covers(told: [Work], due: [Work]) -> Bool {
 }
 
 // Why an owner still needs a letter with this notice, or none if the one that they have stands.
-pub fn lapse(owner: OwnerId, mailings: [Mailing], due: Notice, days: Days) -> Lapse? {
-  claim (result is none) == has_notice(owner, mailings, due, days)
+pub fn lapse(owner: OwnerId, mailings: [Mailing], site: Str, due: Notice, days: Days) -> Lapse? {
+  claim (result is none) == has_notice(owner, mailings, site, due, days)
 
   // Nobody comes to a hearing and finds work that wasn't in their letter, or more of it.
   claim if result is none {
@@ -110,6 +119,7 @@ pub fn lapse(owner: OwnerId, mailings: [Mailing], due: Notice, days: Days) -> La
   }
 
   mailing = latest_to(owner, mailings) else return :never_told
+  if mailing.site != site { return :other_site }
   told = mailing.notice
   if not covers(told.work, due.work) { return :other_work }
   proof covered_work_is_no_longer(told.work, due.work)

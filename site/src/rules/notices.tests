@@ -3,6 +3,7 @@ import ./review { KindId }
 const porch = Work { kind: KindId(1), name: "Replace a porch", details: "In cedar" }
 const fence = Work { kind: KindId(2), name: "Build a fence", details: "" }
 const ada = OwnerId(1)
+const site = "14 Elm"
 
 fn march(day: Int) -> Date { Date { year: 2027, month: 3, day } }
 
@@ -15,10 +16,10 @@ const announced = Notice {
 
 fn mailed(day: Int, notice: Notice, owner: OwnerId = ada) -> Mailing {
   letter = Letter { owner, name: "", address: "", holdings: [] }
-  Mailing { sent: march(day), site: "", feet: 100, notice, letters: [letter] }
+  Mailing { sent: march(day), site, feet: 100, notice, letters: [letter] }
 }
 
-fn lapse_if(due: Notice) -> Lapse? { lapse(ada, [mailed(1, announced)], due, 14) }
+fn lapse_if(due: Notice) -> Lapse? { lapse(ada, [mailed(1, announced)], site, due, 14) }
 
 test "a letter stands if work is dropped or reordered" {
   expect lapse_if(announced) is none
@@ -34,22 +35,32 @@ test "a letter lapses if the work, the level or the hearing goes beyond it" {
   expect lapse_if(Notice { ..announced, venue: "Library" }) == :other_hearing
 }
 
+test "a letter lapses if it names another address" {
+  expect lapse(ada, [mailed(1, announced)], "41 Elm", announced, 14) == :other_site
+}
+
 test "a letter about one fence doesn't cover a second, even in the same words" {
   two_fences = Notice { ..announced, work: [fence, fence] }
   expect lapse_if(two_fences) == :other_work
-  expect lapse(ada, [mailed(1, two_fences)], two_fences, 14) is none
-  expect lapse(ada, [mailed(1, two_fences)], Notice { ..announced, work: [fence] }, 14) is none
+  expect lapse(ada, [mailed(1, two_fences)], site, two_fences, 14) is none
+  expect lapse(ada, [mailed(1, two_fences)], site, Notice { ..announced, work: [fence] }, 14)
+    is none
 }
 
 test "fourteen days' notice needs fourteen whole days in between" {
-  expect lapse(ada, [mailed(1, announced)], announced, 14) is none
-  expect lapse(ada, [mailed(2, announced)], announced, 14) == :too_late
+  expect lapse(ada, [mailed(1, announced)], site, announced, 14) is none
+  expect lapse(ada, [mailed(2, announced)], site, announced, 14) == :too_late
 }
 
 test "only an owner's own latest letter counts" {
   moved = Notice { ..announced, hearing: march(30) }
-  expect lapse(ada, [mailed(1, announced), mailed(2, moved)], announced, 14) == :other_hearing
-  expect lapse(ada, [mailed(1, announced), mailed(2, moved, owner: OwnerId(2))], announced, 14)
-    is none
-  expect lapse(OwnerId(2), [mailed(1, announced)], announced, 14) == :never_told
+  expect lapse(ada, [mailed(1, announced), mailed(2, moved)], site, announced, 14) == :other_hearing
+  expect lapse(
+    ada,
+    [mailed(1, announced), mailed(2, moved, owner: OwnerId(2))],
+    site,
+    announced,
+    14,
+  ) is none
+  expect lapse(OwnerId(2), [mailed(1, announced)], site, announced, 14) == :never_told
 }

@@ -3,9 +3,8 @@ part of register
 
 proof fn request_agrees(register: Register, case: Case, request: Request, hearing: Hearing) {
   require is_request_of(register, case, request) and register.parcels.has(case.parcel)
-  claim neighbors_have_notice(register, case, hearing) == every owner in request.owners {
-    has_notice(owner, request.mailings, request.notice_for(hearing), request.rule.days)
-  }
+  claim neighbors_have_notice(register, case, hearing)
+    == every owner in request.owners { hearings.is_told(request, owner, hearing) }
 
   claim if request.owed(hearing) returns owed {
     owed.is_empty() == neighbors_have_notice(register, case, hearing)

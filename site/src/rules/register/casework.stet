@@ -94,7 +94,7 @@ pub fn Register.book(edit self, id: CaseId, date: Date, today: Date) {
   prove is_due_mailing(self, case, hearing, mailing)
   notices.record(edit case.mailings, mailing)
   prove every owner in request.owners {
-    has_notice(owner, case.mailings, mailing.notice, request.rule.days)
+    has_notice(owner, case.mailings, mailing.site, mailing.notice, request.rule.days)
   }
 
   case.hearing = date

@@ -37,8 +37,16 @@ pub fn Register.request(self, case: Case) -> Request? {
 
   level = @level_of(case)
   rule = try @notice_rules.at(level)
-  owners = parcels.owners_within(@parcels, rule.feet, @site_of(case))
-  Request { work: case.current.work, level, rule, owners, mailings: case.mailings }
+  site = @site_of(case)
+  owners = parcels.owners_within(@parcels, rule.feet, site)
+  Request {
+    site: site.address,
+    work: case.current.work,
+    level,
+    rule,
+    owners,
+    mailings: case.mailings,
+  }
 }
 
 // A case doesn't compete with itself for a seat.

@@ -34,11 +34,12 @@ pub spec fn owns_land_in_range(register: Register, case: Case, owner: OwnerId) -
   }
 }
 
-// The owner's latest letter announced this hearing and all of the work, in time.
+// The owner's latest letter announced this property, this hearing and all of the work, in time.
 pub spec fn was_told(register: Register, case: Case, owner: OwnerId, hearing: Hearing) -> Bool {
+  site = register.parcels.get(case.parcel) else return false
   level = due_level(register, case)
   due = Notice { work: case.current.work, level, hearing: hearing.date, venue: hearing.venue }
-  has_notice(owner, case.mailings, due, due_rule(register, case).days)
+  has_notice(owner, case.mailings, site.address, due, due_rule(register, case).days)
 }
 
 // The promise to the neighbors: whoever owns land in range has had full notice of this hearing.
@@ -59,7 +60,8 @@ spec fn neighbors_know_the_address(register: Register, case: Case) -> Bool {
 }
 
 pub spec fn is_request_of(register: Register, case: Case, request: Request) -> Bool {
-  request.work == case.current.work
+  register.parcels.get(case.parcel)?.address == request.site
+    and request.work == case.current.work
     and request.mailings == case.mailings
     and request.level == due_level(register, case)
     and request.rule == due_rule(register, case)
