@@ -74,3 +74,13 @@ test "renaming a row changes no case's review, wording or notice, and a row in u
   expect tab.texts(css(".findings dd"))[..2]
     == ["Public hearing", "Replace a porch: touches the protected porch"]
 }
+
+test "renaming a row doesn't take back a stricter level that another tab has set" {
+  (first, second) = (open_tab("/rules"), open_tab("/rules"))
+  first.click("Replace a porch")
+  second.type("Replace a porch, contributing", "Full committee")
+  first.type("Name", "Rebuild a porch")
+  first.click("Save row")
+  second.visit("/cases/7")
+  expect second.texts(css(".work .level")) == ["Full committee"]
+}
