@@ -44,3 +44,52 @@ test "a booking just after midnight goes by the clock, before the screen has cau
   expect tab.is_visible("That hearing can't take this case any more.")
   expect tab.is_visible("Mail 4 letters today to make the Apr 6 hearing.")
 }
+
+// Each dialog that acts on a saved record: where it is, what opens it, a field, and what saves it.
+table Form | address: Str | opener: Str        | field: Str              | button: Str {
+  row      | "/rules"     | "Replace a porch"  | "Name"                  | "Save row"
+  hearing  | "/hearings"  | "Edit Apr 6, 2027" | "Time and place"        | "Save hearing"
+  owner    | "/owners"    | "Arthur Quill"     | "Address for letters"   | "Save owner"
+  decision | "/cases/7"   | "Record decision"  | "Conditions or reasons" | "Close the case"
+}
+
+fn fill_in(form: Form, text: Str) -> BrowserTab {
+  tab = open_tab(form.address)
+  tab.click(form.opener)
+  tab.type(form.field, text)
+  tab
+}
+
+fn amend_elsewhere(case_address: Str) {
+  tab = open_tab("{case_address}/amend")
+  tab.click("Add Replace roofing")
+  tab.click("Save amendment")
+}
+
+test "no dialog acts on a record that has changed since it was opened" {
+  set_time_limit(120s)
+  form = each(Form.all)
+  stale = fill_in(form, "Mine")
+  if form == :decision {
+    amend_elsewhere(form.address)
+  } else {
+    fill_in(form, "Theirs").click(form.button)
+  }
+
+  theirs = stale.stored(:unsent, "register")
+  stale.click(form.button)
+  is_unchanged = theirs is not none and stale.stored(:unsent, "register") == theirs
+  expect is_unchanged
+  expect stale.has_text(css(".toast"), "changed in another tab")
+  expect stale.value(form.field) == "Mine"
+}
+
+test "a dialog still saves after another tab has changed some other record" {
+  set_time_limit(120s)
+  form = each(Form.all)
+  tab = fill_in(form, "Mine")
+  amend_elsewhere("/cases/6")
+  tab.click(form.button)
+  stored = tab.stored(:unsent, "register") else ""
+  expect stored.contains(`"Mine"`) and tab.count(css("dialog")) == 0
+}
