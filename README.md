@@ -48,6 +48,7 @@ The brief leaves these open. The page takes the answer that's safest for the nei
 - The full committee's notice can't be nearer or shorter than an ordinary hearing's.
 - A case that needs fresh notices keeps its date if they can still go out in time. Otherwise it
   holds its old seat until it's rebooked. No letter is written to call off a hearing.
+- A dialog won't save a record, or decide a case, that another tab has changed since it opened.
 - Reopening a case sets its decision aside, and keeps it in the case's history.
 
 ## What's proved

@@ -53,6 +53,11 @@ pub fn change<R: Owned>(
   made
 }
 
+// A dialog holds a record as it was when it opened, so saving it could reverse a later change.
+pub fn refuse_if_changed<T: Equal>(opened: T, now: T) {
+  if opened != now { fail Refusal.changed }
+}
+
 pub fn undo_change() {
   var restored = copy @saved.value
   if @history.undo(edit restored) { @saved.set(restored) }

@@ -67,6 +67,7 @@ pub Register is Json
 
 pub table Refusal | message: Str {
   missing         | "That record is no longer in the register."
+  changed         | "That record was changed in another tab. Cancel, and look at it again."
   same_owner      | "That owner is already listed. Use the one record, so that they get one letter."
   owns_land       | "This owner still has a parcel. Give it a new owner first."
   tangled_outline | "An outline needs three or more corners, and edges that don't cross."

@@ -82,9 +82,11 @@ view HearingCard(hearing: Hearing, on.change) {
   </article>
 }
 
-fn save(hearing: Hearing, is_new: Bool) -> Bool {
+fn save(opened: Hearing?, hearing: Hearing) -> Bool {
   saved = desk.change("Hearing saved.", (edit register, _) => {
-    if is_new { register.add_hearing(hearing) } else { register.change_hearing(hearing) }
+    if opened is none { return register.add_hearing(hearing) }
+    desk.refuse_if_changed(opened, register.hearings.get(hearing.date))
+    register.change_hearing(hearing)
   })
 
   saved is not none
@@ -119,7 +121,7 @@ view HearingDialog(saved: Hearing?, on.close) {
   }
 
   <dialog.Dialog aria-label="Hearing's details" on.close={on.close()}>
-    <form on.submit={if save(entered() else return, saved is none) { on.close() }}>
+    <form on.submit={if save(saved, entered() else return) { on.close() }}>
       <h2>"Hearing's details"</h2>
       <label>
         "Date"

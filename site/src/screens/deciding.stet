@@ -1,15 +1,19 @@
 // Closing a case, and opening it again.
 import widgets/dialog
 import ../desk
-import ../rules/cases { CaseId, Outcome }
+import ../rules/cases { Case, CaseId, Outcome }
 
 pub fn reopen(id: CaseId) {
   _ = desk.change("Case reopened.", (edit register, today) => register.reopen(id, today))
 }
 
-fn decide(id: CaseId, outcome: Outcome, note: Str) -> Bool {
-  desk.change("Case closed.", (edit register, today) => register.decide(id, outcome, note, today))
-    is not none
+fn decide(id: CaseId, opened: Case?, outcome: Outcome, note: Str) -> Bool {
+  decided = desk.change("Case closed.", (edit register, today) => {
+    desk.refuse_if_changed(opened, register.cases.get(id))
+    register.decide(id, outcome, note, today)
+  })
+
+  decided is not none
 }
 
 // A button that asks for one of `outcomes` and a note, and then closes the case.
@@ -23,11 +27,12 @@ pub view DecisionButton(id: CaseId, label: Str, outcomes: List<Outcome>, ...butt
 }
 
 view DecisionDialog(id: CaseId, label: Str, outcomes: List<Outcome>, on.close) {
+  var opened: Case? = desk.register.cases.get(id)
   var outcome = outcomes[0]
   var note = ""
 
   <dialog.Dialog aria-label={label} on.close={on.close()}>
-    <form on.submit={if decide(id, @outcome, @note.trim()) { on.close() }}>
+    <form on.submit={if decide(id, @opened, @outcome, @note.trim()) { on.close() }}>
       <h2>{label}</h2>
       if outcomes.size > 1 {
         <label>

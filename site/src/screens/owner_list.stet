@@ -46,9 +46,12 @@ view OwnerList() at "/owners" in Layout {
   if @editing is some(id) { <OwnerDialog id={id} on.close={@editing = none}/> }
 }
 
-fn save(id: OwnerId?, name: Str, address: Str) -> OwnerId? {
+fn save(id: OwnerId?, opened: Owner?, name: Str, address: Str) -> OwnerId? {
   owner = Owner { name: unicode.trim(name), address: unicode.trim(address) }
-  desk.change("Owner saved.", (edit register, _) => register.save_owner(id, owner))
+  desk.change("Owner saved.", (edit register, _) => {
+    if id is some(known) { desk.refuse_if_changed(opened, register.owners.get(known)) }
+    register.save_owner(id, owner)
+  })
 }
 
 fn remove(id: OwnerId) -> Bool {
@@ -57,12 +60,14 @@ fn remove(id: OwnerId) -> Bool {
 
 // With no id, it adds an owner. `on.close` is given the one that was saved, if any was.
 pub view OwnerDialog(id: OwnerId?, on.close: OwnerId?) {
-  live saved = if id is some(known) { desk.register.owners.get(known) } else { none }
-  var name: Text = @saved?.name else ""
-  var address: Text = @saved?.address else ""
+  var opened: Owner? = if id is some(known) { desk.register.owners.get(known) } else { none }
+  var name: Text = @opened?.name else ""
+  var address: Text = @opened?.address else ""
 
   <dialog.Dialog aria-label="Owner's details" on.close={on.close(none)}>
-    <form on.submit={if save(id, @name, @address) is some(saved_id) { on.close(saved_id) }}>
+    <form
+      on.submit={if save(id, @opened, @name, @address) is some(saved_id) { on.close(saved_id) }}
+    >
       <h2>"Owner's details"</h2>
       <label>"Name" <input value={edit @name}/></label>
       <label>"Address for letters" <input value={edit @address}/></label>

@@ -19,8 +19,16 @@ const new_kind = WorkKind {
   protected: :hearing,
 }
 
-fn save(id: KindId?, kind: WorkKind) -> Bool {
-  desk.change("", (edit register, _) => register.save_kind(id, kind)) is not none
+fn save(id: KindId?, opened: WorkKind, kind: WorkKind) -> Bool {
+  saved = desk.change("", (edit register, _) => {
+    if id is some(known) and register.kinds.get(known) is some(now) {
+      desk.refuse_if_changed(opened, now)
+    }
+
+    register.save_kind(id, kind)
+  })
+
+  saved is not none
 }
 
 fn remove(id: KindId) -> Bool {
@@ -80,22 +88,22 @@ view LevelCell(id: KindId, kind: WorkKind, field: Str) {
     "kind.non_contributing" => <LevelSelect
       label="{kind.name}, non-contributing"
       level={kind.non_contributing}
-      on.choose={_ = save(id, WorkKind { ..kind, non_contributing: value })}
+      on.choose={_ = save(id, kind, WorkKind { ..kind, non_contributing: value })}
     />
     "kind.contributing" => <LevelSelect
       label="{kind.name}, contributing"
       level={kind.contributing}
-      on.choose={_ = save(id, WorkKind { ..kind, contributing: value })}
+      on.choose={_ = save(id, kind, WorkKind { ..kind, contributing: value })}
     />
     "kind.landmark" => <LevelSelect
       label="{kind.name}, landmark"
       level={kind.landmark}
-      on.choose={_ = save(id, WorkKind { ..kind, landmark: value })}
+      on.choose={_ = save(id, kind, WorkKind { ..kind, landmark: value })}
     />
     else => <LevelSelect
       label="{kind.name}, protected"
       level={kind.protected}
-      on.choose={_ = save(id, WorkKind { ..kind, protected: value })}
+      on.choose={_ = save(id, kind, WorkKind { ..kind, protected: value })}
     />
   }
 }
@@ -117,7 +125,9 @@ view KindDialog(id: KindId?, saved: WorkKind, on.close) {
   <dialog.Dialog aria-label="Kind of work" on.close={on.close()}>
     <form
       on.submit={
-        if save(id, WorkKind { ..saved, name: @name.trim(), touches: @touches }) { on.close() }
+        if save(id, saved, WorkKind { ..saved, name: @name.trim(), touches: @touches }) {
+          on.close()
+        }
       }
     >
       <h2>"Kind of work"</h2>
