@@ -15,6 +15,18 @@ test "a case that's been heard can be decided, and reopened" {
   expect tab.is_visible("Decision to record") and tab.is_visible("Amend")
 }
 
+test "a click beside the dialog doesn't throw away a decision's conditions" {
+  tab = open_tab("/cases/3")
+  tab.click("Record decision")
+  tab.type("Conditions or reasons", "The roof is to be slate.")
+  tab.point_at(css("dialog"), -40.0, 5.0)
+  tab.pointer_down()
+  tab.pointer_up()
+  tab.click("Keep editing")
+  tab.click("Close the case")
+  expect tab.has_text(css(".history"), "The roof is to be slate.")
+}
+
 test "a decision and its conditions stay in the history when the case is reopened" {
   tab = open_tab("/cases/1")
   tab.click("Reopen")
