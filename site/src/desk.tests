@@ -93,3 +93,24 @@ test "a dialog still saves after another tab has changed some other record" {
   stored = tab.stored(:unsent, "register") else ""
   expect stored.contains(`"Mine"`) and tab.count(css("dialog")) == 0
 }
+
+test "a dialog asks before what's typed in it is lost, and only then" {
+  set_time_limit(120s)
+  form = each(Form.all)
+  tab = fill_in(form, "Mine")
+  tab.press("escape")
+  tab.click("Keep editing")
+  expect tab.value(form.field) == "Mine"
+  tab.press("escape")
+  tab.click("Discard")
+  expect tab.count(css("dialog")) == 0 and tab.is_disabled("Undo")
+
+  tab.click(form.opener)
+  tab.press("escape")
+  expect tab.count(css("dialog")) == 0
+
+  tab.click(form.opener)
+  tab.type(form.field, "Mine")
+  tab.reload()
+  expect tab.browser_messages() == ["Leave site?"]
+}
