@@ -1,11 +1,11 @@
 // The hearings, each with its agenda.
 import locale
 import time { Date }
-import widgets/dialog
 import widgets/tabs
 import ../app { Layout }
 import ../desk
 import ../rules/hearings { Hearing, Seats }
+import ./form_dialog { FormDialog }
 import ./wording
 
 table Period | label: Str {
@@ -109,6 +109,8 @@ view HearingDialog(saved: Hearing?, on.close) {
   var venue: Text = @model?.venue else ""
   var seats: Seats? = @model?.seats else 3
   var is_full_committee = saved?.is_full_committee else false
+  live fields = (@date, @venue, @seats, @is_full_committee)
+  var first_fields = @fields
 
   fn entered() -> Hearing? {
     if @venue.is_blank() { return none }
@@ -120,7 +122,7 @@ view HearingDialog(saved: Hearing?, on.close) {
     }
   }
 
-  <dialog.Dialog aria-label="Hearing's details" on.close={on.close()}>
+  <FormDialog label="Hearing's details" is_edited={@fields != @first_fields} on.close={on.close()}>
     <form on.submit={if save(saved, entered() else return) { on.close() }}>
       <h2>"Hearing's details"</h2>
       <label>
@@ -148,5 +150,5 @@ view HearingDialog(saved: Hearing?, on.close) {
         </button>
       </footer>
     </form>
-  </dialog.Dialog>
+  </FormDialog>
 }

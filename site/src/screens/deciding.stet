@@ -1,7 +1,7 @@
 // Closing a case, and opening it again.
-import widgets/dialog
 import ../desk
 import ../rules/cases { Case, CaseId, Outcome }
+import ./form_dialog { FormDialog }
 
 pub fn reopen(id: CaseId) {
   _ = desk.change("Case reopened.", (edit register, today) => register.reopen(id, today))
@@ -31,7 +31,7 @@ view DecisionDialog(id: CaseId, label: Str, outcomes: List<Outcome>, on.close) {
   var outcome = outcomes[0]
   var note = ""
 
-  <dialog.Dialog aria-label={label} on.close={on.close()}>
+  <FormDialog label={label} is_edited={not @note.is_blank()} on.close={on.close()}>
     <form on.submit={if decide(id, @opened, @outcome, @note.trim()) { on.close() }}>
       <h2>{label}</h2>
       if outcomes.size > 1 {
@@ -48,5 +48,5 @@ view DecisionDialog(id: CaseId, label: Str, outcomes: List<Outcome>, on.close) {
         <button class="primary">"Close the case"</button>
       </footer>
     </form>
-  </dialog.Dialog>
+  </FormDialog>
 }

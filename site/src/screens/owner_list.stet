@@ -1,11 +1,11 @@
 import fields
 import unicode
 import extra/data_table { DataTable, column }
-import widgets/dialog
 import ../app { Layout }
 import ../desk
 import ../rules/parcels { Owner, OwnerId }
 import ../rules/register { Register }
+import ./form_dialog { FormDialog }
 
 data OwnerRow { id: Int, name: Text, address: Text, parcels: Text }
 OwnerRow is fields.Fields
@@ -63,8 +63,9 @@ pub view OwnerDialog(id: OwnerId?, on.close: OwnerId?) {
   var opened: Owner? = if id is some(known) { desk.register.owners.get(known) } else { none }
   var name: Text = @opened?.name else ""
   var address: Text = @opened?.address else ""
+  live is_edited = @name != (@opened?.name else "") or @address != (@opened?.address else "")
 
-  <dialog.Dialog aria-label="Owner's details" on.close={on.close(none)}>
+  <FormDialog label="Owner's details" is_edited={@is_edited} on.close={on.close(none)}>
     <form
       on.submit={if save(id, @opened, @name, @address) is some(saved_id) { on.close(saved_id) }}
     >
@@ -83,5 +84,5 @@ pub view OwnerDialog(id: OwnerId?, on.close: OwnerId?) {
         </button>
       </footer>
     </form>
-  </dialog.Dialog>
+  </FormDialog>
 }

@@ -1,10 +1,10 @@
 // The committee's table. A change to it applies at once to every open case.
 import fields
 import extra/data_table { column }
-import widgets/dialog
 import ../app { Layout }
 import ../desk
 import ../rules/review { Element, KindId, Level, WorkKind }
+import ./form_dialog { FormDialog }
 import ./notice_form { NoticeForm }
 
 data KindRow { id: Int, kind: WorkKind }
@@ -117,12 +117,13 @@ view LevelSelect(label: Str, level: Level, on.choose: Level) {
 view KindDialog(id: KindId?, saved: WorkKind, on.close) {
   var name = saved.name
   var touches = saved.touches
+  live is_edited = @name != saved.name or @touches != saved.touches
 
   fn set_touched(element: Element, is_touched: Bool) {
     @touches = Element.all.filter(it => if it == element { is_touched } else { @touches.has(it) })
   }
 
-  <dialog.Dialog aria-label="Kind of work" on.close={on.close()}>
+  <FormDialog label="Kind of work" is_edited={@is_edited} on.close={on.close()}>
     <form
       on.submit={
         if save(id, saved, WorkKind { ..saved, name: @name.trim(), touches: @touches }) {
@@ -155,5 +156,5 @@ view KindDialog(id: KindId?, saved: WorkKind, on.close) {
         <button class="primary" disabled={@name.is_blank()}>"Save row"</button>
       </footer>
     </form>
-  </dialog.Dialog>
+  </FormDialog>
 }
