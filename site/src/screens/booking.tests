@@ -110,6 +110,18 @@ test "a booking can be declined, undone and redone" {
   expect tab.is_visible("Every owner in range has notice of the Apr 6 hearing.")
 }
 
+test "Undo says so when it takes back a mailing that isn't on the screen" {
+  tab = open_tab("/cases/6")
+  tab.click("Book Apr 6")
+  tab.click("Record and book")
+  tab.click("Parcels")
+  tab.click("Add parcel")
+  tab.click("Add a corner")
+  tab.click("Undo")
+  expect tab.is_visible("Undone: Booked for April 6, 2027.")
+  expect tab.is_visible("Notices are now due for HD-2027-006.")
+}
+
 test "Undo can't erase what another tab has done" {
   (first, second) = (open_tab("/cases/6"), open_tab("/cases/6"))
   first.click("Book Apr 6")
