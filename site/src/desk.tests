@@ -114,3 +114,27 @@ test "a dialog asks before what's typed in it is lost, and only then" {
   tab.reload()
   expect tab.browser_messages() == ["Leave site?"]
 }
+
+test "however Undo and Redo are mixed with changes, each names the change that it moves" {
+  set_time_limit(120s)
+  tab = open_tab("/cases/7")
+  tab.click("Withdraw")
+  tab.click("Close the case")
+  tab.click("Reopen")
+  tab.click("Rules")
+  tab.type("Repaint, landmark", "No review")
+  says = ["Case closed.", "Case reopened.", "Review table changed."]
+  for (button, change) in [
+    ("Undo", 2), ("Undo", 1), ("Redo", 1), ("Undo", 1), ("Undo", 0), ("Redo", 0),
+  ] {
+    wait(15s)
+    tab.click(button)
+    expect tab.texts(css(".toast")) == ["{button}ne: {says[change]} ×"]
+  }
+
+  tab.type("Repaint, landmark", "No review")
+  wait(15s)
+  tab.click("Undo")
+  tab.click("Undo")
+  expect tab.is_visible("Undone: {says[2]}") and tab.is_visible("Undone: {says[0]}")
+}
