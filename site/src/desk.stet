@@ -7,8 +7,12 @@ import widgets/toasts
 import ./rules/register { Refusal, Register }
 import ./sample/sample
 
+// The register at one point in its history, and what was said of the change that led there.
+data Snapshot { register: Register, done: Text }
+
 pub var today = local_today()
-var history = undo.History<Register>.new(max_steps: 50)
+var history = undo.History<Snapshot>.new(max_steps: 50)
+var last_done = ""
 
 // Nothing is saved until the first change, so an untouched sample keeps up with the calendar.
 live saved = storage.slot(
@@ -35,9 +39,11 @@ task follow_the_date {
 }
 
 // Makes a change as one step for Undo, and says `done`. If it's refused, this says why instead.
+// A quiet change is named only when it's undone or redone.
 pub fn change<R: Owned>(
   done: Str,
   make_change: pure fn(edit Register, Date) -> R fails Refusal,
+  is_quiet: Bool = false,
 ) -> R? {
   now = local_today()
   @today = now
@@ -47,8 +53,12 @@ pub fn change<R: Owned>(
     return none
   }
 
-  if @saved.value != before { @history.record(before) }
-  if not done.is_empty() { toasts.show(done, kind: :success) }
+  if @saved.value != before {
+    @history.record(Snapshot { register: before, done: @last_done })
+    @last_done = done
+  }
+
+  if not is_quiet { toasts.show(done, kind: :success) }
   warn_of_new_notices(before, @saved.value, now)
   made
 }
@@ -59,13 +69,21 @@ pub fn refuse_if_changed<T: Equal>(opened: T, now: T) {
 }
 
 pub fn undo_change() {
-  var restored = copy @saved.value
-  if @history.undo(edit restored) { @saved.set(restored) }
+  var snapshot = Snapshot { register: @saved.value, done: @last_done }
+  if @history.undo(edit snapshot) { go_to(snapshot, "Undone: {@last_done}") }
 }
 
 pub fn redo_change() {
-  var restored = copy @saved.value
-  if @history.redo(edit restored) { @saved.set(restored) }
+  var snapshot = Snapshot { register: @saved.value, done: @last_done }
+  if @history.redo(edit snapshot) { go_to(snapshot, "Redone: {snapshot.done}") }
+}
+
+// What's undone may not be on the screen, so the clerk is always told.
+fn go_to(snapshot: Snapshot, message: Str) {
+  toasts.show(message)
+  warn_of_new_notices(@saved.value, snapshot.register, @today)
+  @saved.set(snapshot.register)
+  @last_done = snapshot.done
 }
 
 // A change to a parcel, a hearing or the table can reach cases that aren't on the screen.

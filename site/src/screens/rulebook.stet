@@ -20,13 +20,13 @@ const new_kind = WorkKind {
 }
 
 fn save(id: KindId?, opened: WorkKind, kind: WorkKind) -> Bool {
-  saved = desk.change("", (edit register, _) => {
+  saved = desk.change("Review table changed.", (edit register, _) => {
     if id is some(known) and register.kinds.get(known) is some(now) {
       desk.refuse_if_changed(opened, now)
     }
 
     register.save_kind(id, kind)
-  })
+  }, is_quiet: true)
 
   saved is not none
 }
