@@ -60,6 +60,13 @@ test "an outline that crosses itself can't be saved" {
   expect sketched(tab) == "220,215 220,345 130,345 175,280"
 }
 
+test "a parcel isn't saved with its old corner when the new one has a fraction" {
+  tab = open_14_elm()
+  tab.type("Corner 2 east", "260.5")
+  tab.click("Save parcel")
+  expect not tab.is_visible("Parcel saved.") and tab.value("Corner 2 east") == "260.5"
+}
+
 test "dragging a zoomed map doesn't add a corner, and a click there still lands on the ground" {
   tab = open_tab("/parcels/new")
   tab.click("Zoom in")
