@@ -67,6 +67,25 @@ test "a parcel isn't saved with its old corner when the new one has a fraction" 
   expect not tab.is_visible("Parcel saved.") and tab.value("Corner 2 east") == "260.5"
 }
 
+test "a parcel is saved only with the corners that its fields show" {
+  set_time_limit(120s)
+  field = each("Corner 2 east", "Corner 3 south")
+  tab = open_14_elm()
+  address = tab.address()
+  for typed in ["", "300 ft", "-5", "10001", "300.5"] {
+    tab.type(field, typed)
+    tab.click("Save parcel")
+    expect tab.address() == address and tab.is_disabled("Undo")
+  }
+
+  // Enter doesn't save an outline that may be only half typed.
+  tab.type(field, "300")
+  tab.press("enter")
+  tab.click("Save parcel")
+  tab.visit(address)
+  expect tab.value(field) == "300"
+}
+
 test "dragging a zoomed map doesn't add a corner, and a click there still lands on the ground" {
   tab = open_tab("/parcels/new")
   tab.click("Zoom in")
