@@ -1,7 +1,7 @@
 // Drawing a parcel's outline on the map, or typing its corners.
 import icons { Icon }
 import extra/zoomable { Zoomable }
-import ../rules/edges { Point }
+import ../rules/edges { Coordinate, Point }
 import ../rules/outlines
 import ../rules/parcels { ParcelId }
 import ../rules/register { Register }
@@ -30,10 +30,11 @@ pub view OutlineEditor(register: Register, parcel: ParcelId?, edit corners: List
     </figure>
     <div class="row">
       <OutlineStatus corners={@corners}/>
-      <button class="small end" on.click={@corners.push(next_corner(@corners))}>
+      <button type="button" class="small end" on.click={@corners.push(next_corner(@corners))}>
         "Add a corner"
       </button>
       <button
+        type="button"
         class="small"
         on.click={
           @corners = []
@@ -130,17 +131,10 @@ view CornerFields(edit corners: List<Point>) {
       number = index + 1
       <li>
         <span>"{number}"</span>
-        <input
-          aria-label="Corner {number} east"
-          inputmode="numeric"
-          value={edit @corners[index].x}
-        />
-        <input
-          aria-label="Corner {number} south"
-          inputmode="numeric"
-          value={edit @corners[index].y}
-        />
+        <CoordinateField label="Corner {number} east" feet={edit @corners[index].x}/>
+        <CoordinateField label="Corner {number} south" feet={edit @corners[index].y}/>
         <button
+          type="button"
           class="ghost icon small"
           aria-label="Remove corner {number}"
           on.click={_ = @corners.remove(index)}
@@ -150,4 +144,15 @@ view CornerFields(edit corners: List<Point>) {
       </li>
     }
   </ol>
+}
+
+// Enter does nothing, since it would save an outline that may be only half typed.
+view CoordinateField(label: Str, edit feet: Coordinate) {
+  <input
+    aria-label={label}
+    inputmode="numeric"
+    required
+    value={edit @feet}
+    on.keydown.enter.prevent={}
+  />
 }

@@ -84,11 +84,7 @@ view ParcelForm(id: ParcelId?, title: Str, saved: Draft) {
         <button class="ghost danger" on.click={remove(known)}>"Remove parcel"</button>
       }
       <a class="button" href="/parcels">"Cancel"</a>
-      <button
-        class="primary"
-        disabled={@draft.finished() is none}
-        on.click={save(id, @draft.finished() else return)}
-      >
+      <button class="primary" form="outline" disabled={@draft.finished() is none}>
         "Save parcel"
       </button>
     </div>
@@ -100,7 +96,10 @@ view ParcelForm(id: ParcelId?, title: Str, saved: Draft) {
       <label>"Description (optional)" <input value={edit @draft.description}/></label>
       <ListingFields listing={edit @draft.listing}/>
     </div>
-    <OutlineEditor register={desk.register} parcel={id} corners={edit @draft.corners}/>
+    // A form isn't sent while one of its corners has text that isn't a coordinate.
+    <form id="outline" on.submit={save(id, @draft.finished() else return)}>
+      <OutlineEditor register={desk.register} parcel={id} corners={edit @draft.corners}/>
+    </form>
   </div>
 }
 
