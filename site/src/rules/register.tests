@@ -73,6 +73,13 @@ test "an owner can't be entered twice, however the name is typed" {
   expect register.owners.size == 4
 }
 
+test "spaces between initials, or one that's pasted from a web page, don't make a second owner" {
+  var register = elm_street()
+  _ = register.save_owner(none, Owner { name: "J.R. Lund", address: "P.O. Box 9" })
+  name = each("J. R. Lund", "J.R.\u{a0}Lund")
+  expect register.save_owner(none, Owner { name, address: "P.O. Box 9" }) fails Refusal.same_owner
+}
+
 test "a record that another one needs can't be removed" {
   var register = elm_street()
   _ = register.file(site, "Ann", [porch], march(1))
