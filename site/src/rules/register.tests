@@ -80,6 +80,40 @@ test "spaces between initials, or one that's pasted from a web page, don't make 
   expect register.save_owner(none, Owner { name, address: "P.O. Box 9" }) fails Refusal.same_owner
 }
 
+table Gap          | text: Str {
+  joined           | ""
+  space            | " "
+  period           | "."
+  period_and_space | ". "
+  comma            | ", "
+  tab              | "\t"
+  no_break         | "\u{a0}"
+  thin             | "\u{2009}"
+}
+
+fn typed_with(gaps: [Gap; 6]) -> Owner {
+  [a, b, c, d, e, f] = gaps.map(gap => gap.text) else panic("there are six gaps")
+  Owner { name: "J{a}R{b}Lund{c}", address: "P{d}O{e}Box{f}9" }
+}
+
+test "an owner is the same one however their name and address are spaced" (
+  first: [Gap; 6],
+  second: [Gap; 6],
+) {
+  var register = elm_street()
+  _ = register.save_owner(none, typed_with(first))
+  expect register.save_owner(none, typed_with(second)) fails Refusal.same_owner
+}
+
+test "a space between two numbers still tells addresses apart" {
+  var register = elm_street()
+  for address in ["1 23rd St", "12 3rd St", "123rd St"] {
+    _ = register.save_owner(none, Owner { name: "Ann", address })
+  }
+
+  expect register.owners.size == 6
+}
+
 test "a record that another one needs can't be removed" {
   var register = elm_street()
   _ = register.file(site, "Ann", [porch], march(1))
