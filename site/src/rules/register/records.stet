@@ -1,9 +1,17 @@
 // Keeping the owners, parcels, table and calendar. A `save` with no id adds a record.
 part of register
 
-// Capitals, spacing, commas and periods don't make a different name or address.
+// Capitals, spacing, commas and periods don't make a different name or address. A gap between two
+// numbers does, since 1 23rd Street isn't 12 3rd Street.
 fn plain_form(text: Str) -> Text {
-  unicode.name_key(text.replace(".", "").replace(",", " ").words().list().join(" "))
+  var plain = "", is_after_number = false
+  for word in unicode.words(text.replace(".", " ").replace(",", " ")) {
+    if is_after_number and word.bytes.first() is some('0'..='9') { plain.add(" ") }
+    plain.add(word)
+    is_after_number = word.bytes.last() is some('0'..='9')
+  }
+
+  unicode.name_key(plain)
 }
 
 fn is_same_owner(a: Owner, b: Owner) -> Bool {
