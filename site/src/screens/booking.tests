@@ -97,6 +97,16 @@ test "a hearing isn't shown as booked when the letters that stand are about anot
   expect tab.has_text(css("tbody"), "Mar 30")
 }
 
+test "the letters to print are about the hearing that's booked" {
+  tab = open_tab("/")
+  tab.store(:unsent, "register", after_a_failed_sale())
+  tab.visit("/cases/1")
+  tab.click("Book Mar 30")
+  tab.click("Print the letters")
+  expect tab.texts(css("address strong")) == ["Ann"]
+  expect tab.has_text(css(".letter"), "March 30, 2027")
+}
+
 test "a booking can be declined, undone and redone" {
   tab = open_tab("/cases/6")
   tab.click("Book Apr 6")
