@@ -53,6 +53,20 @@ pub fn Request.owed(self, hearing: Hearing) -> List<OwnerId> {
   @owners.filter(owner => notices.lapse(owner, @mailings, @site, due, @rule.days) is not none)
 }
 
+// The position of the mailing to print, for a case whose owners have all been told.
+pub fn Request.mailing_to_print(self) -> Int? {
+  // The clerk is never handed letters about some other hearing, address or work.
+  claim every hearing: Hearing {
+    if not @owners.is_empty() and (every owner in @owners { is_told(self, owner, hearing) }) {
+      result is some(at)
+        and @mailings.get(at) is some(mailing)
+        and notices.announces(mailing, @site, @notice_for(hearing), @rule.days)
+    }
+  }
+
+  @mailings.size - 1
+}
+
 // Every owner has had the full notice period, or would have it from a letter that's mailed today.
 pub spec fn leaves_time(request: Request, hearing: Hearing, today: Date) -> Bool {
   every owner in request.owners {

@@ -79,8 +79,8 @@ view NextStep(id: CaseId, case: Case, plan: Plan) {
         outcomes={[:approved, :denied]}
         class="primary"
       />
-    } else if plan.stage == :waiting {
-      <a class="button" href="/cases/{Int(id)}/letters/{case.mailings.size}">"Print the letters"</a>
+    } else if plan.stage == :waiting and plan.request?.mailing_to_print() is some(at) {
+      <a class="button" href="/cases/{Int(id)}/letters/{at + 1}">"Print the letters"</a>
     } else if case.is_open() {
       <a class="button primary" href="/hearings">"Go to the calendar"</a>
     }
