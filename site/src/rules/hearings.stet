@@ -64,7 +64,7 @@ pub fn Request.mailing_to_print(self) -> Int? {
     }
   }
 
-  @mailings.size - 1
+  @mailings.find_last_where(mailing => @owners.any(owner => mailing.goes_to(owner)))
 }
 
 // Every owner has had the full notice period, or would have it from a letter that's mailed today.
