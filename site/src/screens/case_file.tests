@@ -53,6 +53,12 @@ test "the map shows the reach of the notice, and measures the owner that's point
   expect tab.texts(css(".tape")) == ["90 ft"]
 }
 
+test "the distance to an owner's farther parcel can be read without a pointer" {
+  tab = open_tab("/cases/7/amend")
+  tab.click("Add Demolish a building")
+  expect tab.has_text(css(".notice-list"), "12 Elm Street (183 ft)")
+}
+
 test "the same work on an ordinary porch needs only a signature" {
   tab = open_tab("/cases/7")
   expect tab.texts(css(".findings dd"))
