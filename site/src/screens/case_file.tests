@@ -59,6 +59,22 @@ test "the distance to an owner's farther parcel can be read without a pointer" {
   expect tab.has_text(css(".notice-list"), "12 Elm Street (183 ft)")
 }
 
+test "whatever the map measures for an owner is in their row too" {
+  set_time_limit(120s)
+  tab = open_tab("/cases/7/amend")
+  tab.click("Add Demolish a building")
+  var measured = 0
+  for cells in tab.texts(css(".notice-list td")).chunks(4) {
+    tab.hover(css("td", text: cells[0]))
+    for tape in tab.texts(css(".tape")) {
+      expect cells[2] == tape or cells[1].contains("({tape})")
+      measured += 1
+    }
+  }
+
+  expect measured > 0
+}
+
 test "the same work on an ordinary porch needs only a signature" {
   tab = open_tab("/cases/7")
   expect tab.texts(css(".findings dd"))
