@@ -93,5 +93,7 @@ test "an owner's distance is that of their nearest parcel" {
   tab.click("Add Demolish a building")
   expect shown_verdict(tab)[0] == "Notices to mail"
   rows = tab.texts(css(".notice-list td")).chunks(4).map(cells => cells[..3].join(" | "))
-  expect rows.has("Harlow Rentals LLC | 43 Mill Street, 16 Elm Street, 12 Elm Street | 50 ft")
+  expect rows.has(
+    "Harlow Rentals LLC | 43 Mill Street, 16 Elm Street (180 ft), 12 Elm Street (183 ft) | 50 ft"
+  )
 }

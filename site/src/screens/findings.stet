@@ -6,7 +6,7 @@ import extra/data_table { column }
 import ../desk
 import ../map/notice_map { NoticeMap }
 import ../rules/cases { Case }
-import ../rules/neighbors { Neighbor }
+import ../rules/neighbors { Holding, Neighbor }
 import ../rules/parcels { OwnerId }
 import ../rules/register { Plan }
 import ./wording
@@ -61,12 +61,19 @@ pub view NoticeArea(case: Case, plan: Plan, in_range: List<Neighbor>) {
 data NeighborRow { id: Int, name: Text, parcels: Text, feet: Int, letter: Text, is_owed: Bool }
 NeighborRow is fields.Fields
 
+// The row's distance is the nearest parcel's, so one that's farther off has its own beside it.
+fn holding_label(holding: Holding, nearest: Int) -> Text {
+  if holding.feet == nearest { return holding.parcel.address }
+  "{holding.parcel.address} ({holding.feet} ft)"
+}
+
 fn neighbor_row(neighbor: Neighbor) -> NeighborRow {
+  feet = neighbor.holdings[0].feet
   NeighborRow {
     id: Int(neighbor.owner),
     name: neighbor.name,
-    parcels: neighbor.holdings.map(it => it.parcel.address).join(", "),
-    feet: neighbor.holdings[0].feet,
+    parcels: neighbor.holdings.map(it => holding_label(it, feet)).join(", "),
+    feet,
     letter: match neighbor.standing {
       :told(sent) => "Mailed {locale.date(sent, :month_and_day)}"
       :owed(lapse) => "Due: {lapse.reason}"
