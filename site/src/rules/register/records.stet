@@ -110,12 +110,28 @@ pub fn Register.remove_kind(edit self, id: KindId) {
   @kinds.retain((other, _) => other != id)
 }
 
+// The calendar has this hearing, and is as it was on every other day.
+spec fn sets_only(hearing: Hearing, was: Register, now: Register) -> Bool {
+  every date: Date {
+    now.hearings.get(date)
+      == if date == hearing.date { some(hearing) } else { was.hearings.get(date) }
+  }
+}
+
 pub fn Register.add_hearing(edit self, hearing: Hearing) {
+  claim succeeds == not (old @hearings).has(hearing.date)
+  claim if fails { identical(self, old self) } else { sets_only(hearing, old self, self) }
+
   if @hearings.has(hearing.date) { fail Refusal.day_taken }
   @hearings[hearing.date] = hearing
 }
 
 pub fn Register.change_hearing(edit self, hearing: Hearing) {
+  claim succeeds
+    == ((old @hearings).has(hearing.date)
+      and seats_taken(old @cases, hearing.date) <= hearing.seats)
+  claim if fails { identical(self, old self) } else { sets_only(hearing, old self, self) }
+
   if not @hearings.has(hearing.date) { fail Refusal.missing }
   if seats_taken(@cases, hearing.date) > hearing.seats { fail Refusal.too_few_seats }
   @hearings[hearing.date] = hearing
