@@ -25,10 +25,11 @@ then choose Amend and add a demolition.
 
 ## Questions for the committee
 
-The brief leaves these open. The page takes the answer that's safest for the neighbors.
+The brief leaves these open. Each says what the page does today.
 
 - **How are days counted?** Neither the day of mailing nor the day of the hearing counts, so 14
-  days from March 1 allows March 16. Weekends and holidays count. A mailing can't be backdated.
+  days from March 1 allows March 16. Weekends and holidays count. A mailing can't be backdated,
+  though Redo brings one back with its first date, even on a later day.
 - **What needs a fresh letter?** Work that's added or reworded, a stricter level, another date,
   time or place, or any change to the property's own address, even to its spelling. Dropping work
   doesn't, and nor does correcting an owner's name or address. Record a sale by giving the parcel a
@@ -40,16 +41,32 @@ The brief leaves these open. The page takes the answer that's safest for the nei
 - **Can dropped work be put back?** Up to the day of the hearing, on the letters that announced it.
   After that day it needs another hearing. The register keeps no time of day, so an amendment on the
   day itself counts as coming before the hearing.
+- **Is a letter to the wrong name or address still notice?** It counts, since the page can't tell a
+  mistake from a later move. So does the seller's letter, if a sale is recorded by typing over their
+  name. There's no way to record a second letter to just that owner.
+- **Is a letter written to call off a hearing?** No. If a case is withdrawn or goes to the staff, or
+  an owner drops out of range before it's moved, they're left with the old date.
+- **When does a case give up its seat?** When it's rebooked, amended down to the staff, or closed
+  unheard. One that has lost its date holds the seat until then, and so does one that a change to
+  the table or its parcel has made "Ready to sign". Meanwhile another case may be offered a later
+  hearing.
+- **Can a denial be reopened and approved with no new hearing?** Yes, at any time, so that a slip
+  can be corrected. Both decisions stay in the case's history.
 
 ## Other rules
 
 - The property's own owner gets a letter too, and so does an owner exactly at the notice distance.
 - Outlines are in whole feet, from 0 to 10,000. Parcels that overlap are no distance apart.
 - The full committee's notice can't be nearer or shorter than an ordinary hearing's.
-- A case that needs fresh notices keeps its date if they can still go out in time. Otherwise it
-  holds its old seat until it's rebooked. No letter is written to call off a hearing.
-- A dialog won't save a record, or decide a case, that another tab has changed since it opened.
-- Reopening a case sets its decision aside, and keeps it in the case's history.
+- A case that needs fresh notices keeps its date if they can still go out in time.
+- A dialog won't save a record, or decide a case, that another tab has changed since it opened. The
+  parcel and amendment forms start over instead, and lose what was typed.
+- Two owners are the same if their names and addresses differ only in capitals, spacing, commas and
+  periods. "St" and "Street" make two owners, who get a letter each.
+- An old letter is reprinted as it was sent, but under the district's present name.
+- If the saved register can't be read, the page warns and shows the sample. The first change ends
+  the warning, and moves the old text to "register.unread" in the browser's storage, which the page
+  has no way to open.
 
 ## What's proved
 
@@ -71,7 +88,7 @@ The rules are in site/src/rules, and `stet prove` shows these for every input.
   eligible hearing can be booked, and no other.
 - Once a hearing is booked, every owner in range has a timely letter about that hearing, that
   address and all the work. The same holds whenever a case is found to need no letters for the
-  hearing that it's offered.
+  hearing that it's offered. The mailing that's then chosen for printing announces them too.
 - A case's stage is true. "Ready to sign" means that it needs no hearing. "Awaiting hearing" and
   "Decision to record" mean that its booking and notices stand, before the day and from it. Any other
   open case has "Notices to mail" if none have gone out, a "Hearing to book" if they cover the one
@@ -81,8 +98,8 @@ The rules are in site/src/rules, and `stet prove` shows these for every input.
   that day. Any other decision on an open case is accepted.
 - No change loses a case, its filing date, an earlier version, a letter or a decision, or alters a
   closed case except to reopen it. Only a booking records letters, and only a decision closes a case.
-- Saving or removing an owner, a parcel or a row of the table leaves the others of its sort alone,
-  and a new one never gets an old one's id.
+- Saving or removing an owner, a parcel, a hearing or a row of the table leaves the others of its
+  sort alone, and a new one never gets an old one's id.
 - No agenda has more cases than seats. Every parcel has an owner, and every case a parcel.
 
 ### Where the proofs stop
@@ -100,13 +117,13 @@ The rules are in site/src/rules, and `stet prove` shows these for every input.
 ## What's only tested
 
 - That saving an outline that crosses itself, or a second record with an owner's name and address,
-  is refused, and that a valid owner, parcel, row or hearing is accepted.
+  is refused, and that a valid owner, parcel or row is accepted.
 - That each significance reads its own column of the table, which the claims share with the code.
 - That today is the clerk's own date and changes at their midnight, tried in Tokyo, Los Angeles and
   UTC. A screen can lag by a minute, but a change goes by the clock.
 - All that the page shows and does: the forms, the maps, the order, dates and reasons in the notice
-  list, why a hearing is ruled out, the letters' wording, saving, backups, Undo, and two tabs going
-  for one seat. One test uses a thousand parcels.
+  list, why a hearing is ruled out, the order of a case's history, the letters' wording, saving,
+  backups, Undo, and two tabs going for one seat or one record. One test uses a thousand parcels.
 
 ## Parts
 
