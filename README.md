@@ -23,50 +23,71 @@ then choose Amend and add a demolition.
 - **Setup** starts a blank register. Undo takes back up to 50 changes, until you reload or another
   tab makes one.
 
-## Questions for the committee
+## Rules
 
-The brief leaves these open. Each says what the page does today.
+### Notice
 
-- **How are days counted?** Neither the day of mailing nor the day of the hearing counts, so 14
-  days from March 1 allows March 16. Weekends and holidays count. A mailing can't be backdated,
-  though Redo brings one back with its first date, even on a later day.
-- **What needs a fresh letter?** Work that's added or reworded, a stricter level, another date,
-  time or place, or any change to the property's own address, even to its spelling. Dropping work
-  doesn't, and nor does correcting an owner's name or address. Record a sale by giving the parcel a
-  different owner. Only an owner's latest letter counts. A second piece of work is added work, even
-  if it's worded just as the first is.
-- **Which owners and which table apply?** Today's, until the case is closed. So a sale next door or
-  a change to the rules can cost an open case its hearing, even one that's been held. The page warns
-  when a change makes notices due. Record decisions promptly.
-- **Can dropped work be put back?** Up to the day of the hearing, on the letters that announced it.
-  After that day it needs another hearing. The register keeps no time of day, so an amendment on the
-  day itself counts as coming before the hearing.
-- **Is a letter to the wrong name or address still notice?** It counts, since the page can't tell a
-  mistake from a later move. So does the seller's letter, if a sale is recorded by typing over their
-  name. There's no way to record a second letter to just that owner.
-- **Is a letter written to call off a hearing?** No. If a case is withdrawn or goes to the staff, or
-  an owner drops out of range before it's moved, they're left with the old date.
-- **When does a case give up its seat?** When it's rebooked, amended down to the staff, or closed
-  unheard. One that has lost its date holds the seat until then, and so does one that a change to
-  the table or its parcel has made "Ready to sign". Meanwhile another case may be offered a later
-  hearing.
-- **Can a denial be reopened and approved with no new hearing?** Yes, at any time, so that a slip
-  can be corrected. Both decisions stay in the case's history.
-
-## Other rules
-
+- Neither the day of mailing nor the day of the hearing counts, so 14 days from March 1 allows
+  March 16. Weekends and holidays count. A mailing can't be backdated, though Redo brings one back
+  with its first date, even on a later day.
 - The property's own owner gets a letter too, and so does an owner exactly at the notice distance.
-- Outlines are in whole feet, from 0 to 10,000. Parcels that overlap are no distance apart.
 - The full committee's notice can't be nearer or shorter than an ordinary hearing's.
+- A fresh letter is needed for work that's added or reworded, a stricter level, another date, time
+  or place, or another address for the property. Dropping work needs none. A second piece of work is
+  added work, even if it's worded just as the first is. Only an owner's latest letter counts.
+- **Spelling alone needs no letters.** In the property's address, the hearing's time and place and
+  the details of work, capitals, spacing, commas and periods are ignored. Numbers keep their
+  meaning: a comma or period directly before a digit counts, and so does a gap between two digits,
+  so "2 .5" isn't "2.5". Every other difference counts, such as "St" for "Street". The new spelling
+  goes in later letters.
+- A letter to the wrong name or address is still notice, and there's no way to record a second one
+  to just that owner. Record a sale by giving the parcel a different owner: if the buyer is typed
+  over the seller's name, the seller's letter counts.
+- No letter is written to call off a hearing. If a case is withdrawn or goes to the staff, or an
+  owner drops out of range before it's moved, they're left with the old date.
 - A case that needs fresh notices keeps its date if they can still go out in time.
+- An old letter is reprinted as it was sent, but under the district's present name.
+
+### Hearings
+
+- Until a hearing's day ends, today's records apply, so a sale next door or a change to the rules
+  can cost a case its date. The page warns when a change makes notices due.
+- **A case was heard if it stood at "Decision to record" when its hearing's day ended,** whether or
+  not the page was open. One that was closed by then goes by how it stood when closed. If it wasn't
+  heard, no later change makes it so.
+- Once it was heard, no change to owners, addresses, the parcels in range, the notice distance or
+  period, or the hearing's time and place takes that away or makes a letter due, even after
+  reopening. Its notice list shows today's owners in range, and marks one who wasn't on that day's
+  list "In range since the hearing".
+- **The page can't tell an overlooked parcel from a new one.** If an owner should have had notice of
+  a hearing that's been held, the remedy is to book the case again.
+- A heard case's level still follows today's table and listing. It can't be decided on that hearing
+  while it has work that wasn't heard, its level is stricter than on that day, or the session is
+  marked as one that can't take it. It then needs another hearing, with today's owners.
+- Dropped work can be put back up to the day of the hearing, on the letters that announced it. The
+  register keeps no time of day, so an amendment on the day itself comes before the hearing.
+- A booking ends when the hearing is called off, or the case is booked again, amended down to the
+  staff or closed unheard. Until then it holds its seat, even if it has lost its date or a change to
+  the table or its parcel has made it "Ready to sign". Another case may be offered a later hearing.
+- A denial can be reopened and approved with no new hearing, at any time, so that a slip can be
+  corrected. Both decisions stay in the case's history.
+- Undoing or redoing an earlier change doesn't alter how a hearing's day ended, except that a case
+  wasn't heard if its letters are taken back.
+- A register with no record of how that day ended, such as an older backup, goes by its records as
+  they stand when loaded. That includes its closed cases, and the work that each case then lists.
+
+### Records
+
+- Outlines are in whole feet, from 0 to 10,000. Parcels that overlap are no distance apart.
 - A dialog won't save a record, or decide a case, that another tab has changed since it opened. The
   parcel and amendment forms start over instead, and lose what was typed.
 - Two owners are the same if their names and addresses differ only in capitals, spacing, commas and
   periods. "St" and "Street" make two owners, who get a letter each.
-- An old letter is reprinted as it was sent, but under the district's present name.
-- If the saved register can't be read, the page warns and shows the sample. The first change ends
-  the warning, and moves the old text to "register.unread" in the browser's storage, which the page
-  has no way to open.
+- A hand-edited backup is restored with no warning of a second record of an owner, or of an outline
+  that crosses itself.
+- If the saved register can't be read, the page warns and shows the sample, and the first change
+  ends the warning. Before and after that, Setup offers "Download the unreadable register", which
+  gives the text exactly as it was stored. The page keeps only the latest such text.
 
 ## What's proved
 
