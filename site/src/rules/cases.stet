@@ -45,9 +45,7 @@ pub spec fn adds_nothing_since(case: Case, date: Date) -> Bool {
   case.current.date <= date or any at in 0..case.earlier.size {
     case.earlier[at].date <= date
       and (every later in at + 1..case.earlier.size { case.earlier[later].date > date })
-      and every work in case.current.work {
-        case.current.work.count_of(work) <= case.earlier[at].work.count_of(work)
-      }
+      and notices.has_all_of(case.earlier[at].work, case.current.work)
   }
 }
 

@@ -3,6 +3,7 @@ import time { Date }
 import ./edges { Feet }
 import ./parcels { OwnerId }
 import ./review { Level, Work }
+import ./spelling
 
 part proofs/notices
 
@@ -79,16 +80,20 @@ pub fn gives_full_period(sent: Date, hearing: Date, days: Days) -> Bool {
   hearing.day_number() - sent.day_number() > days
 }
 
+// Each piece of work in `due` has its own in `told`, which differs from it at most in spelling.
+pub spec fn has_all_of(told: [Work], due: [Work]) -> Bool {
+  (plain_told, plain_due) = (told.map(it => it.plain()), due.map(it => it.plain()))
+  every work in plain_due { plain_due.count_of(work) <= plain_told.count_of(work) }
+}
+
 // Whether a mailing announced at least this notice, about the address `site`, with `days` whole
 // days before the hearing.
 pub spec fn announces(mailing: Mailing, site: Str, due: Notice, days: Days) -> Bool {
-  (every work in due.work {
-    due.work.count_of(work) <= mailing.notice.work.count_of(work)
-  })
-    and mailing.site == site
+  has_all_of(mailing.notice.work, due.work)
+    and spelling.is_alike(mailing.site, site)
     and mailing.notice.level.is_at_least(due.level)
     and mailing.notice.hearing == due.hearing
-    and mailing.notice.venue == due.venue
+    and spelling.is_alike(mailing.notice.venue, due.venue)
     and mailing.sent.day_number() + days + 1 <= due.hearing.day_number()
 }
 
@@ -104,7 +109,10 @@ pub spec fn has_notice(
 
 // Two pieces of work can be worded alike, and a letter about one chimney doesn't cover a second.
 pub fn covers(told: [Work], due: [Work]) -> Bool {
-  due.all(work => due.count(it => it == work) <= told.count(it => it == work))
+  claim result == has_all_of(told, due)
+
+  (plain_told, plain_due) = (told.map(it => it.plain()), due.map(it => it.plain()))
+  plain_due.all(work => plain_due.count(it => it == work) <= plain_told.count(it => it == work))
 }
 
 // Why an owner still needs a letter with this notice, or none if the one that they have stands.
@@ -114,17 +122,20 @@ pub fn lapse(owner: OwnerId, mailings: [Mailing], site: Str, due: Notice, days: 
   // Nobody comes to a hearing and finds work that wasn't in their letter, or more of it.
   claim if result is none {
     latest_to(owner, mailings) is some(letter)
-      and (every work in due.work { letter.notice.work.has(work) })
+      and (every work in due.work {
+        any told in letter.notice.work { told.plain() == work.plain() }
+      })
       and due.work.size <= letter.notice.work.size
   }
 
   mailing = latest_to(owner, mailings) else return :never_told
-  if mailing.site != site { return :other_site }
+  if not spelling.is_alike(mailing.site, site) { return :other_site }
   told = mailing.notice
   if not covers(told.work, due.work) { return :other_work }
-  proof covered_work_is_no_longer(told.work, due.work)
+  proof covered_work_is_no_longer(told.work.map(it => it.plain()), due.work.map(it => it.plain()))
   if not told.level.is_at_least(due.level) { return :lighter_review }
-  if told.hearing != due.hearing or told.venue != due.venue { return :other_hearing }
+  if told.hearing != due.hearing { return :other_hearing }
+  if not spelling.is_alike(told.venue, due.venue) { return :other_hearing }
   if not gives_full_period(mailing.sent, due.hearing, days) { return :too_late }
   none
 }

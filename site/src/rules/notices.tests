@@ -47,6 +47,21 @@ test "a letter about one fence doesn't cover a second, even in the same words" {
     is none
 }
 
+test "a letter stands if the address, the place or the work is only respelled" {
+  work: List<Work> = [Work { ..porch, details: "in cedar." }, fence]
+  respelled = Notice { ..announced, work, venue: "TOWN HALL." }
+  expect lapse(ada, [mailed(1, announced)], "14, elm", respelled, 14) is none
+}
+
+test "a second porch is added work however it's spelled, and a kind's name has to match" {
+  respelled = Work { ..porch, details: "in cedar." }
+  expect lapse_if(Notice { ..announced, work: [porch, respelled] }) == :other_work
+  two_porches = mailed(1, Notice { ..announced, work: [porch, respelled] })
+  expect lapse(ada, [two_porches], site, Notice { ..announced, work: [porch, porch] }, 14) is none
+  expect lapse_if(Notice { ..announced, work: [Work { ..porch, name: "replace a porch" }] })
+    == :other_work
+}
+
 test "fourteen days' notice needs fourteen whole days in between" {
   expect lapse(ada, [mailed(1, announced)], site, announced, 14) is none
   expect lapse(ada, [mailed(2, announced)], site, announced, 14) == :too_late

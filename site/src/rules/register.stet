@@ -9,6 +9,7 @@ import ./notices { Letter, Mailing, Notice, NoticeRule, NoticeRules, has_notice 
 import ./outlines
 import ./parcels { Owner, OwnerId, Parcel, ParcelId, Parcels }
 import ./review { KindId, Level, ReviewTable, Work, WorkKind }
+import ./spelling
 
 part register/promises, register/records, register/planning, register/casework, proofs/register
 

@@ -1,4 +1,5 @@
 // The committee's table, which gives each kind of work its level of review.
+import ./spelling
 
 // The levels of review, from the lightest to the strictest.
 pub table Level | label: Str {
@@ -48,6 +49,9 @@ pub data WorkKind {
 // One piece of proposed work. It keeps the name that its kind had when it was filed, so that
 // renaming a row doesn't reword an application or a letter.
 pub data Work { kind: KindId, name: Text, details: Text }
+
+// The work as it's compared with what was announced or heard, where spelling doesn't count.
+pub fn Work.plain(self) -> Work { Work { ..self, details: spelling.plain(@details) } }
 
 pub type ReviewTable = Map<KindId, WorkKind>
 

@@ -38,6 +38,35 @@ test "new details need fresh notices, but stray spaces don't" {
   expect shown_verdict(tab)[0] == "Fresh notices needed"
 }
 
+fn amend_details(tab: BrowserTab, kind: Str, details: Str) {
+  tab.click("Amend")
+  tab.type("Details of {kind}", details)
+  tab.click("Save amendment")
+}
+
+test "work that's been heard can be respelled, but not reworded" {
+  tab = open_tab("/cases/3")
+  amend_details(tab, "Build an addition", "a one-story kitchen, at the rear.")
+  expect shown_verdict(tab)[0] == "Decision to record"
+  expect tab.texts(css(".work small")) == ["a one-story kitchen, at the rear."]
+  amend_details(tab, "Build an addition", "A two-story kitchen at the rear")
+  expect tab.is_visible("Mail 11 letters today to make the Mar 23 hearing.")
+}
+
+test "a period that's part of a number isn't only spelling" {
+  set_time_limit(120s)
+  tab = open_tab("/cases/6")
+  amend_details(tab, "Alter a storefront", "A sill .5 inch high, 1.5 feet deep")
+  tab.click("Mail 4 letters")
+  tab.click("Record and book")
+  amend_details(tab, "Alter a storefront", "a sill .5 inch high 1.5 feet deep.")
+  expect tab.is_visible("Every owner in range has notice of the Mar 23 hearing.")
+  for details in ["A sill 5 inch high, 1.5 feet deep", "A sill .5 inch high, 15 feet deep"] {
+    amend_details(tab, "Alter a storefront", details)
+    expect tab.is_visible("Mail 4 letters today to make the Mar 23 hearing.")
+  }
+}
+
 test "a second porch needs fresh notices, even if it's described just as the first is" {
   tab = open_tab("/cases/4/amend")
   tab.type("Details of Replace a porch", "")

@@ -1,4 +1,4 @@
-import test_tabs { css, open_tab }
+import test_tabs { BrowserTab, css, open_tab }
 
 with test_tabs
 
@@ -72,6 +72,38 @@ test "a day's mailings and amendments are listed in the order that they happened
   tab.click("Record and book")
   expect tab.texts(css(".history strong"))
     == ["Filed", "Mailed 4 letters", "Amended", "Mailed 4 letters"]
+}
+
+fn readdress_14_elm(tab: BrowserTab, address: Str) {
+  tab.visit("/parcels")
+  tab.click(css(".house-number", text: "14"))
+  tab.type("Address", address)
+  tab.click("Save parcel")
+}
+
+test "a new spelling needs no letters, and goes only in those that are mailed later" {
+  set_time_limit(120s)
+  tab = open_tab("/hearings")
+  tab.click("Edit Mar 9, 2027")
+  tab.type("Time and place", "7:00 p.m., Town Hall")
+  tab.click("Save hearing")
+  readdress_14_elm(tab, "14 elm street.")
+  tab.visit("/cases/4/amend")
+  tab.type("Details of Repaint", "sage green, with cream trim.")
+  tab.click("Save amendment")
+  expect tab.texts(css("h1, .next-step h2")) == ["14 elm street.", "Awaiting hearing"]
+  tab.click("Print the letters")
+  sent = tab.texts(css(".letter"))[0]
+  expect sent.contains("for 14 Elm Street, on Tuesday, March 9, 2027, at 7:00 pm, Town Hall.")
+  expect sent.contains("Repaint (Sage green with cream trim)")
+
+  readdress_14_elm(tab, "14 Elm St")
+  tab.visit("/cases/4")
+  expect tab.is_visible("Mail 9 letters today to make the Mar 23 hearing.")
+  tab.click("Mail 9 letters")
+  tab.click("Record and book")
+  tab.click("Print the letters")
+  expect tab.texts(css(".letter"))[0].contains("Repaint (sage green, with cream trim.)")
 }
 
 test "a printout has the letters, and none of the page round them" {

@@ -54,7 +54,8 @@ spec fn neighbors_know_the_address(register: Register, case: Case) -> Bool {
   site = register.parcels.get(case.parcel) else return false
   every _, parcel in register.parcels {
     if is_in_range(register, case, parcel) {
-      notices.latest_to(parcel.owner, case.mailings) is some(latest) and latest.site == site.address
+      notices.latest_to(parcel.owner, case.mailings) is some(latest)
+        and spelling.is_alike(latest.site, site.address)
     }
   }
 }
