@@ -22,13 +22,19 @@ live saved = storage.slot(
   on.outside_change: @history.clear(),
 )
 
-pub live register = @saved.value
+pub live register = as_of(@saved.value, @today)
 pub live is_sample = @saved.found is none
 pub live is_unreadable = @saved.is_unreadable
 pub live can_undo = @history.can_undo()
 pub live can_redo = @history.can_redo()
 
 fn local_today() -> Date { locale.local_date(Clock.now()) else time.date(Clock.now()) }
+
+// Days end while nothing is being saved, so the saved register may be behind the calendar.
+fn as_of(take register: Register, date: Date) -> Register {
+  register.end_days(date)
+  register
+}
 
 // A page that's left open overnight mustn't go on counting from yesterday.
 task follow_the_date {
@@ -47,8 +53,11 @@ pub fn change<R: Owned>(
 ) -> R? {
   now = local_today()
   @today = now
-  before = copy @saved.value
-  made = @saved.change(it => make_change(edit it, now)) catch refusal {
+  before = copy @register
+  made = @saved.change(it => {
+    it.end_days(now)
+    make_change(edit it, now)
+  }) catch refusal {
     toasts.show(refusal.message, kind: :error)
     return none
   }

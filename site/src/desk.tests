@@ -45,6 +45,92 @@ test "a booking just after midnight goes by the clock, before the screen has cau
   expect tab.is_visible("Mail 4 letters today to make the Apr 6 hearing.")
 }
 
+fn sell(tab: BrowserTab, house_number: Str) {
+  tab.click("Parcels")
+  tab.click(css(".house-number", text: house_number))
+  tab.click("New owner")
+  tab.type("Name", "Zed Newcomb")
+  tab.type("Address for letters", "Box 7")
+  tab.click("Save owner")
+  tab.click("Save parcel")
+}
+
+fn set_period(tab: BrowserTab, days: Str) {
+  tab.click("Rules")
+  tab.type("Public hearing days", days)
+  tab.click("Save notice rules")
+}
+
+// This reads the first screen, since visiting a case's address would clear Undo.
+fn next_step_at(tab: BrowserTab, address: Str) -> Text {
+  tab.click("Cases")
+  rows = tab.texts(css(".open-cases strong, .open-cases small")).chunks(2)
+  row = rows.first_where(it => it[0].starts_with(address)) else return "Closed"
+  row[1]
+}
+
+const heard_on_february_23 = "Record what the committee decided on Feb 23."
+const heard_on_march_9 = "Record what the committee decided on Mar 9."
+const put_off_to_april_6 = "Mail 9 letters today to make the Apr 6 hearing."
+
+test "a sale after the hearing leaves it standing, even when the case is reopened" {
+  set_time_limit(120s)
+  tab = open_tab("/")
+  sell(tab, "36")
+  expect tab.is_visible("Parcel saved.") and not tab.has_text(css("body"), "Notices are now due")
+  tab.visit("/cases/3")
+  expect tab.is_visible("Decision to record")
+  tab.click("Record decision")
+  tab.click("Close the case")
+  tab.reload()
+  expect tab.texts(css(".next-step h2")) == ["Approved"]
+  tab.click("Reopen")
+  expect tab.texts(css(".next-step h2")) == ["Decision to record"]
+}
+
+test "a new notice period neither undoes a hearing nor makes one good" {
+  set_time_limit(120s)
+  earlier = open_tab("/")
+  set_period(earlier, "21")
+  expect next_step_at(earlier, "34 Elm") == heard_on_february_23
+  expect next_step_at(earlier, "14 Elm") == "Mail 9 letters today to make the Mar 23 hearing."
+  earlier.close()
+  wait(24h * 9)
+  tab = open_tab("/")
+  set_period(tab, "14")
+  tab.visit("/cases/4")
+  expect tab.is_visible(put_off_to_april_6) and not tab.is_visible("Record decision")
+}
+
+test "a sale costs a case its hearing until that day ends, though the page is closed then" {
+  set_time_limit(120s)
+  (days, expected) = each((8, put_off_to_april_6), (9, heard_on_march_9))
+  tab = open_after(24h * days, "UTC", "/")
+  sell(tab, "13")
+  expect next_step_at(tab, "14 Elm") == expected
+}
+
+// In Tokyo, March 9 ends at 15:00 UTC.
+fn open_before_midnight(address: Str) -> BrowserTab {
+  open_after(24h * 8 + 5h + 59m + 40s, "Asia/Tokyo", address)
+}
+
+test "a hearing's day ends at the clerk's own midnight, before the screen has caught up" {
+  set_time_limit(120s)
+  tab = open_before_midnight("/")
+  wait(30s)
+  sell(tab, "13")
+  expect next_step_at(tab, "14 Elm") == heard_on_march_9
+}
+
+test "a decision's dialog can be left open while the hearing's day ends" {
+  tab = open_before_midnight("/cases/4")
+  tab.click("Record decision")
+  wait(30s)
+  tab.click("Close the case")
+  expect tab.texts(css(".next-step h2")) == ["Approved"]
+}
+
 // Each dialog that acts on a saved record: where it is, what opens it, a field, and what saves it.
 table Form | address: Str | opener: Str        | field: Str              | button: Str {
   row      | "/rules"     | "Replace a porch"  | "Name"                  | "Save row"

@@ -1,7 +1,7 @@
 // An application, and all that has happened to it.
 import time { Date }
 import ./notices { Mailing }
-import ./parcels { ParcelId }
+import ./parcels { OwnerId, ParcelId }
 import ./review { Level, Work }
 
 pub type CaseId = distinct Int
@@ -22,6 +22,13 @@ pub data Decision { date: Date, outcome: Outcome, level: Level, note: Text }
 // A decision that was set aside on `date`. The counts put it in order among that day's events.
 pub data Reopening { date: Date, decision: Decision, amendments_before: Int, mailings_before: Int }
 
+// What a hearing had before it, and who was on its notice list.
+pub data Heard { work: List<Work>, level: Level, owners: List<OwnerId> }
+
+// How a case stood when its hearing's day ended, or when it was closed if that came first.
+pub type DayEnd = heard(Heard) | unheard
+
+// `day_end` is about the booking in `hearing`, and goes when that does.
 pub data Case {
   parcel: ParcelId,
   applicant: Text,
@@ -29,11 +36,22 @@ pub data Case {
   earlier: List<Version> = [],
   mailings: List<Mailing> = [],
   hearing: Date? = none,
+  day_end: DayEnd? = none,
   decision: Decision? = none,
   reopenings: List<Reopening> = [],
 }
 
 pub fn Case.is_open(self) -> Bool { @decision is none }
+
+// How the hearing's day ended, if it has and that's on record. Otherwise today's records apply.
+pub fn Case.day_end_by(self, today: Date) -> DayEnd? {
+  if @hearing is some(date) and date < today { @day_end } else { none }
+}
+
+pub fn Case.end_booking(edit self) {
+  @hearing = none
+  @day_end = none
+}
 
 pub fn Case.filed(self) -> Date { @earlier.first()?.date else @current.date }
 

@@ -2,7 +2,7 @@
 import json { Json }
 import time { Date }
 import unicode
-import ./cases { Case, CaseId, Decision, Outcome, Reopening, Version }
+import ./cases { Case, CaseId, DayEnd, Decision, Heard, Outcome, Reopening, Version }
 import ./edges { Edge, Feet }
 import ./hearings { Hearing, Request, Slot }
 import ./notices { Letter, Mailing, Notice, NoticeRule, NoticeRules, has_notice }
@@ -11,7 +11,8 @@ import ./parcels { Owner, OwnerId, Parcel, ParcelId, Parcels }
 import ./review { KindId, Level, ReviewTable, Work, WorkKind }
 import ./spelling
 
-part register/promises, register/records, register/planning, register/casework, proofs/register
+part register/promises, register/records, register/planning, register/casework, register/day_ends
+part proofs/register
 
 // Streets are only drawn. They play no part in any distance.
 pub data Street { name: Text, line: Edge }

@@ -80,3 +80,20 @@ test "correcting a neighbor's parcel's address leaves the letters standing" {
   tab.visit("/cases/4")
   expect tab.is_visible("Every owner in range has notice of the Mar 9 hearing.")
 }
+
+test "a heard case follows its parcel's listing, away from its hearing and back" {
+  set_time_limit(120s)
+  tab = open_parcel("34")
+  tab.click("Protect Roof")
+  tab.click("Save parcel")
+  expect tab.is_visible("Notices are now due for HD-2027-003.")
+  tab.visit("/cases/3")
+  expect tab.texts(css(".findings dd"))[0] == "Full committee"
+  expect tab.is_visible("Mail 14 letters today to make the Apr 20 hearing.")
+  tab.click("Parcels")
+  tab.click(css(".house-number", text: "34"))
+  tab.click("Stop protecting Roof")
+  tab.click("Save parcel")
+  tab.visit("/cases/3")
+  expect tab.is_visible("Decision to record")
+}

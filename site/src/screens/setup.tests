@@ -1,4 +1,8 @@
-import test_tabs { css, open_tab }
+import json
+import test_tabs { BrowserTab, css, open_tab }
+import time
+import ../rules/notices { NoticeRule, NoticeRules }
+import ../sample/sample
 
 with test_tabs
 
@@ -32,6 +36,52 @@ test "a backup that overbooks a hearing is refused" {
   tab.add_file("edited.json", "application/json", overbooked.bytes)
   tab.type("Restore a backup", "edited.json")
   expect tab.is_visible("That file isn't a sound backup. Nothing has changed.")
+}
+
+fn restore_from(tab: BrowserTab, backup: [u8]) {
+  tab.add_file("backup.json", "application/json", backup)
+  tab.click("Restore a backup")
+  tab.type("Restore a backup", "backup.json")
+  tab.click("Replace")
+}
+
+// The sample as the page saved it before it kept how a hearing's day ended.
+fn older_backup(days: Int) -> Text {
+  var register = sample.alder_mills(time.date(Clock.now()))
+  hearing = NoticeRule { feet: 100, days }
+  register.notice_rules = NoticeRules { ..register.notice_rules, hearing }
+  json.encode(register)
+}
+
+// Case 1 is closed, and had 20 days' notice. Case 3 is open, and had 19.
+test "an older backup goes by its records as they stand when it's restored" {
+  set_time_limit(120s)
+  (restored, later, stage) = each((14, 21, "Decision to record"), (21, 14, "Fresh notices needed"))
+  backup = older_backup(restored)
+  expect not backup.contains("day_end")
+  tab = open_tab("/setup")
+  restore_from(tab, backup.bytes)
+  tab.click("Rules")
+  tab.type("Public hearing days", "{later}")
+  tab.click("Save notice rules")
+  tab.visit("/cases/3")
+  expect tab.texts(css(".next-step h2")) == [stage]
+  tab.visit("/cases/1")
+  tab.click("Reopen")
+  expect tab.texts(css(".next-step h2")) == [stage]
+}
+
+test "a backup keeps how a hearing's day ended" {
+  tab = open_tab("/rules")
+  tab.type("Public hearing days", "21")
+  tab.click("Save notice rules")
+  tab.click("Setup")
+  tab.click("Download a backup")
+  other = open_tab("/setup", browser: "another")
+  restore_from(other, tab.downloads()[0].body)
+  other.click("Cases")
+  expect other.is_visible("34 Elm Street · Decision to record")
+  expect other.is_visible("14 Elm Street · Fresh notices needed")
 }
 
 test "a saved register that can't be read isn't passed off as the clerk's own" {

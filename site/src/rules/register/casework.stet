@@ -98,6 +98,7 @@ pub fn Register.book(edit self, id: CaseId, date: Date, today: Date) {
   }
 
   case.hearing = date
+  case.day_end = none
   @cases[id] = case
 }
 
@@ -142,7 +143,7 @@ pub fn Register.amended(self, case: Case, work: [Work], today: Date) -> Case {
     earlier: case.earlier + [case.current],
   }
 
-  if not @level_of(next).needs_hearing() { next.hearing = none }
+  if not @level_of(next).needs_hearing() { next.end_booking() }
   next
 }
 
@@ -213,7 +214,10 @@ pub fn Register.decide(edit self, id: CaseId, outcome: Outcome, note: Str, today
   if outcome != :withdrawn and not plan.can_be_decided() { fail Refusal.not_heard }
 
   // A case stays on an agenda only if it was heard.
-  if plan.stage != :to_decide { case.hearing = none }
+  if plan.stage != :to_decide and case.day_end_by(today) is not some(:heard(_)) {
+    case.end_booking()
+  }
+
   case.decision = Decision { date: today, outcome, level: plan.level, note }
   @cases[id] = case
 }
@@ -236,6 +240,9 @@ pub fn Register.reopen(edit self, id: CaseId, today: Date) {
 
   edit case = @cases.get(id) else fail Refusal.missing
   decision = case.decision.take() else return
+
+  // If its hearing's day isn't over, it goes by today's records again.
+  case.day_end = case.day_end_by(today)
   (amendments_before, mailings_before) = (case.earlier.size, case.mailings.size)
   case.reopenings.push(Reopening { date: today, decision, amendments_before, mailings_before })
 }

@@ -136,7 +136,7 @@ pub fn Register.plan(self, case: Case, today: Date) -> Plan {
   proof if @booked_hearing(case) is some(booked) { request_agrees(self, case, request, booked) }
   if @booked_hearing(case) is some(booked)
       and case.is_all_heard_on(booked.date)
-      and request.owed(booked).is_empty() {
+      and is_in_order(request, booked, case.day_end_by(today)) {
     stage: Stage = if booked.date <= today { :to_decide } else { :waiting }
     return Plan { level, stage, request, hearing: booked }
   }
@@ -146,6 +146,16 @@ pub fn Register.plan(self, case: Case, today: Date) -> Plan {
   proof if hearing is some(best) { request_agrees(self, case, request, best) }
   owed = if hearing is some(best) { request.owed(best) } else { request.owners }
   Plan { level, stage: booking_stage(case, owed), request, hearing, owed }
+}
+
+// Notice is judged by today's records until the hearing's day has ended, and never again.
+fn is_in_order(request: Request, booked: Hearing, day_end: DayEnd?) -> Bool {
+  match day_end {
+    none => request.owed(booked).is_empty()
+    some(:unheard) => false
+    some(:heard(heard)) =>
+      heard.level.is_at_least(request.level) and notices.covers(heard.work, request.work)
+  }
 }
 
 // A case keeps its date if fresh letters can still go out in time.

@@ -151,7 +151,7 @@ pub fn Register.cancel_hearing(edit self, date: Date) {
   }
 
   for _, edit case in @cases {
-    if case.hearing == date { case.hearing = none }
+    if case.hearing == date { case.end_booking() }
   }
 
   @hearings.retain((other, _) => other != date)
