@@ -80,6 +80,11 @@ test "a sale after the hearing leaves it standing, even when the case is reopene
   expect tab.is_visible("Parcel saved.") and not tab.has_text(css("body"), "Notices are now due")
   tab.visit("/cases/3")
   expect tab.is_visible("Decision to record")
+  letters = tab.texts(css(".notice-list td")).chunks(4).map(cells => "{cells[0]}: {cells[3]}")
+  expect letters.size == 11 and not tab.is_visible("Jonah Weiss")
+  expect letters.filter(it => not it.ends_with(": Mailed Feb 3"))
+    == ["Zed Newcomb: In range since the hearing"]
+  expect tab.count(css(".lot.tint-owed")) == 0 and tab.count(css(".notice-list .warning")) == 0
   tab.click("Record decision")
   tab.click("Close the case")
   tab.reload()

@@ -53,7 +53,11 @@ fn tint_of(parcel: Parcel, site: Parcel, all_neighbors: [Neighbor]) -> Tint {
   if parcel == site { return :site }
   neighbor = all_neighbors.first_where(it => it.owner == parcel.owner) else return :plain
   if not neighbor.holdings.any(it => it.parcel == parcel) { return :plain }
-  if neighbor.standing is :told(_) { :told } else { :owed }
+  match neighbor.standing {
+    :told(_) => :told
+    :owed(_) => :owed
+    :since_hearing => :plain
+  }
 }
 
 view Measurement(site: Parcel, holding: Holding) {

@@ -48,6 +48,10 @@ pub fn Case.day_end_by(self, today: Date) -> DayEnd? {
   if @hearing is some(date) and date < today { @day_end } else { none }
 }
 
+pub fn Case.heard_by(self, today: Date) -> Heard? {
+  if @day_end_by(today) is some(:heard(heard)) { heard } else { none }
+}
+
 pub fn Case.end_booking(edit self) {
   @hearing = none
   @day_end = none

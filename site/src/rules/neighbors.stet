@@ -1,6 +1,6 @@
 // The notice list for a case, as the clerk reads it.
 import time { Date }
-import ./cases { Case }
+import ./cases { Case, Heard }
 import ./edges { Feet }
 import ./hearings { Hearing, Request }
 import ./notices { Lapse }
@@ -8,7 +8,7 @@ import ./outlines
 import ./parcels { OwnerId, Parcel }
 import ./register { Plan, Register, awaits_committee, owns_land_in_range }
 
-pub type Standing = told(Date) | owed(Lapse)
+pub type Standing = told(Date) | owed(Lapse) | since_hearing
 
 pub data Holding { parcel: Parcel, feet: Feet }
 
@@ -76,7 +76,10 @@ pub fn list(register: Register, case: Case, plan: Plan) -> List<Neighbor> {
     owner,
     name: register.owners[owner].name,
     holdings: measured.filter(it => it.parcel.owner == owner).sorted_by(it => it.feet),
-    standing: standing(owner, request, plan.hearing),
+    standing: match plan.heard {
+      some(heard) => standing_after(heard, owner, request)
+      none => standing(owner, request, plan.hearing)
+    },
   })
 
   neighbors.sorted_by(it => (it.owner != site.owner, it.holdings[0].feet))
@@ -89,4 +92,13 @@ fn standing(owner: OwnerId, request: Request, hearing: Hearing?) -> Standing {
     some(lapse) => :owed(lapse)
     none => :told(latest.sent)
   }
+}
+
+// Nobody is owed a letter about a hearing that's been properly held.
+fn standing_after(heard: Heard, owner: OwnerId, request: Request) -> Standing {
+  if heard.owners.has(owner) and notices.latest_to(owner, request.mailings) is some(latest) {
+    return :told(latest.sent)
+  }
+
+  :since_hearing
 }

@@ -58,7 +58,9 @@ pub view NoticeArea(case: Case, plan: Plan, in_range: List<Neighbor>) {
   }
 }
 
-data NeighborRow { id: Int, name: Text, parcels: Text, feet: Int, letter: Text, is_owed: Bool }
+type Tone = success | warning | muted
+
+data NeighborRow { id: Int, name: Text, parcels: Text, feet: Int, letter: Text, tone: Tone }
 NeighborRow is fields.Fields
 
 // The row's distance is the nearest parcel's, so one that's farther off has its own beside it.
@@ -69,16 +71,19 @@ fn holding_label(holding: Holding, nearest: Int) -> Text {
 
 fn neighbor_row(neighbor: Neighbor) -> NeighborRow {
   feet = neighbor.holdings[0].feet
+  (letter, tone) = match neighbor.standing {
+    :told(sent) => ("Mailed {locale.date(sent, :month_and_day)}", Tone.success)
+    :owed(lapse) => ("Due: {lapse.reason}", Tone.warning)
+    :since_hearing => (Text("In range since the hearing"), Tone.muted)
+  }
+
   NeighborRow {
     id: Int(neighbor.owner),
     name: neighbor.name,
     parcels: neighbor.holdings.map(it => holding_label(it, feet)).join(", "),
     feet,
-    letter: match neighbor.standing {
-      :told(sent) => "Mailed {locale.date(sent, :month_and_day)}"
-      :owed(lapse) => "Due: {lapse.reason}"
-    },
-    is_owed: neighbor.standing is :owed(_),
+    letter,
+    tone,
   }
 }
 
@@ -115,8 +120,6 @@ view NeighborCell(row: NeighborRow, field: Text) {
     "name" => "{row.name}"
     "parcels" => "{row.parcels}"
     "feet" => "{row.feet} ft"
-    else => <span class={if row.is_owed { "warning" } else { "success" }}>
-      {row.letter}
-    </span>
+    else => <span class={row.tone.name}>{row.letter}</span>
   }
 }

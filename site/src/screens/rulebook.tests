@@ -46,6 +46,25 @@ test "a longer distance reaches another neighbor, and can't pass the full commit
   expect tab.is_visible("12 parcels within 103 ft") and tab.is_visible("Walter Finch")
 }
 
+test "a longer distance lists more owners for a heard case, who are owed nothing unless it's reheard" {
+  set_time_limit(120s)
+  tab = open_tab("/rules")
+  tab.type("Public hearing feet", "200")
+  tab.click("Save notice rules")
+  tab.visit("/cases/3")
+  expect tab.texts(css(".notice-list .success")).size == 11
+  expect tab.texts(css(".notice-list .muted")) == List.filled(3, Text("In range since the hearing"))
+  tab.click("Amend")
+  tab.click("Add Repaint")
+  expect tab.count(css(".notice-list .warning")) == 14
+  tab.click("Remove Repaint")
+  tab.click("Cancel")
+  tab.click("Book Mar 23")
+  expect tab.is_visible("Record 14 letters as mailed today?")
+  tab.click("Record and book")
+  expect tab.texts(css(".notice-list .success")) == List.filled(14, Text("Mailed Mar 1"))
+}
+
 // From March 1, 22 days rule out March 23, and 50 rule out April 20.
 test "each level's notice period is the one that was typed for it" {
   tab = open_tab("/rules")

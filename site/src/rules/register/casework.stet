@@ -214,10 +214,7 @@ pub fn Register.decide(edit self, id: CaseId, outcome: Outcome, note: Str, today
   if outcome != :withdrawn and not plan.can_be_decided() { fail Refusal.not_heard }
 
   // A case stays on an agenda only if it was heard.
-  if plan.stage != :to_decide and case.day_end_by(today) is not some(:heard(_)) {
-    case.end_booking()
-  }
-
+  if plan.stage != :to_decide and case.heard_by(today) is none { case.end_booking() }
   case.decision = Decision { date: today, outcome, level: plan.level, note }
   @cases[id] = case
 }

@@ -13,12 +13,14 @@ pub table Stage | label: Str {
 
 // `request` is none unless the case is open and needs a hearing. `hearing` is the one that it's
 // booked for if that still stands, or else the earliest that can take it. `owed` need letters.
+// `heard` is there if the case rests on a hearing whose day has ended.
 pub data Plan {
   level: Level,
   stage: Stage,
   request: Request? = none,
   hearing: Hearing? = none,
   owed: List<OwnerId> = [],
+  heard: Heard? = none,
 }
 
 pub fn Plan.needs_booking(self) -> Bool { @stage is :first_notices | :fresh_notices | :unbooked }
@@ -138,7 +140,7 @@ pub fn Register.plan(self, case: Case, today: Date) -> Plan {
       and case.is_all_heard_on(booked.date)
       and is_in_order(request, booked, case.day_end_by(today)) {
     stage: Stage = if booked.date <= today { :to_decide } else { :waiting }
-    return Plan { level, stage, request, hearing: booked }
+    return Plan { level, stage, request, hearing: booked, heard: case.heard_by(today) }
   }
 
   prove not booking_stands(self, case)
