@@ -77,21 +77,28 @@ pub fn refuse_if_changed<T: Equal>(opened: T, now: T) {
   if opened != now { fail Refusal.changed }
 }
 
+fn take_snapshot() -> Snapshot {
+  @today = local_today()
+  Snapshot { register: @register, done: @last_done }
+}
+
 pub fn undo_change() {
-  var snapshot = Snapshot { register: @saved.value, done: @last_done }
+  var snapshot = take_snapshot()
   if @history.undo(edit snapshot) { go_to(snapshot, "Undone: {@last_done}") }
 }
 
 pub fn redo_change() {
-  var snapshot = Snapshot { register: @saved.value, done: @last_done }
+  var snapshot = take_snapshot()
   if @history.redo(edit snapshot) { go_to(snapshot, "Redone: {snapshot.done}") }
 }
 
 // What's undone may not be on the screen, so the clerk is always told.
 fn go_to(snapshot: Snapshot, message: Str) {
+  var next = snapshot.register
+  next.end_days_as(@register, @today)
   toasts.show(message)
-  warn_of_new_notices(@saved.value, snapshot.register, @today)
-  @saved.set(snapshot.register)
+  warn_of_new_notices(@register, next, @today)
+  @saved.set(next)
   @last_done = snapshot.done
 }
 

@@ -128,6 +128,45 @@ test "a hearing's day ends at the clerk's own midnight, before the screen has ca
   expect next_step_at(tab, "14 Elm") == heard_on_march_9
 }
 
+test "undoing a change after midnight doesn't make the day's hearing good" {
+  set_time_limit(120s)
+  tab = open_before_midnight("/")
+  if each(true, false) {
+    sell(tab, "13")
+  } else {
+    tab.click("Hearings")
+    tab.click("Edit Mar 9, 2027")
+    tab.click("Call it off")
+  }
+
+  wait(30s)
+  tab.click("Undo")
+  expect next_step_at(tab, "14 Elm") == put_off_to_april_6
+}
+
+test "redoing a sale after midnight doesn't undo the day's hearing" {
+  set_time_limit(120s)
+  tab = open_before_midnight("/")
+  sell(tab, "13")
+  tab.click("Undo")
+  wait(30s)
+  tab.click("Redo")
+  expect tab.is_visible("Redone: Parcel saved.")
+  tab.reload()
+  expect next_step_at(tab, "14 Elm") == heard_on_march_9
+}
+
+test "Undo gives back a hearing that was held, after it's been called off" {
+  set_time_limit(120s)
+  tab = open_tab("/")
+  sell(tab, "36")
+  for step in ["Hearings", "Past", "Edit Feb 23, 2027", "Call it off"] { tab.click(step) }
+
+  expect next_step_at(tab, "34 Elm") == "Mail 11 letters today to make the Mar 23 hearing."
+  tab.click("Undo")
+  expect next_step_at(tab, "34 Elm") == heard_on_february_23
+}
+
 test "a decision's dialog can be left open while the hearing's day ends" {
   tab = open_before_midnight("/cases/4")
   tab.click("Record decision")

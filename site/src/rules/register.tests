@@ -421,6 +421,35 @@ test "booking a heard case again writes to today's owners, and is judged afresh"
   expect register.decide(first_case, :approved, "", april) fails Refusal.not_heard
 }
 
+// Where the first case stands on the 16th, if Undo then goes from `present` back to `earlier`.
+fn stage_after_undo(take present: Register, take earlier: Register) -> Stage {
+  present.end_days(march(16))
+  earlier.end_days_as(present, march(16))
+  plan_on(earlier, 16).0
+}
+
+test "Undo can't bring back work that was dropped before the hearing as if it had been heard" {
+  var register = elm_street()
+  register.book(register.file(site, "Ann", [porch, paint], march(1)), march(15), march(1))
+  expect stage_after_undo(register, register) == :to_decide
+  expect stage_after_undo(with_dropped_paint(), register) == :fresh_notices
+}
+
+test "a case wasn't heard if Undo takes back a letter that it needed" {
+  var sold = with_booked_porch()
+  sell_next_door(edit sold)
+  var mailed = copy sold
+  mailed.book(first_case, march(15), march(2))
+  expect stage_after_undo(mailed, mailed) == :to_decide
+  expect stage_after_undo(mailed, sold) == :fresh_notices
+}
+
+test "a register that Undo brings back in place of some other goes by its own records" {
+  var other = elm_street()
+  if each(true, false) { _ = other.file(ParcelId(5), "Bo", [porch], march(1)) }
+  expect stage_after_undo(other, with_booked_porch()) == :to_decide
+}
+
 type Pick = Int where 0 <= it <= 2
 
 type Step =

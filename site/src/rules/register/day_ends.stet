@@ -23,3 +23,23 @@ fn Register.day_end_of(self, case: Case, today: Date) -> DayEnd? {
 
   :unheard
 }
+
+// Undo and Redo bring back a register that may have been put aside before a hearing's day ended.
+// That day ended as it did in `present`, the register that this one replaces.
+pub fn Register.end_days_as(edit self, present: Register, today: Date) {
+  for id in @cases.keys() {
+    day_end = carried_day_end(@cases[id], present.cases.get(id), today)
+    @cases[id].day_end = day_end
+  }
+}
+
+fn carried_day_end(case: Case, present: read Case?, today: Date) -> DayEnd? {
+  if case.day_end is some(kept) { return kept }
+  date = try case.hearing
+  now = try present
+
+  // If the whole register was replaced, that id may belong to some other case.
+  is_same_case = now.parcel == case.parcel and now.filed() == case.filed()
+  if date >= today or not case.is_open() or not is_same_case { return none }
+  if now.hearing == date and now.mailings == case.mailings { now.day_end } else { :unheard }
+}
