@@ -48,7 +48,8 @@ pub view Layout(children: view()) {
     <main class="flow">
       if desk.is_unreadable {
         <p class="alert danger" role="alert">
-          "The saved register couldn't be read, so this is the sample. Restore a backup in Setup."
+          "The saved register couldn't be read, so this is the sample. "
+          "Setup offers “Download the unreadable register”, and can restore a backup."
         </p>
       }
       children()

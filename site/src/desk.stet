@@ -22,13 +22,24 @@ live saved = storage.slot(
   on.outside_change: @history.clear(),
 )
 
+// The first change moves a text that can't be read to this key.
+live set_aside = storage.slot("register.unread", "", from_text: as_is, area: :unsent)
+
 pub live register = as_of(@saved.value, @today)
 pub live is_sample = @saved.found is none
 pub live is_unreadable = @saved.is_unreadable
+pub live keeps_unreadable = @saved.is_unreadable or @set_aside.found is not none
 pub live can_undo = @history.can_undo()
 pub live can_redo = @history.can_redo()
 
 fn local_today() -> Date { locale.local_date(Clock.now()) else time.date(Clock.now()) }
+
+fn as_is(text: Str) -> Text? { text }
+
+// The latest register that couldn't be read, exactly as it was stored.
+pub fn unreadable_text() -> Text? {
+  if @saved.is_unreadable { Storage.get(:unsent, "register") } else { @set_aside.found }
+}
 
 // Days end while nothing is being saved, so the saved register may be behind the calendar.
 fn as_of(take register: Register, date: Date) -> Register {

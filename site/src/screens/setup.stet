@@ -74,6 +74,11 @@ fn back_up() {
   Files.download(File([json.encode(desk.register)], "register-{desk.today}.json"))
 }
 
+fn download_unreadable() {
+  text = desk.unreadable_text() else return
+  Files.download(File([text], "unreadable-register.txt"))
+}
+
 action restore(file: File) {
   skip if running
 
@@ -94,6 +99,12 @@ view Backups() {
         "Restore a backup"
       </uploads.FileButton>
     </div>
+    if desk.keeps_unreadable {
+      <p class="muted">"This browser still has the text of a register that couldn't be read."</p>
+      <div class="row">
+        <button on.click={download_unreadable()}>"Download the unreadable register"</button>
+      </div>
+    }
   </section>
 }
 
