@@ -28,6 +28,12 @@ pub proof fn lists_each_owner_once(register: Register, case: Case, today: Date) 
         (neighbor.standing is :owed(_)) == plan.owed.has(neighbor.owner)
       }
   }
+
+  if register.plan(case, today) returns plan and list(register, case, plan) returns listed {
+    prove every neighbor in listed {
+      plan.request is some(asked) and asked.owners.has(neighbor.owner)
+    }
+  }
 }
 
 // Beside a name are all of that owner's parcels in range and no others, each with its distance.
@@ -54,8 +60,21 @@ pub fn list(register: Register, case: Case, plan: Plan) -> List<Neighbor> {
   claim every neighbor in result {
     (neighbor.standing is :told(_))
       == (plan.request is some(asked)
-        and plan.hearing is some(hearing)
-        and hearings.is_told(asked, neighbor.owner, hearing))
+        and if plan.heard is some(heard) {
+          heard.owners.has(neighbor.owner)
+            and notices.latest_to(neighbor.owner, asked.mailings) is not none
+        } else {
+          plan.hearing is some(hearing) and hearings.is_told(asked, neighbor.owner, hearing)
+        })
+  }
+
+  // Anyone else is owed a letter, unless the hearing has been held.
+  claim every neighbor in result {
+    if plan.heard is none {
+      neighbor.standing != :since_hearing
+    } else {
+      neighbor.standing is not :owed(_)
+    }
   }
 
   claim if plan.request is some(asked) and register.parcels.get(case.parcel) is some(property) {

@@ -150,3 +150,22 @@ pub fn record(edit mailings: List<Mailing>, mailing: Mailing) {
 
   if not mailing.letters.is_empty() { mailings.push(mailing) }
 }
+
+// A change of spelling alone never makes a letter due, and never saves one.
+pub proof fn spelling_needs_no_letter(
+  owner: OwnerId,
+  mailings: [Mailing],
+  site: Str,
+  new_site: Str,
+  due: Notice,
+  respelled: Notice,
+  days: Days,
+) {
+  claim if spelling.is_alike(site, new_site)
+      and spelling.is_alike(due.venue, respelled.venue)
+      and due.work.map(it => it.plain()) == respelled.work.map(it => it.plain())
+      and (due.level, due.hearing) == (respelled.level, respelled.hearing) {
+    has_notice(owner, mailings, site, due, days)
+      == has_notice(owner, mailings, new_site, respelled, days)
+  }
+}

@@ -50,18 +50,24 @@ pub type Register {
   claim every method {
     every id, was in old @cases { @cases.get(id) is some(now) and cases.keeps_past(was, now) }
   }
-  // A closed case stays just as it is until it's reopened.
-  claim every method except [reopen] {
+  // A closed case stays just as it is until it's reopened, but for noting how its hearing ended.
+  claim every method except [reopen, end_days] {
     every id, was in old @cases { was.decision is none or @cases.get(id) == was }
   }
   // Only `decide` closes a case, and only `book` records a letter or gives a case a hearing.
-  claim every method except [decide] {
+  claim every method except [decide, end_days] {
     every id, now in @cases { now.decision is none or (old @cases).get(id) == now }
   }
   claim every method except [book] {
     every id, now in @cases {
       now.mailings == ((old @cases).get(id)?.mailings else [])
         and (now.hearing is none or now.hearing == (old @cases).get(id)?.hearing)
+    }
+  }
+  // While a case keeps its booking, no change to the records alters how that day ended.
+  claim every method except [end_days, end_days_as, book, reopen] {
+    every id, now in @cases {
+      now.hearing is none or now.day_end == (old @cases).get(id)?.day_end
     }
   }
 

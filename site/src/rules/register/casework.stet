@@ -27,6 +27,7 @@ pub fn Register.file(
       and case.current.work == work
       and case.mailings.is_empty()
       and case.hearing is none
+      and case.day_end is none
       and case.decision is none
   }
 
@@ -52,6 +53,7 @@ pub fn Register.book(edit self, id: CaseId, date: Date, today: Date) {
     @cases.get(id) is some(case)
       and @hearings.get(date) is some(hearing)
       and case.hearing == date
+      and case.day_end is none
       and neighbors_have_notice(self, case, hearing)
   }
 
@@ -64,7 +66,7 @@ pub fn Register.book(edit self, id: CaseId, date: Date, today: Date) {
       and notices.has_one_letter_each(added)
   }
 
-  // Every eligible hearing can be booked, and no other. Only the case's date and letters change.
+  // Every eligible hearing can be booked, and no other. Only its booking and letters change.
   claim succeeds
     == ((old @cases).get(id) is some(was)
       and awaits_committee(old self, was)
@@ -73,7 +75,7 @@ pub fn Register.book(edit self, id: CaseId, date: Date, today: Date) {
 
   claim changes_only(id, old self, self)
   claim if (old @cases).get(id) is some(was) and @cases.get(id) is some(now) {
-    now == Case { ..was, hearing: now.hearing, mailings: now.mailings }
+    now == Case { ..was, hearing: now.hearing, day_end: now.day_end, mailings: now.mailings }
   }
 
   claim if (old @cases).get(id) is some(was)
@@ -136,6 +138,7 @@ pub fn Register.amended(self, case: Case, work: [Work], today: Date) -> Case {
   claim result.current.work == work and result.current.date == today
   claim result.mailings == case.mailings and result.decision == case.decision
   claim result.hearing == if @level_of(result).needs_hearing() { case.hearing } else { none }
+  claim result.day_end == if @level_of(result).needs_hearing() { case.day_end } else { none }
 
   var next = Case {
     ..case,
@@ -173,7 +176,7 @@ pub fn Register.decide(edit self, id: CaseId, outcome: Outcome, note: Str, today
     case.hearing is some(date)
       and date <= today
       and @hearings.get(date) is some(hearing)
-      and neighbors_have_notice(old self, case, hearing)
+      and is_noticed(old self, case, hearing, today)
       and (hearing.is_full_committee or (old self).level_of(case) != :full)
   }
 
@@ -201,16 +204,21 @@ pub fn Register.decide(edit self, id: CaseId, outcome: Outcome, note: Str, today
       and was.decision is none
       and (outcome == :withdrawn
         or not awaits_committee(old self, was)
-        or was_heard(old self, was, today)))
+        or awaits_decision(old self, was, today)))
 
   claim if fails { identical(self, old self) } else { changes_only(id, old self, self) }
   claim if succeeds and (old @cases).get(id) is some(was) and @cases.get(id) is some(now) {
-    now == Case { ..was, hearing: now.hearing, decision: now.decision }
-      and now.hearing == if was_heard(old self, was, today) { was.hearing } else { none }
+    if awaits_decision(old self, was, today)
+        or (is_day_on_record(was, today) and was.day_end is some(:heard(_))) {
+      now == Case { ..was, decision: now.decision }
+    } else {
+      now == Case { ..was, hearing: none, day_end: none, decision: now.decision }
+    }
   }
 
   var case = @open_case(id)
   plan = @plan(case, today)
+  prove (plan.stage == :to_decide) == awaits_decision(self, case, today)
   if outcome != :withdrawn and not plan.can_be_decided() { fail Refusal.not_heard }
 
   // A case stays on an agenda only if it was heard.
@@ -225,11 +233,12 @@ pub fn Register.reopen(edit self, id: CaseId, today: Date) {
   claim if (old @cases).get(id) is some(was) {
     succeeds
       and @cases.get(id) is some(now)
-      and now == Case { ..was, decision: none, reopenings: now.reopenings }
+      and now == Case { ..was, decision: none, day_end: now.day_end, reopenings: now.reopenings }
       and if was.decision is some(made) {
         now.reopenings.size == was.reopenings.size + 1
           and now.reopenings.last() is some(added)
           and (added.date, added.decision) == (today, made)
+          and now.day_end == if is_day_on_record(was, today) { was.day_end } else { none }
       } else {
         now == was
       }

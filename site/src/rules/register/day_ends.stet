@@ -1,17 +1,53 @@
 // Keeping how each hearing's day ended, so that later changes to the records can't alter it.
 part of register
 
+spec fn changes_only_day_ends(was: Register, now: Register) -> Bool {
+  identical(now, Register { ..was, cases: now.cases })
+    and (every id: CaseId { now.cases.has(id) == was.cases.has(id) })
+    and every id, case in was.cases {
+      now.cases.get(id) is some(noted) and noted == Case { ..case, day_end: noted.day_end }
+    }
+}
+
+// A day is judged once, when it's over or the case is closed.
+spec fn is_due_day_end(register: Register, case: Case, today: Date, day_end: DayEnd?) -> Bool {
+  if case.hearing is some(date) and (date < today or case.decision is not none) {
+    day_end is some(noted)
+      and if case.day_end is some(kept) {
+        noted == kept
+      } else {
+        is_true_day_end(register, case, date, noted)
+      }
+  } else {
+    day_end is none
+  }
+}
+
 // Notes how the day ended for each case whose hearing is over. The page needn't be open at
 // midnight: if this comes before every change, the records are still as that day left them.
 pub fn Register.end_days(edit self, today: Date) {
-  for id in @cases.keys() {
-    day_end = @day_end_of(@cases[id], today)
-    @cases[id].day_end = day_end
+  claim changes_only_day_ends(old self, self)
+  claim every id, was in old @cases {
+    @cases.get(id) is some(now) and is_due_day_end(old self, was, today, now.day_end)
   }
+
+  var day_ends = Map<CaseId, DayEnd?>()
+  for id, case in @cases {
+    invariant every done, was in @cases {
+      _rest.has(done)
+        or (day_ends.get(done) is some(noted) and is_due_day_end(self, was, today, noted))
+    }
+
+    day_ends[id] = @day_end_of(case, today)
+  }
+
+  for id, edit case in @cases { case.day_end = day_ends[id] }
 }
 
 // A closed case doesn't wait for midnight, since it goes by how it stood when it was closed.
 fn Register.day_end_of(self, case: Case, today: Date) -> DayEnd? {
+  claim is_due_day_end(self, case, today, result)
+
   date = try case.hearing
   if case.is_open() and date >= today { return none }
   if case.day_end is some(kept) { return kept }
@@ -27,9 +63,22 @@ fn Register.day_end_of(self, case: Case, today: Date) -> DayEnd? {
 // Undo and Redo bring back a register that may have been put aside before a hearing's day ended.
 // That day ended as it did in `present`, the register that this one replaces.
 pub fn Register.end_days_as(edit self, present: Register, today: Date) {
-  for id in @cases.keys() {
-    day_end = carried_day_end(@cases[id], present.cases.get(id), today)
-    @cases[id].day_end = day_end
+  claim changes_only_day_ends(old self, self)
+
+  // A case that didn't have a record is heard only if `present` says so, on these very letters.
+  claim every id, was in old @cases {
+    @cases.get(id) is some(now)
+      and if was.day_end is none and now.day_end is some(:heard(_)) {
+        present.cases.get(id) is some(source)
+          and (source.hearing, source.day_end) == (now.hearing, now.day_end)
+          and source.mailings == now.mailings
+      } else {
+        was.day_end is none or now.day_end == was.day_end
+      }
+  }
+
+  for id, edit case in @cases {
+    case.day_end = carried_day_end(case, present.cases.get(id), today)
   }
 }
 
@@ -42,4 +91,18 @@ fn carried_day_end(case: Case, present: read Case?, today: Date) -> DayEnd? {
   is_same_case = now.parcel == case.parcel and now.filed() == case.filed()
   if date >= today or not case.is_open() or not is_same_case { return none }
   if now.hearing == date and now.mailings == case.mailings { now.day_end } else { :unheard }
+}
+
+// The two registers can differ in every owner, address, outline, notice rule, time and place. Once
+// its day is on record, a case is ready to be decided in both or in neither, and with no letters.
+pub proof fn later_changes_leave_a_hearing(was: Register, now: Register, case: Case, today: Date) {
+  claim if is_day_on_record(case, today)
+      and due_level(was, case) == due_level(now, case)
+      and case.hearing is some(date)
+      and was.hearings.get(date)?.is_full_committee == now.hearings.get(date)?.is_full_committee
+      and was.plan(case, today) returns before
+      and now.plan(case, today) returns after {
+    (before.stage == :to_decide) == (after.stage == :to_decide)
+      and if after.stage == :to_decide { after.owed.is_empty() and case.day_end != :unheard }
+  }
 }

@@ -72,14 +72,15 @@ pub fn Register.plan(self, case: Case, today: Date) -> Plan {
     is_strictest_review(self, case, result.level)
   }
 
-  // The clerk is told that no letters are needed only if every neighbor has notice.
+  // The clerk is told that no letters are needed only if every neighbor has notice, or had it when
+  // the case was heard.
   claim if result.hearing is some(hearing) and result.owed.is_empty() {
-    neighbors_have_notice(self, case, hearing)
+    rests_on_record(self, case, today) or neighbors_have_notice(self, case, hearing)
   }
 
   // Nobody stays away from a hearing because their letter was about some other house.
   claim if result.hearing is not none and result.owed.is_empty() {
-    neighbors_know_the_address(self, case)
+    rests_on_record(self, case, today) or neighbors_know_the_address(self, case)
   }
 
   // If any are needed, the hearing leaves them the full period.
@@ -111,17 +112,19 @@ pub fn Register.plan(self, case: Case, today: Date) -> Plan {
   claim if result.hearing is some(hearing) {
     awaits_committee(self, case)
       and can_seat(self, case, hearing)
-      and (booking_stands(self, case) or is_eligible(self, case, hearing, today))
+      and (booking_stands(self, case, today) or is_eligible(self, case, hearing, today))
   }
 
-  claim if awaits_committee(self, case) and booking_stands(self, case) {
+  claim if awaits_committee(self, case) and booking_stands(self, case, today) {
     result.hearing?.date == case.hearing
   }
 
-  // Letters are owed to just the owners in range who lack notice of that hearing.
+  // Letters are owed to just the owners in range who lack notice of that hearing, unless it's
+  // been held.
   claim every owner: OwnerId {
     result.owed.has(owner)
       == (awaits_committee(self, case)
+        and not rests_on_record(self, case, today)
         and owns_land_in_range(self, case, owner)
         and not (result.hearing is some(hearing) and was_told(self, case, owner, hearing)))
   }
@@ -130,6 +133,8 @@ pub fn Register.plan(self, case: Case, today: Date) -> Plan {
   claim (result.request is not none) == awaits_committee(self, case)
   claim if result.request is some(asked) { is_request_of(self, case, asked) }
   claim is_true_stage(self, case, result, today)
+  claim (result.heard is not none) == rests_on_record(self, case, today)
+  claim if result.heard is some(heard) { case.day_end == :heard(heard) }
 
   if case.decision is some(decision) { return Plan { level: decision.level, stage: :closed } }
   level = @level_of(case)
@@ -143,7 +148,7 @@ pub fn Register.plan(self, case: Case, today: Date) -> Plan {
     return Plan { level, stage, request, hearing: booked, heard: case.heard_by(today) }
   }
 
-  prove not booking_stands(self, case)
+  prove not booking_stands(self, case, today)
   hearing = @best_hearing(case, request, today)
   proof if hearing is some(best) { request_agrees(self, case, request, best) }
   owed = if hearing is some(best) { request.owed(best) } else { request.owners }
@@ -162,6 +167,15 @@ fn is_in_order(request: Request, booked: Hearing, day_end: DayEnd?) -> Bool {
 
 // A case keeps its date if fresh letters can still go out in time.
 fn Register.best_hearing(self, case: Case, request: Request, today: Date) -> Hearing? {
+  proved require is_request_of(self, case, request) and @parcels.has(case.parcel)
+  claim if result is some(best) { is_eligible(self, case, best, today) }
+  claim every _, other in @hearings {
+    if is_eligible(self, case, other, today) {
+      result is some(best)
+        and (case.hearing == best.date or (case.hearing != other.date and best.date <= other.date))
+    }
+  }
+
   if @booked_hearing(case) is some(booked)
       and request.obstacle(@slot(case, booked), today) is none {
     return booked

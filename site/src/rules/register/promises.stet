@@ -88,30 +88,76 @@ spec fn is_eligible(register: Register, case: Case, hearing: Hearing, today: Dat
       or neighbors_have_notice(register, case, hearing))
 }
 
-// The case is on an agenda, and nothing more has to be done before it's heard there.
-spec fn booking_stands(register: Register, case: Case) -> Bool {
+// The hearing's day is over, and the register has a record of how it ended.
+pub spec fn is_day_on_record(case: Case, today: Date) -> Bool {
+  case.hearing is some(date) and date < today and case.day_end is not none
+}
+
+// By that record, the committee heard all of the work, at no lighter a review than it now requires.
+spec fn is_heard_on_record(register: Register, case: Case) -> Bool {
+  case.day_end is some(:heard(heard))
+    and heard.level.is_at_least(due_level(register, case))
+    and notices.has_all_of(heard.work, case.current.work)
+}
+
+// Notice goes by the record of the hearing's day if there is one, and otherwise by today's records.
+spec fn is_noticed(register: Register, case: Case, hearing: Hearing, today: Date) -> Bool {
+  if is_day_on_record(case, today) {
+    is_heard_on_record(register, case)
+  } else {
+    neighbors_have_notice(register, case, hearing)
+  }
+}
+
+// The case is on an agenda, and nothing more has to be done before it's decided there.
+spec fn booking_stands(register: Register, case: Case, today: Date) -> Bool {
   case.hearing is some(date)
     and register.hearings.get(date) is some(hearing)
     and can_seat(register, case, hearing)
     and cases.adds_nothing_since(case, date)
-    and neighbors_have_notice(register, case, hearing)
+    and is_noticed(register, case, hearing, today)
 }
 
 pub spec fn awaits_committee(register: Register, case: Case) -> Bool {
   case.decision is none and due_level(register, case).needs_hearing()
 }
 
-spec fn was_heard(register: Register, case: Case, today: Date) -> Bool {
+spec fn awaits_decision(register: Register, case: Case, today: Date) -> Bool {
   awaits_committee(register, case)
-    and booking_stands(register, case)
+    and booking_stands(register, case, today)
     and case.hearing is some(date)
     and date <= today
 }
 
+// The case can be decided on a hearing whose day has ended.
+spec fn rests_on_record(register: Register, case: Case, today: Date) -> Bool {
+  awaits_decision(register, case, today) and is_day_on_record(case, today)
+}
+
+// What's recorded of a day's end is true of the records. A closed case is judged as if it were
+// open.
+spec fn is_true_day_end(register: Register, case: Case, date: Date, day_end: DayEnd) -> Bool {
+  was_ready = due_level(register, case).needs_hearing()
+    and register.hearings.get(date) is some(hearing)
+    and (hearing.is_full_committee or due_level(register, case) != :full)
+    and cases.adds_nothing_since(case, date)
+    and neighbors_have_notice(register, case, hearing)
+
+  match day_end {
+    :unheard => not was_ready
+    :heard(heard) => was_ready
+      and heard.work == case.current.work
+      and heard.level == due_level(register, case)
+      and every owner: OwnerId {
+        heard.owners.has(owner) == owns_land_in_range(register, case, owner)
+      }
+  }
+}
+
 // What a plan's stage tells the clerk. Only one of these can be true at a time.
 spec fn is_true_stage(register: Register, case: Case, plan: Plan, today: Date) -> Bool {
-  is_booked = awaits_committee(register, case) and booking_stands(register, case)
-  needs_booking = awaits_committee(register, case) and not booking_stands(register, case)
+  is_booked = awaits_committee(register, case) and booking_stands(register, case, today)
+  needs_booking = awaits_committee(register, case) and not booking_stands(register, case, today)
   letters_stand = plan.hearing is some(offered) and neighbors_have_notice(register, case, offered)
   match plan.stage {
     :closed => case.decision is not none
