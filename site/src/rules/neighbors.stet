@@ -32,6 +32,12 @@ pub proof fn lists_each_owner_once(register: Register, case: Case, today: Date) 
   if register.plan(case, today) returns plan and list(register, case, plan) returns listed {
     // The list is the request's owners in another order.
     prove listed.map(it => it.owner).all_distinct(owner => owner)
+    prove if plan.request is some(asked) {
+      every owner in asked.owners {
+        any neighbor in listed { neighbor.owner == owner }
+      }
+    }
+
     prove every neighbor in listed {
       plan.request is some(asked) and asked.owners.has(neighbor.owner)
     }
