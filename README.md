@@ -16,10 +16,11 @@ It opens on a made-up district. Open 14 Elm Street, point at an owner to see the
 then choose Amend and add a demolition.
 
 - **Cases** says what each case needs next. File an application, record its letters as mailed,
-  print them, and record the decision. An amendment shows whether fresh notices are needed, for
-  whom and why, before you save it.
+  print them, and record the decision or continue the hearing. An amendment shows whether fresh
+  notices are needed, for whom and why, before you save it.
 - **Hearings**, **Parcels** and **Owners** keep the records. Draw an outline or type its corners.
-- **Rules** has the committee's table, and each level's notice distance and period.
+- **Rules** has the committee's table, each level's notice distance and period, and the longest
+  continuance.
 - **Setup** starts a blank register. Undo takes back up to 50 changes, until you reload or another
   tab makes one.
 
@@ -45,7 +46,8 @@ then choose Amend and add a demolition.
   over the seller's name, the seller's letter counts.
 - No letter is written to call off a hearing. If a case is withdrawn or goes to the staff, or an
   owner drops out of range before it's moved, they're left with the old date.
-- A case that needs fresh notices keeps its date if they can still go out in time.
+- A case that needs fresh notices keeps its date if they can still go out in time. The page gives
+  the last day to mail that leaves full notice.
 - An old letter is reprinted as it was sent, but under the district's present name.
 
 ### Hearings
@@ -75,6 +77,34 @@ then choose Amend and add a demolition.
   wasn't heard if its letters are taken back.
 - A register with no record of how that day ended, such as an older backup, goes by its records as
   they stand when loaded. That includes its closed cases, and the work that each case then lists.
+
+### Continuances
+
+- A case at "Decision to record" can be continued to a session that's later than the one just held,
+  isn't past, takes its level and has a free seat. Today's session will do. The announcement is the
+  notice, so there are no letters and no new notice period.
+- The session must be within "Longest continuance" of the first session, which is the one that the
+  letters announced. The limit is 60 days at first and in older registers, and its last day counts.
+  Changing it leaves recorded continuances alone.
+- A case that's continued on its hearing's day was heard as it then stood, so an amendment later
+  that day comes after the hearing.
+- **Only Undo takes a continuance back.** The session that it was continued from then counts as
+  heard, even after midnight. Redo brings a continuance back as it was recorded, but the case wasn't
+  heard at a new session whose day ended in between.
+- While it stands, no change to owners, addresses, the parcels in range, or the notice distance or
+  period makes a letter due. Anyone who wasn't on the first session's list is marked "In range since
+  the hearing".
+- It lapses while the case has work that wasn't heard at the session it was continued from, or a
+  stricter level than it had there; while any session of the hearing is marked as one that can't
+  take it; or while the new session's time and place differ, spelling aside, from when it was
+  recorded. Putting things back restores it until the new session's day ends.
+- That day is judged once, as any hearing's is. If the case was heard, the time and place no longer
+  matter, but it can't be decided while any of its sessions is marked as one that can't take it.
+- Whatever ends a booking ends the continuance for good, and the case never falls back on an earlier
+  session. No letter from before a continuance counts again, so the next booking writes to every
+  owner then in range, with the full period, and makes a new first session.
+- A continuance stays in the case's history. The case stays on the earlier agenda and keeps that
+  seat, and that session can't be called off.
 
 ### Records
 
