@@ -21,7 +21,7 @@ test "east of Greenwich, a hearing stops being offered at the clerk's own midnig
   tab = open_after(24h * 7 + 5h + 59m, "Asia/Tokyo", "/cases/6")
   expect tab.is_visible("Mail 4 letters today to make the Mar 23 hearing.")
   wait(2m)
-  expect tab.is_visible("Mail 4 letters today to make the Apr 6 hearing.")
+  expect tab.is_visible("Mail 4 letters by Mar 22 to make the Apr 6 hearing.")
   tab.click("Mail 4 letters")
   tab.click("Record and book")
   expect tab.texts(css(".history time")) == ["Feb 23, 2027", "Mar 9, 2027"]
@@ -42,7 +42,7 @@ test "a booking just after midnight goes by the clock, before the screen has cau
   tab.click("Book Mar 23")
   tab.click("Record and book")
   expect tab.is_visible("That hearing can't take this case any more.")
-  expect tab.is_visible("Mail 4 letters today to make the Apr 6 hearing.")
+  expect tab.is_visible("Mail 4 letters by Mar 22 to make the Apr 6 hearing.")
 }
 
 fn sell(tab: BrowserTab, house_number: Str) {
@@ -71,7 +71,7 @@ fn next_step_at(tab: BrowserTab, address: Str) -> Text {
 
 const heard_on_february_23 = "Record what the committee decided on Feb 23."
 const heard_on_march_9 = "Record what the committee decided on Mar 9."
-const put_off_to_april_6 = "Mail 9 letters today to make the Apr 6 hearing."
+const put_off_to_april_6 = "Mail 9 letters by Mar 22 to make the Apr 6 hearing."
 
 test "a sale after the hearing leaves it standing, even when the case is reopened" {
   set_time_limit(120s)
@@ -162,7 +162,7 @@ test "Undo gives back a hearing that was held, after it's been called off" {
   sell(tab, "36")
   for step in ["Hearings", "Past", "Edit Feb 23, 2027", "Call it off"] { tab.click(step) }
 
-  expect next_step_at(tab, "34 Elm") == "Mail 11 letters today to make the Mar 23 hearing."
+  expect next_step_at(tab, "34 Elm") == "Mail 11 letters by Mar 8 to make the Mar 23 hearing."
   tab.click("Undo")
   expect next_step_at(tab, "34 Elm") == heard_on_february_23
 }

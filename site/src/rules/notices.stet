@@ -80,6 +80,15 @@ pub fn gives_full_period(sent: Date, hearing: Date, days: Days) -> Bool {
   hearing.day_number() - sent.day_number() > days
 }
 
+// The last day on which a letter leaves the full period, or none if the calendar has no such day.
+pub fn last_day_to_mail(hearing: Date, days: Days) -> Date? {
+  claim every sent: Date {
+    gives_full_period(sent, hearing, days) == (result is some(last) and sent <= last)
+  }
+
+  hearing.plus_days(-days - 1)
+}
+
 // Each piece of work in `due` has its own in `told`, which differs from it at most in spelling.
 pub spec fn has_all_of(told: [Work], due: [Work]) -> Bool {
   (plain_told, plain_due) = (told.map(it => it.plain()), due.map(it => it.plain()))

@@ -27,7 +27,7 @@ test "stricter work shows who needs a letter and which hearing is lost, before i
   expect shown_verdict(tab) == ["Fresh notices needed", "{letters} {timing}"]
   expect tab.count(css(".lot.tint-owed")) == 14 and tab.is_disabled("Undo")
   tab.click("Save amendment")
-  expect tab.is_visible("Mail 13 letters today to make the Apr 20 hearing.")
+  expect tab.is_visible("Mail 13 letters by Mar 20 to make the Apr 20 hearing.")
 }
 
 test "new details need fresh notices, but stray spaces don't" {
@@ -50,7 +50,7 @@ test "work that's been heard can be respelled, but not reworded" {
   expect shown_verdict(tab)[0] == "Decision to record"
   expect tab.texts(css(".work small")) == ["a one-story kitchen, at the rear."]
   amend_details(tab, "Build an addition", "A two-story kitchen at the rear")
-  expect tab.is_visible("Mail 11 letters today to make the Mar 23 hearing.")
+  expect tab.is_visible("Mail 11 letters by Mar 8 to make the Mar 23 hearing.")
 }
 
 test "a period that's part of a number isn't only spelling" {
@@ -63,7 +63,7 @@ test "a period that's part of a number isn't only spelling" {
   expect tab.is_visible("Every owner in range has notice of the Mar 23 hearing.")
   for details in ["A sill 5 inch high, 1.5 feet deep", "A sill .5 inch high, 15 feet deep"] {
     amend_details(tab, "Alter a storefront", details)
-    expect tab.is_visible("Mail 4 letters today to make the Mar 23 hearing.")
+    expect tab.is_visible("Mail 4 letters by Mar 8 to make the Mar 23 hearing.")
   }
 }
 

@@ -11,7 +11,7 @@ with test_tabs
 // Within 100 feet of 52 Mill Street are 50, 54 and 56 Mill, and the green. Pruitt owns 52 and 54.
 test "mailing the notices books the earliest hearing, and that's saved" {
   tab = open_tab("/cases/6")
-  expect tab.is_visible("Mail 4 letters today to make the Mar 23 hearing.")
+  expect tab.is_visible("Mail 4 letters by Mar 8 to make the Mar 23 hearing.")
   expect tab.is_visible("For letters mailed today, the 14-day notice period runs through Mar 15.")
   tab.click("Mail 4 letters")
   tab.click("Record and book")
@@ -20,6 +20,20 @@ test "mailing the notices books the earliest hearing, and that's saved" {
   expect tab.texts(css(".verdict"))[..3] == ["Inside the notice period", "Booked", "Book Apr 6"]
   expect tab.texts(css(".choices small"))[..2]
     == ["Regular session · 2 of 3 booked", "Full committee · 1 of 3 booked"]
+}
+
+test "the clerk is given the last day to mail, which is called today only on that day" {
+  tab = open_tab("/cases/7")
+  for step in ["Record decision", "Close the case"] { tab.click(step) }
+
+  tab.close()
+  (days, expected) = each(
+    (0, "Mail 4 letters by Mar 8 to make the Mar 23 hearing."),
+    (7, "Mail 4 letters today to make the Mar 23 hearing."),
+    (8, "Mail 4 letters by Mar 22 to make the Apr 6 hearing."),
+  )
+  wait(24h * days)
+  expect open_tab("/cases/6").is_visible(expected) and open_tab("/").is_visible(expected)
 }
 
 test "a demolition is offered only to the full committee, after thirty days" {
@@ -40,7 +54,7 @@ test "a hearing stops being offered overnight, even while its question is on the
   wait(2m)
   late.click("Record and book")
   expect late.is_visible("That hearing can't take this case any more.")
-  expect late.is_visible("Mail 4 letters today to make the Apr 6 hearing.")
+  expect late.is_visible("Mail 4 letters by Mar 22 to make the Apr 6 hearing.")
 }
 
 test "a reopened case is booked again on the letters that it already has" {

@@ -42,7 +42,7 @@ test "calling off a hearing moves its cases on" {
   tab.click("Edit Mar 9, 2027")
   tab.click("Call it off")
   tab.visit("/cases/4")
-  expect tab.is_visible("Mail 9 letters today to make the Mar 23 hearing.")
+  expect tab.is_visible("Mail 9 letters by Mar 8 to make the Mar 23 hearing.")
 }
 
 test "a session is the full committee's just when its box is ticked, and an edit keeps that" {

@@ -47,7 +47,7 @@ fn case_row(register: Register, id: CaseId, case: Case, today: Date) -> CaseRow 
     level: plan.level,
     stage: plan.stage,
     status: wording.status(case, plan.stage),
-    next_step: wording.next_step(case, plan),
+    next_step: wording.next_step(case, plan, today),
     // A date whose notices have lapsed isn't one to rely on.
     hearing: if plan.needs_booking() { none } else { case.hearing },
   }

@@ -22,7 +22,7 @@ test "the findings follow the work as it's added and removed, and filing opens t
   tab.click("Remove Demolish a building")
   tab.click("File application")
   expect tab.is_visible("HD-2027-008 · Filed Mar 1, 2027 by Beatrice Lund")
-  expect tab.is_visible("Mail 5 letters today to make the Mar 23 hearing.")
+  expect tab.is_visible("Mail 5 letters by Mar 8 to make the Mar 23 hearing.")
 }
 
 test "a click on the map opens a parcel's case, or starts one" {

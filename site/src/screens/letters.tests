@@ -99,7 +99,7 @@ test "a new spelling needs no letters, and goes only in those that are mailed la
 
   readdress_14_elm(tab, "14 Elm St")
   tab.visit("/cases/4")
-  expect tab.is_visible("Mail 9 letters today to make the Mar 23 hearing.")
+  expect tab.is_visible("Mail 9 letters by Mar 8 to make the Mar 23 hearing.")
   tab.click("Mail 9 letters")
   tab.click("Record and book")
   tab.click("Print the letters")

@@ -31,7 +31,7 @@ test "a neighbor who moves in after the mailing is owed a letter" {
   tab.visit("/cases/4")
   rows = tab.texts(css(".notice-list td")).chunks(4).map(cells => cells.join(" | "))
   expect rows.has("Zed Newcomb | 13 Elm Street | 50 ft | Due: not yet told")
-  expect tab.is_visible("Mail 9 letters today to make the Mar 23 hearing.")
+  expect tab.is_visible("Mail 9 letters by Mar 8 to make the Mar 23 hearing.")
 }
 
 test "a parcel can be removed only if it has no cases" {
@@ -89,7 +89,7 @@ test "a heard case follows its parcel's listing, away from its hearing and back"
   expect tab.is_visible("Notices are now due for HD-2027-003.")
   tab.visit("/cases/3")
   expect tab.texts(css(".findings dd"))[0] == "Full committee"
-  expect tab.is_visible("Mail 14 letters today to make the Apr 20 hearing.")
+  expect tab.is_visible("Mail 14 letters by Mar 20 to make the Apr 20 hearing.")
   tab.click("Parcels")
   tab.click(css(".house-number", text: "34"))
   tab.click("Stop protecting Roof")

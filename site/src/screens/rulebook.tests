@@ -75,9 +75,9 @@ test "each level's notice period is the one that was typed for it" {
   tab.type("Full committee feet", "100")
   tab.click("Save notice rules")
   tab.visit("/cases/6")
-  expect tab.is_visible("Mail 4 letters today to make the Apr 6 hearing.")
+  expect tab.is_visible("Mail 4 letters by Mar 14 to make the Apr 6 hearing.")
   tab.visit("/cases/5")
-  expect tab.is_visible("Mail 4 letters today to make the May 18 hearing.")
+  expect tab.is_visible("Mail 4 letters by Mar 28 to make the May 18 hearing.")
 }
 
 test "renaming a row changes no case's review, wording or notice, and a row in use stays" {

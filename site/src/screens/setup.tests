@@ -18,7 +18,7 @@ test "a backup brings back a register that was replaced" {
   tab.type("Restore a backup", "backup.json")
   tab.click("Replace")
   tab.click("Cases")
-  expect tab.is_visible("Mail 8 letters today to make the Apr 20 hearing.")
+  expect tab.is_visible("Mail 8 letters by Mar 20 to make the Apr 20 hearing.")
 }
 
 test "the register isn't replaced unless the clerk says yes" {

@@ -1,7 +1,9 @@
 // Phrases that several screens share.
 import locale
+import time { Date }
 import ../rules/cases { Case }
 import ../rules/hearings { Hearing }
+import ../rules/notices
 import ../rules/register { Plan, Register, Stage }
 import ../rules/review { Level, Listing, Work }
 
@@ -36,7 +38,7 @@ pub table hearing_terms(is_booked: Bool, are_all_told: Bool) -> Str {
 }
 
 // What the clerk has to do next, or how the case ended.
-pub fn next_step(case: Case, plan: Plan) -> Text {
+pub fn next_step(case: Case, plan: Plan, today: Date) -> Text {
   if case.decision is some(decision) {
     return "{decision.level.label}, closed on {locale.date(decision.date)}. {decision.note}".trim()
   }
@@ -53,8 +55,18 @@ pub fn next_step(case: Case, plan: Plan) -> Text {
     :waiting => "Every owner in range has notice of the {day} hearing."
     :to_decide => "Record what the committee decided on {day}."
     :unbooked => "The letters already mailed cover the {day} hearing."
-    else => "Mail {letter_count(plan.owed.size)} today to make the {day} hearing."
+    else => {
+      deadline = mailing_deadline(plan, hearing, today)
+      "Mail {letter_count(plan.owed.size)} {deadline} to make the {day} hearing."
+    }
   }
+}
+
+fn mailing_deadline(plan: Plan, hearing: Hearing, today: Date) -> Text {
+  request = plan.request else panic("a case that's offered a hearing needs one")
+  last_day = notices.last_day_to_mail(hearing.date, request.rule.days)
+    else panic("a hearing that's offered leaves time to mail")
+  if last_day == today { "today" } else { "by {locale.date(last_day, :month_and_day)}" }
 }
 
 pub fn letter_count(count: Int) -> Text { count.with_noun("letter", "letters") }
