@@ -22,11 +22,26 @@ pub data Decision { date: Date, outcome: Outcome, level: Level, note: Text }
 // A decision that was set aside on `date`. The counts put it in order among that day's events.
 pub data Reopening { date: Date, decision: Decision, amendments_before: Int, mailings_before: Int }
 
-// What a hearing had before it, and who was on its notice list.
+// What a session had before it, and who was on the notice list of that hearing's first session.
 pub data Heard { work: List<Work>, level: Level, owners: List<OwnerId> }
 
 // How a case stood when its hearing's day ended, or when it was closed if that came first.
 pub type DayEnd = heard(Heard) | unheard
+
+// A hearing that was carried over from one session to another, as recorded on `date`. `venue` is
+// the new session's time and place as announced, and `heard` is what the earlier one had before it.
+// The counts put it in order among that day's events.
+pub data Continuance {
+  date: Date,
+  from: Date,
+  to: Date,
+  venue: Text,
+  reason: Text,
+  heard: Heard,
+  amendments_before: Int,
+  mailings_before: Size,
+  reopenings_before: Int,
+}
 
 // `day_end` is about the booking in `hearing`, and goes when that does.
 pub data Case {
@@ -39,6 +54,7 @@ pub data Case {
   day_end: DayEnd? = none,
   decision: Decision? = none,
   reopenings: List<Reopening> = [],
+  continuances: List<Continuance> = [],
 }
 
 pub fn Case.is_open(self) -> Bool { @decision is none }
@@ -55,6 +71,41 @@ pub fn Case.heard_by(self, today: Date) -> Heard? {
 pub fn Case.end_booking(edit self) {
   @hearing = none
   @day_end = none
+}
+
+// The continuances that led to the present booking, from the first session on. Any other booking
+// begins with a mailing, so they're the ones since the latest.
+pub fn Case.chain(self) -> List<Continuance> {
+  @continuances.filter(it => @hearing is not none and it.mailings_before == @mailings.size)
+}
+
+// The continuance that set the present booking's date, if it wasn't set by letters.
+pub fn Case.continuance(self) -> Continuance? {
+  latest = try @continuances.last()
+  if @hearing is not none and latest.mailings_before == @mailings.size { latest } else { none }
+}
+
+// Each continuance goes forward, from where the one before it led unless letters came between, and
+// the case is booked for where the last one leads.
+pub fn Case.has_unbroken_chains(self) -> Bool {
+  links = @continuances
+  @spent_mailings() <= @mailings.size
+    and (links.all(link => link.from < link.to and link.mailings_before <= @spent_mailings()))
+    and (every at in 1..links.size {
+      links[at - 1].mailings_before < links[at].mailings_before
+        or links[at - 1].to == links[at].from
+    })
+    and if @continuance() is some(latest) { @hearing == latest.to } else { true }
+}
+
+// An announcement replaces the letters that came before it, so those are never notice again.
+pub fn Case.spent_mailings(self) -> Size { @continuances.last()?.mailings_before else 0 }
+
+pub fn Case.live_mailings(self) -> [Mailing] { @mailings[@spent_mailings()..] }
+
+// A case keeps its seat at each session that it was continued from.
+pub fn Case.has_seat_on(self, date: Date) -> Bool {
+  @hearing == date or @continuances.any(it => it.from == date)
 }
 
 pub fn Case.filed(self) -> Date { @earlier.first()?.date else @current.date }

@@ -16,7 +16,7 @@ pub fn Hearing.may_hear(self, level: Level) -> Bool { @is_full_committee or leve
 pub data Slot { hearing: Hearing, taken: Int }
 
 // What a case asks of a hearing: who has to be told what, and what they've been told so far.
-// `site` is the property's address.
+// `site` is the property's address, and `mailings` leaves out any from before a continuance.
 pub data Request {
   site: Text,
   work: List<Work>,
@@ -31,6 +31,8 @@ pub table Obstacle | reason: Str {
   wrong_body       | "Not the full committee"
   too_soon         | "Inside the notice period"
   no_room          | "Agenda is full"
+  not_later        | "The session just held"
+  beyond_limit     | "Beyond the limit"
 }
 
 pub fn Request.notice_for(self, hearing: Hearing) -> Notice {

@@ -104,26 +104,27 @@ pub fn list(register: Register, case: Case, plan: Plan) -> List<Neighbor> {
     name: register.owners[owner].name,
     holdings: measured.filter(it => it.parcel.owner == owner).sorted_by(it => it.feet),
     standing: match plan.heard {
-      some(heard) => standing_after(heard, owner, request)
-      none => standing(owner, request, plan.hearing)
+      some(heard) => standing_after(heard, owner, case)
+      none => standing(owner, case, request, plan.hearing)
     },
   })
 
   neighbors.sorted_by(it => (it.owner != site.owner, it.holdings[0].feet))
 }
 
-fn standing(owner: OwnerId, request: Request, hearing: Hearing?) -> Standing {
-  latest = notices.latest_to(owner, request.mailings) else return :owed(:never_told)
+fn standing(owner: OwnerId, case: Case, request: Request, hearing: Hearing?) -> Standing {
+  latest = notices.latest_to(owner, case.mailings) else return :owed(:never_told)
   due = request.notice_for(hearing else return :owed(:other_hearing))
-  match notices.lapse(owner, request.mailings, request.site, due, request.rule.days) {
-    some(lapse) => :owed(lapse)
-    none => :told(latest.sent)
-  }
+  (site, days) = (request.site, request.rule.days)
+  if notices.lapse(owner, request.mailings, site, due, days) is none { return :told(latest.sent) }
+
+  // A letter with nothing wrong in it has been replaced by a continuance.
+  :owed(notices.lapse(owner, case.mailings, site, due, days) else :other_hearing)
 }
 
 // Nobody is owed a letter about a hearing that's been properly held.
-fn standing_after(heard: Heard, owner: OwnerId, request: Request) -> Standing {
-  if heard.owners.has(owner) and notices.latest_to(owner, request.mailings) is some(latest) {
+fn standing_after(heard: Heard, owner: OwnerId, case: Case) -> Standing {
+  if heard.owners.has(owner) and notices.latest_to(owner, case.mailings) is some(latest) {
     return :told(latest.sent)
   }
 

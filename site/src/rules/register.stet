@@ -2,17 +2,17 @@
 import json { Json }
 import time { Date }
 import unicode
-import ./cases { Case, CaseId, DayEnd, Decision, Heard, Outcome, Reopening, Version }
+import ./cases { Case, CaseId, Continuance, DayEnd, Decision, Heard, Outcome, Reopening, Version }
 import ./edges { Edge, Feet }
-import ./hearings { Hearing, Request, Slot }
-import ./notices { Letter, Mailing, Notice, NoticeRule, NoticeRules, has_notice }
+import ./hearings { Hearing, Obstacle, Request, Slot }
+import ./notices { Days, Letter, Mailing, Notice, NoticeRule, NoticeRules, has_notice }
 import ./outlines
 import ./parcels { Owner, OwnerId, Parcel, ParcelId, Parcels }
 import ./review { KindId, Level, ReviewTable, Work, WorkKind }
 import ./spelling
 
 part register/promises, register/records, register/planning, register/casework, register/day_ends
-part proofs/register
+part register/continuances, proofs/register
 
 // Streets are only drawn. They play no part in any distance.
 pub data Street { name: Text, line: Edge }
@@ -22,6 +22,7 @@ pub data District { name: Text, streets: List<Street> = [] }
 pub type Register {
   pub district: District,
   pub notice_rules: NoticeRules,
+  pub longest_continuance: Days = 60,
   pub readonly kinds: ReviewTable = Map(),
   pub readonly owners: Map<OwnerId, Owner> = Map(),
   pub readonly parcels: Parcels = Map(),
@@ -39,6 +40,11 @@ pub type Register {
   }
   claim every _, case in @cases {
     if case.hearing is some(date) { @hearings.has(date) }
+  }
+  // A continuance leaves no gap in a hearing, and the session that it came from stays.
+  claim every _, case in @cases { case.has_unbroken_chains() }
+  claim every _, case in @cases {
+    every link in case.continuances { @hearings.has(link.from) }
   }
   // An id is never given out twice, so a new owner can't inherit an old one's letters.
   claim every id, _ in @owners { Int(id) <= @last_id }
@@ -89,6 +95,8 @@ pub table Refusal | message: Str {
   unchanged       | "The work is the same as before."
   not_heard       | "This case can't be decided until it has had a hearing with full notice."
   already_used    | "A case was decided at this hearing, so it has to stay."
+  none_held       | "This case has no hearing to continue."
+  continued_from  | "A case was continued from this hearing, so it has to stay."
 }
 
 pub fn Register.new(district: District, notice_rules: NoticeRules) -> Register {
@@ -96,7 +104,7 @@ pub fn Register.new(district: District, notice_rules: NoticeRules) -> Register {
 }
 
 fn seats_taken(all_cases: Map<CaseId, Case>, date: Date) -> Int {
-  all_cases.values().count(case => case.hearing == date)
+  all_cases.values().count(case => case.has_seat_on(date))
 }
 
 fn Register.new_id(edit self) -> Int {

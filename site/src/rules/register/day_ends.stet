@@ -52,12 +52,8 @@ fn Register.day_end_of(self, case: Case, today: Date) -> DayEnd? {
   if case.is_open() and date >= today { return none }
   if case.day_end is some(kept) { return kept }
 
-  plan = @plan(Case { ..case, decision: none }, date)
-  if plan.stage == :to_decide and plan.request is some(request) {
-    return :heard(Heard { work: request.work, level: request.level, owners: request.owners })
-  }
-
-  :unheard
+  heard = @plan(Case { ..case, decision: none }, date).as_heard() else return :unheard
+  :heard(heard)
 }
 
 // Undo and Redo bring back a register that may have been put aside before a hearing's day ended.

@@ -13,7 +13,7 @@ pub table Stage | label: Str {
 
 // `request` is none unless the case is open and needs a hearing. `hearing` is the one that it's
 // booked for if that still stands, or else the earliest that can take it. `owed` need letters.
-// `heard` is there if the case rests on a hearing whose day has ended.
+// `heard` is there if the case rests on a hearing whose day has ended, or on a continuance.
 pub data Plan {
   level: Level,
   stage: Stage,
@@ -26,6 +26,13 @@ pub data Plan {
 pub fn Plan.needs_booking(self) -> Bool { @stage is :first_notices | :fresh_notices | :unbooked }
 
 pub fn Plan.can_be_decided(self) -> Bool { @stage is :to_sign | :to_decide }
+
+// What the session has before it, if the case is ready to be decided there.
+fn Plan.as_heard(self) -> Heard? {
+  if @stage != :to_decide { return none }
+  request = try @request
+  Heard { work: request.work, level: request.level, owners: @heard?.owners else request.owners }
+}
 
 // What the case asks of a hearing, or none if it doesn't need one.
 pub fn Register.request(self, case: Case) -> Request? {
@@ -47,13 +54,13 @@ pub fn Register.request(self, case: Case) -> Request? {
     level,
     rule,
     owners,
-    mailings: case.mailings,
+    mailings: case.live_mailings(),
   }
 }
 
 // A case doesn't compete with itself for a seat.
 pub fn Register.slot(self, case: Case, hearing: Hearing) -> Slot {
-  own_seat = if case.hearing == hearing.date { 1 } else { 0 }
+  own_seat = if case.has_seat_on(hearing.date) { 1 } else { 0 }
   Slot { hearing, taken: seats_taken(@cases, hearing.date) - own_seat }
 }
 
@@ -143,9 +150,11 @@ pub fn Register.plan(self, case: Case, today: Date) -> Plan {
   proof if @booked_hearing(case) is some(booked) { request_agrees(self, case, request, booked) }
   if @booked_hearing(case) is some(booked)
       and case.is_all_heard_on(booked.date)
-      and is_in_order(request, booked, case.day_end_by(today)) {
+      and case.chain().all(link => @still_carries(link, request))
+      and is_in_order(case, request, booked, today) {
     stage: Stage = if booked.date <= today { :to_decide } else { :waiting }
-    return Plan { level, stage, request, hearing: booked, heard: case.heard_by(today) }
+    heard = case.heard_by(today) else case.continuance()?.heard
+    return Plan { level, stage, request, hearing: booked, heard }
   }
 
   prove not booking_stands(self, case, today)
@@ -155,14 +164,28 @@ pub fn Register.plan(self, case: Case, today: Date) -> Plan {
   Plan { level, stage: booking_stage(case, owed), request, hearing, owed }
 }
 
-// Notice is judged by today's records until the hearing's day has ended, and never again.
-fn is_in_order(request: Request, booked: Hearing, day_end: DayEnd?) -> Bool {
-  match day_end {
-    none => request.owed(booked).is_empty()
+// Notice is judged by today's records until the hearing's day has ended, and never again. For a
+// case that was continued, it's the announcement that has to be right.
+fn is_in_order(case: Case, request: Request, booked: Hearing, today: Date) -> Bool {
+  match case.day_end_by(today) {
+    none => match case.continuance() {
+      some(announced) => spelling.is_alike(announced.venue, booked.venue)
+      none => request.owed(booked).is_empty()
+    }
     some(:unheard) => false
-    some(:heard(heard)) =>
-      heard.level.is_at_least(request.level) and notices.covers(heard.work, request.work)
+    some(:heard(heard)) => was_all_heard(request, heard)
   }
+}
+
+fn was_all_heard(request: Request, heard: Heard) -> Bool {
+  heard.level.is_at_least(request.level) and notices.covers(heard.work, request.work)
+}
+
+// The session that a case was continued from has to be good for the case as it is now.
+fn Register.still_carries(self, link: Continuance, request: Request) -> Bool {
+  @hearings.get(link.from) is some(session)
+    and session.may_hear(request.level)
+    and was_all_heard(request, link.heard)
 }
 
 // A case keeps its date if fresh letters can still go out in time.

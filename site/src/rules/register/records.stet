@@ -150,6 +150,10 @@ pub fn Register.cancel_hearing(edit self, date: Date) {
     fail Refusal.already_used
   }
 
+  if @cases.any((_, case) => case.continuances.any(it => it.from == date)) {
+    fail Refusal.continued_from
+  }
+
   for _, edit case in @cases {
     if case.hearing == date { case.end_booking() }
   }
