@@ -1,5 +1,6 @@
 // Page tests begin at 09:00 UTC on March 1, 2027.
 import test_tabs { BrowserTab, css, open_blank_tab, open_tab, wait }
+import ./helpers { sell, set_period }
 
 with test_tabs
 
@@ -43,22 +44,6 @@ test "a booking just after midnight goes by the clock, before the screen has cau
   tab.click("Record and book")
   expect tab.is_visible("That hearing can't take this case any more.")
   expect tab.is_visible("Mail 4 letters by Mar 22 to make the Apr 6 hearing.")
-}
-
-fn sell(tab: BrowserTab, house_number: Str) {
-  tab.click("Parcels")
-  tab.click(css(".house-number", text: house_number))
-  tab.click("New owner")
-  tab.type("Name", "Zed Newcomb")
-  tab.type("Address for letters", "Box 7")
-  tab.click("Save owner")
-  tab.click("Save parcel")
-}
-
-fn set_period(tab: BrowserTab, days: Str) {
-  tab.click("Rules")
-  tab.type("Public hearing days", days)
-  tab.click("Save notice rules")
 }
 
 // This reads the first screen, since visiting a case's address would clear Undo.

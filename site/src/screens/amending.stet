@@ -90,7 +90,9 @@ fn verdict(case: Case, plan: Plan, in_range: [Neighbor]) -> (Text, Text) {
   }
 
   if plan.owed.is_empty() {
-    return ("No fresh notices needed", "The letters already mailed cover this work. {timing}")
+    is_continued = case.continuance() is not none
+    cover = if is_continued { "The continuance covers" } else { "The letters already mailed cover" }
+    return ("No fresh notices needed", "{cover} this work. {timing}")
   }
 
   (

@@ -24,9 +24,6 @@ pub action book(id: CaseId, hearing: Hearing, letter_count: Int) {
 }
 
 pub view HearingChoices(id: CaseId, case: Case, plan: Plan, request: Request) {
-  live coming =
-    desk.register.hearings.values().filter(it => it.date >= desk.today).sorted_by(it => it.date)
-
   <section class="stack">
     <hgroup>
       <h2>"Hearings"</h2>
@@ -36,9 +33,9 @@ pub view HearingChoices(id: CaseId, case: Case, plan: Plan, request: Request) {
         </p>
       }
     </hgroup>
-    if @coming.is_empty() { <p class="empty">"No hearings are scheduled."</p> }
+    if desk.coming_hearings.is_empty() { <p class="empty">"No hearings are scheduled."</p> }
     <ul class="list choices">
-      for hearing in @coming key hearing.date {
+      for hearing in desk.coming_hearings key hearing.date {
         slot = desk.register.slot(case, hearing)
         day = locale.date(hearing.date, :month_and_day)
         <li>

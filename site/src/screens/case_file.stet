@@ -7,6 +7,7 @@ import ../rules/neighbors
 import ../rules/review
 import ./badges { LevelBadge }
 import ./booking { HearingChoices }
+import ./continuing { ContinueButton }
 import ./deciding { DecisionButton }
 import ./findings { Findings, NoticeArea }
 import ./history { History }
@@ -73,14 +74,20 @@ view NextStep(id: CaseId, case: Case, plan: Plan) {
         }
       </button>
     } else if plan.can_be_decided() {
-      <DecisionButton
-        id={id}
-        label="Record decision"
-        outcomes={[:approved, :denied]}
-        class="primary"
-      />
-    } else if plan.stage == :waiting and plan.request?.mailing_to_print() is some(at) {
-      <a class="button" href="/cases/{Int(id)}/letters/{at + 1}">"Print the letters"</a>
+      <div class="row">
+        if plan.stage == :to_decide { <ContinueButton id={id} case={case}/> }
+        <DecisionButton
+          id={id}
+          label="Record decision"
+          outcomes={[:approved, :denied]}
+          class="primary"
+        />
+      </div>
+    } else if plan.stage == :waiting {
+      if plan.request?.mailing_to_print() is some(at) {
+        round = case.spent_mailings() + at + 1
+        <a class="button" href="/cases/{Int(id)}/letters/{round}">"Print the letters"</a>
+      }
     } else if case.is_open() {
       <a class="button primary" href="/hearings">"Go to the calendar"</a>
     }

@@ -7,12 +7,16 @@ pub fn reopen(id: CaseId) {
   _ = desk.change("Case reopened.", (edit register, today) => register.reopen(id, today))
 }
 
-// The end of the hearing's day isn't a change that another tab has made.
 fn without_day_end(case: Case?) -> Case? { Case { ..try case, day_end: none } }
+
+// The end of the hearing's day isn't a change that another tab has made.
+pub fn refuse_if_changed(opened: Case?, now: Case?) {
+  desk.refuse_if_changed(without_day_end(opened), without_day_end(now))
+}
 
 fn decide(id: CaseId, opened: Case?, outcome: Outcome, note: Str) -> Bool {
   decided = desk.change("Case closed.", (edit register, today) => {
-    desk.refuse_if_changed(without_day_end(opened), without_day_end(register.cases.get(id)))
+    refuse_if_changed(opened, register.cases.get(id))
     register.decide(id, outcome, note, today)
   })
 

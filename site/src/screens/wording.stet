@@ -1,7 +1,7 @@
 // Phrases that several screens share.
 import locale
 import time { Date }
-import ../rules/cases { Case }
+import ../rules/cases { Case, Continuance }
 import ../rules/hearings { Hearing }
 import ../rules/notices
 import ../rules/register { Plan, Register, Stage }
@@ -30,7 +30,19 @@ pub fn level_cause(register: Register, case: Case, level: Level) -> Text {
   "{work.name}: on a {listing.significance.label.lower_ascii()} property"
 }
 
-pub table hearing_terms(is_booked: Bool, are_all_told: Bool) -> Str {
+pub fn hearing_terms(case: Case, plan: Plan, hearing: Hearing) -> Text {
+  if case.continuance() is some(continuance) and not plan.needs_booking() {
+    return continued_from(continuance)
+  }
+
+  booking_terms(case.hearing == hearing.date, plan.owed.is_empty())
+}
+
+fn continued_from(continuance: Continuance) -> Text {
+  "Continued from {locale.date(continuance.from, :month_and_day)}"
+}
+
+table booking_terms(is_booked: Bool, are_all_told: Bool) -> Str {
   true  | true  => "Booked, with full notice"
   true  | false => "Still possible if letters go out today"
   false | true  => "Earliest eligible"
@@ -52,6 +64,8 @@ pub fn next_step(case: Case, plan: Plan, today: Date) -> Text {
     plan.hearing else return "No hearing on the calendar can take this case. Schedule another."
   day = locale.date(hearing.date, :month_and_day)
   match plan.stage {
+    :waiting if case.continuance() is some(continuance) =>
+      "{continued_from(continuance)} to the {day} hearing, which needs no letters."
     :waiting => "Every owner in range has notice of the {day} hearing."
     :to_decide => "Record what the committee decided on {day}."
     :unbooked => "The letters already mailed cover the {day} hearing."

@@ -1,0 +1,2 @@
+.sessions label { flex: 1 }
+.sessions small { display: block }

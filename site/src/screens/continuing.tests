@@ -1,0 +1,189 @@
+// Page tests begin on March 1, 2027. Case 3, at 34 Elm Street, was heard on February 23.
+import test_tabs { BrowserTab, css, open_tab, role, wait }
+import ../helpers { sell, set_period }
+
+with test_tabs
+
+fn continue_to(tab: BrowserTab, day: Str, reason: Str = "") {
+  tab.click("Continue the hearing")
+  tab.click(role(:radio, day))
+  tab.type("Reason (optional)", reason)
+  tab.click("Record the continuance")
+}
+
+fn case_3_continued_to(day: Str) -> BrowserTab {
+  tab = open_tab("/cases/3")
+  continue_to(tab, day)
+  tab
+}
+
+// Each session that the dialog lists, with why it's ruled out if it is.
+fn sessions(tab: BrowserTab) -> List<Text> {
+  tab.click("Continue the hearing")
+  shown = tab.texts(css(".sessions strong, .sessions .muted"))
+  expect tab.count(css(".sessions input:disabled")) == tab.count(css(".sessions .muted"))
+  tab.click("Cancel")
+  shown
+}
+
+fn next_step(tab: BrowserTab) -> List<Text> { tab.texts(css(".next-step h2, .next-step p")) }
+
+fn waiting(from: Str, to: Str) -> List<Text> {
+  ["Awaiting hearing", "Continued from {from} to the {to} hearing, which needs no letters."]
+}
+
+fn lapsed(letters: Int, last_day: Str, day: Str) -> List<Text> {
+  ["Fresh notices needed", "Mail {letters} letters by {last_day} to make the {day} hearing."]
+}
+
+fn days_later(tab: BrowserTab, days: Int, address: Str) -> BrowserTab {
+  tab.close()
+  wait(24h * days)
+  open_tab(address)
+}
+
+fn newcomers(tab: BrowserTab) -> List<Text> {
+  rows = tab.texts(css(".notice-list td")).chunks(4)
+  rows.filter(cells => cells[3] == "In range since the hearing").map(cells => cells[0])
+}
+
+fn edit_hearing(tab: BrowserTab, day: Str, field: Str, text: Str) {
+  tab.visit("/hearings")
+  tab.click("Edit {day}, 2027")
+  tab.type(field, text)
+  tab.click("Save hearing")
+}
+
+const beyond = "Beyond the limit"
+
+test "only a case that's ready to be decided offers to continue its hearing" {
+  set_time_limit(120s)
+  id = each(3..=7)
+  expect open_tab("/cases/{id}").is_visible("Continue the hearing") == (id == 3)
+}
+
+test "a continued case waits for its new session with no letters, and is decided there" {
+  set_time_limit(120s)
+  tab = open_tab("/cases/3")
+  expect sessions(tab) == ["Mar 9", "Mar 23", "Apr 6", "Apr 20", "May 4", beyond, "May 18", beyond]
+  continue_to(tab, "Mar 9", reason: "Site visit")
+  tab.reload()
+  expect next_step(tab) == waiting("Feb 23", "Mar 9")
+  expect tab.count(css(".next-step button, .next-step a")) == 0
+  expect tab.texts(css(".findings dd"))[4..] == ["Mar 9, 2027", "Continued from Feb 23"]
+
+  later = days_later(tab, 8, "/cases/3")
+  later.click("Record decision")
+  later.click("Close the case")
+  expect next_step(later)[0] == "Approved"
+}
+
+test "a sale and a longer period leave a continuance standing, and its limit runs from the first" {
+  set_time_limit(120s)
+  tab = case_3_continued_to("Mar 9")
+  sell(tab, "36")
+  set_period(tab, "21")
+  tab.visit("/cases/3")
+  expect next_step(tab) == waiting("Feb 23", "Mar 9") and newcomers(tab) == ["Zed Newcomb"]
+  expect tab.texts(css(".notice-list .success")) == List.filled(10, Text("Mailed Feb 3"))
+
+  later = days_later(tab, 9, "/cases/3")
+  expect next_step(later)[0] == "Decision to record" and newcomers(later) == ["Zed Newcomb"]
+  expect sessions(later) == ["Mar 23", "Apr 6", "Apr 20", "May 4", beyond, "May 18", beyond]
+  continue_to(later, "Apr 20")
+  expect next_step(later) == waiting("Mar 9", "Apr 20") and newcomers(later) == ["Zed Newcomb"]
+}
+
+fn amend_kitchen(tab: BrowserTab, stories: Str) -> List<Text> {
+  tab.click("Amend")
+  tab.type("Details of Build an addition", "A {stories}-story kitchen at the rear")
+  verdict = next_step(tab)
+  tab.click("Save amendment")
+  verdict
+}
+
+test "work that wasn't heard makes a continuance lapse, until it's put back in time" {
+  set_time_limit(120s)
+  tab = case_3_continued_to("Mar 9")
+  letters = "11 letters to mail: 11 owners told of different work."
+  timing = "It loses the Mar 9 hearing, and the earliest is now Mar 23."
+  expect amend_kitchen(tab, "two") == ["Fresh notices needed", "{letters} {timing}"]
+  expect tab.is_visible("Notices are now due for HD-2027-003.")
+  expect next_step(tab) == lapsed(11, "Mar 8", "Mar 23")
+
+  if each(true, false) {
+    expect amend_kitchen(tab, "one")
+      == ["No fresh notices needed", "The continuance covers this work. The Mar 9 hearing stands."]
+    expect next_step(tab) == waiting("Feb 23", "Mar 9")
+  } else {
+    later = days_later(tab, 9, "/cases/3")
+    expect amend_kitchen(later, "one")[0] == "Fresh notices needed"
+    expect next_step(later) == lapsed(11, "Mar 22", "Apr 6")
+    expect not later.is_visible("Record decision") and not later.is_visible("Continue the hearing")
+  }
+}
+
+test "a new place makes a continuance lapse, and its letters make a new first session" {
+  set_time_limit(120s)
+  tab = case_3_continued_to("Apr 6")
+  edit_hearing(tab, "Apr 6", "Time and place", "7:00 p.m., Town Hall")
+  expect tab.is_visible("Hearing saved.") and not tab.has_text(css("body"), "Notices are now due")
+  edit_hearing(tab, "Apr 6", "Time and place", "7:00 pm, Library")
+  expect tab.is_visible("Notices are now due for HD-2027-003.")
+  tab.visit("/cases/3")
+  expect next_step(tab) == lapsed(11, "Mar 22", "Apr 6")
+  for step in ["Mail 11 letters", "Record and book", "Print the letters"] { tab.click(step) }
+
+  expect tab.count(css(".letter")) == 11
+  expect tab.texts(css(".letter"))[0].contains("April 6, 2027, at 7:00 pm, Library")
+  later = days_later(tab, 36, "/cases/3")
+  continue_to(later, "May 18")
+  expect next_step(later) == waiting("Apr 6", "May 18")
+}
+
+fn change_34_elm(tab: BrowserTab, button: Str) {
+  tab.click("Parcels")
+  tab.click(css(".house-number", text: "34"))
+  tab.click(button)
+  tab.click("Save parcel")
+  tab.visit("/cases/3")
+}
+
+test "a stricter level makes a continuance lapse, and the end of its booking ends it for good" {
+  set_time_limit(120s)
+  tab = case_3_continued_to("Mar 23")
+  change_34_elm(tab, "Protect Roof")
+  expect next_step(tab) == lapsed(14, "Mar 20", "Apr 20")
+  change_34_elm(tab, "Stop protecting Roof")
+  expect next_step(tab) == waiting("Feb 23", "Mar 23")
+
+  if each(true, false) {
+    for step in ["Hearings", "Edit Mar 23, 2027", "Call it off"] { tab.click(step) }
+
+    tab.visit("/cases/3")
+    expect next_step(tab) == lapsed(11, "Mar 22", "Apr 6")
+  } else {
+    for step in ["Withdraw", "Close the case", "Reopen"] { tab.click(step) }
+
+    expect next_step(tab) == lapsed(11, "Mar 8", "Mar 23")
+  }
+
+  expect not tab.is_visible("Record decision")
+}
+
+test "a hearing isn't continued if another tab has changed the case, or taken the seat" {
+  set_time_limit(120s)
+  (tab, other) = (open_tab("/cases/3"), open_tab("/cases/3"))
+  tab.click("Continue the hearing")
+  tab.click(role(:radio, "Mar 9"))
+  refusal = if each(true, false) {
+    _ = amend_kitchen(other, "One")
+    "changed in another tab"
+  } else {
+    edit_hearing(other, "Mar 9", "Cases it can hear", "2")
+    "That hearing can't take this case any more."
+  }
+
+  tab.click("Record the continuance")
+  expect tab.has_text(css(".toast"), refusal) and next_step(tab)[0] == "Decision to record"
+}
