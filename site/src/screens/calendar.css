@@ -5,4 +5,5 @@
 }
 
 article { --gap: 0.25rem }
+.continued { --tone: var(--slate) }
 .seats { margin-top: auto }

@@ -67,14 +67,20 @@ view HearingCard(hearing: Hearing, on.change) {
     </div>
     <p class="muted">"{wording.body(hearing)} · {hearing.venue}"</p>
     <ul class="list agenda">
-      for id, case in desk.register.cases if case.hearing == hearing.date {
-        stage = desk.register.plan(case, desk.today).stage
+      for id, case in desk.register.cases if case.has_seat_on(hearing.date) {
         <li>
           <div>
             <a href="/cases/{Int(id)}">{desk.register.site_of(case).address}</a>
             <small>{wording.work_summary(case.current.work)}</small>
           </div>
-          <span class="stage stage-{stage.name}">{wording.status(case, stage)}</span>
+          if case.continuances.last_where(it => it.from == hearing.date) is some(continuance) {
+            <span class="stage continued">
+              "Continued to {locale.date(continuance.to, :month_and_day)}"
+            </span>
+          } else {
+            stage = desk.register.plan(case, desk.today).stage
+            <span class="stage stage-{stage.name}">{wording.status(case, stage)}</span>
+          }
         </li>
       }
     </ul>

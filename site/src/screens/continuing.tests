@@ -54,6 +54,14 @@ fn edit_hearing(tab: BrowserTab, day: Str, field: Str, text: Str) {
   tab.click("Save hearing")
 }
 
+// The cases on February 23's agenda, and then its seats.
+fn february_23(tab: BrowserTab) -> List<Text> {
+  tab.visit("/hearings")
+  tab.click("Past")
+  card = tab.texts(css("article h2")).find("Tue, Feb 23, 2027") else panic("it's been called off")
+  tab.texts(css("article:nth-of-type({card + 1}) :is(a, .stage, .seats)"))
+}
+
 const beyond = "Beyond the limit"
 
 test "only a case that's ready to be decided offers to continue its hearing" {
@@ -72,10 +80,23 @@ test "a continued case waits for its new session with no letters, and is decided
   expect tab.count(css(".next-step button, .next-step a")) == 0
   expect tab.texts(css(".findings dd"))[4..] == ["Mar 9, 2027", "Continued from Feb 23"]
 
+  tab.click("Hearings")
+  expect tab.texts(css(".seats"))[0] == "3 of 3 booked"
+  expect february_23(tab) == ["34 Elm Street", "Continued to Mar 9", "1 of 3 booked"]
+  for step in ["Edit Feb 23, 2027", "Call it off"] { tab.click(step) }
+
+  expect tab.is_visible("A case was continued from this hearing, so it has to stay.")
+
   later = days_later(tab, 8, "/cases/3")
   later.click("Record decision")
   later.click("Close the case")
-  expect next_step(later)[0] == "Approved"
+  expect later.texts(css(".history li")) == [
+    "Filed Build an addition (A one-story kitchen at the rear) Feb 1, 2027",
+    "Mailed 11 letters For the Feb 23, 2027 hearing Feb 3, 2027",
+    "Continued From Feb 23, 2027 to Mar 9, 2027. Site visit Mar 1, 2027",
+    "Approved Mar 9, 2027",
+  ]
+  expect february_23(later) == ["34 Elm Street", "Continued to Mar 9", "1 of 3 booked"]
 }
 
 test "a sale and a longer period leave a continuance standing, and its limit runs from the first" {
@@ -169,6 +190,27 @@ test "a stricter level makes a continuance lapse, and the end of its booking end
   }
 
   expect not tab.is_visible("Record decision")
+  expect february_23(tab) == ["34 Elm Street", "Continued to Mar 23", "1 of 3 booked"]
+}
+
+test "a day's continuances are listed in order among its decisions, amendments and mailings" {
+  set_time_limit(120s)
+  earlier = open_tab("/cases/3")
+  for step in ["Record decision", "Close the case"] { earlier.click(step) }
+
+  tab = days_later(earlier, 8, "/cases/3")
+  tab.click("Reopen")
+  continue_to(tab, "Mar 9")
+  for step in ["Record decision", "Close the case", "Reopen"] { tab.click(step) }
+
+  continue_to(tab, "Apr 6")
+  _ = amend_kitchen(tab, "two")
+  for step in ["Mail 11 letters", "Record and book"] { tab.click(step) }
+
+  expect tab.texts(css(".history strong"))[2..] == [
+    "Approved", "Reopened", "Continued", "Approved", "Reopened", "Continued", "Amended",
+    "Mailed 11 letters",
+  ]
 }
 
 test "a hearing isn't continued if another tab has changed the case, or taken the seat" {

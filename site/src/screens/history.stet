@@ -3,10 +3,12 @@ import time { Date }
 import ../rules/cases { Case, CaseId, Decision }
 import ./wording
 
-// Entries are ordered by `place`: the mailings before them, and then the amendments.
-data Entry { date: Date, title: Text, detail: Text, place: (Int, Int), is_mailing: Bool = false }
+// Entries are ordered by the mailings before them, then the amendments, and then the reopenings.
+type Place = (Int, Int, Int)
 
-fn decision_entry(decision: Decision, place: (Int, Int)) -> Entry {
+data Entry { date: Date, title: Text, detail: Text, place: Place, is_mailing: Bool = false }
+
+fn decision_entry(decision: Decision, place: Place) -> Entry {
   Entry { date: decision.date, title: decision.outcome.label, detail: decision.note, place }
 }
 
@@ -15,11 +17,18 @@ fn entries(case: Case) -> List<Entry> {
   for index, version in case.earlier + [case.current] {
     title = if index == 0 { "Filed" } else { "Amended" }
     detail = version.work.map(wording.work_in_full).join("; ")
-    all.push(Entry { date: version.date, title, detail, place: (version.mailings_before, index) })
+    place: Place = (version.mailings_before, index, 0)
+    all.push(Entry { date: version.date, title, detail, place })
   }
 
-  for reopening in case.reopenings {
-    place = (reopening.mailings_before, reopening.amendments_before)
+  for link in case.continuances {
+    detail = "From {locale.date(link.from)} to {locale.date(link.to)}. {link.reason}"
+    place: Place = (link.mailings_before, link.amendments_before, link.reopenings_before)
+    all.push(Entry { date: link.date, title: "Continued", detail: detail.trim(), place })
+  }
+
+  for index, reopening in case.reopenings {
+    place: Place = (reopening.mailings_before, reopening.amendments_before, index)
     all.push(decision_entry(reopening.decision, place))
     all.push(Entry { date: reopening.date, title: "Reopened", detail: "", place })
   }
@@ -27,12 +36,12 @@ fn entries(case: Case) -> List<Entry> {
   for index, mailing in case.mailings {
     title = "Mailed {wording.letter_count(mailing.letters.size)}"
     detail = "For the {locale.date(mailing.notice.hearing)} hearing"
-    place: (Int, Int) = (index, case.earlier.size)
+    place: Place = (index, case.earlier.size, case.reopenings.size)
     all.push(Entry { date: mailing.sent, title, detail, place, is_mailing: true })
   }
 
   if case.decision is some(decision) {
-    all.push(decision_entry(decision, (case.mailings.size, case.earlier.size)))
+    all.push(decision_entry(decision, (case.mailings.size, case.earlier.size, case.reopenings.size)))
   }
 
   // The sort is stable, so entries with the same place stay in the order that they're added here.

@@ -90,7 +90,7 @@ pub fn body(hearing: Hearing) -> Text {
 }
 
 pub fn seats(register: Register, hearing: Hearing) -> Text {
-  taken = register.cases.count((_, case) => case.hearing == hearing.date)
+  taken = register.cases.count((_, case) => case.has_seat_on(hearing.date))
   "{taken} of {hearing.seats} booked"
 }
 
