@@ -6,6 +6,7 @@ with test_tabs
 
 fn continue_to(tab: BrowserTab, day: Str, reason: Str = "") {
   tab.click("Continue the hearing")
+  expect not tab.is_visible(no_session)
   tab.click(role(:radio, day))
   tab.type("Reason (optional)", reason)
   tab.click("Record the continuance")
@@ -62,6 +63,7 @@ fn february_23(tab: BrowserTab) -> List<Text> {
   tab.texts(css("article:nth-of-type({card + 1}) :is(a, .stage, .seats)"))
 }
 
+const no_session = "No session on the calendar can take this continuance."
 const beyond = "Beyond the limit"
 
 test "only a case that's ready to be decided offers to continue its hearing" {
@@ -113,6 +115,32 @@ test "a sale and a longer period leave a continuance standing, and its limit run
   expect sessions(later) == ["Mar 23", "Apr 6", "Apr 20", "May 4", beyond, "May 18", beyond]
   continue_to(later, "Apr 20")
   expect next_step(later) == waiting("Mar 9", "Apr 20") and newcomers(later) == ["Zed Newcomb"]
+}
+
+fn set_limit(tab: BrowserTab, days: Int) {
+  tab.click("Rules")
+  tab.type("Longest continuance", "{days}")
+  tab.click("Save the limit")
+  tab.visit("/cases/3")
+}
+
+test "a session needs a seat and has to be within the limit, which spares a recorded continuance" {
+  set_time_limit(120s)
+  tab = open_tab("/")
+  edit_hearing(tab, "Mar 9", "Cases it can hear", "2")
+  set_limit(tab, 27)
+  expect sessions(tab)[..4] == ["Mar 9", "Agenda is full", "Mar 23", beyond]
+  tab.click("Continue the hearing")
+  expect tab.is_visible(no_session) and tab.count(css(".sessions input:disabled")) == 6
+  expect tab.is_disabled("Record the continuance")
+  tab.click("Cancel")
+
+  set_limit(tab, 55)
+  expect sessions(tab)[2..6] == ["Mar 23", "Apr 6", "Apr 20", beyond]
+  set_limit(tab, 56)
+  continue_to(tab, "Apr 20")
+  set_limit(tab, 1)
+  expect next_step(tab) == waiting("Feb 23", "Apr 20")
 }
 
 fn amend_kitchen(tab: BrowserTab, stories: Str) -> List<Text> {

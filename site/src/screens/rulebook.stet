@@ -4,6 +4,7 @@ import extra/data_table { column }
 import ../app { Layout }
 import ../desk
 import ../rules/review { Element, KindId, Level, WorkKind }
+import ./continuance_form { ContinuanceForm }
 import ./form_dialog { FormDialog }
 import ./notice_form { NoticeForm }
 
@@ -69,6 +70,10 @@ view Rulebook() at "/rules" in Layout {
     }
   </data_table.Table>
   <NoticeForm key={"{desk.register.notice_rules}"} saved={desk.register.notice_rules}/>
+  <ContinuanceForm
+    key={desk.register.longest_continuance}
+    saved={desk.register.longest_continuance}
+  />
   if @is_adding {
     <KindDialog id={none} saved={new_kind} on.close={@is_adding = false}/>
   }

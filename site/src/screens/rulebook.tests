@@ -80,6 +80,21 @@ test "each level's notice period is the one that was typed for it" {
   expect tab.is_visible("Mail 4 letters by Mar 28 to make the May 18 hearing.")
 }
 
+test "the longest continuance is from 1 to 365 days, and its field follows Undo" {
+  tab = open_tab("/rules")
+  for days in ["0", "366", ""] {
+    tab.type("Longest continuance", days)
+    tab.click("Save the limit")
+    expect tab.is_disabled("Undo")
+  }
+
+  tab.type("Longest continuance", "365")
+  tab.click("Save the limit")
+  expect tab.is_visible("Limit saved.")
+  tab.click("Undo")
+  expect tab.value("Longest continuance") == "60"
+}
+
 test "renaming a row changes no case's review, wording or notice, and a row in use stays" {
   tab = open_tab("/rules")
   tab.click("Replace a porch")

@@ -71,6 +71,15 @@ test "an older backup goes by its records as they stand when it's restored" {
   expect tab.texts(css(".next-step h2")) == [stage]
 }
 
+test "a register from before continuances opens, with a limit of 60 days" {
+  saved = json.encode(sample.alder_mills(time.date(Clock.now())))
+  older = saved.replace(`"longest_continuance":60,`, "").replace(`,"continuances":[]`, "")
+  expect not older.contains("continuance")
+  tab = open_tab("/rules")
+  tab.store(:unsent, "register", older)
+  expect tab.count(css(".alert.danger")) == 0 and tab.value("Longest continuance") == "60"
+}
+
 test "a backup keeps how a hearing's day ended" {
   tab = open_tab("/rules")
   tab.type("Public hearing days", "21")

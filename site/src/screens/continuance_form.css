@@ -1,0 +1,1 @@
+input { width: 4.5rem; text-align: end }
