@@ -564,6 +564,26 @@ test "a case wasn't heard if Undo takes back a letter that it needed" {
   expect stage_after_undo(mailed, sold) == :fresh_notices
 }
 
+test "Undo takes back a continuance, and leaves what was heard on that day" {
+  var earlier = elm_street()
+  earlier.book(earlier.file(site, "Ann", [porch, paint], march(1)), march(15), march(1))
+  var dropped = with_dropped_paint()
+  var continued = copy dropped
+  continued.continue_hearing(first_case, march(25), "", march(15))
+  sell_next_door(edit continued)
+  expect stage_after_undo(continued, dropped) == :to_decide
+  expect stage_after_undo(continued, earlier) == :fresh_notices
+}
+
+test "Redo doesn't make a case heard at a session that ended while it wasn't continued there" {
+  var present = with_heard_porch()
+  var redone = copy present
+  redone.continue_hearing(first_case, march(25), "", march(16))
+  present.end_days(march(26))
+  redone.end_days_as(present, march(26))
+  expect plan_on(redone, 26) == (:fresh_notices, none, [ann, bo])
+}
+
 test "a register that Undo brings back in place of some other goes by its own records" {
   var other = elm_street()
   if each(true, false) { _ = other.file(ParcelId(5), "Bo", [porch], march(1)) }

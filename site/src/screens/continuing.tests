@@ -221,6 +221,33 @@ test "a stricter level makes a continuance lapse, and the end of its booking end
   expect february_23(tab) == ["34 Elm Street", "Continued to Mar 23", "1 of 3 booked"]
 }
 
+test "a case that's continued on its hearing's day was heard, even if that's undone the next day" {
+  set_time_limit(120s)
+  earlier = open_tab("/cases/5")
+  for step in ["Mail 8 letters", "Record and book"] { earlier.click(step) }
+
+  earlier.close()
+  wait(24h * 50 + 14h + 58m)
+  tab = open_tab("/cases/5")
+  expect sessions(tab)
+    == ["Apr 20", "The session just held", "May 4", "Not the full committee", "May 18"]
+  continue_to(tab, "May 18")
+  expect tab.texts(css(".verdict"))
+    == ["Inside the notice period", "Not the full committee", "Booked"]
+  sell(tab, "63")
+  tab.click("Cases")
+  tab.click(css(".row-link", text: "64 Mill Street"))
+  expect next_step(tab) == waiting("Apr 20", "May 18") and newcomers(tab) == ["Zed Newcomb"]
+
+  wait(3m)
+  for _ in ["the sale", "the new owner", "the continuance"] { tab.click("Undo") }
+
+  expect next_step(tab) == ["Decision to record", "Record what the committee decided on Apr 20."]
+  expect sessions(tab)[0] == "May 4" and not tab.has_text(css(".history"), "Continued")
+  tab.click("Redo")
+  expect next_step(tab) == waiting("Apr 20", "May 18")
+}
+
 test "a day's continuances are listed in order among its decisions, amendments and mailings" {
   set_time_limit(120s)
   earlier = open_tab("/cases/3")

@@ -86,7 +86,12 @@ fn carried_day_end(case: Case, present: read Case?, today: Date) -> DayEnd? {
   // If the whole register was replaced, that id may belong to some other case.
   is_same_case = now.parcel == case.parcel and now.filed() == case.filed()
   if date >= today or not case.is_open() or not is_same_case { return none }
-  if now.hearing == date and now.mailings == case.mailings { now.day_end } else { :unheard }
+  if now.mailings != case.mailings { return :unheard }
+  if now.hearing == date and now.continuances == case.continuances { return now.day_end }
+
+  // The continuance that's being taken back has the record of that session.
+  next = now.continuances.get(case.continuances.size) else return :unheard
+  if next.from == date { :heard(next.heard) } else { :unheard }
 }
 
 // The two registers can differ in every owner, address, outline, notice rule, time and place. Once
