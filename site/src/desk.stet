@@ -26,8 +26,10 @@ live saved = storage.slot(
 live set_aside = storage.slot("register.unread", "", from_text: as_is, area: :unsent)
 
 pub live register = as_of(@saved.value, @today)
+
 pub live coming_hearings =
   @register.hearings.values().filter(it => it.date >= @today).sorted_by(it => it.date)
+
 pub live is_sample = @saved.found is none
 pub live is_unreadable = @saved.is_unreadable
 pub live keeps_unreadable = @saved.is_unreadable or @set_aside.found is not none

@@ -136,13 +136,15 @@ spec fn is_on_record(decision: Decision, case: Case) -> Bool {
   case.decision == decision or any reopening in case.reopenings { reopening.decision == decision }
 }
 
-// The filing is as it was, versions and mailings have only been added to, and no decision is lost.
+// The filing is as it was, versions, mailings and continuances have only been added to, and no
+// decision is lost.
 pub spec fn keeps_past(was: Case, now: Case) -> Bool {
   now.parcel == was.parcel
     and now.applicant == was.applicant
     and now.filed() == was.filed()
     and (was.earlier + [was.current]).is_prefix_of(now.earlier + [now.current])
     and was.mailings.is_prefix_of(now.mailings)
+    and was.continuances.is_prefix_of(now.continuances)
     and was.reopenings.is_prefix_of(now.reopenings)
     and if was.decision is some(made) { is_on_record(made, now) }
 }

@@ -70,7 +70,7 @@ pub fn list(register: Register, case: Case, plan: Plan) -> List<Neighbor> {
       == (plan.request is some(asked)
         and if plan.heard is some(heard) {
           heard.owners.has(neighbor.owner)
-            and notices.latest_to(neighbor.owner, asked.mailings) is not none
+            and notices.latest_to(neighbor.owner, case.mailings) is not none
         } else {
           plan.hearing is some(hearing) and hearings.is_told(asked, neighbor.owner, hearing)
         })
@@ -113,13 +113,20 @@ pub fn list(register: Register, case: Case, plan: Plan) -> List<Neighbor> {
 }
 
 fn standing(owner: OwnerId, case: Case, request: Request, hearing: Hearing?) -> Standing {
-  latest = notices.latest_to(owner, case.mailings) else return :owed(:never_told)
+  latest = notices.latest_to(owner, request.mailings)
+    else return :owed(earlier_lapse(owner, case, request, hearing))
   due = request.notice_for(hearing else return :owed(:other_hearing))
-  (site, days) = (request.site, request.rule.days)
-  if notices.lapse(owner, request.mailings, site, due, days) is none { return :told(latest.sent) }
+  match notices.lapse(owner, request.mailings, request.site, due, request.rule.days) {
+    some(lapse) => :owed(lapse)
+    none => :told(latest.sent)
+  }
+}
 
-  // A letter with nothing wrong in it has been replaced by a continuance.
-  :owed(notices.lapse(owner, case.mailings, site, due, days) else :other_hearing)
+// An owner with no letter that counts may still have had one from before a continuance.
+fn earlier_lapse(owner: OwnerId, case: Case, request: Request, hearing: Hearing?) -> Lapse {
+  if notices.latest_to(owner, case.mailings) is none { return :never_told }
+  due = request.notice_for(hearing else return :other_hearing)
+  notices.lapse(owner, case.mailings, request.site, due, request.rule.days) else :other_hearing
 }
 
 // Nobody is owed a letter about a hearing that's been properly held.

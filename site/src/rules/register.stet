@@ -60,18 +60,28 @@ pub type Register {
   claim every method except [reopen, end_days] {
     every id, was in old @cases { was.decision is none or @cases.get(id) == was }
   }
-  // Only `decide` closes a case, and only `book` records a letter or gives a case a hearing.
+  // Only `decide` closes a case, only `book` records a letter, and only that or a continuance gives
+  // a case a hearing.
   claim every method except [decide, end_days] {
     every id, now in @cases { now.decision is none or (old @cases).get(id) == now }
   }
   claim every method except [book] {
+    every id, now in @cases { now.mailings == ((old @cases).get(id)?.mailings else []) }
+  }
+  claim every method except [book, continue_hearing] {
     every id, now in @cases {
-      now.mailings == ((old @cases).get(id)?.mailings else [])
-        and (now.hearing is none or now.hearing == (old @cases).get(id)?.hearing)
+      now.hearing is none or now.hearing == (old @cases).get(id)?.hearing
+    }
+  }
+  // No other change records a continuance, or brings back one that has ended.
+  claim every method except [continue_hearing] {
+    every id, now in @cases {
+      now.continuances == ((old @cases).get(id)?.continuances else [])
+        and if is_continued(now) { (old @cases).get(id) is some(was) and is_continued(was) }
     }
   }
   // While a case keeps its booking, no change to the records alters how that day ended.
-  claim every method except [end_days, end_days_as, book, reopen] {
+  claim every method except [end_days, end_days_as, book, continue_hearing, reopen] {
     every id, now in @cases {
       now.hearing is none or now.day_end == (old @cases).get(id)?.day_end
     }

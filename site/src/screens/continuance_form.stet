@@ -12,7 +12,9 @@ pub view ContinuanceForm(saved: Days) {
   <section>
     <hgroup>
       <h2>"Continuances"</h2>
-      <p>"The limit is counted from a hearing's first session. A change leaves recorded ones alone."</p>
+      <p>
+        "The limit is counted from a hearing's first session. A change leaves recorded ones alone."
+      </p>
     </hgroup>
     <form on.submit={save(@days else return)}>
       <div class="row">

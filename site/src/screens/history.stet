@@ -41,7 +41,9 @@ fn entries(case: Case) -> List<Entry> {
   }
 
   if case.decision is some(decision) {
-    all.push(decision_entry(decision, (case.mailings.size, case.earlier.size, case.reopenings.size)))
+    all.push(
+      decision_entry(decision, (case.mailings.size, case.earlier.size, case.reopenings.size))
+    )
   }
 
   // The sort is stable, so entries with the same place stay in the order that they're added here.

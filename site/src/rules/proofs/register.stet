@@ -10,3 +10,21 @@ proof fn request_agrees(register: Register, case: Case, request: Request, hearin
     owed.is_empty() == neighbors_have_notice(register, case, hearing)
   }
 }
+
+// A new mailing comes after any continuance, so its letters count.
+proof fn live_mailings_follow(was: Case, now: Case, mailing: Mailing) {
+  require was.spent_mailings() <= was.mailings.size and now.continuances == was.continuances
+  require now.mailings
+    == if mailing.letters.is_empty() { was.mailings } else { was.mailings + [mailing] }
+  claim every owner: OwnerId {
+    notices.latest_to(owner, mailings_that_count(now))
+      == if mailing.goes_to(owner) {
+        some(mailing)
+      } else {
+        notices.latest_to(owner, mailings_that_count(was))
+      }
+  }
+
+  prove mailing.letters.is_empty()
+    or mailings_that_count(now) == mailings_that_count(was) + [mailing]
+}

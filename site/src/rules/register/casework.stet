@@ -4,6 +4,7 @@ part of register
 spec fn changes_only(id: CaseId, was: Register, now: Register) -> Bool {
   (every other: CaseId { other == id or now.cases.get(other) == was.cases.get(other) })
     and identical(now.notice_rules, was.notice_rules)
+    and now.longest_continuance == was.longest_continuance
     and identical(now.kinds, was.kinds)
     and identical(now.owners, was.owners)
     and identical(now.parcels, was.parcels)
@@ -54,7 +55,22 @@ pub fn Register.book(edit self, id: CaseId, date: Date, today: Date) {
       and @hearings.get(date) is some(hearing)
       and case.hearing == date
       and case.day_end is none
+      and not is_continued(case)
       and neighbors_have_notice(self, case, hearing)
+  }
+
+  // After a continuance, every owner in range gets a new letter, with the full period.
+  claim if succeeds
+      and (old @cases).get(id) is some(was)
+      and was.continuances.last() is some(latest)
+      and is_since_letters(was, latest) {
+    @cases.get(id) is some(now)
+      and now.mailings.size > was.mailings.size
+      and now.mailings.last() is some(added)
+      and date.day_number() - today.day_number() > due_rule(old self, was).days
+      and every owner: OwnerId {
+        if owns_land_in_range(old self, was, owner) { notices.has_letter_to(owner, added) }
+      }
   }
 
   // It adds at most one mailing, in which nobody has two letters, however many parcels they own.
@@ -94,9 +110,11 @@ pub fn Register.book(edit self, id: CaseId, date: Date, today: Date) {
 
   mailing = @mailing(@site_of(case), request, hearing, today)
   prove is_due_mailing(self, case, hearing, mailing)
+  spec was = case
   notices.record(edit case.mailings, mailing)
+  proof live_mailings_follow(was, case, mailing)
   prove every owner in request.owners {
-    has_notice(owner, case.mailings, mailing.site, mailing.notice, request.rule.days)
+    has_notice(owner, mailings_that_count(case), mailing.site, mailing.notice, request.rule.days)
   }
 
   case.hearing = date
@@ -188,6 +206,16 @@ pub fn Register.decide(edit self, id: CaseId, outcome: Outcome, note: Str, today
     case.hearing is some(date) and cases.adds_nothing_since(case, date)
   }
 
+  // Nor before the session that was announced, if the neighbors have had no letter since.
+  claim if succeeds
+      and outcome != :withdrawn
+      and (old @cases).get(id) is some(case)
+      and (old self).level_of(case).needs_hearing()
+      and case.continuances.last() is some(latest)
+      and is_since_letters(case, latest) {
+    latest.to <= today
+  }
+
   // The record says what was decided and when, and at the review that the work required.
   claim if succeeds {
     (old @cases).get(id) is some(was)
@@ -218,6 +246,10 @@ pub fn Register.decide(edit self, id: CaseId, outcome: Outcome, note: Str, today
 
   var case = @open_case(id)
   plan = @plan(case, today)
+  prove identical(@cases.get(id), some(case))
+  prove chain_holds(self, case) == chain_holds(old self, (old @cases)[id])
+  prove is_continued(case) == is_continued((old @cases)[id])
+  prove awaits_decision(self, case, today) == awaits_decision(old self, (old @cases)[id], today)
   prove (plan.stage == :to_decide) == awaits_decision(self, case, today)
   if outcome != :withdrawn and not plan.can_be_decided() { fail Refusal.not_heard }
 

@@ -66,8 +66,11 @@ pub fn Register.end_days_as(edit self, present: Register, today: Date) {
     @cases.get(id) is some(now)
       and if was.day_end is none and now.day_end is some(:heard(_)) {
         present.cases.get(id) is some(source)
-          and (source.hearing, source.day_end) == (now.hearing, now.day_end)
           and source.mailings == now.mailings
+          and ((source.hearing, source.day_end) == (now.hearing, now.day_end)
+            or any link in source.continuances {
+              now.hearing == link.from and now.day_end == :heard(link.heard)
+            })
       } else {
         was.day_end is none or now.day_end == was.day_end
       }
@@ -94,6 +97,12 @@ fn carried_day_end(case: Case, present: read Case?, today: Date) -> DayEnd? {
   if next.from == date { :heard(next.heard) } else { :unheard }
 }
 
+spec fn has_same_earlier_sessions(was: Register, now: Register, case: Case) -> Bool {
+  every link in case.continuances {
+    was.hearings.get(link.from)?.is_full_committee == now.hearings.get(link.from)?.is_full_committee
+  }
+}
+
 // The two registers can differ in every owner, address, outline, notice rule, time and place. Once
 // its day is on record, a case is ready to be decided in both or in neither, and with no letters.
 pub proof fn later_changes_leave_a_hearing(was: Register, now: Register, case: Case, today: Date) {
@@ -101,9 +110,15 @@ pub proof fn later_changes_leave_a_hearing(was: Register, now: Register, case: C
       and due_level(was, case) == due_level(now, case)
       and case.hearing is some(date)
       and was.hearings.get(date)?.is_full_committee == now.hearings.get(date)?.is_full_committee
+      and has_same_earlier_sessions(was, now, case)
       and was.plan(case, today) returns before
       and now.plan(case, today) returns after {
     (before.stage == :to_decide) == (after.stage == :to_decide)
       and if after.stage == :to_decide { after.owed.is_empty() and case.day_end != :unheard }
+  }
+
+  prove if due_level(was, case) == due_level(now, case)
+      and has_same_earlier_sessions(was, now, case) {
+    chain_holds(was, case) == chain_holds(now, case)
   }
 }

@@ -80,7 +80,7 @@ pub fn Register.plan(self, case: Case, today: Date) -> Plan {
   }
 
   // The clerk is told that no letters are needed only if every neighbor has notice, or had it when
-  // the case was heard.
+  // the case was heard or first continued.
   claim if result.hearing is some(hearing) and result.owed.is_empty() {
     rests_on_record(self, case, today) or neighbors_have_notice(self, case, hearing)
   }
@@ -141,7 +141,13 @@ pub fn Register.plan(self, case: Case, today: Date) -> Plan {
   claim if result.request is some(asked) { is_request_of(self, case, asked) }
   claim is_true_stage(self, case, result, today)
   claim (result.heard is not none) == rests_on_record(self, case, today)
-  claim if result.heard is some(heard) { case.day_end == :heard(heard) }
+  claim if result.heard is some(heard) {
+    if is_day_on_record(case, today) {
+      case.day_end == :heard(heard)
+    } else {
+      case.continuances.last()?.heard == heard
+    }
+  }
 
   if case.decision is some(decision) { return Plan { level: decision.level, stage: :closed } }
   level = @level_of(case)
@@ -150,8 +156,9 @@ pub fn Register.plan(self, case: Case, today: Date) -> Plan {
   proof if @booked_hearing(case) is some(booked) { request_agrees(self, case, request, booked) }
   if @booked_hearing(case) is some(booked)
       and case.is_all_heard_on(booked.date)
-      and case.chain().all(link => @still_carries(link, request))
-      and is_in_order(case, request, booked, today) {
+      and @is_chain_good(case, request)
+      and @is_in_order(case, request, booked, today) {
+    prove booking_stands(self, case, today)
     stage: Stage = if booked.date <= today { :to_decide } else { :waiting }
     heard = case.heard_by(today) else case.continuance()?.heard
     return Plan { level, stage, request, hearing: booked, heard }
@@ -166,7 +173,16 @@ pub fn Register.plan(self, case: Case, today: Date) -> Plan {
 
 // Notice is judged by today's records until the hearing's day has ended, and never again. For a
 // case that was continued, it's the announcement that has to be right.
-fn is_in_order(case: Case, request: Request, booked: Hearing, today: Date) -> Bool {
+fn Register.is_in_order(self, case: Case, request: Request, booked: Hearing, today: Date) -> Bool {
+  proved require is_request_of(self, case, request) and @parcels.has(case.parcel)
+  claim result
+    == if is_day_on_record(case, today) {
+      is_heard_on_record(self, case)
+    } else {
+      is_announced(self, case, booked)
+    }
+
+  proof request_agrees(self, case, request, booked)
   match case.day_end_by(today) {
     none => match case.continuance() {
       some(announced) => spelling.is_alike(announced.venue, booked.venue)
@@ -181,11 +197,16 @@ fn was_all_heard(request: Request, heard: Heard) -> Bool {
   heard.level.is_at_least(request.level) and notices.covers(heard.work, request.work)
 }
 
-// The session that a case was continued from has to be good for the case as it is now.
-fn Register.still_carries(self, link: Continuance, request: Request) -> Bool {
-  @hearings.get(link.from) is some(session)
-    and session.may_hear(request.level)
-    and was_all_heard(request, link.heard)
+// Each session that a case was continued from has to be good for the case as it is now.
+fn Register.is_chain_good(self, case: Case, request: Request) -> Bool {
+  proved require is_request_of(self, case, request) and case.hearing is not none
+  claim result == chain_holds(self, case)
+
+  case.chain().all(
+    link => @hearings.get(link.from) is some(session)
+      and session.may_hear(request.level)
+      and was_all_heard(request, link.heard)
+  )
 }
 
 // A case keeps its date if fresh letters can still go out in time.

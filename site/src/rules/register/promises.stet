@@ -34,12 +34,23 @@ pub spec fn owns_land_in_range(register: Register, case: Case, owner: OwnerId) -
   }
 }
 
-// The owner's latest letter announced this property, this hearing and all of the work, in time.
+// An announcement replaces every letter before it.
+spec fn mailings_that_count(case: Case) -> [Mailing] {
+  latest = case.continuances.last() else return case.mailings
+  if latest.mailings_before < case.mailings.size {
+    case.mailings[latest.mailings_before..]
+  } else {
+    []
+  }
+}
+
+// The owner's latest letter announced this property, this hearing and all of the work, in time,
+// and no continuance has replaced it.
 pub spec fn was_told(register: Register, case: Case, owner: OwnerId, hearing: Hearing) -> Bool {
   site = register.parcels.get(case.parcel) else return false
   level = due_level(register, case)
   due = Notice { work: case.current.work, level, hearing: hearing.date, venue: hearing.venue }
-  has_notice(owner, case.mailings, site.address, due, due_rule(register, case).days)
+  has_notice(owner, mailings_that_count(case), site.address, due, due_rule(register, case).days)
 }
 
 // The promise to the neighbors: whoever owns land in range has had full notice of this hearing.
@@ -54,7 +65,7 @@ spec fn neighbors_know_the_address(register: Register, case: Case) -> Bool {
   site = register.parcels.get(case.parcel) else return false
   every _, parcel in register.parcels {
     if is_in_range(register, case, parcel) {
-      notices.latest_to(parcel.owner, case.mailings) is some(latest)
+      notices.latest_to(parcel.owner, mailings_that_count(case)) is some(latest)
         and spelling.is_alike(latest.site, site.address)
     }
   }
@@ -63,7 +74,7 @@ spec fn neighbors_know_the_address(register: Register, case: Case) -> Bool {
 pub spec fn is_request_of(register: Register, case: Case, request: Request) -> Bool {
   register.parcels.get(case.parcel)?.address == request.site
     and request.work == case.current.work
-    and request.mailings == case.mailings
+    and request.mailings == mailings_that_count(case)
     and request.level == due_level(register, case)
     and request.rule == due_rule(register, case)
     and request.owners.all_distinct(owner => owner)
@@ -74,10 +85,10 @@ pub spec fn is_request_of(register: Register, case: Case, request: Request) -> B
 
 // The hearing is on the calendar, has the members that the case needs, and has a seat for it.
 spec fn can_seat(register: Register, case: Case, hearing: Hearing) -> Bool {
-  agenda_size = register.cases.values().count(other => other.hearing == hearing.date)
+  agenda_size = register.cases.values().count(other => other.has_seat_on(hearing.date))
   register.hearings.get(hearing.date) == hearing
     and (hearing.is_full_committee or due_level(register, case) != :full)
-    and (case.hearing == hearing.date or agenda_size < hearing.seats)
+    and (case.has_seat_on(hearing.date) or agenda_size < hearing.seats)
 }
 
 spec fn is_eligible(register: Register, case: Case, hearing: Hearing, today: Date) -> Bool {
@@ -100,13 +111,48 @@ spec fn is_heard_on_record(register: Register, case: Case) -> Bool {
     and notices.has_all_of(heard.work, case.current.work)
 }
 
-// Notice goes by the record of the hearing's day if there is one, and otherwise by today's records.
-spec fn is_noticed(register: Register, case: Case, hearing: Hearing, today: Date) -> Bool {
-  if is_day_on_record(case, today) {
-    is_heard_on_record(register, case)
+// No letter has gone out since this continuance was announced.
+spec fn is_since_letters(case: Case, link: Continuance) -> Bool {
+  link.mailings_before == case.mailings.size
+}
+
+// The case is on its agenda by an announcement, and not by letters.
+spec fn is_continued(case: Case) -> Bool {
+  case.hearing is not none
+    and case.continuances.last() is some(latest)
+    and is_since_letters(case, latest)
+}
+
+// Each earlier session of this hearing can take the case, and heard all of its work at no lighter a
+// review than it now requires.
+spec fn chain_holds(register: Register, case: Case) -> Bool {
+  every link in case.continuances {
+    if is_since_letters(case, link) {
+      register.hearings.get(link.from) is some(session)
+        and (session.is_full_committee or due_level(register, case) != :full)
+        and link.heard.level.is_at_least(due_level(register, case))
+        and notices.has_all_of(link.heard.work, case.current.work)
+    }
+  }
+}
+
+// The session is as the committee announced it, or else every neighbor has a letter about it.
+spec fn is_announced(register: Register, case: Case, hearing: Hearing) -> Bool {
+  if is_continued(case) and case.continuances.last() is some(latest) {
+    spelling.is_alike(latest.venue, hearing.venue)
   } else {
     neighbors_have_notice(register, case, hearing)
   }
+}
+
+// Notice goes by the record of the hearing's day if there is one, and otherwise by today's records.
+spec fn is_noticed(register: Register, case: Case, hearing: Hearing, today: Date) -> Bool {
+  chain_holds(register, case)
+    and if is_day_on_record(case, today) {
+      is_heard_on_record(register, case)
+    } else {
+      is_announced(register, case, hearing)
+    }
 }
 
 // The case is on an agenda, and nothing more has to be done before it's decided there.
@@ -129,9 +175,38 @@ spec fn awaits_decision(register: Register, case: Case, today: Date) -> Bool {
     and date <= today
 }
 
-// The case can be decided on a hearing whose day has ended.
+// The booking stands on a hearing whose day has ended, or on a continuance.
 spec fn rests_on_record(register: Register, case: Case, today: Date) -> Bool {
-  awaits_decision(register, case, today) and is_day_on_record(case, today)
+  awaits_committee(register, case)
+    and booking_stands(register, case, today)
+    and (is_day_on_record(case, today) or is_continued(case))
+}
+
+// It has the case's work and level as they stand, and the owners on the first session's list.
+spec fn is_as_it_stands(register: Register, case: Case, heard: Heard) -> Bool {
+  heard.work == case.current.work
+    and heard.level == due_level(register, case)
+    and if is_continued(case) and case.continuances.last() is some(latest) {
+      heard.owners == latest.heard.owners
+    } else {
+      every owner: OwnerId {
+        heard.owners.has(owner) == owns_land_in_range(register, case, owner)
+      }
+    }
+}
+
+// The session that the letters announced, for a case that's booked for `booked`.
+spec fn first_session(case: Case, booked: Date) -> Date {
+  case.continuances.first_where(link => is_since_letters(case, link))?.from else booked
+}
+
+spec fn can_go_on_at(register: Register, case: Case, session: Hearing, today: Date) -> Bool {
+  case.hearing is some(held)
+    and held < session.date
+    and today <= session.date
+    and can_seat(register, case, session)
+    and session.date.day_number() - first_session(case, held).day_number()
+      <= register.longest_continuance
 }
 
 // What's recorded of a day's end is true of the records. A closed case is judged as if it were
@@ -141,16 +216,12 @@ spec fn is_true_day_end(register: Register, case: Case, date: Date, day_end: Day
     and register.hearings.get(date) is some(hearing)
     and (hearing.is_full_committee or due_level(register, case) != :full)
     and cases.adds_nothing_since(case, date)
-    and neighbors_have_notice(register, case, hearing)
+    and chain_holds(register, case)
+    and is_announced(register, case, hearing)
 
   match day_end {
     :unheard => not was_ready
-    :heard(heard) => was_ready
-      and heard.work == case.current.work
-      and heard.level == due_level(register, case)
-      and every owner: OwnerId {
-        heard.owners.has(owner) == owns_land_in_range(register, case, owner)
-      }
+    :heard(heard) => was_ready and is_as_it_stands(register, case, heard)
   }
 }
 
