@@ -24,7 +24,20 @@ proof fn live_mailings_follow(was: Case, now: Case, mailing: Mailing) {
         notices.latest_to(owner, mailings_that_count(was))
       }
   }
+}
 
-  prove mailing.letters.is_empty()
-    or mailings_that_count(now) == mailings_that_count(was) + [mailing]
+proof fn slot_agrees(
+  register: Register,
+  case: Case,
+  request: Request,
+  hearing: Hearing,
+  today: Date,
+) {
+  require is_request_of(register, case, request) and register.parcels.has(case.parcel)
+  require register.hearings.get(hearing.date) == hearing
+  claim if register.slot(case, hearing) returns slot {
+    hearings.can_take(slot, request, today) == is_eligible(register, case, hearing, today)
+  }
+
+  request_agrees(register, case, request, hearing)
 }

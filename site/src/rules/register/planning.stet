@@ -220,6 +220,20 @@ fn Register.best_hearing(self, case: Case, request: Request, today: Date) -> Hea
     }
   }
 
+  claim every other in @hearings.values() {
+    if hearings.can_take(@slot(case, other), request, today) {
+      result is some(best)
+        and (case.hearing == best.date or best.date.day_number() <= other.date.day_number())
+    }
+  }
+
+  // A slot can be asked in place of the records.
+  prove every other in @hearings.values() {
+    hearings.can_take(@slot(case, other), request, today) == is_eligible(self, case, other, today)
+  } by {
+    slot_agrees(self, case, request, other, today)
+  }
+
   if @booked_hearing(case) is some(booked)
       and request.obstacle(@slot(case, booked), today) is none {
     return booked

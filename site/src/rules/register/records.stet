@@ -158,5 +158,10 @@ pub fn Register.cancel_hearing(edit self, date: Date) {
     if case.hearing == date { case.end_booking() }
   }
 
+  // No other agenda changes.
+  prove every other: Date {
+    other == date or seats_taken(@cases, other) == seats_taken(old @cases, other)
+  }
+
   @hearings.retain((other, _) => other != date)
 }
