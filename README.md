@@ -126,9 +126,9 @@ The rules are in site/src/rules, and `stet prove` shows these for every input.
 - **An application gets the strictest review that any of its work requires,** and none stricter.
   That's the level worked out for an open case, and the one that its decision records and keeps.
   Protecting a feature never lightens a review.
-- **Distance is measured between parcel edges,** with no rounding: two parcels are in range just when
-  some point on one's edge is within the distance of some point on the other's, or one is inside the
-  other. The distance given for a parcel is the fewest whole feet that put it in range.
+- **Distance is measured between parcel edges,** with no rounding: two parcels are in range just
+  when some point on one's edge is within the distance of some point on the other's, or one is
+  inside the other. The distance given for a parcel is the fewest whole feet that put it in range.
 - **An owner of several parcels gets one letter.** The notice list has each owner of a parcel in
   range once, and nobody else, with their parcels in range and whether they're owed a letter. A
   booking writes once to each who is, and to nobody else. A letter has its owner's name, address and
@@ -139,32 +139,48 @@ The rules are in site/src/rules, and `stet prove` shows these for every input.
   eligible hearing can be booked, and no other.
 - Once a hearing is booked, every owner in range has a timely letter about that hearing, that
   address and all the work, spelling aside. The same holds whenever a case is found to need no
-  letters for the hearing that it's offered, unless it has already been heard there. The mailing
-  that's then chosen for printing announces them too.
+  letters for the hearing that it's offered, unless it has already been heard there or was continued
+  to it. The mailing that's then chosen for printing announces them too.
+- A letter leaves the full period just when it's mailed by the last day that's worked out for it.
 - **A change of spelling alone never makes a letter due:** a letter that's notice of one spelling of
   the address, the time and place and the work is notice of any other. Which differences are only
   spelling is only tested.
 - **A hearing's day is judged once.** A case is recorded as heard just when it needed a hearing, the
-  session could take it, it had no work added since, and every owner then in range had full notice.
-  The record has its work, its level and just those owners.
+  session could take it, it had no work added since, and every owner then in range had full notice
+  or its continuance stood. The record has its work, its level and just the first session's owners.
 - **A later sale or change of notice rules neither undoes a hearing nor makes one good.** No change
   to the owners, parcels, table, notice rules or a hearing's details alters that record. Once there
   is one, whether the case can be decided on that hearing goes only by the record, its work, its
-  level and the kind of session. If it can, nobody is owed a letter.
+  level, any earlier sessions' records and the kind of each session. If it can, nobody is owed a
+  letter.
+- **A case goes to a session without letters only by an unbroken chain of continuances.** A chain
+  starts at a session that's been held with full notice, and each link starts where the last one
+  led. It stands only while every earlier session heard all of the work at no lighter a review,
+  every session can take the case, and the time and place were as announced until the day ended.
+- A continuance is accepted just when the case is at "Decision to record" and the session is later,
+  isn't past, takes its level, has a seat and is within the limit from the first session. It records
+  both dates, the reason and what was heard. No change to the owners, the range, the notice rules or
+  the limit makes it lapse.
+- A continuance that has ended never comes back. The next booking writes to every owner in range,
+  with the full period.
 - A case's stage is true. "Ready to sign" means that it needs no hearing. "Awaiting hearing" and
-  "Decision to record" mean that its booking and notices stand, before the day and from it. Any other
-  open case has "Notices to mail" if none have gone out, a "Hearing to book" if they cover the one
-  that it's offered, and otherwise "Fresh notices needed".
+  "Decision to record" mean that its booking and notices stand, before the day and from it. Any
+  other open case has "Notices to mail" if none have gone out, a "Hearing to book" if they cover the
+  one that it's offered, and otherwise "Fresh notices needed".
 - Work that needs a hearing can't be approved or denied before its day, by a regular session if it's
   the full committee's, or along with work that wasn't in the application on that day. If the day is
   on record, the case must have been heard, with all of this work and at no lighter a level. If it
-  isn't, today's owners must have had full notice. Any other decision on an open case is accepted.
-- No change loses a case, its filing date, an earlier version, a letter or a decision, or alters a
-  closed case except to reopen it or to record how its hearing's day ended. Only a booking records
-  letters, and only a decision closes a case.
+  isn't, today's owners must have had full notice, or its continuance must stand. Any other decision
+  on an open case is accepted.
+- **Such work is never approved or denied before the session that was last announced,** unless
+  letters have gone out since.
+- No change loses a case, its filing date, an earlier version, a letter, a continuance or a
+  decision, or alters a closed case except to reopen it or to record how its hearing's day ended.
+  Only a booking records letters, and only a decision closes a case.
 - Saving or removing an owner, a parcel, a hearing or a row of the table leaves the others of its
   sort alone, and a new one never gets an old one's id.
-- No agenda has more cases than seats. Every parcel has an owner, and every case a parcel.
+- No agenda has more cases than seats. A session that a case was continued from stays on the
+  calendar, and no chain has a gap. Every parcel has an owner, and every case a parcel.
 
 ### Where the proofs stop
 
@@ -173,7 +189,8 @@ The rules are in site/src/rules, and `stet prove` shows these for every input.
 - Undo, Redo, restoring a backup and starting afresh replace the whole register, so they can remove
   history. The last rule above is checked at run time whenever a register is loaded or restored.
   Much else in a hand-edited backup is taken on trust, such as its letters, whether a case was
-  heard, a second record of an owner, or an outline that crosses itself.
+  heard, what a continuance says was heard, a second record of an owner, or an outline that crosses
+  itself.
 - "Inside" means that a line running east from one parcel's first corner crosses the other's outline
   an odd number of times. That this matches the everyday meaning is only tested, on generated shapes
   against a model that uses angles.
@@ -184,15 +201,17 @@ The rules are in site/src/rules, and `stet prove` shows these for every input.
   is refused, and that a valid owner, parcel or row is accepted.
 - That the page records each day that has ended before it makes any change, Undo or Redo, so that
   the day is judged by the records as it left them. The rules are also tried on generated histories,
-  against a clerk who looks at every midnight.
+  against a clerk who looks at every midnight, with and without continuances.
+- That an agenda's count includes the cases continued from it, since the claims share that count
+  with the code.
 - Which differences are only spelling, on examples and against a slow model.
 - That each significance reads its own column of the table, which the claims share with the code.
 - That today is the clerk's own date and changes at their midnight, tried in Tokyo, Los Angeles and
   UTC. A screen can lag by a minute, but a change goes by the clock.
 - All that the page shows and does: the forms, the maps, the order, dates and reasons in the notice
-  list, why a hearing is ruled out, the order of a case's history, the letters' wording, saving,
-  backups, the unreadable register, Undo, and two tabs going for one seat or one record. One test
-  uses a thousand parcels.
+  list, why a hearing or a session is ruled out, the order of a case's history, the letters'
+  wording, saving, backups, the unreadable register, Undo, and two tabs going for one seat or one
+  record. One test uses a thousand parcels.
 
 ## Parts
 
