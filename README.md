@@ -156,7 +156,8 @@ The rules are in site/src/rules, and `stet prove` shows these for every input.
 - **A case goes to a session without letters only by an unbroken chain of continuances.** A chain
   starts at a session that's been held with full notice, and each link starts where the last one
   led. It stands only while every earlier session heard all of the work at no lighter a review,
-  every session can take the case, and the time and place were as announced until the day ended.
+  every session can take the case, and the time and place are as announced, or were when the day
+  ended.
 - A continuance is accepted just when the case is at "Decision to record" and the session is later,
   isn't past, takes its level, has a seat and is within the limit from the first session. It records
   both dates, the reason and what was heard. No change to the owners, the range, the notice rules or
