@@ -239,7 +239,18 @@ fn Register.best_hearing(self, case: Case, request: Request, today: Date) -> Hea
     return booked
   }
 
-  request.earliest(@hearings.values().map(hearing => @slot(case, hearing)), today)
+  slots = @hearings.values().map(hearing => @slot(case, hearing))
+
+  // Each eligible hearing is among the slots that are searched.
+  prove every _, other in @hearings {
+    if is_eligible(self, case, other, today) {
+      any slot in slots {
+        slot.hearing == other and hearings.can_take(slot, request, today)
+      }
+    }
+  }
+
+  request.earliest(slots, today)
 }
 
 fn booking_stage(case: Case, owed: [OwnerId]) -> Stage {
