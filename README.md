@@ -16,8 +16,8 @@ It opens on a made-up district. Open 14 Elm Street, point at an owner to see the
 then choose Amend and add a demolition.
 
 - **Cases** says what each case needs next. File an application, record its letters as mailed,
-  print them, and record the decision or continue the hearing. An amendment shows whether fresh
-  notices are needed, for whom and why, before you save it.
+  print them, send a returned one again, and record the decision or continue the hearing. An
+  amendment shows whether fresh notices are needed, for whom and why, before you save it.
 - **Hearings**, **Parcels** and **Owners** keep the records. Draw an outline or type its corners.
 - **Rules** has the committee's table, each level's notice distance and period, and the longest
   continuance.
@@ -41,14 +41,29 @@ then choose Amend and add a demolition.
   meaning: a comma or period directly before a digit counts, and so does a gap between two digits,
   so "2 .5" isn't "2.5". Every other difference counts, such as "St" for "Street". The new spelling
   goes in later letters.
-- A letter to the wrong name or address is still notice, and there's no way to record a second one
-  to just that owner. Record a sale by giving the parcel a different owner: if the buyer is typed
+- A letter to the wrong name or address is still notice until it's sent again, so correcting either
+  makes no letter due. Record a sale by giving the parcel a different owner: if the buyer is typed
   over the seller's name, the seller's letter counts.
 - No letter is written to call off a hearing. If a case is withdrawn or goes to the staff, or an
   owner drops out of range before it's moved, they're left with the old date.
 - A case that needs fresh notices keeps its date if they can still go out in time. The page gives
   the last day to mail that leaves full notice.
 - An old letter is reprinted as it was sent, but under the district's present name.
+- Under "Fresh notices needed", a case's page first says what became of the old date, if the case is
+  still booked for a past day or by a continuance.
+
+### Sending a letter again
+
+- On a case that's "Awaiting hearing", any owner on the notice list can be sent their letter again,
+  as often as needed. A case that's there by a continuance has no letters for that session, so it
+  has none to send again.
+- It's one letter, mailed today, to the owner's present name and address, about the case as it now
+  stands. The case keeps its date, and nobody else is owed a letter.
+- The new letter counts in place of the returned one, which stays on the record. So if dropped work
+  is put back, or the notice period grows, that owner goes by the new letter.
+- **It's refused after the last day to mail,** since the new letter wouldn't leave the full period.
+  The returned letter then still counts, and the way to write again is to book a later hearing.
+- It's also refused if another tab changes the case or the owner before the clerk confirms.
 
 ### Hearings
 
