@@ -1,4 +1,5 @@
 import test_tabs { css, open_tab, role, wait }
+import ../helpers { sell }
 
 with test_tabs
 
@@ -41,6 +42,17 @@ test "with no hearing left to go to, every owner in range is due a letter" {
   expect tab.texts(css(".findings dt + dd")) == ["Public hearing", "9 owners", "None eligible"]
   expect tab.texts(css(".notice-list td")).count(it => it == "Due: told of a different hearing")
     == 9
+}
+
+test "the Hearing box gives the last day to mail, which is called today only on that day" {
+  set_time_limit(120s)
+  earlier = open_tab("/")
+  sell(earlier, "13")
+  earlier.close()
+  (days, deadline) = each((0, "by Mar 20"), (18, "by Mar 20"), (19, "today"))
+  wait(24h * days)
+  expect open_tab("/cases/5").texts(css(".findings dd"))[4..]
+    == ["Apr 20, 2027", "Earliest eligible if letters go out {deadline}"]
 }
 
 test "the map shows the reach of the notice, and measures the owner that's pointed at" {

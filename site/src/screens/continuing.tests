@@ -181,6 +181,7 @@ test "a new place makes a continuance lapse, and its letters make a new first se
   expect tab.is_visible("Notices are now due for HD-2027-003.")
   tab.visit("/cases/3")
   expect next_step(tab) == lapsed(11, "Mar 22", "Apr 6")
+  expect tab.is_visible("Still possible if letters go out by Mar 22")
   for step in ["Mail 11 letters", "Record and book", "Print the letters"] { tab.click(step) }
 
   expect tab.count(css(".letter")) == 11

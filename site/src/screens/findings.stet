@@ -32,7 +32,7 @@ pub view Findings(case: Case, plan: Plan, in_range: [Neighbor]) {
       <dt><Icon name={icons.gavel}/>"Hearing"</dt>
       if plan.hearing is some(hearing) {
         <dd>{locale.date(hearing.date)}</dd>
-        <dd>{wording.hearing_terms(case, plan, hearing)}</dd>
+        <dd>{wording.hearing_terms(case, plan, hearing, desk.today)}</dd>
       } else if plan.level.needs_hearing() {
         <dd>"None eligible"</dd>
       } else {

@@ -30,12 +30,14 @@ pub fn level_cause(register: Register, case: Case, level: Level) -> Text {
   "{work.name}: on a {listing.significance.label.lower_ascii()} property"
 }
 
-pub fn hearing_terms(case: Case, plan: Plan, hearing: Hearing) -> Text {
+pub fn hearing_terms(case: Case, plan: Plan, hearing: Hearing, today: Date) -> Text {
   if case.continuance() is some(continuance) and not plan.needs_booking() {
     return continued_from(continuance)
   }
 
-  booking_terms(case.hearing == hearing.date, plan.owed.is_empty())
+  terms = booking_terms(case.hearing == hearing.date, plan.owed.is_empty())
+  if plan.owed.is_empty() { return terms }
+  "{terms} if letters go out {mailing_deadline(plan, hearing, today)}"
 }
 
 fn continued_from(continuance: Continuance) -> Text {
@@ -44,9 +46,8 @@ fn continued_from(continuance: Continuance) -> Text {
 
 table booking_terms(is_booked: Bool, are_all_told: Bool) -> Str {
   true  | true  => "Booked, with full notice"
-  true  | false => "Still possible if letters go out today"
-  false | true  => "Earliest eligible"
-  false | false => "Earliest eligible if letters go out today"
+  true  | false => "Still possible"
+  false | _     => "Earliest eligible"
 }
 
 // What the clerk has to do next, or how the case ended.
