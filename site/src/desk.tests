@@ -89,7 +89,8 @@ test "a new notice period neither undoes a hearing nor makes one good" {
   tab = open_tab("/")
   set_period(tab, "14")
   tab.visit("/cases/4")
-  expect tab.is_visible(put_off_to_april_6) and not tab.is_visible("Record decision")
+  expect tab.is_visible("It can't be decided on the Mar 9 hearing. {put_off_to_april_6}")
+  expect not tab.is_visible("Record decision")
 }
 
 test "a sale costs a case its hearing until that day ends, though the page is closed then" {

@@ -50,7 +50,8 @@ test "work that's been heard can be respelled, but not reworded" {
   expect shown_verdict(tab)[0] == "Decision to record"
   expect tab.texts(css(".work small")) == ["a one-story kitchen, at the rear."]
   amend_details(tab, "Build an addition", "A two-story kitchen at the rear")
-  expect tab.is_visible("Mail 11 letters by Mar 8 to make the Mar 23 hearing.")
+  lost = "It can't be decided on the Feb 23 hearing."
+  expect tab.is_visible("{lost} Mail 11 letters by Mar 8 to make the Mar 23 hearing.")
 }
 
 test "a period that's part of a number isn't only spelling" {

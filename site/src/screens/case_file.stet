@@ -63,7 +63,7 @@ view NextStep(id: CaseId, case: Case, plan: Plan) {
   <div class="next-step stage-{plan.stage.name}">
     <div>
       <h2>{wording.status(case, plan.stage)}</h2>
-      <p>{wording.next_step(case, plan, desk.today)}</p>
+      <p>{wording.next_step_in_full(case, plan, desk.today)}</p>
     </div>
     if plan.needs_booking() and plan.hearing is some(hearing) {
       <button class="primary" on.click={booking.book(id, hearing, plan.owed.size)}>

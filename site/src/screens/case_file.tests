@@ -55,6 +55,22 @@ test "the Hearing box gives the last day to mail, which is called today only on 
     == ["Apr 20, 2027", "Earliest eligible if letters go out {deadline}"]
 }
 
+test "a case that has lost its hearing says so once that day is past, on its own page alone" {
+  set_time_limit(120s)
+  earlier = open_tab("/")
+  sell(earlier, "13")
+  earlier.close()
+  to_mail = "Mail 9 letters by Mar 22 to make the Apr 6 hearing."
+  no_hearing = "No hearing on the calendar can take this case. Schedule another."
+  lost = "It can't be decided on the Mar 9 hearing. "
+  (days, opening, step) = each((8, "", to_mail), (9, lost, to_mail), (90, lost, no_hearing))
+  wait(24h * days)
+  expect open_tab("/cases/4").texts(css(".next-step h2, .next-step p"))
+    == ["Fresh notices needed", "{opening}{step}"]
+  expect open_tab("/").texts(css(".open-cases strong, .open-cases small"))[..2]
+    == ["14 Elm Street · Fresh notices needed", step]
+}
+
 test "the map shows the reach of the notice, and measures the owner that's pointed at" {
   tab = open_tab("/cases/4")
   expect tab.texts(css(".tint-site .house-number")) == ["14"]

@@ -33,8 +33,13 @@ fn waiting(from: Str, to: Str) -> List<Text> {
   ["Awaiting hearing", "Continued from {from} to the {to} hearing, which needs no letters."]
 }
 
-fn lapsed(letters: Int, last_day: Str, day: Str) -> List<Text> {
-  ["Fresh notices needed", "Mail {letters} letters by {last_day} to make the {day} hearing."]
+fn ended(letters: Int, last_day: Str, day: Str, opening: Str = "") -> List<Text> {
+  step = "Mail {letters} letters by {last_day} to make the {day} hearing."
+  ["Fresh notices needed", "{opening}{step}"]
+}
+
+fn lapsed(to: Str, letters: Int, last_day: Str, day: Str) -> List<Text> {
+  ended(letters, last_day, day, opening: "The continuance to {to} has lapsed. ")
 }
 
 fn days_later(tab: BrowserTab, days: Int, address: Str) -> BrowserTab {
@@ -158,7 +163,7 @@ test "work that wasn't heard makes a continuance lapse, until it's put back in t
   timing = "It loses the Mar 9 hearing, and the earliest is now Mar 23."
   expect amend_kitchen(tab, "two") == ["Fresh notices needed", "{letters} {timing}"]
   expect tab.is_visible("Notices are now due for HD-2027-003.")
-  expect next_step(tab) == lapsed(11, "Mar 8", "Mar 23")
+  expect next_step(tab) == lapsed("Mar 9", 11, "Mar 8", "Mar 23")
 
   if each(true, false) {
     expect amend_kitchen(tab, "one")
@@ -167,7 +172,8 @@ test "work that wasn't heard makes a continuance lapse, until it's put back in t
   } else {
     later = days_later(tab, 9, "/cases/3")
     expect amend_kitchen(later, "one")[0] == "Fresh notices needed"
-    expect next_step(later) == lapsed(11, "Mar 22", "Apr 6")
+    expect next_step(later)
+      == ended(11, "Mar 22", "Apr 6", opening: "It can't be decided on the Mar 9 hearing. ")
     expect not later.is_visible("Record decision") and not later.is_visible("Continue the hearing")
   }
 }
@@ -180,7 +186,7 @@ test "a new place makes a continuance lapse, and its letters make a new first se
   edit_hearing(tab, "Apr 6", "Time and place", "7:00 pm, Library")
   expect tab.is_visible("Notices are now due for HD-2027-003.")
   tab.visit("/cases/3")
-  expect next_step(tab) == lapsed(11, "Mar 22", "Apr 6")
+  expect next_step(tab) == lapsed("Apr 6", 11, "Mar 22", "Apr 6")
   expect tab.is_visible("Still possible if letters go out by Mar 22")
   for step in ["Mail 11 letters", "Record and book", "Print the letters"] { tab.click(step) }
 
@@ -203,7 +209,7 @@ test "a stricter level makes a continuance lapse, and the end of its booking end
   set_time_limit(120s)
   tab = case_3_continued_to("Mar 23")
   change_34_elm(tab, "Protect Roof")
-  expect next_step(tab) == lapsed(14, "Mar 20", "Apr 20")
+  expect next_step(tab) == lapsed("Mar 23", 14, "Mar 20", "Apr 20")
   change_34_elm(tab, "Stop protecting Roof")
   expect next_step(tab) == waiting("Feb 23", "Mar 23")
 
@@ -211,11 +217,11 @@ test "a stricter level makes a continuance lapse, and the end of its booking end
     for step in ["Hearings", "Edit Mar 23, 2027", "Call it off"] { tab.click(step) }
 
     tab.visit("/cases/3")
-    expect next_step(tab) == lapsed(11, "Mar 22", "Apr 6")
+    expect next_step(tab) == ended(11, "Mar 22", "Apr 6")
   } else {
     for step in ["Withdraw", "Close the case", "Reopen"] { tab.click(step) }
 
-    expect next_step(tab) == lapsed(11, "Mar 8", "Mar 23")
+    expect next_step(tab) == ended(11, "Mar 8", "Mar 23")
   }
 
   expect not tab.is_visible("Record decision")

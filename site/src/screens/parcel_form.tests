@@ -89,7 +89,8 @@ test "a heard case follows its parcel's listing, away from its hearing and back"
   expect tab.is_visible("Notices are now due for HD-2027-003.")
   tab.visit("/cases/3")
   expect tab.texts(css(".findings dd"))[0] == "Full committee"
-  expect tab.is_visible("Mail 14 letters by Mar 20 to make the Apr 20 hearing.")
+  lost = "It can't be decided on the Feb 23 hearing."
+  expect tab.is_visible("{lost} Mail 14 letters by Mar 20 to make the Apr 20 hearing.")
   tab.click("Parcels")
   tab.click(css(".house-number", text: "34"))
   tab.click("Stop protecting Roof")

@@ -77,6 +77,17 @@ pub fn next_step(case: Case, plan: Plan, today: Date) -> Text {
   }
 }
 
+// A case's own page first says what became of a date that it can no longer rely on.
+pub fn next_step_in_full(case: Case, plan: Plan, today: Date) -> Text {
+  step = next_step(case, plan, today)
+  if plan.stage != :fresh_notices { return step }
+  booked = case.hearing else return step
+  day = locale.date(booked, :month_and_day)
+  if booked < today { return "It can't be decided on the {day} hearing. {step}" }
+  if case.continuance() is not none { return "The continuance to {day} has lapsed. {step}" }
+  step
+}
+
 fn mailing_deadline(plan: Plan, hearing: Hearing, today: Date) -> Text {
   request = plan.request else panic("a case that's offered a hearing needs one")
   last_day = notices.last_day_to_mail(hearing.date, request.rule.days)
