@@ -31,8 +31,16 @@ pub data Notice { work: List<Work>, level: Level, hearing: Date, venue: Text }
 // A letter keeps the name and address that it went to. `holdings` are the owner's parcels in range.
 pub data Letter { owner: OwnerId, name: Text, address: Text, holdings: List<Text> }
 
-// The letters that went out together. `site` is the property's address.
-pub data Mailing { sent: Date, site: Text, feet: Feet, notice: Notice, letters: List<Letter> }
+// The letters that went out together. `site` is the property's address. One that `is_resent` has a
+// single letter, which the clerk chose to send again.
+pub data Mailing {
+  sent: Date,
+  site: Text,
+  feet: Feet,
+  notice: Notice,
+  letters: List<Letter>,
+  is_resent: Bool = false,
+}
 
 pub fn Mailing.goes_to(self, owner: OwnerId) -> Bool {
   @letters.any(letter => letter.owner == owner)

@@ -12,7 +12,7 @@ import ./review { KindId, Level, ReviewTable, Work, WorkKind }
 import ./spelling
 
 part register/promises, register/records, register/planning, register/casework, register/day_ends
-part register/continuances, proofs/register
+part register/continuances, register/resending, proofs/register
 
 // Streets are only drawn. They play no part in any distance.
 pub data Street { name: Text, line: Edge }
@@ -60,12 +60,12 @@ pub type Register {
   claim every method except [reopen, end_days] {
     every id, was in old @cases { was.decision is none or @cases.get(id) == was }
   }
-  // Only `decide` closes a case, only `book` records a letter, and only that or a continuance gives
-  // a case a hearing.
+  // Only `decide` closes a case, only `book` and `send_again` record a letter, and only `book` or a
+  // continuance gives a case a hearing.
   claim every method except [decide, end_days] {
     every id, now in @cases { now.decision is none or (old @cases).get(id) == now }
   }
-  claim every method except [book] {
+  claim every method except [book, send_again] {
     every id, now in @cases { now.mailings == ((old @cases).get(id)?.mailings else []) }
   }
   claim every method except [book, continue_hearing] {
@@ -107,6 +107,9 @@ pub table Refusal | message: Str {
   already_used    | "A case was decided at this hearing, so it has to stay."
   none_held       | "This case has no hearing to continue."
   continued_from  | "A case was continued from this hearing, so it has to stay."
+  not_waiting     | "This case is no longer awaiting the hearing that its letters announced."
+  not_on_list     | "That owner is no longer on this case's notice list."
+  too_late        | "A letter mailed today wouldn't leave the full notice period. Book a later hearing to write again."
 }
 
 pub fn Register.new(district: District, notice_rules: NoticeRules) -> Register {

@@ -541,6 +541,62 @@ test "a continued case can't be decided while any of its sessions is marked as a
   expect plan_on(register, today) == (:to_decide, 27, [])
 }
 
+test "a letter is sent again to one owner as they now are, and the first stays as it was sent" {
+  var register = with_dropped_paint()
+  first = copy register.cases[first_case].mailings[0]
+  _ = register.save_owner(bo, Owner { name: "Bo Lund", address: "Box 2" })
+  register.send_again(first_case, bo, march(3))
+  letter = Letter { owner: bo, name: "Bo Lund", address: "Box 2", holdings: ["50 Elm", "100 Elm"] }
+  notice = Notice { ..first.notice, work: [porch] }
+  expect register.cases[first_case].mailings
+    == [first, Mailing { ..first, sent: march(3), notice, letters: [letter], is_resent: true }]
+  expect plan_on(register, 3) == (:waiting, 15, [])
+}
+
+test "the letter that was replaced no longer counts, for dropped work or a longer period" {
+  var register = with_dropped_paint()
+  register.send_again(first_case, bo, march(4))
+  if each(true, false) {
+    register.amend(first_case, [porch, paint], march(4))
+    expect plan_on(register, 4) == (:fresh_notices, 15, [bo])
+  } else {
+    set_notice(edit register, 100, 11)
+    expect plan_on(register, 4) == (:fresh_notices, 25, [ann, bo])
+  }
+}
+
+test "a letter is sent again only while it would leave the full period" {
+  var register = with_booked_porch()
+  register.send_again(first_case, ann, march(4))
+  for day in [5, 14] {
+    expect register.send_again(first_case, bo, march(day)) fails Refusal.too_late
+  }
+
+  expect register.send_again(first_case, bo, march(15)) fails Refusal.not_waiting
+  register.decide(first_case, :approved, "", march(15))
+  expect register.send_again(first_case, bo, march(15)) fails Refusal.case_closed
+}
+
+test "only an owner on the list of a case that's waiting on its letters is written to again" {
+  var register = with_booked_porch()
+  expect register.send_again(first_case, cy, march(2)) fails Refusal.not_on_list
+  expect register.send_again(CaseId(9), bo, march(2)) fails Refusal.missing
+  sell_next_door(edit register)
+  expect register.send_again(first_case, bo, march(2)) fails Refusal.not_waiting
+  register.book(first_case, march(15), march(2))
+  _ = register.save_parcel(ParcelId(6), lot(cy, 100))
+  expect register.send_again(first_case, bo, march(2)) fails Refusal.not_on_list
+}
+
+test "a continued case has no letter to send again, even if older ones announced that session" {
+  var register = elm_street()
+  register.add_hearing(hearing_on(31))
+  register.book(register.file(site, "Ann", [porch], march(1)), march(31), march(1))
+  register.book(first_case, march(15), march(1))
+  register.continue_hearing(first_case, march(31), "", march(15))
+  expect register.send_again(first_case, bo, march(15)) fails Refusal.not_waiting
+}
+
 // Where the first case stands on the 16th, if Undo then goes from `present` back to `earlier`.
 fn stage_after_undo(take present: Register, take earlier: Register) -> Stage {
   present.end_days(march(16))
@@ -599,6 +655,7 @@ type Step =
   | book(Pick)
   | book_best
   | call_off(Pick)
+  | send_again(Pick)
 
 fn take_step(edit register: Register, step: Step, today: Date) {
   (all_work, days) = ([paint, porch, demolition], [5, 15, 25])
@@ -615,6 +672,7 @@ fn take_step(edit register: Register, step: Step, today: Date) {
     :book_best =>
       register.book(first_case, march(plan_on(register, today.day).1 else return), today)
     :call_off(which) => register.cancel_hearing(march(days[which]))
+    :send_again(which) => register.send_again(first_case, [ann, bo, cy][which], today)
   }
 }
 
@@ -641,6 +699,38 @@ test "whatever the clerk does, a case that's shown as in order has fair notice" 
     take_step(edit register, step, march(day)) catch _ { expect register == before }
     if plan_on(register, day).0 is :waiting | :to_decide {
       expect not could_a_neighbor_complain(register, register.cases[first_case])
+    }
+  }
+}
+
+// This goes by the ticket's words, and shares no code with sending a letter again.
+fn could_send_again(register: Register, owner: OwnerId, day: Int) -> Bool {
+  case = register.cases[first_case]
+  (feet, days) = if case.current.work.has(demolition) { (200, 15) } else { (100, 10) }
+  plan_on(register, day).0 == :waiting
+    and register.parcels.values().any(it => it.owner == owner and it.outline[0].x - 50 <= feet)
+    and case.hearing is some(date)
+    and day + days < date.day
+}
+
+test "whatever came before, sending again writes one letter or none, and the case stands" (
+  steps: List<Step>,
+) {
+  var register = with_booked_porch(), day = 1
+  for step in steps {
+    if step is :wait(days) { day = min(day + days + 1, 31) }
+    take_step(edit register, step, march(day)) catch _ { continue }
+    for owner in [ann, bo, cy] {
+      var after = copy register
+      after.send_again(first_case, owner, march(day)) catch _ {
+        expect after == register and not could_send_again(register, owner, day)
+        continue
+      }
+
+      (was, now) = (register.cases[first_case].mailings, after.cases[first_case].mailings)
+      expect could_send_again(register, owner, day) and now[..was.size] == was
+      expect now[was.size..].flat_map(it => it.letters.map(letter => letter.owner)) == [owner]
+      expect plan_on(after, day) == plan_on(register, day)
     }
   }
 }

@@ -108,7 +108,7 @@ pub fn Register.book(edit self, id: CaseId, date: Date, today: Date) {
   proof request_agrees(self, case, request, hearing)
   if request.obstacle(@slot(case, hearing), today) is not none { fail Refusal.not_eligible }
 
-  mailing = @mailing(@site_of(case), request, hearing, today)
+  mailing = @mailing(@site_of(case), request, hearing, request.owed(hearing), today)
   prove is_due_mailing(self, case, hearing, mailing)
   spec was = case
   notices.record(edit case.mailings, mailing)
@@ -127,21 +127,21 @@ fn Register.mailing(
   site: Parcel,
   request: Request,
   hearing: Hearing,
+  owed: [OwnerId],
   today: Date,
 ) -> Mailing {
-  spec owed = request.owed(hearing)
   claim result.sent == today and result.notice == request.notice_for(hearing)
   claim result.letters.size == owed.size
   claim every index, owner in owed { result.letters[index].owner == owner }
   claim every owner in owed { result.goes_to(owner) }
-  claim result.site == site.address and result.feet == request.rule.feet
+  claim result.site == site.address and result.feet == request.rule.feet and not result.is_resent
   claim every letter in result.letters {
     owed.has(letter.owner) and is_addressed_rightly(self, site, request.rule.feet, letter)
   }
 
   feet = request.rule.feet
   in_range = @parcels.values().filter(parcel => parcel.is_within(feet, site))
-  letters = request.owed(hearing).map(owner => @letter_to(owner, in_range))
+  letters = owed.map(owner => @letter_to(owner, in_range))
   Mailing { sent: today, site: site.address, feet, notice: request.notice_for(hearing), letters }
 }
 

@@ -27,6 +27,9 @@ pub fn Plan.needs_booking(self) -> Bool { @stage is :first_notices | :fresh_noti
 
 pub fn Plan.can_be_decided(self) -> Bool { @stage is :to_sign | :to_decide }
 
+// Every owner on the list then has a letter for the coming hearing. After a continuance, none has.
+pub fn Plan.waits_on_letters(self) -> Bool { @stage == :waiting and @heard is none }
+
 // What the session has before it, if the case is ready to be decided there.
 fn Plan.as_heard(self) -> Heard? {
   if @stage != :to_decide { return none }

@@ -175,6 +175,23 @@ spec fn awaits_decision(register: Register, case: Case, today: Date) -> Bool {
     and date <= today
 }
 
+// The case is awaiting a hearing that was announced by letters, and not by a continuance.
+spec fn awaits_hearing_by_letter(register: Register, case: Case, today: Date) -> Bool {
+  awaits_committee(register, case)
+    and booking_stands(register, case, today)
+    and not is_continued(case)
+    and case.hearing is some(date)
+    and today < date
+}
+
+// The owner is on the notice list, and a letter that's mailed today leaves them the full period.
+spec fn can_write_again(register: Register, case: Case, owner: OwnerId, today: Date) -> Bool {
+  awaits_hearing_by_letter(register, case, today)
+    and owns_land_in_range(register, case, owner)
+    and case.hearing is some(date)
+    and date.day_number() - today.day_number() > due_rule(register, case).days
+}
+
 // The booking stands on a hearing whose day has ended, or on a continuance.
 spec fn rests_on_record(register: Register, case: Case, today: Date) -> Bool {
   awaits_committee(register, case)
@@ -253,16 +270,47 @@ spec fn is_addressed_rightly(register: Register, site: Parcel, feet: Feet, lette
   }
 }
 
-// It announces just this case and hearing, and only to owners in range who haven't been told.
-spec fn is_due_mailing(register: Register, case: Case, hearing: Hearing, mailing: Mailing) -> Bool {
+// It announces just this case, as it now stands, and this hearing, in letters that are rightly
+// addressed.
+spec fn is_true_mailing(
+  register: Register,
+  case: Case,
+  hearing: Hearing,
+  mailing: Mailing,
+) -> Bool {
   site = register.parcels.get(case.parcel) else return false
   (work, level) = (case.current.work, due_level(register, case))
   mailing.notice == Notice { work, level, hearing: hearing.date, venue: hearing.venue }
     and mailing.site == site.address
     and mailing.feet == due_rule(register, case).feet
     and every letter in mailing.letters {
+      is_addressed_rightly(register, site, mailing.feet, letter)
+    }
+}
+
+// A booking writes only to owners in range who haven't been told.
+spec fn is_due_mailing(register: Register, case: Case, hearing: Hearing, mailing: Mailing) -> Bool {
+  is_true_mailing(register, case, hearing, mailing)
+    and not mailing.is_resent
+    and every letter in mailing.letters {
       owns_land_in_range(register, case, letter.owner)
         and not was_told(register, case, letter.owner, hearing)
-        and is_addressed_rightly(register, site, mailing.feet, letter)
     }
+}
+
+// It's one letter, mailed today, to this owner, about the hearing that the case is booked for.
+spec fn is_replacement(
+  register: Register,
+  case: Case,
+  owner: OwnerId,
+  today: Date,
+  mailing: Mailing,
+) -> Bool {
+  case.hearing is some(date)
+    and register.hearings.get(date) is some(hearing)
+    and is_true_mailing(register, case, hearing, mailing)
+    and mailing.is_resent
+    and mailing.sent == today
+    and mailing.letters.size == 1
+    and mailing.letters[0].owner == owner
 }
