@@ -135,6 +135,7 @@ h2 { font-family: var(--font-heading); font-size: 1.25rem }
 .findings :is(dt, dd) { margin: 0; color: var(--muted-foreground); font-size: 0.875rem }
 .findings dt + dd { color: var(--tone, var(--foreground)); font: 700 1.5rem/1.5 var(--font-heading) }
 .notice-list { max-height: 40rem }
+.notice-list .send-again { display: block; margin-bottom: 0.125rem }
 
 .case-number {
   display: grid;

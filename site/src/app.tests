@@ -83,6 +83,7 @@ test "each screen fits a phone" {
     each(
       "/",
       "/apply",
+      "/cases/4",
       "/cases/5",
       "/cases/4/amend",
       "/cases/4/letters/1",

@@ -1,5 +1,7 @@
 // Steps that several files of page tests take.
-import test_tabs { BrowserTab, css }
+import test_tabs { BrowserTab, css, open_tab, role, wait }
+
+pub const no_session = "No session on the calendar can take this continuance."
 
 pub fn sell(tab: BrowserTab, house_number: Str) {
   tab.click("Parcels")
@@ -15,4 +17,27 @@ pub fn set_period(tab: BrowserTab, days: Str) {
   tab.click("Rules")
   tab.type("Public hearing days", days)
   tab.click("Save notice rules")
+}
+
+pub fn continue_to(tab: BrowserTab, day: Str, reason: Str = "") {
+  tab.click("Continue the hearing")
+  expect not tab.is_visible(no_session)
+  tab.click(role(:radio, day))
+  tab.type("Reason (optional)", reason)
+  tab.click("Record the continuance")
+}
+
+pub fn next_step(tab: BrowserTab) -> List<Text> { tab.texts(css(".next-step h2, .next-step p")) }
+
+pub fn days_later(tab: BrowserTab, days: Int, address: Str) -> BrowserTab {
+  tab.close()
+  wait(24h * days)
+  open_tab(address)
+}
+
+pub fn edit_hearing(tab: BrowserTab, day: Str, field: Str, text: Str) {
+  tab.visit("/hearings")
+  tab.click("Edit {day}, 2027")
+  tab.type(field, text)
+  tab.click("Save hearing")
 }

@@ -110,6 +110,7 @@ pub table Refusal | message: Str {
   not_waiting     | "This case is no longer awaiting the hearing that its letters announced."
   not_on_list     | "That owner is no longer on this case's notice list."
   too_late        | "A letter mailed today wouldn't leave the full notice period. Book a later hearing to write again."
+  letter_changed  | "The case or the owner was changed in another tab, so no letter was recorded."
 }
 
 pub fn Register.new(district: District, notice_rules: NoticeRules) -> Register {

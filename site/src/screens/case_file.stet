@@ -11,6 +11,7 @@ import ./continuing { ContinueButton }
 import ./deciding { DecisionButton }
 import ./findings { Findings, NoticeArea }
 import ./history { History }
+import ./resending
 import ./wording
 import ../rules/register { Plan }
 
@@ -55,7 +56,15 @@ view CaseFile(id: CaseId, case: Case) {
       }
       <History id={id} case={case}/>
     </div>
-    <div class="stack"><NoticeArea case={case} plan={@plan} in_range={@in_range}/></div>
+    <div class="stack">
+      <NoticeArea
+        case={case}
+        plan={@plan}
+        in_range={@in_range}
+        can_send_again={@plan.waits_on_letters()}
+        on.send_again={resending.send_again(id, value)}
+      />
+    </div>
   </div>
 }
 

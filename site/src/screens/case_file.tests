@@ -18,15 +18,15 @@ test "a protected porch gets a hearing, and each owner in range is listed once" 
     "Booked, with full notice",
   ]
   expect tab.texts(css(".notice-list td")).chunks(4).map(cells => cells.join(" | ")) == [
-    "Marguerite Ellison | 14 Elm Street | 0 ft | Mailed Feb 17",
-    "Harlow Rentals LLC | 12 Elm Street, 16 Elm Street, 43 Mill Street | 0 ft | Mailed Feb 17",
-    "Felix Novak | 41 Mill Street | 0 ft | Mailed Feb 17",
-    "Ruth Abernathy | 45 Mill Street | 0 ft | Mailed Feb 17",
-    "Beatrice Lund | 11 Elm Street | 50 ft | Mailed Feb 17",
-    "Samuel Okafor | 13 Elm Street | 50 ft | Mailed Feb 17",
-    "Noor and Idris Rahman | 15 Elm Street | 50 ft | Mailed Feb 17",
-    "Priya Natarajan | 18 Elm Street | 90 ft | Mailed Feb 17",
-    "Alder Mills Library | 47 Mill Street | 90 ft | Mailed Feb 17",
+    "Marguerite Ellison | 14 Elm Street | 0 ft | Mailed Feb 17 Send again",
+    "Harlow Rentals LLC | 12 Elm Street, 16 Elm Street, 43 Mill Street | 0 ft | Mailed Feb 17 Send again",
+    "Felix Novak | 41 Mill Street | 0 ft | Mailed Feb 17 Send again",
+    "Ruth Abernathy | 45 Mill Street | 0 ft | Mailed Feb 17 Send again",
+    "Beatrice Lund | 11 Elm Street | 50 ft | Mailed Feb 17 Send again",
+    "Samuel Okafor | 13 Elm Street | 50 ft | Mailed Feb 17 Send again",
+    "Noor and Idris Rahman | 15 Elm Street | 50 ft | Mailed Feb 17 Send again",
+    "Priya Natarajan | 18 Elm Street | 90 ft | Mailed Feb 17 Send again",
+    "Alder Mills Library | 47 Mill Street | 90 ft | Mailed Feb 17 Send again",
   ]
 }
 

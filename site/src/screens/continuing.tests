@@ -1,16 +1,8 @@
 // Page tests begin on March 1, 2027. Case 3, at 34 Elm Street, was heard on February 23.
 import test_tabs { BrowserTab, css, open_tab, role, wait }
-import ../helpers { sell, set_period }
+import ../helpers { continue_to, days_later, edit_hearing, next_step, no_session, sell, set_period }
 
 with test_tabs
-
-fn continue_to(tab: BrowserTab, day: Str, reason: Str = "") {
-  tab.click("Continue the hearing")
-  expect not tab.is_visible(no_session)
-  tab.click(role(:radio, day))
-  tab.type("Reason (optional)", reason)
-  tab.click("Record the continuance")
-}
 
 fn case_3_continued_to(day: Str) -> BrowserTab {
   tab = open_tab("/cases/3")
@@ -27,8 +19,6 @@ fn sessions(tab: BrowserTab) -> List<Text> {
   shown
 }
 
-fn next_step(tab: BrowserTab) -> List<Text> { tab.texts(css(".next-step h2, .next-step p")) }
-
 fn waiting(from: Str, to: Str) -> List<Text> {
   ["Awaiting hearing", "Continued from {from} to the {to} hearing, which needs no letters."]
 }
@@ -42,22 +32,9 @@ fn lapsed(to: Str, letters: Int, last_day: Str, day: Str) -> List<Text> {
   ended(letters, last_day, day, opening: "The continuance to {to} has lapsed. ")
 }
 
-fn days_later(tab: BrowserTab, days: Int, address: Str) -> BrowserTab {
-  tab.close()
-  wait(24h * days)
-  open_tab(address)
-}
-
 fn newcomers(tab: BrowserTab) -> List<Text> {
   rows = tab.texts(css(".notice-list td")).chunks(4)
   rows.filter(cells => cells[3] == "In range since the hearing").map(cells => cells[0])
-}
-
-fn edit_hearing(tab: BrowserTab, day: Str, field: Str, text: Str) {
-  tab.visit("/hearings")
-  tab.click("Edit {day}, 2027")
-  tab.type(field, text)
-  tab.click("Save hearing")
 }
 
 // The cases on February 23's agenda, and then its seats.
@@ -68,7 +45,6 @@ fn february_23(tab: BrowserTab) -> List<Text> {
   tab.texts(css("article:nth-of-type({card + 1}) :is(a, .stage, .seats)"))
 }
 
-const no_session = "No session on the calendar can take this continuance."
 const beyond = "Beyond the limit"
 
 test "only a case that's ready to be decided offers to continue its hearing" {

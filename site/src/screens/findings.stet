@@ -43,7 +43,13 @@ pub view Findings(case: Case, plan: Plan, in_range: [Neighbor]) {
 }
 
 // The map and the notice list. Pointing at an owner in the list measures their parcels on the map.
-pub view NoticeArea(case: Case, plan: Plan, in_range: List<Neighbor>) {
+pub view NoticeArea(
+  case: Case,
+  plan: Plan,
+  in_range: List<Neighbor>,
+  can_send_again: Bool = false,
+  on.send_again: OwnerId,
+) {
   var measured: OwnerId? = none
 
   <NoticeMap
@@ -54,7 +60,12 @@ pub view NoticeArea(case: Case, plan: Plan, in_range: List<Neighbor>) {
     measured={@measured}
   />
   if not in_range.is_empty() {
-    <NoticeList in_range={in_range} on.point={@measured = value}/>
+    <NoticeList
+      in_range={in_range}
+      can_send_again={can_send_again}
+      on.point={@measured = value}
+      on.send_again={on.send_again(value)}
+    />
   }
 }
 
@@ -87,7 +98,12 @@ fn neighbor_row(neighbor: Neighbor) -> NeighborRow {
   }
 }
 
-view NoticeList(in_range: List<Neighbor>, on.point: OwnerId?) {
+view NoticeList(
+  in_range: List<Neighbor>,
+  can_send_again: Bool,
+  on.point: OwnerId?,
+  on.send_again: OwnerId,
+) {
   live columns = [
     column("name", "Owner", cell_class: "wrap"),
     column("parcels", "Parcels in range", cell_class: "wrap"),
@@ -108,9 +124,21 @@ view NoticeList(in_range: List<Neighbor>, on.point: OwnerId?) {
         table={@table}
         index={index}
         row={row}
-        cell={NeighborCell}
         on.pointerenter={on.point(OwnerId(row.record.id))}
-      />
+      >
+        view cell(neighbor, field) {
+          <NeighborCell row={neighbor} field={field}/>
+          if can_send_again and field == "letter" {
+            <button
+              class="link send-again"
+              aria-label="Send again to {neighbor.name}"
+              on.click={on.send_again(OwnerId(neighbor.id))}
+            >
+              "Send again"
+            </button>
+          }
+        }
+      </data_table.TableRow>
     }
   </data_table.Table>
 }

@@ -34,7 +34,11 @@ fn entries(case: Case) -> List<Entry> {
   }
 
   for index, mailing in case.mailings {
-    title = "Mailed {wording.letter_count(mailing.letters.size)}"
+    title = match mailing.letters[..] {
+      [letter] if mailing.is_resent => "Sent again to {letter.name}"
+      else => "Mailed {wording.letter_count(mailing.letters.size)}"
+    }
+
     detail = "For the {locale.date(mailing.notice.hearing)} hearing"
     place: Place = (index, case.earlier.size, case.reopenings.size)
     all.push(Entry { date: mailing.sent, title, detail, place, is_mailing: true })
