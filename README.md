@@ -89,7 +89,7 @@ then choose Amend and add a demolition.
 - A denial can be reopened and approved with no new hearing, at any time, so that a slip can be
   corrected. Both decisions stay in the case's history.
 - Undoing or redoing an earlier change doesn't alter how a hearing's day ended, except that a case
-  wasn't heard if its letters are taken back.
+  wasn't heard if its letters are taken back, including one that was sent again.
 - A register with no record of how that day ended, such as an older backup, goes by its records as
   they stand when loaded. That includes its closed cases, and the work that each case then lists.
 

@@ -620,6 +620,22 @@ test "a case wasn't heard if Undo takes back a letter that it needed" {
   expect stage_after_undo(mailed, sold) == :fresh_notices
 }
 
+test "after the day, Redo of a letter that was sent again leaves the case heard, and Undo doesn't" {
+  var resent = with_booked_porch()
+  resent.send_again(first_case, bo, march(2))
+  expect stage_after_undo(with_booked_porch(), resent) == :to_decide
+  expect stage_after_undo(resent, with_booked_porch()) == :fresh_notices
+}
+
+test "Redo of a letter that was sent again doesn't make good a hearing that lacked notice" {
+  var sold = with_booked_porch()
+  sell_next_door(edit sold)
+  var resent = copy sold
+  resent.book(first_case, march(15), march(2))
+  resent.send_again(first_case, cy, march(3))
+  expect stage_after_undo(sold, resent) == :fresh_notices
+}
+
 test "Undo takes back a continuance, and leaves what was heard on that day" {
   var earlier = elm_street()
   earlier.book(earlier.file(site, "Ann", [porch, paint], march(1)), march(15), march(1))

@@ -62,11 +62,13 @@ pub fn Register.end_days_as(edit self, present: Register, today: Date) {
   claim changes_only_day_ends(old self, self)
 
   // A case that didn't have a record is heard only if `present` says so, on these very letters.
+  // Redo may add some that were sent again, which no hearing needs.
   claim every id, was in old @cases {
     @cases.get(id) is some(now)
       and if was.day_end is none and now.day_end is some(:heard(_)) {
         present.cases.get(id) is some(source)
-          and source.mailings == now.mailings
+          and source.mailings.is_prefix_of(now.mailings)
+          and (every at in source.mailings.size..now.mailings.size { now.mailings[at].is_resent })
           and ((source.hearing, source.day_end) == (now.hearing, now.day_end)
             or any link in source.continuances {
               now.hearing == link.from and now.day_end == :heard(link.heard)
@@ -89,12 +91,18 @@ fn carried_day_end(case: Case, present: read Case?, today: Date) -> DayEnd? {
   // If the whole register was replaced, that id may belong to some other case.
   is_same_case = now.parcel == case.parcel and now.filed() == case.filed()
   if date >= today or not case.is_open() or not is_same_case { return none }
-  if now.mailings != case.mailings { return :unheard }
+  if not adds_only_resent(now.mailings, case.mailings) { return :unheard }
   if now.hearing == date and now.continuances == case.continuances { return now.day_end }
 
   // The continuance that's being taken back has the record of that session.
   next = now.continuances.get(case.continuances.size) else return :unheard
   if next.from == date { :heard(next.heard) } else { :unheard }
+}
+
+fn adds_only_resent(earlier: [Mailing], later: [Mailing]) -> Bool {
+  earlier.size <= later.size
+    and later[..earlier.size] == earlier
+    and later[earlier.size..].all(it => it.is_resent)
 }
 
 spec fn has_same_earlier_sessions(was: Register, now: Register, case: Case) -> Bool {
