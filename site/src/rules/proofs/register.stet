@@ -26,6 +26,40 @@ proof fn live_mailings_follow(was: Case, now: Case, mailing: Mailing) {
   }
 }
 
+// A true and timely mailing leaves everyone with notice, if it goes to all who had none.
+proof fn mailing_completes_notice(
+  before: Register,
+  after: Register,
+  was: Case,
+  now: Case,
+  hearing: Hearing,
+  mailing: Mailing,
+) {
+  require identical(after.parcels, before.parcels) and identical(after.kinds, before.kinds)
+  require identical(after.notice_rules, before.notice_rules)
+  require now.parcel == was.parcel and identical(now.current, was.current)
+  require was.spent_mailings() <= was.mailings.size and now.continuances == was.continuances
+  require now.mailings
+    == if mailing.letters.is_empty() { was.mailings } else { was.mailings + [mailing] }
+  require is_true_mailing(before, was, hearing, mailing)
+  require mailing.letters.is_empty()
+    or hearing.date.day_number() - mailing.sent.day_number() > due_rule(before, was).days
+  require every owner: OwnerId {
+    if owns_land_in_range(before, was, owner) {
+      mailing.goes_to(owner) or was_told(before, was, owner, hearing)
+    }
+  }
+
+  claim neighbors_have_notice(after, now, hearing)
+
+  live_mailings_follow(was, now, mailing)
+  prove due_level(after, now) == due_level(before, was)
+  prove due_rule(after, now) == due_rule(before, was)
+  prove every owner: OwnerId {
+    if owns_land_in_range(before, was, owner) { was_told(after, now, owner, hearing) }
+  }
+}
+
 proof fn slot_agrees(
   register: Register,
   case: Case,

@@ -106,20 +106,20 @@ pub fn Register.book(edit self, id: CaseId, date: Date, today: Date) {
   hearing = @hearings.get(date) else fail Refusal.not_eligible
   request = @request(case) else fail Refusal.not_eligible
   proof request_agrees(self, case, request, hearing)
+  proof slot_agrees(self, case, request, hearing, today)
+  prove identical(@cases.get(id), some(case))
+  prove is_eligible(self, case, hearing, today)
+    == is_eligible(old self, (old @cases)[id], hearing, today)
   if request.obstacle(@slot(case, hearing), today) is not none { fail Refusal.not_eligible }
 
   mailing = @mailing(@site_of(case), request, hearing, request.owed(hearing), today)
   prove is_due_mailing(self, case, hearing, mailing)
   spec was = case
   notices.record(edit case.mailings, mailing)
-  proof live_mailings_follow(was, case, mailing)
-  prove every owner in request.owners {
-    has_notice(owner, mailings_that_count(case), mailing.site, mailing.notice, request.rule.days)
-  }
-
   case.hearing = date
   case.day_end = none
   @cases[id] = case
+  proof mailing_completes_notice(old self, self, was, @cases[id], hearing, mailing)
 }
 
 fn Register.mailing(

@@ -10,6 +10,12 @@ pub fn Register.replacement(self, id: CaseId, owner: OwnerId, today: Date) -> Ma
 
   case = @open_case(id)
   plan = @plan(case, today)
+  prove identical(@cases.get(id), some(case))
+  prove chain_holds(self, case) == chain_holds(self, @cases[id])
+  prove is_continued(case) == is_continued(@cases[id])
+  prove plan.waits_on_letters() == awaits_hearing_by_letter(self, case, today)
+  prove awaits_hearing_by_letter(self, case, today)
+    == awaits_hearing_by_letter(self, @cases[id], today)
   if not plan.waits_on_letters() { fail Refusal.not_waiting }
   request = plan.request else panic("a case that's waiting needs a hearing")
   hearing = plan.hearing else panic("a case that's waiting is booked")
@@ -57,6 +63,17 @@ pub fn Register.send_again(edit self, id: CaseId, owner: OwnerId, today: Date) {
 
   mailing = @replacement(id, owner, today)
   var case = @open_case(id)
+  spec was = (old @cases)[id]
+  spec hearing = @hearings[mailing.notice.hearing]
+  prove was.hearing == hearing.date and not is_continued(was) and not is_day_on_record(was, today)
+  prove neighbors_have_notice(self, was, hearing)
   notices.record(edit case.mailings, mailing)
   @cases[id] = case
+  proof live_mailings_follow(was, @cases[id], mailing)
+  proof mailing_completes_notice(old self, self, was, @cases[id], hearing, mailing)
+  prove not is_continued(@cases[id])
+  prove due_level(self, @cases[id]) == due_level(old self, was)
+  prove chain_holds(self, @cases[id])
+  prove cases.adds_nothing_since(@cases[id], hearing.date)
+  prove can_seat(self, @cases[id], hearing)
 }
