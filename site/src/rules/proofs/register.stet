@@ -53,8 +53,6 @@ proof fn mailing_completes_notice(
   claim neighbors_have_notice(after, now, hearing)
 
   live_mailings_follow(was, now, mailing)
-  prove due_level(after, now) == due_level(before, was)
-  prove due_rule(after, now) == due_rule(before, was)
   prove every owner: OwnerId {
     if owns_land_in_range(before, was, owner) { was_told(after, now, owner, hearing) }
   }

@@ -11,7 +11,6 @@ pub fn Register.replacement(self, id: CaseId, owner: OwnerId, today: Date) -> Ma
   case = @open_case(id)
   plan = @plan(case, today)
   prove identical(@cases.get(id), some(case))
-  prove chain_holds(self, case) == chain_holds(self, @cases[id])
   prove is_continued(case) == is_continued(@cases[id])
   prove plan.waits_on_letters() == awaits_hearing_by_letter(self, case, today)
   prove awaits_hearing_by_letter(self, case, today)
