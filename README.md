@@ -63,7 +63,8 @@ then choose Amend and add a demolition.
   is put back, or the notice period grows, that owner goes by the new letter.
 - **It's refused after the last day to mail,** since the new letter wouldn't leave the full period.
   The returned letter then still counts, and the way to write again is to book a later hearing.
-- It's also refused if another tab changes the case or the owner before the clerk confirms.
+- It's also refused if, before the clerk confirms, another tab changes the case, or the owner's
+  name, address or parcels in range.
 
 ### Hearings
 
@@ -156,6 +157,11 @@ The rules are in site/src/rules, and `stet prove` shows these for every input.
   address and all the work, spelling aside. The same holds whenever a case is found to need no
   letters for the hearing that it's offered, unless it has already been heard there or was continued
   to it. The mailing that's then chosen for printing announces them too.
+- **Sending again writes one letter, to that owner alone.** It's dated today, has their present
+  name, address and parcels in range, and announces the case as it stands. It becomes their latest
+  letter, and nobody else's changes. It's accepted just when the case is awaiting a hearing that
+  letters announced, the owner is in range, and the letter leaves the full period.
+- Sending again never costs a case its date, or an owner their full notice.
 - A letter leaves the full period just when it's mailed by the last day that's worked out for it.
 - **A change of spelling alone never makes a letter due:** a letter that's notice of one spelling of
   the address, the time and place and the work is notice of any other. Which differences are only
@@ -192,7 +198,8 @@ The rules are in site/src/rules, and `stet prove` shows these for every input.
   letters have gone out since.
 - No change loses a case, its filing date, an earlier version, a letter, a continuance or a
   decision, or alters a closed case except to reopen it or to record how its hearing's day ended.
-  Only a booking records letters, and only a decision closes a case.
+  Every letter stays as it was sent. Only a booking or sending again records letters, and only a
+  decision closes a case.
 - Saving or removing an owner, a parcel, a hearing or a row of the table leaves the others of its
   sort alone, and a new one never gets an old one's id.
 - No agenda has more cases than seats. A session that a case was continued from stays on the
@@ -228,6 +235,8 @@ The rules are in site/src/rules, and `stet prove` shows these for every input.
   list, why a hearing or a session is ruled out, the order of a case's history, the letters'
   wording, saving, backups, the unreadable register, Undo, and two tabs going for one seat or one
   record. One test uses a thousand parcels.
+- Where "Send again" is offered, that "Print the letters" then gives that letter alone, and that
+  it's refused after another tab's change.
 
 ## Parts
 
