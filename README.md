@@ -137,65 +137,79 @@ then choose Amend and add a demolition.
 
 ## What's proved
 
-The rules are in site/src/rules, and `stet prove` shows these for every input.
+The rules are in site/src/rules, and `stet prove` shows these for every input. "Where the proofs
+stop" gives the gaps that they share.
 
-- **An application gets the strictest review that any of its work requires,** and none stricter.
-  That's the level worked out for an open case, and the one that its decision records and keeps.
-  Protecting a feature never lightens a review.
-- **Distance is measured between parcel edges,** with no rounding: two parcels are in range just
-  when some point on one's edge is within the distance of some point on the other's, or one is
-  inside the other. The distance given for a parcel is the fewest whole feet that put it in range.
-- **An owner of several parcels gets one letter.** The notice list has each owner of a parcel in
-  range once, and nobody else, with their parcels in range and whether they're owed a letter. A
-  booking writes once to each who is, and to nobody else. A letter has its owner's name, address and
-  parcels in range, and announces just that work and hearing.
+### Review, distance and letters
+
+- **An application gets the strictest review that any of its work requires,** and none stricter. Its
+  decision records that level and keeps it. Protecting a feature never lightens a review.
+- **Distance is measured between parcel edges,** with no rounding. Two parcels are in range just
+  when their edges come within the distance, or one is inside the other. The distance given for a
+  parcel is rounded up to a whole foot.
+- **An owner of several parcels gets one letter.** The notice list has each owner in range once, and
+  nobody else, with their parcels in range and whether they're owed a letter. A booking writes once
+  to each who is, and to nobody else.
+- A letter has its owner's name, address and parcels in range, and announces the case's work and
+  hearing as they stood when it was mailed.
 - **No hearing is offered before the full notice period ends.** A hearing is eligible just when
   it's not past, has room, has the full committee if that's needed, and leaves every owner on the
   list the full period. A case is offered the earliest, unless it can keep its booking. Every
   eligible hearing can be booked, and no other.
-- Once a hearing is booked, every owner in range has a timely letter about that hearing, that
-  address and all the work, spelling aside. The same holds whenever a case is found to need no
-  letters for the hearing that it's offered, unless it has already been heard there or was continued
-  to it. The mailing that's then chosen for printing announces them too.
-- **Sending again writes one letter, to that owner alone.** It's dated today, has their present
-  name, address and parcels in range, and announces the case as it stands. It becomes their latest
-  letter, and nobody else's changes. It's accepted just when the case is awaiting a hearing that
+- The last day to mail is exactly the last one that leaves the full period.
+- When a hearing is booked, every owner then in range has full notice: their latest letter was
+  mailed in time, and gives that hearing, the property's address and all the work. The same holds
+  whenever a case needs no letters for its hearing, unless it was heard there or continued to it.
+- For a case that's waiting on its letters, the mailing that's chosen for printing gives that
+  hearing, address and work. It's one mailing, so it may not have every owner's letter.
+- **Sending again writes one letter, to that owner alone.** It's dated today, and becomes their
+  latest letter. Nobody else's changes. It's accepted just when the case is awaiting a hearing that
   letters announced, the owner is in range, and the letter leaves the full period.
-- Sending again never costs a case its date, or an owner their full notice.
-- A letter leaves the full period just when it's mailed by the last day that's worked out for it.
-- **A change of spelling alone never makes a letter due:** a letter that's notice of one spelling of
-  the address, the time and place and the work is notice of any other. Which differences are only
-  spelling is only tested.
-- **A hearing's day is judged once.** A case is recorded as heard just when it needed a hearing, the
-  session could take it, it had no work added since, and every owner then in range had full notice
-  or its continuance stood. The record has its work, its level and just the first session's owners.
-- **A later sale or change of notice rules neither undoes a hearing nor makes one good.** No change
-  to the owners, parcels, table, notice rules or a hearing's details alters that record. Once there
-  is one, whether the case can be decided on that hearing goes only by the record, its work, its
-  level, any earlier sessions' records and the kind of each session. If it can, nobody is owed a
-  letter.
-- **A case goes to a session without letters only by an unbroken chain of continuances.** A chain
-  starts at a session that's been held with full notice, and each link starts where the last one
-  led. It stands only while every earlier session heard all of the work at no lighter a review,
-  every session can take the case, and the time and place are as announced, or were when the day
-  ended.
+- Straight after sending again, the case still has its date and every owner has full notice. The new
+  letter can cost the case its date later, if dropped work is put back or the notice period grows.
+- **A change of spelling alone never makes a letter due.** Which differences count as spelling is
+  only tested.
+
+### Hearings and decisions
+
+- **A hearing's day is judged once it's over.** The case is recorded as heard just when it needed a
+  hearing, the session could take it, no work was added after that day, and every owner in range had
+  full notice or its continuance stood. The record has its work, its level and the owners on the
+  first session's list.
+- **A later sale or change of notice rules neither undoes a hearing nor makes one good.** While the
+  case keeps its booking, no change to the owners, parcels, table, notice rules or a hearing's
+  details alters that record. Whether it can be decided then depends only on what was heard, its
+  present work and level, and whether its sessions can take that level. If it can be decided, nobody
+  is owed a letter.
+- A case's stage is true:
+  - "Ready to sign": it needs no hearing.
+  - "Awaiting hearing": its booking and notice stand, and the day is still to come.
+  - "Decision to record": they stand, and the day has come.
+  - Any other open case needs booking. It has "Notices to mail" if none have gone out, a "Hearing to
+    book" if they cover the hearing that it's offered, and otherwise "Fresh notices needed".
+- **A case can be approved or denied just when it's "Ready to sign" or at "Decision to record".** So
+  work that needs a hearing is never decided before its day, without full notice or a continuance,
+  by a regular session if it's the full committee's, or along with work that was added after that
+  day. An open case can always be withdrawn.
+
+### Continuances
+
+- **A case goes to a session without letters only by an unbroken chain of continuances.** The chain
+  starts at a session that was held with full notice, and each one starts where the last one led.
 - A continuance is accepted just when the case is at "Decision to record" and the session is later,
   isn't past, takes its level, has a seat and is within the limit from the first session. It records
-  both dates, the reason and what was heard. No change to the owners, the range, the notice rules or
-  the limit makes it lapse.
-- A continuance that has ended never comes back. The next booking writes to every owner in range,
-  with the full period.
-- A case's stage is true. "Ready to sign" means that it needs no hearing. "Awaiting hearing" and
-  "Decision to record" mean that its booking and notices stand, before the day and from it. Any
-  other open case has "Notices to mail" if none have gone out, a "Hearing to book" if they cover the
-  one that it's offered, and otherwise "Fresh notices needed".
-- Work that needs a hearing can't be approved or denied before its day, by a regular session if it's
-  the full committee's, or along with work that wasn't in the application on that day. If the day is
-  on record, the case must have been heard, with all of this work and at no lighter a level. If it
-  isn't, today's owners must have had full notice, or its continuance must stand. Any other decision
-  on an open case is accepted.
-- **Such work is never approved or denied before the session that was last announced,** unless
-  letters have gone out since.
+  both dates, the reason and what was heard.
+- It stands only while every earlier session heard all of the work at no lighter a review, every
+  session can take the case, and the time and place are as announced, or were when the day ended.
+  While the case keeps its booking, no change to the owners, the range, the notice rules or the
+  limit makes it lapse.
+- **A continued case that needs a hearing is never approved or denied before the session that was
+  announced,** unless letters have gone out since.
+- Once its booking has ended, a continuance never comes back. The next booking writes to every owner
+  in range, with the full period.
+
+### Records
+
 - No change loses a case, its filing date, an earlier version, a letter, a continuance or a
   decision, or alters a closed case except to reopen it or to record how its hearing's day ended.
   Every letter stays as it was sent. Only a booking or sending again records letters, and only a
@@ -209,8 +223,19 @@ The rules are in site/src/rules, and `stet prove` shows these for every input.
 
 - They cover what the rules work out, for the date and records that they're given. They don't cover
   what a screen passes in or draws, and they don't rule out a panic.
+- They go by the records alone. A letter is notice once it's recorded as mailed, even if it was
+  wrongly addressed or came back. A session counts as held once its day has come. An owner who is
+  entered twice is two owners.
+- The record that a case was heard, like a continuance, lasts only as long as its booking. That
+  saving an owner, a parcel, a row of the table or a hearing's details never ends a booking isn't
+  proved. Tests try such changes.
+- A day is judged just once only if the computer's date never goes back. If it goes back to the
+  hearing's day or earlier, the next change erases an open case's record, and that day is judged
+  again (REVIEWS.md, bug 3).
 - Undo, Redo, restoring a backup and starting afresh replace the whole register, so they can remove
-  history. The last rule above is checked at run time whenever a register is loaded or restored.
+  history. That Undo and Redo keep how a hearing's day ended isn't proved, and several Undos in a
+  row can change it (REVIEWS.md, bug 2).
+- A register that's loaded or restored is checked against the last rule under "Records" just above.
   Much else in a hand-edited backup is taken on trust, such as its letters, whether a case was
   heard, what a continuance says was heard, a second record of an owner, or an outline that crosses
   itself.
