@@ -87,3 +87,94 @@ These follow README.md, or fall in a gap that it names. I tried each, and each c
 - **A case that has lost its date keeps its seat,** as case 5 does on the next agenda.
 - **A hand-edited backup is believed.** One with a crossed outline, an owner twice and none of case
   3's letters was restored with no warning, and case 3 stood at "Decision to record".
+
+## January 8, 2027, of 62df4db (a second look)
+
+The program hasn't changed since the review above, so its bugs stand, and the numbers here go on
+from them. I drove the released page in Chromium, by mouse and keyboard, and tried what that review
+didn't: double clicks, slow and lost connections, the pickers, the maps, a table that changes under
+an application, a clock that's set right again, Back and Forward, and other languages.
+
+I found nothing wrong in printing in dark mode, printing a notice list of 236 owners, searching the
+tables, drawing an outline at four window sizes, odd characters, a hearing in 9999, or Undo in a tab
+that comes back from another site. With 2,031 owners in range, no step took 2 s.
+
+Each case starts from the sample on March 1, 2027.
+
+### Bugs, worst first
+
+6. **An application can take the review of an unrelated row of the table.**
+   - Input: in Rules, add the row "Move a building". Start an application for 13 Elm Street with
+     that work, choose Undo, which takes the row away, and file it. It reads "Full committee", and
+     "not in the table". Then add the row "Hang a flag", with "No review" for a contributing property.
+   - Right: the case still needs the full committee, or the filing is refused. SPEC.md gives an
+     application the review that its own work requires.
+   - Seen: the case is "Ready to sign", with "No review" and "Move a building: on a contributing
+     property". Its hearing and 9 letters are no longer needed.
+
+7. **A double click files two applications, if the case's screen is still to be downloaded.**
+   - Input: make a first visit with the browser's data saver on and 560 ms of latency. Fill in a new
+     application, wait 30 s, and double-click "File application".
+   - Right: one case, as on a fast connection.
+   - Seen: cases 8 and 9, which are the same. After a reload the extra one can only be withdrawn.
+     "Save parcel" makes two parcels in the same way.
+   - Without the data saver, I saw it in the first seconds of a visit with 2 s of latency. If the
+     connection drops just after the form loads, the form stays, and each click files another case.
+
+8. **Renaming a row costs a case its date when dropped work is put back.**
+   - Input: drop case 4's Repaint. In Rules, rename "Repaint" to "repaint". Put the work back, with
+     "Sage green with cream trim".
+   - Right: March 9 stands, as it does without the renaming. README.md says that dropped work can be
+     put back on the letters that announced it, and only a capital has changed.
+   - Seen: "Fresh notices needed", and "Mail 9 letters by Mar 8 to make the Mar 23 hearing."
+
+9. **A case that was filed while the computer's date was ahead can't be heard.**
+   - Input: with the date at March 1, 2028, file an addition for 13 Elm Street. Set the year back to
+     2027, and mail its 6 letters for March 23.
+   - Right: "Awaiting hearing", and "Decision to record" on March 23, since every owner has full
+     notice of all the work. Or else the page says what's wrong, before the letters go.
+   - Seen: it stays at "Hearing to book", beside "Booked, with full notice". "Book the hearing" says
+     "Booked" and changes nothing. On March 23 there's no decision to record, and on March 24 it
+     needs 6 new letters.
+
+10. **A click and Enter in a filled picker replace the choice with the first in the list.**
+    - Input: start an application for 44 Mill Street, and add Repaint. Click in Property, type
+      nothing, and press Enter twice.
+    - Right: it's filed for 44 Mill Street, since nothing else was chosen.
+    - Seen: the first Enter changes the field to 11 Elm Street, and the second files it there. On 36
+      Elm Street's form, a click in Owner and Enter give the parcel to Alder Mills Library.
+
+11. **A decision's conditions are lost, with no message, when another tab changes the case's stage.**
+    - Input: on case 3, choose "Record decision" and type the conditions. In another tab, add
+      Repaint to case 3.
+    - Right: the dialog keeps the text and refuses to save, as it does if the stage stays the same.
+      README.md names only the parcel and amendment forms as losing what was typed.
+    - Seen: the dialog and its text vanish.
+
+12. **A case's pin on a small lot starts an application for the neighbor.**
+    - Input: make 42 and 44 Mill Street run from 160 to 280 east, with 42 from 525 to 575 south, and
+      44 from 575 to 625. On the first screen, click the 7 on case 7's pin.
+    - Right: case 7 opens. Seen: "New application", with 42 Mill Street filled in.
+
+### For the owner to decide
+
+These follow README.md, or it's silent on them. I tried each, and none is in the list above.
+
+- **A case can be approved before its hearing begins.** I approved case 4 at 00:05 on March 9, for a
+  hearing at 7:00 pm.
+- **The evening after a hearing counts as before it.** A sale that's entered at 22:00 on March 9
+  costs case 4 the hearing that it has just had. Its Repaint, dropped on March 1 and put back at
+  23:30, counts as heard.
+- **A continuance can go to a session that nobody could have announced.** On April 7 I scheduled a
+  session for that morning, continued case 3 to it from February 23, and approved it, with no letters.
+- **A session that's moved before the continuance is recorded needs no letters.** Move April 6 to
+  "9:00 am, Library", and then continue case 3 to it. The dialog shows no time or place to check.
+- **Nothing warns that a change has taken away a case's hearing.** Stop protecting 14 Elm Street's
+  porch, and the page says only "Parcel saved." Case 4 can then be signed on March 1, though 9 owners
+  have been invited to speak on March 9.
+- **With storage full, the page goes on taking changes.** It says "Booked" as well as "couldn't be
+  saved". A reload then loses the mailing and doesn't ask first. No case can be removed to make room.
+- **A notice period that's typed but not saved is dropped on leaving Rules,** with no question,
+  though the table just above it saves each choice at once.
+- **A case's list of hearings gives no year.** Schedule one for March 23, 2028, and case 6 offers
+  "Book Mar 23" twice.
