@@ -1,6 +1,6 @@
 // In page tests, today is Monday, March 1, 2027.
 import json
-import test_tabs { css, open_tab }
+import test_tabs { css, open_tab, role }
 import time
 import ./rules/outlines
 import ./rules/parcels { Owner, Parcel }
@@ -76,6 +76,19 @@ test "a district of a thousand parcels works" {
   tab.click("Close the case")
   tab.click("Cases")
   expect tab.is_visible("19 open cases")
+}
+
+test "the last of a thousand properties stays chosen, though the list shows only a hundred" {
+  set_time_limit(120s)
+  tab = open_tab("/apply")
+  tab.store(:unsent, "register", large_district())
+  tab.type("Property", "999 Long")
+  tab.press("enter")
+  for step in ["Applicant, if not the owner", "Property"] { tab.click(step) }
+
+  expect tab.count(role(:option)) == 100
+  tab.press("enter")
+  expect tab.value("Property") == "999 Long Road"
 }
 
 test "each screen fits a phone" {

@@ -54,3 +54,18 @@ test "a double click files one application" {
   tab.click("Cases")
   expect tab.is_visible("6 open cases")
 }
+
+test "a click and Enter in Property leave it chosen, and one case is filed for it" {
+  set_time_limit(120s)
+  tab = open_tab("/apply")
+  tab.type("Property", "44 Mill")
+  tab.press("enter")
+  for step in ["Add Repaint", "Property"] { tab.click(step) }
+
+  tab.press("enter")
+  expect tab.value("Property") == "44 Mill Street"
+  if each(true, false) { tab.press("enter") } else { tab.click("File application") }
+  expect tab.address() == "/cases/8" and tab.texts(css("h1")) == ["44 Mill Street"]
+  tab.click("Cases")
+  expect tab.is_visible("6 open cases")
+}

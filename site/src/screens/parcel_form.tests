@@ -98,3 +98,13 @@ test "a heard case follows its parcel's listing, away from its hearing and back"
   tab.visit("/cases/3")
   expect tab.is_visible("Decision to record")
 }
+
+test "a click and Enter in Owner leave the owner, and typing finds another" {
+  tab = open_parcel("36")
+  tab.click("Owner")
+  tab.press("enter")
+  expect tab.value("Owner") == "Jonah Weiss, 36 Elm Street, Alder Mills"
+  tab.type("Owner", "quill")
+  tab.press("enter")
+  expect tab.value("Owner").starts_with("Arthur Quill, ")
+}
