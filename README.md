@@ -125,6 +125,8 @@ then choose Amend and add a demolition.
 ### Records
 
 - Outlines are in whole feet, from 0 to 10,000. Parcels that overlap are no distance apart.
+- A chosen property or owner stays until the clerk types, or picks another by mouse or arrow keys.
+  It comes first in its list.
 - A dialog won't save a record, or decide a case, that another tab has changed since it opened. The
   parcel and amendment forms start over instead, and lose what was typed.
 - Two owners are the same if their names and addresses differ only in capitals, spacing, commas and

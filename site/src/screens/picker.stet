@@ -21,7 +21,7 @@ pub view Picker(label: Str, choices: List<Choice>, chosen: Int?, on.choose: Int?
       placeholder="Type to search"
       mode={:auto_highlight}
       text={@text}
-      options={matching(choices, if chosen is none { @typed } else { "" })}
+      options={offered(choices, chosen, @typed)}
       on.input={
         @typed = value
         on.choose(none)
@@ -33,9 +33,11 @@ pub view Picker(label: Str, choices: List<Choice>, chosen: Int?, on.choose: Int?
   </label>
 }
 
-fn matching(choices: [Choice], typed: Str) -> List<Choice> {
-  var found = choices.filter(it => text_search.contains(it.label, typed))
+// Enter picks the first of these, so that's the choice that has been made, if there is one.
+fn offered(choices: [Choice], chosen: Int?, typed: Str) -> List<Choice> {
+  var found = choices.filter(it => chosen is not none or text_search.contains(it.label, typed))
   locale.sort_by(edit found, it => it.label)
+  found.sort_by(it => chosen != it.id)
   found.truncate(100)
   found
 }

@@ -13,8 +13,6 @@ type Gesture =
   | pick_by_mouse
   | pick_by_arrows
 
-type Gestures = List<Gesture> where it.size <= 6
-
 // Makes the gesture in Owner, and gives the owner that the clerk picked by it, if any.
 fn make(tab: BrowserTab, gesture: Gesture) -> Text? {
   match gesture {
@@ -51,13 +49,16 @@ fn make(tab: BrowserTab, gesture: Gesture) -> Text? {
   none
 }
 
-test "whatever the clerk does in a picker, it holds what they last picked" (gestures: Gestures) {
+test "whatever the clerk does in a picker, it holds what they last picked" {
   set_time_limit(120s)
+  first = each(Gesture.all)
   tab = open_tab("/parcels")
   tab.click(css(".house-number", text: "36"))
   var picked = "Jonah Weiss, 36 Elm Street, Alder Mills"
-  for gesture in gestures + [Gesture.click_in, Gesture.enter] {
-    if make(tab, gesture) is some(owner) { picked = owner }
-    expect tab.value("Owner") == picked
+  for second in Gesture.all {
+    for gesture in [first, second, :click_in, :enter] {
+      if make(tab, gesture) is some(owner) { picked = owner }
+      expect tab.value("Owner") == picked
+    }
   }
 }
