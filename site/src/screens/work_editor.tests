@@ -1,0 +1,81 @@
+// The table can change under an application that's being typed.
+import test_tabs { BrowserTab, css, open_tab }
+import ../helpers { next_step }
+
+with test_tabs
+
+fn add_row(tab: BrowserTab, name: Str) {
+  for step in ["Rules", "Add a kind of work"] { tab.click(step) }
+
+  tab.type("Name", name)
+  tab.click("Save row")
+}
+
+fn add_flag(tab: BrowserTab) {
+  add_row(tab, "Hang a flag")
+  tab.type("Hang a flag, contributing", "No review")
+}
+
+fn start_moving_13_elm() -> BrowserTab {
+  tab = open_tab("/")
+  add_row(tab, "Move a building")
+  tab.click("Cases")
+  tab.click(css(".house-number", text: "13"))
+  tab.click("Add Move a building")
+  tab
+}
+
+// Case 8's review, the reason for it, and its next step.
+fn case_8(tab: BrowserTab) -> List<Text> {
+  tab.visit("/cases/8")
+  tab.texts(css(".findings dd"))[..2] + next_step(tab)[1..]
+}
+
+const without_a_row: List<Text> = [
+  "Full committee",
+  "Move a building: not in the table",
+  "Mail 9 letters by Mar 20 to make the Apr 20 hearing.",
+]
+
+const with_its_row: List<Text> = [
+  "Public hearing",
+  "Move a building: on a contributing property",
+  "Mail 6 letters by Mar 8 to make the Mar 23 hearing.",
+]
+
+test "work whose row was undone doesn't take the next row that's added, in any tab" {
+  set_time_limit(120s)
+  tab = start_moving_13_elm()
+  tab.click("Undo")
+  if each(true, false) {
+    tab.click("File application")
+    tab.reload()
+    add_flag(tab)
+  } else {
+    add_flag(open_tab("/"))
+    tab.click("File application")
+  }
+
+  expect case_8(tab) == without_a_row
+}
+
+test "Redo gives work its own row back" {
+  set_time_limit(120s)
+  tab = start_moving_13_elm()
+  for step in ["Undo", "Redo", "File application"] { tab.click(step) }
+
+  expect case_8(tab) == with_its_row
+}
+
+test "an amendment's work doesn't take the next row that's added either" {
+  set_time_limit(120s)
+  tab = open_tab("/")
+  add_row(tab, "Move a building")
+  tab.click("Cases")
+  tab.click(css(".row-link", text: "44 Mill Street"))
+  for step in ["Amend", "Add Move a building", "Undo", "Save amendment"] { tab.click(step) }
+
+  add_flag(tab)
+  tab.visit("/cases/7")
+  expect next_step(tab)[1] == "Mail 11 letters by Mar 20 to make the Apr 20 hearing."
+}
