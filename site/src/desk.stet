@@ -2,24 +2,20 @@
 import locale
 import storage
 import time { Date }
-import extra/undo
 import widgets/toasts
 import ./rules/register { Refusal, Register }
+import ./rules/timeline { Direction, Timeline }
 import ./sample/sample
 
-// The register at one point in its history, and what was said of the change that led there.
-data Snapshot { register: Register, done: Text }
-
 pub var today = local_today()
-var history = undo.History<Snapshot>.new(max_steps: 50)
-var last_done = ""
+var history = Timeline()
 
 // Nothing is saved until the first change, so an untouched sample keeps up with the calendar.
 live saved = storage.slot(
   "register",
   sample.alder_mills(@today),
   area: :unsent,
-  on.outside_change: @history.clear(),
+  on.outside_change: @history = Timeline(),
 )
 
 // The first change moves a text that can't be read to this key.
@@ -77,11 +73,7 @@ pub fn change<R: Owned>(
     return none
   }
 
-  if @saved.value != before {
-    @history.record(Snapshot { register: before, done: @last_done })
-    @last_done = done
-  }
-
+  if @saved.value != before { @history.record(before, done) }
   if not is_quiet { toasts.show(done, kind: :success) }
   warn_of_new_notices(before, @saved.value, now)
   made
@@ -92,29 +84,18 @@ pub fn refuse_if_changed<T: Equal>(opened: T, now: T) {
   if opened != now { fail Refusal.changed }
 }
 
-fn take_snapshot() -> Snapshot {
-  @today = local_today()
-  Snapshot { register: @register, done: @last_done }
-}
+pub fn undo_change() { go(:back, "Undone") }
 
-pub fn undo_change() {
-  var snapshot = take_snapshot()
-  if @history.undo(edit snapshot) { go_to(snapshot, "Undone: {@last_done}") }
-}
-
-pub fn redo_change() {
-  var snapshot = take_snapshot()
-  if @history.redo(edit snapshot) { go_to(snapshot, "Redone: {snapshot.done}") }
-}
+pub fn redo_change() { go(:forward, "Redone") }
 
 // What's undone may not be on the screen, so the clerk is always told.
-fn go_to(snapshot: Snapshot, message: Str) {
-  var next = snapshot.register
-  next.end_days_as(@register, @today)
-  toasts.show(message)
-  warn_of_new_notices(@register, next, @today)
-  @saved.set(next)
-  @last_done = snapshot.done
+fn go(direction: Direction, verb: Str) {
+  @today = local_today()
+  present = copy @register
+  next = @history.go(direction, present, @today) else return
+  toasts.show("{verb}: {next.moved}")
+  warn_of_new_notices(present, next.register, @today)
+  @saved.set(next.register)
 }
 
 // A change to a parcel, a hearing or the table can reach cases that aren't on the screen.
