@@ -28,7 +28,7 @@ pub type Register {
   pub readonly parcels: Parcels = Map(),
   pub readonly hearings: Map<Date, Hearing> = Map(),
   pub readonly cases: Map<CaseId, Case> = Map(),
-  last_id: Int = 0,
+  pub readonly last_id: Int = 0,
 }
   // There's someone to write to about every parcel, and every case is about a real one.
   claim every _, parcel in @parcels { @owners.has(parcel.owner) }
@@ -52,6 +52,12 @@ pub type Register {
   claim every id, _ in @kinds { Int(id) <= @last_id }
   claim every id, _ in @cases { Int(id) <= @cases.size }
   claim every method { @last_id >= old @last_id }
+  // Work that isn't in the table never gains a row, whatever ids a loaded register has used.
+  claim every method {
+    every _, case in old @cases {
+      every work in case.current.work { (old @kinds).has(work.kind) or not @kinds.has(work.kind) }
+    }
+  }
   // No change loses a case or rewrites its past, including a kind of change that's added later.
   claim every method {
     every id, was in old @cases { @cases.get(id) is some(now) and cases.keeps_past(was, now) }

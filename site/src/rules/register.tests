@@ -1,6 +1,7 @@
 import ./edges { Point }
 import ./notices { NoticeRule }
 import ./review { Feature, Listing }
+import ./timeline { Direction, Timeline }
 
 const ann = OwnerId(1)
 const bo = OwnerId(2)
@@ -156,6 +157,41 @@ test "a form can't bring back a record that was removed while it was open" {
   expect register.save_kind(paint.kind, kind(:staff, :staff)) fails Refusal.missing
   expect register.change_hearing(hearing_on(5)) fails Refusal.missing
   expect register == before
+}
+
+// An earlier version of the page saved such cases, after Undo had taken their rows away.
+test "a new row isn't given an id that a case's work already has" {
+  var register = elm_street()
+  strays = [11, 12].map(id => Work { kind: KindId(id), name: "Move", details: "" })
+  id = register.file(site, "Ann", strays, march(1))
+  for _ in strays { _ = register.save_kind(none, kind(:exempt, :exempt)) }
+
+  expect strays.all(work => not register.kinds.has(work.kind))
+  expect register.level_of(register.cases[id]) == :full
+}
+
+type Entry = row | owner | parcel | go(Direction)
+
+test "however Undo and Redo are mixed with new records, no id is given twice" (
+  entries: List<Entry>,
+) {
+  var register = elm_street(), history = Timeline(), given = List<Int>()
+  for at, entry in entries {
+    before = copy register
+    id = match entry {
+      :row => Int(register.save_kind(none, kind(:staff, :staff)))
+      :owner => Int(register.save_owner(none, Owner { name: "Owner {at}", address: "Box 1" }))
+      :parcel => Int(register.save_parcel(none, lot(ann, 300)))
+      :go(direction) => {
+        if history.go(direction, before, march(1)) is some(next) { register = next.register }
+        continue
+      }
+    }
+
+    expect not given.has(id)
+    given.push(id)
+    history.record(before, "")
+  }
 }
 
 const first_case = CaseId(1)

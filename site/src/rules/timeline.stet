@@ -29,6 +29,9 @@ pub fn Timeline.record(edit self, before: Register, done: Str) {
 
 // Takes one step from `present`, if there is one that way.
 pub fn Timeline.go(edit self, direction: Direction, present: Register, today: Date) -> Arrival? {
+  // An open form may still hold the id of what's undone, so no later record may be given it.
+  claim if result is some(next) { next.register.last_id >= present.last_id }
+
   var snapshot = Snapshot { register: present, done: @last_done }
   has_step = match direction {
     :back => @history.undo(edit snapshot)
