@@ -132,6 +132,13 @@ fn Register.new_id(edit self) -> Int {
   @last_id
 }
 
+// For a register that Undo or Redo brings back in place of `present`.
+pub fn Register.skip_ids_of(edit self, present: Register) {
+  claim identical(self, Register { ..old self, last_id: max(old @last_id, present.last_id) })
+
+  @last_id = max(@last_id, present.last_id)
+}
+
 pub fn Register.site_of(self, case: Case) -> read Parcel { @parcels[case.parcel] }
 
 pub fn Register.owner_of(self, parcel: Parcel) -> read Owner { @owners[parcel.owner] }

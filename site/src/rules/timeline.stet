@@ -42,5 +42,6 @@ pub fn Timeline.go(edit self, direction: Direction, present: Register, today: Da
   moved = if direction == :back { copy @last_done } else { copy snapshot.done }
   @last_done = snapshot.done
   snapshot.register.end_days_as(present, today)
+  snapshot.register.skip_ids_of(present)
   Arrival { register: snapshot.register, moved }
 }

@@ -79,6 +79,19 @@ pub fn Register.remove_parcel(edit self, id: ParcelId) {
   @parcels.retain((other, _) => other != id)
 }
 
+fn Register.is_applied_for(self, id: KindId) -> Bool {
+  @cases.any((_, case) => case.current.work.any(work => work.kind == id))
+}
+
+// A case can list work from a row that this register never had, and that id is passed over.
+fn Register.new_kind_id(edit self) -> KindId {
+  var id = @last_id + 1
+  while @is_applied_for(KindId(id)) { id += 1 }
+
+  @last_id = id
+  KindId(id)
+}
+
 pub fn Register.save_kind(edit self, id: KindId?, kind: WorkKind) -> KindId {
   claim if fails { identical(self, old self) } else { @kinds.get(result) == kind }
   claim if succeeds {
@@ -93,7 +106,7 @@ pub fn Register.save_kind(edit self, id: KindId?, kind: WorkKind) -> KindId {
 
   if id is some(known) and not @kinds.has(known) { fail Refusal.missing }
 
-  saved = id else KindId(@new_id())
+  saved = id else @new_kind_id()
   @kinds[saved] = kind
   saved
 }
@@ -103,10 +116,7 @@ pub fn Register.remove_kind(edit self, id: KindId) {
     @kinds.get(other) == if succeeds and other == id { none } else { (old @kinds).get(other) }
   }
 
-  if @cases.any((_, case) => case.current.work.any(work => work.kind == id)) {
-    fail Refusal.kind_in_use
-  }
-
+  if @is_applied_for(id) { fail Refusal.kind_in_use }
   @kinds.retain((other, _) => other != id)
 }
 
