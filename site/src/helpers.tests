@@ -41,3 +41,10 @@ pub fn edit_hearing(tab: BrowserTab, day: Str, field: Str, text: Str) {
   tab.type(field, text)
   tab.click("Save hearing")
 }
+
+pub fn restore_from(tab: BrowserTab, backup: [u8]) {
+  tab.add_file("backup.json", "application/json", backup)
+  tab.click("Restore a backup")
+  tab.type("Restore a backup", "backup.json")
+  tab.click("Replace")
+}

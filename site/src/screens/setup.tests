@@ -1,6 +1,7 @@
 import json
 import test_tabs { BrowserTab, css, open_tab }
 import time
+import ../helpers { restore_from }
 import ../rules/notices { NoticeRule, NoticeRules }
 import ../sample/sample
 
@@ -36,13 +37,6 @@ test "a backup that overbooks a hearing is refused" {
   tab.add_file("edited.json", "application/json", overbooked.bytes)
   tab.type("Restore a backup", "edited.json")
   expect tab.is_visible("That file isn't a sound backup. Nothing has changed.")
-}
-
-fn restore_from(tab: BrowserTab, backup: [u8]) {
-  tab.add_file("backup.json", "application/json", backup)
-  tab.click("Restore a backup")
-  tab.type("Restore a backup", "backup.json")
-  tab.click("Replace")
 }
 
 // The sample as the page saved it before it kept how a hearing's day ended.

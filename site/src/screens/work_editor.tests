@@ -1,6 +1,6 @@
 // The table can change under an application that's being typed.
 import test_tabs { BrowserTab, css, open_tab }
-import ../helpers { next_step }
+import ../helpers { next_step, restore_from }
 
 with test_tabs
 
@@ -78,4 +78,21 @@ test "an amendment's work doesn't take the next row that's added either" {
   add_flag(tab)
   tab.visit("/cases/7")
   expect next_step(tab)[1] == "Mail 11 letters by Mar 20 to make the Apr 20 hearing."
+}
+
+// In another tab, restores a backup in which the first row to be added was "Hang a flag".
+fn restore_a_flag() {
+  elsewhere = open_tab("/", browser: "another")
+  add_flag(elsewhere)
+  for step in ["Setup", "Download a backup"] { elsewhere.click(step) }
+
+  restore_from(open_tab("/setup"), elsewhere.downloads()[0].body)
+}
+
+test "work doesn't take the row that has its row's id in a restored backup" {
+  set_time_limit(120s)
+  tab = start_moving_13_elm()
+  restore_a_flag()
+  tab.click("File application")
+  expect case_8(tab) == without_a_row
 }
