@@ -80,19 +80,88 @@ test "an amendment's work doesn't take the next row that's added either" {
   expect next_step(tab)[1] == "Mail 11 letters by Mar 20 to make the Apr 20 hearing."
 }
 
-// In another tab, restores a backup in which the first row to be added was "Hang a flag".
-fn restore_a_flag() {
+// Restores a backup in which the first row to be added was "Hang a flag".
+fn restore_a_flag(tab: BrowserTab) {
   elsewhere = open_tab("/", browser: "another")
   add_flag(elsewhere)
   for step in ["Setup", "Download a backup"] { elsewhere.click(step) }
 
-  restore_from(open_tab("/setup"), elsewhere.downloads()[0].body)
+  tab.click("Setup")
+  restore_from(tab, elsewhere.downloads()[0].body)
 }
 
 test "work doesn't take the row that has its row's id in a restored backup" {
   set_time_limit(120s)
   tab = start_moving_13_elm()
-  restore_a_flag()
+  restore_a_flag(open_tab("/"))
   tab.click("File application")
   expect case_8(tab) == without_a_row
+}
+
+// What another tab does to the table, and the review that work from the newest row then needs.
+table Upheaval        | level: Str {
+  made_lighter        | "Staff review"
+  renamed_twice       | "Public hearing"
+  renamed_and_undone  | "Public hearing"
+  removed_and_added   | "Full committee"
+  own_backup          | "Public hearing"
+  other_backup        | "Full committee"
+  other_backup_undone | "Public hearing"
+  sample_and_a_row    | "Full committee"
+}
+
+fn rename_row(tab: BrowserTab, name: Str, new_name: Str) {
+  for step in ["Rules", name] { tab.click(step) }
+
+  tab.type("Name", new_name)
+  tab.click("Save row")
+}
+
+fn cause(upheaval: Upheaval) {
+  tab = open_tab("/rules")
+  match upheaval {
+    :made_lighter => tab.type("Move a building, contributing", upheaval.level)
+    :renamed_twice | :renamed_and_undone => {
+      rename_row(tab, "Move a building", "Relocate")
+      if upheaval == :renamed_twice {
+        rename_row(tab, "Relocate", "Shift")
+      } else {
+        tab.click("Undo")
+      }
+    }
+    :removed_and_added => {
+      for step in ["Move a building", "Remove"] { tab.click(step) }
+
+      add_flag(tab)
+    }
+    :own_backup => {
+      for step in ["Setup", "Download a backup"] { tab.click(step) }
+
+      restore_from(tab, tab.downloads()[0].body)
+    }
+    :other_backup => restore_a_flag(tab)
+    :other_backup_undone => {
+      restore_a_flag(tab)
+      tab.click("Undo")
+    }
+    :sample_and_a_row => {
+      for step in ["Setup", "Load the sample", "Replace"] { tab.click(step) }
+
+      add_flag(tab)
+    }
+  }
+}
+
+test "whatever becomes of the table, both forms' work has its own row's review or the strictest" {
+  set_time_limit(120s)
+  upheaval = each(Upheaval.all)
+  filing = start_moving_13_elm()
+  amending = open_tab("/cases/7/amend")
+  amending.click("Add Move a building")
+  cause(upheaval)
+  for (tab, button) in [(filing, "File application"), (amending, "Save amendment")] {
+    expect tab.texts(css(".work-line .level")).last() == upheaval.level
+    tab.click(button)
+    expect tab.texts(css(".work .level")).last() == upheaval.level
+  }
 }
