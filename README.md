@@ -125,9 +125,10 @@ then choose Amend and add a demolition.
 ### Records
 
 - Outlines are in whole feet, from 0 to 10,000. Parcels that overlap are no distance apart.
-- **Work takes its review only from its own row of the table.** If Undo takes that row away while
-  the work is being entered, it's "not in the table" and needs the full committee, whatever rows are
-  added later. Redo gives it the row back.
+- **Work takes its review only from its own row of the table.** If Undo or another tab takes that row
+  away while the work is being entered, it's "not in the table" and needs the full committee,
+  whatever rows are added later. Redo gives it the row back. A restored backup's row is the same one
+  if it has the same id and began with the same name.
 - A chosen property or owner stays until the clerk types, or picks another by mouse or arrow keys.
   It comes first in its list.
 - A dialog won't save a record, or decide a case, that another tab has changed since it opened. The

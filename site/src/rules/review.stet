@@ -37,6 +37,7 @@ pub data Feature { element: Element, description: Text }
 pub data Listing { significance: Significance, features: List<Feature> }
 
 // One row of the table. It has a level for each significance, and one for a protected feature.
+// `named_at_first` is there once it's been renamed.
 pub data WorkKind {
   name: Text,
   touches: List<Element>,
@@ -44,6 +45,16 @@ pub data WorkKind {
   contributing: Level,
   landmark: Level,
   protected: Level,
+  named_at_first: Text? = none,
+}
+
+// A backup may have some other row under the same id, and this tells the two apart.
+pub fn WorkKind.first_name(self) -> Text { @named_at_first else @name }
+
+pub fn WorkKind.renamed(self, name: Str) -> WorkKind {
+  claim result.name == name and result.first_name() == @first_name()
+
+  if name == @name { self } else { WorkKind { ..self, name, named_at_first: @first_name() } }
 }
 
 // One piece of proposed work. It keeps the name that its kind had when it was filed, so that
@@ -54,6 +65,23 @@ pub data Work { kind: KindId, name: Text, details: Text }
 pub fn Work.plain(self) -> Work { Work { ..self, details: spelling.plain(@details) } }
 
 pub type ReviewTable = Map<KindId, WorkKind>
+
+// The register numbers its rows from 1.
+const no_row = KindId(0)
+
+// The work as it's to be saved from a form, which took it from a row that had `first_name`, or from
+// none. If another row now has that id, the work isn't in the table.
+pub fn Work.as_listed_in(self, kinds: ReviewTable, first_name: Text?) -> Work {
+  claim kinds.has(no_row) or if kinds.get(result.kind) is some(row) {
+    result.kind == @kind and first_name == row.first_name()
+  }
+
+  claim result == Work { ..self, kind: result.kind }
+  claim if not kinds.has(@kind) or kinds.get(@kind)?.first_name() == first_name { result == self }
+
+  row = kinds.get(@kind) else return self
+  if first_name == row.first_name() { self } else { Work { ..self, kind: no_row } }
+}
 
 pub fn Level.is_at_least(self, other: Level) -> Bool {
   // The order is spelled out, so that moving a row of the table can't change what's strictest.

@@ -128,14 +128,13 @@ view KindDialog(id: KindId?, saved: WorkKind, on.close) {
     @touches = Element.all.filter(it => if it == element { is_touched } else { @touches.has(it) })
   }
 
+  fn entered() -> WorkKind {
+    kind = WorkKind { ..saved, touches: @touches }
+    if id is none { WorkKind { ..kind, name: @name.trim() } } else { kind.renamed(@name.trim()) }
+  }
+
   <FormDialog label="Kind of work" is_edited={@is_edited} on.close={on.close()}>
-    <form
-      on.submit={
-        if save(id, saved, WorkKind { ..saved, name: @name.trim(), touches: @touches }) {
-          on.close()
-        }
-      }
-    >
+    <form on.submit={if save(id, saved, entered()) { on.close() }}>
       <h2>"Kind of work"</h2>
       <label>"Name" <input placeholder="Hang a sign" value={edit @name}/></label>
       <fieldset>

@@ -4,15 +4,22 @@ import ../desk
 import ../rules/review { Listing, Work }
 import ./badges { LevelBadge }
 
-pub data WorkLine { key id: Int, work: Work }
+// `row` is the first name of the row that the work had when it came into the form.
+pub data WorkLine { key id: Int, work: Work, row: Text? }
+
+fn line_of(id: Int, work: Work) -> WorkLine {
+  WorkLine { id, work, row: desk.register.kinds.get(work.kind)?.first_name() }
+}
+
+fn WorkLine.listed(self) -> Work { @work.as_listed_in(desk.register.kinds, @row) }
 
 pub fn lines_of(all_work: [Work]) -> List<WorkLine> {
-  List.filled_by(all_work.size, id => WorkLine { id, work: all_work[id] })
+  List.filled_by(all_work.size, id => line_of(id, all_work[id]))
 }
 
 // A stray space isn't a change that the neighbors need a letter about.
 pub fn work_of(lines: [WorkLine]) -> List<Work> {
-  lines.map(line => Work { ..line.work, details: line.work.details.words().list().join(" ") })
+  lines.map(line => Work { ..line.listed(), details: line.work.details.words().list().join(" ") })
 }
 
 // `listing` is none until a property has been chosen.
@@ -20,7 +27,7 @@ pub view WorkEditor(edit lines: List<WorkLine>, listing: Listing?) {
   var next_id = @lines.size
 
   fn add(work: Work) {
-    @lines.push(WorkLine { id: @next_id, work })
+    @lines.push(line_of(@next_id, work))
     @next_id += 1
   }
 
@@ -30,7 +37,7 @@ pub view WorkEditor(edit lines: List<WorkLine>, listing: Listing?) {
       <div class="work-line">
         <strong>{line.work.name}</strong>
         if listing is some(known) {
-          <LevelBadge level={review.level_of(line.work, known, desk.register.kinds)}/>
+          <LevelBadge level={review.level_of(line.listed(), known, desk.register.kinds)}/>
         }
         <button
           type="button"
