@@ -1,6 +1,7 @@
 import json
 import test_tabs { css, open_tab, wait }
 import time { Date }
+import ../helpers { continue_to, next_step, sell }
 import ../rules/outlines
 import ../rules/parcels { Owner, Parcel }
 import ../rules/review { KindId, Listing, Work }
@@ -177,4 +178,46 @@ test "when two tabs go for the last seat, one gets it, and the other records no 
   expect second.is_visible("That hearing can't take this case any more.")
   expect second.texts(css(".verdict"))[3] == "Agenda is full"
   expect second.texts(css(".history strong")) == ["Filed"]
+}
+
+const out_of_date = "changed in another tab, so nothing was recorded."
+
+test "a booking's question can't end a continuance that was recorded after it was asked" {
+  set_time_limit(120s)
+  tab = open_tab("/cases/3")
+  tab.click("Book Mar 23")
+  continue_to(open_tab("/cases/3"), "Apr 6")
+  tab.click("Record and book")
+  expect next_step(tab)[1] == "Continued from Feb 23 to the Apr 6 hearing, which needs no letters."
+  expect tab.texts(css(".history strong")) == ["Filed", "Mailed 11 letters", "Continued"]
+  expect tab.has_text(css(".toast"), out_of_date)
+}
+
+test "a case that's amended meanwhile is booked only after a new question" {
+  set_time_limit(120s)
+  (tab, other) = (open_tab("/cases/6"), open_tab("/cases/6/amend"))
+  tab.click("Book Apr 20")
+  expect tab.is_visible("Record 4 letters as mailed today?")
+  for step in ["Add Demolish a building", "Save amendment"] { other.click(step) }
+
+  tab.click("Record and book")
+  expect tab.texts(css(".history strong")) == ["Filed", "Amended"]
+  tab.click("Book Apr 20")
+  expect tab.is_visible("Record 7 letters as mailed today?")
+  tab.click("Record and book")
+  expect tab.texts(css(".history strong")) == ["Filed", "Amended", "Mailed 7 letters"]
+}
+
+test "a sale meanwhile stops a booking only if it's in range" {
+  set_time_limit(120s)
+  (house, step) = each(
+    ("50", "Mail 4 letters by Mar 8 to make the Mar 23 hearing."),
+    ("13", "Every owner in range has notice of the Mar 23 hearing."),
+  )
+  tab = open_tab("/cases/6")
+  tab.click("Mail 4 letters")
+  sell(open_tab("/"), house)
+  tab.click("Record and book")
+  expect next_step(tab)[1] == step
+  expect tab.is_visible("Mailed 4 letters") == (house == "13")
 }
