@@ -4,6 +4,8 @@ import router
 import widgets/dialog
 import widgets/toasts
 import ./desk
+import ./rules/register
+import ./sample/sample
 import ./screens/amending
 import ./screens/calendar
 import ./screens/case_file
@@ -15,6 +17,9 @@ import ./screens/parcel_form
 import ./screens/parcel_list
 import ./screens/rulebook
 import ./screens/setup
+
+// No screen books a case except on terms that it has shown the clerk.
+claim never uses register.Register.book except [register.Offer.accept, sample.alder_mills]
 
 pub view Layout(children: view()) {
   <div class="shell">

@@ -12,7 +12,7 @@ import ./review { KindId, Level, ReviewTable, Work, WorkKind }
 import ./spelling
 
 part register/promises, register/records, register/planning, register/casework, register/day_ends
-part register/continuances, register/resending, proofs/register
+part register/continuances, register/offers, register/resending, proofs/register
 
 // Streets are only drawn. They play no part in any distance.
 pub data Street { name: Text, line: Edge }

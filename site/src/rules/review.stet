@@ -72,9 +72,10 @@ const no_row = KindId(0)
 // The work as it's to be saved from a form, which took it from a row that had `first_name`, or from
 // none. If another row now has that id, the work isn't in the table.
 pub fn Work.as_listed_in(self, kinds: ReviewTable, first_name: Text?) -> Work {
-  claim kinds.has(no_row) or if kinds.get(result.kind) is some(row) {
-    result.kind == @kind and first_name == row.first_name()
-  }
+  claim kinds.has(no_row)
+    or if kinds.get(result.kind) is some(row) {
+      result.kind == @kind and first_name == row.first_name()
+    }
 
   claim result == Work { ..self, kind: result.kind }
   claim if not kinds.has(@kind) or kinds.get(@kind)?.first_name() == first_name { result == self }

@@ -3,24 +3,21 @@ import locale
 import widgets/dialog
 import ../desk
 import ../rules/cases { Case, CaseId }
-import ../rules/hearings { Hearing, Request }
-import ../rules/register { Plan }
+import ../rules/hearings { Request }
+import ../rules/register { Offer, Plan }
 import ./wording
 
-pub action book(id: CaseId, hearing: Hearing, letter_count: Int) {
+pub action book(offer: Offer) {
   skip if running
 
-  day = locale.date(hearing.date, :long)
-  if letter_count > 0 {
-    question = "Record {wording.letter_count(letter_count)} as mailed today?"
+  day = locale.date(offer.hearing.date, :long)
+  if not offer.owed.is_empty() {
+    question = "Record {wording.letter_count(offer.owed.size)} as mailed today?"
     detail = "The notice period for the {day} hearing is counted from today's mail."
     if not await dialog.confirm(question, detail: detail, accept: "Record and book") { return }
   }
 
-  _ = desk.change(
-    "Booked for {day}.",
-    (edit register, today) => register.book(id, hearing.date, today),
-  )
+  _ = desk.change("Booked for {day}.", (edit register, today) => offer.accept(edit register, today))
 }
 
 pub view HearingChoices(id: CaseId, case: Case, plan: Plan, request: Request) {
@@ -48,7 +45,10 @@ pub view HearingChoices(id: CaseId, case: Case, plan: Plan, request: Request) {
           } else if request.obstacle(slot, desk.today) is some(obstacle) {
             <span class="verdict muted">{obstacle.reason}</span>
           } else {
-            <button class="verdict small" on.click={book(id, hearing, request.owed(hearing).size)}>
+            <button
+              class="verdict small"
+              on.click={book(Offer { id, case, hearing, owed: request.owed(hearing) })}
+            >
               "Book {day}"
             </button>
           }

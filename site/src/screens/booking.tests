@@ -2,6 +2,7 @@ import json
 import test_tabs { css, open_tab, wait }
 import time { Date }
 import ../helpers { continue_to, next_step, sell }
+import ../rules/hearings { Hearing }
 import ../rules/outlines
 import ../rules/parcels { Owner, Parcel }
 import ../rules/review { KindId, Listing, Work }

@@ -13,7 +13,7 @@ import ./findings { Findings, NoticeArea }
 import ./history { History }
 import ./resending
 import ./wording
-import ../rules/register { Plan }
+import ../rules/register { Offer, Plan }
 
 view CaseScreen(id: Int) at "/cases/{id}" in Layout {
   if desk.register.cases.get(CaseId(id)) is some(case) {
@@ -75,7 +75,7 @@ view NextStep(id: CaseId, case: Case, plan: Plan) {
       <p>{wording.next_step_in_full(case, plan, desk.today)}</p>
     </div>
     if plan.needs_booking() and plan.hearing is some(hearing) {
-      <button class="primary" on.click={booking.book(id, hearing, plan.owed.size)}>
+      <button class="primary" on.click={booking.book(Offer { id, case, hearing, owed: plan.owed })}>
         if plan.owed.is_empty() {
           "Book the hearing"
         } else {

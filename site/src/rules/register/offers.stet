@@ -1,0 +1,39 @@
+// Booking a case on the terms that the clerk was shown, which another tab may since have changed.
+part of register
+
+// `owed` are the owners whose letters the clerk is asked to mail.
+pub data Offer { id: CaseId, case: Case, hearing: Hearing, owed: List<OwnerId> }
+
+// The case, the hearing and the owners who lack notice are as they were, though a day may have
+// ended.
+spec fn is_as_offered(register: Register, offer: Offer) -> Bool {
+  register.cases.get(offer.id) is some(case)
+    and case == Case { ..offer.case, day_end: case.day_end }
+    and register.hearings.get(offer.hearing.date) == offer.hearing
+    and every owner: OwnerId {
+      offer.owed.has(owner)
+        == (owns_land_in_range(register, case, owner)
+          and not was_told(register, case, owner, offer.hearing))
+    }
+}
+
+pub fn Offer.accept(self, edit register: Register, today: Date) {
+  // It's refused if what the clerk was asked about has changed, and for no other change.
+  claim succeeds
+    == (is_as_offered(old register, self)
+      and (old register).cases.get(@id) is some(was)
+      and awaits_committee(old register, was)
+      and is_eligible(old register, was, @hearing, today))
+
+  claim if fails { identical(register, old register) }
+
+  // No letter goes on the record that the clerk wasn't asked to mail.
+  claim if succeeds and register.cases.get(@id) is some(now) and now.mailings != @case.mailings {
+    now.mailings.last() is some(added)
+      and now.mailings == @case.mailings + [added]
+      and (added.notice.work, added.notice.venue) == (@case.current.work, @hearing.venue)
+      and every letter in added.letters { @owed.has(letter.owner) }
+  }
+
+  register.book(@id, @hearing.date, today)
+}
