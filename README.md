@@ -129,6 +129,9 @@ then choose Amend and add a demolition.
   away while the work is being entered, it's "not in the table" and needs the full committee,
   whatever rows are added later. Redo gives it the row back. A restored backup's row is the same one
   if it has the same id and began with the same name.
+- **A booking records only the letters that the clerk was asked about.** It's refused if another tab
+  has since changed the case, that hearing's details, or which owners are owed a letter. Other
+  changes don't stop it.
 - A chosen property or owner stays until the clerk types, or picks another by mouse or arrow keys.
   It comes first in its list.
 - A dialog won't save a record, or decide a case, that another tab has changed since it opened. The

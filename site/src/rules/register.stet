@@ -117,6 +117,7 @@ pub table Refusal | message: Str {
   not_on_list     | "That owner is no longer on this case's notice list."
   too_late        | "A letter mailed today wouldn't leave the full notice period. Book a later hearing to write again."
   letter_changed  | "The case or the owner was changed in another tab, so no letter was recorded."
+  offer_changed   | "The case, the hearing or who needs a letter was changed in another tab, so nothing was recorded."
 }
 
 pub fn Register.new(district: District, notice_rules: NoticeRules) -> Register {

@@ -7,11 +7,8 @@ pub fn reopen(id: CaseId) {
   _ = desk.change("Case reopened.", (edit register, today) => register.reopen(id, today))
 }
 
-fn without_day_end(case: Case?) -> Case? { Case { ..try case, day_end: none } }
-
-// The end of the hearing's day isn't a change that another tab has made.
 pub fn refuse_if_changed(opened: Case?, now: Case?) {
-  desk.refuse_if_changed(without_day_end(opened), without_day_end(now))
+  desk.refuse_if_changed(opened?.without_day_end(), now?.without_day_end())
 }
 
 fn decide(id: CaseId, opened: Case?, outcome: Outcome, note: Str) -> Bool {

@@ -35,5 +35,17 @@ pub fn Offer.accept(self, edit register: Register, today: Date) {
       and every letter in added.letters { @owed.has(letter.owner) }
   }
 
+  case = register.open_case(@id)
+  hearing = register.hearings.get(@hearing.date) else fail Refusal.not_eligible
+  if case.without_day_end() != @case.without_day_end() or hearing != @hearing {
+    fail Refusal.offer_changed
+  }
+
+  request = register.request(case) else fail Refusal.not_eligible
+  owed = request.owed(hearing)
+  if owed.any(it => not @owed.has(it)) or @owed.any(it => not owed.has(it)) {
+    fail Refusal.offer_changed
+  }
+
   register.book(@id, @hearing.date, today)
 }
