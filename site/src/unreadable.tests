@@ -1,0 +1,90 @@
+// Chromium stores 5,242,880 characters for a site, which a register and an unreadable one share.
+import json
+import test_tabs { BrowserTab, css, open_tab }
+import time
+import ./helpers { restore_from }
+import ./rules/cases { CaseId }
+import ./sample/sample
+
+with test_tabs
+
+// The sample, renamed, with enough copies of a closed case to make 2.9 MB.
+fn large_backup() -> Text {
+  today = time.date(Clock.now())
+  var register = sample.alder_mills(today)
+  register.district.name = "Old Town"
+  case = copy register.cases[CaseId(2)]
+  for _ in 0..1250 {
+    id = register.file(case.parcel, case.applicant, case.current.work, today)
+    register.decide(id, :approved, "As drawn. ".repeat(197), today)
+  }
+
+  json.encode(register)
+}
+
+fn open_unreadable(text: Str) -> BrowserTab {
+  tab = open_tab("/setup")
+  tab.store(:unsent, "register", text)
+  tab.reload()
+  tab
+}
+
+// The district's name after a reload, with any warning.
+fn after_reload(tab: BrowserTab) -> List<Text> {
+  expect not tab.has_text(css("body"), "couldn't be saved")
+  tab.reload()
+  tab.texts(css(".brand, .alert.danger"))
+}
+
+// A failure here mustn't print megabytes.
+fn downloads(tab: BrowserTab, button: Str, text: Str) -> Bool {
+  tab.click(button)
+  tab.downloads().last()?.body == text.bytes
+}
+
+const from_setup = "Download the unreadable register"
+const from_question = "Download the text"
+const give_up = "Delete the text and save"
+
+test "a large backup replaces a large unreadable register, once the clerk has let the text go" {
+  set_time_limit(120s)
+  backup = large_backup()
+  expect 2_900_000 <= backup.size < 3_000_000
+  cut = backup.first_bytes(backup.size - 50)
+  tab = open_unreadable(cut)
+  restore_from(tab, backup.bytes)
+  expect not tab.is_visible("Register replaced.")
+  expect downloads(tab, from_question, cut)
+  tab.click("Cancel")
+  is_unchanged = tab.stored(:unsent, "register") == cut
+  expect is_unchanged and tab.stored_keys(:unsent) == ["register"] and tab.is_disabled("Undo")
+
+  restore_from(tab, backup.bytes)
+  tab.click(give_up)
+  expect tab.is_visible("Register replaced.") and tab.is_enabled("Undo")
+  expect after_reload(tab) == ["Old Town"] and not tab.is_visible(from_setup)
+  tab.visit("/cases/1257")
+  expect tab.texts(css(".next-step h2")) == ["Approved"]
+}
+
+test "a blank register is saved beside a large unreadable one, and a large backup in its place" {
+  set_time_limit(120s)
+  backup = large_backup()
+  cut = backup.first_bytes(backup.size - 50)
+  tab = open_unreadable(cut)
+  for step in ["Start a blank register", "Replace"] { tab.click(step) }
+
+  expect tab.is_enabled("Undo")
+  expect after_reload(tab) == ["Historic District"] and downloads(tab, from_setup, cut)
+  restore_from(tab, backup.bytes)
+  tab.click(give_up)
+  expect after_reload(tab) == ["Old Town"]
+}
+
+test "a short unreadable text is kept beside a large backup, with no question" {
+  set_time_limit(120s)
+  tab = open_unreadable("not a register")
+  restore_from(tab, large_backup().bytes)
+  expect tab.count(css("dialog")) == 0
+  expect after_reload(tab) == ["Old Town"] and downloads(tab, from_setup, "not a register")
+}
