@@ -88,3 +88,63 @@ test "a short unreadable text is kept beside a large backup, with no question" {
   expect tab.count(css("dialog")) == 0
   expect after_reload(tab) == ["Old Town"] and downloads(tab, from_setup, "not a register")
 }
+
+// Each of these adds from 1,000 to 5,000 characters to the sample.
+type Change = booking | filing | decision
+
+fn begin(tab: BrowserTab, change: Change) {
+  long = "café ".repeat(400)
+  match change {
+    :booking => {
+      tab.visit("/cases/3")
+      tab.click("Book Mar 23")
+      tab.click("Record and book")
+    }
+    :filing => {
+      tab.visit("/apply?parcel=24")
+      tab.click("Add Repaint")
+      tab.paste("Details of Repaint", long)
+      tab.click("File application")
+    }
+    :decision => {
+      tab.visit("/cases/7")
+      tab.click("Record decision")
+      tab.paste("Conditions or reasons", long)
+      tab.click("Close the case")
+    }
+  }
+}
+
+table heading_after(change: Change) -> Str {
+  :booking  => "Awaiting hearing"
+  :filing   => "Ready to sign"
+  :decision => "Approved"
+}
+
+// The text leaves `spare` characters beside the sample, which may have been saved with it.
+fn open_crowded(spare: Int, is_set_aside: Bool) -> (BrowserTab, Text) {
+  saved = json.encode(sample.alder_mills(time.date(Clock.now())))
+  text = "é".repeat(5_242_880 - saved.size - spare)
+  if not is_set_aside { return (open_unreadable(text), text) }
+  tab = open_unreadable(saved)
+  tab.store(:unsent, "register.unread", text)
+  (tab, text)
+}
+
+test "any change is saved, and an unreadable text goes only for want of room and with a yes" {
+  set_time_limit(120s)
+  (change, has_room) = (each(Change.all), each(true, false))
+  (tab, text) = open_crowded(if has_room { 6000 } else { 900 }, each(false, true))
+  begin(tab, change)
+  expect tab.is_visible(give_up) == not has_room
+  if not has_room {
+    expect downloads(tab, from_question, text)
+    tab.click(give_up)
+  }
+
+  expect tab.count(css("dialog")) == 0
+  expect after_reload(tab) == ["Alder Mills Historic District"]
+  expect tab.texts(css(".next-step h2")) == [heading_after(change)]
+  tab.click("Setup")
+  expect if has_room { downloads(tab, from_setup, text) } else { not tab.is_visible(from_setup) }
+}
