@@ -143,6 +143,11 @@ then choose Amend and add a demolition.
 - If the saved register can't be read, the page warns and shows the sample, and the first change
   ends the warning. Before and after that, Setup offers "Download the unreadable register", which
   gives the text exactly as it was stored. The page keeps only the latest such text.
+- **That text is kept only while there's room for it beside the register.** The two share what the
+  browser allows a site, which in Chromium is about 5.2 million characters. If a restore or any
+  other change, Undo or Redo needs the text's room, the page first says that the text will go, and
+  offers to download it or cancel. Cancelling changes nothing, and nor does a yes if another tab has
+  changed the register meanwhile. The text isn't given up for a register that's too large anyway.
 
 ## What's proved
 

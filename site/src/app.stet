@@ -17,6 +17,7 @@ import ./screens/parcel_form
 import ./screens/parcel_list
 import ./screens/rulebook
 import ./screens/setup
+import ./unreadable
 
 // No screen books a case except on terms that it has shown the clerk.
 claim never uses register.Register.book except [register.Offer.accept, sample.alder_mills]
@@ -32,7 +33,7 @@ pub view Layout(children: view()) {
           aria-label="Undo"
           title="Undo"
           disabled={not desk.can_undo}
-          on.click={desk.undo_change()}
+          on.click={await desk.undo_change()}
         >
           <Icon name={icons.undo_2}/>
         </button>
@@ -41,7 +42,7 @@ pub view Layout(children: view()) {
           aria-label="Redo"
           title="Redo"
           disabled={not desk.can_redo}
-          on.click={desk.redo_change()}
+          on.click={await desk.redo_change()}
         >
           <Icon name={icons.redo_2}/>
         </button>
@@ -61,6 +62,7 @@ pub view Layout(children: view()) {
     </main>
     <toasts.ToastList/>
     <dialog.ConfirmDialog/>
+    <unreadable.RoomQuestion/>
   </div>
 }
 

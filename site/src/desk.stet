@@ -6,20 +6,20 @@ import widgets/toasts
 import ./rules/register { Refusal, Register }
 import ./rules/timeline { Direction, Timeline }
 import ./sample/sample
+import ./unreadable
+
+pub const register_key = "register"
 
 pub var today = local_today()
 var history = Timeline()
 
 // Nothing is saved until the first change, so an untouched sample keeps up with the calendar.
 live saved = storage.slot(
-  "register",
+  register_key,
   sample.alder_mills(@today),
   area: :unsent,
   on.outside_change: @history = Timeline(),
 )
-
-// The first change moves a text that can't be read to this key.
-live set_aside = storage.slot("register.unread", "", from_text: as_is, area: :unsent)
 
 pub live register = as_of(@saved.value, @today)
 
@@ -28,18 +28,10 @@ pub live coming_hearings =
 
 pub live is_sample = @saved.found is none
 pub live is_unreadable = @saved.is_unreadable
-pub live keeps_unreadable = @saved.is_unreadable or @set_aside.found is not none
 pub live can_undo = @history.can_undo()
 pub live can_redo = @history.can_redo()
 
 fn local_today() -> Date { locale.local_date(Clock.now()) else time.date(Clock.now()) }
-
-fn as_is(text: Str) -> Text? { text }
-
-// The latest register that couldn't be read, exactly as it was stored.
-pub fn unreadable_text() -> Text? {
-  if @saved.is_unreadable { Storage.get(:unsent, "register") } else { @set_aside.found }
-}
 
 // Days end while nothing is being saved, so the saved register may be behind the calendar.
 fn as_of(take register: Register, date: Date) -> Register {
@@ -56,12 +48,17 @@ task follow_the_date {
 }
 
 // Makes a change as one step for Undo, and says `done`. If it's refused, this says why instead.
-// A quiet change is named only when it's undone or redone.
+// A quiet change is named only when it's undone or redone. It waits only if the clerk has to be
+// asked to give up an unreadable register.
 pub fn change<R: Owned>(
   done: Str,
   make_change: pure fn(edit Register, Date) -> R fails Refusal,
   is_quiet: Bool = false,
 ) -> R? {
+  if unreadable.is_kept and after_change(make_change) is some(next) {
+    if not await unreadable.make_room_for(next) { return none }
+  }
+
   now = local_today()
   @today = now
   before = copy @register
@@ -79,23 +76,46 @@ pub fn change<R: Owned>(
   made
 }
 
+// The register as that change would leave it, or none if it would be refused.
+fn after_change<R: Owned>(
+  make_change: pure fn(edit Register, Date) -> R fails Refusal,
+) -> Register? {
+  // A tab can miss another's save, and mustn't take that for the unreadable text.
+  @saved.read_again()
+  now = local_today()
+  var next = as_of(@saved.value, now)
+  _ = make_change(edit next, now) catch _ { return none }
+  next
+}
+
 // A dialog holds a record as it was when it opened, so saving it could reverse a later change.
 pub fn refuse_if_changed<T: Equal>(opened: T, now: T) {
   if opened != now { fail Refusal.changed }
 }
 
-pub fn undo_change() { go(:back, "Undone") }
+pub fn undo_change() { await go(:back, "Undone") }
 
-pub fn redo_change() { go(:forward, "Redone") }
+pub fn redo_change() { await go(:forward, "Redone") }
 
 // What's undone may not be on the screen, so the clerk is always told.
 fn go(direction: Direction, verb: Str) {
+  if unreadable.is_kept and after_step(direction) is some(arrived) {
+    if not await unreadable.make_room_for(arrived) { return }
+  }
+
   @today = local_today()
   present = copy @register
   next = @history.go(direction, present, @today) else return
   toasts.show("{verb}: {next.moved}")
   warn_of_new_notices(present, next.register, @today)
   @saved.set(next.register)
+}
+
+// The register that Undo or Redo would bring back.
+fn after_step(direction: Direction) -> Register? {
+  @saved.read_again()
+  var steps = copy @history
+  steps.go(direction, as_of(@saved.value, local_today()), local_today())?.register
 }
 
 // A change to a parcel, a hearing or the table can reach cases that aren't on the screen.

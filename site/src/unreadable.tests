@@ -4,7 +4,9 @@ import test_tabs { BrowserTab, css, open_tab }
 import time
 import ./helpers { restore_from }
 import ./rules/cases { CaseId }
+import ./rules/register { Street }
 import ./sample/sample
+import ./sample/town
 
 with test_tabs
 
@@ -147,4 +149,72 @@ test "any change is saved, and an unreadable text goes only for want of room and
   expect tab.texts(css(".next-step h2")) == [heading_after(change)]
   tab.click("Setup")
   expect if has_room { downloads(tab, from_setup, text) } else { not tab.is_visible(from_setup) }
+}
+
+test "a yes deletes and saves nothing if another tab has changed the register meanwhile" {
+  set_time_limit(120s)
+  (tab, text) = open_crowded(900, each(false, true))
+  begin(tab, :filing)
+  other = open_tab("/cases/7")
+  for step in ["Record decision", "Close the case"] { other.click(step) }
+
+  tab.click(give_up)
+  expect tab.has_text(css(".toast"), "changed in another tab, so nothing was deleted or saved.")
+  expect tab.value("Details of Repaint").starts_with("café café")
+  tab.visit("/setup")
+  expect downloads(tab, from_setup, text)
+  tab.click("Cases")
+  expect tab.is_visible("4 open cases")
+}
+
+test "Undo asks too, if what it brings back has no room beside the text" {
+  set_time_limit(120s)
+  tab = open_unreadable("x".repeat(5_242_880 - 10_000))
+  for step in ["Start a blank register", "Replace", "Undo", "Cancel"] { tab.click(step) }
+
+  expect tab.is_visible("Historic District") and tab.is_visible(from_setup)
+  for step in ["Undo", give_up] { tab.click(step) }
+
+  expect after_reload(tab) == ["Alder Mills Historic District"]
+}
+
+test "the text isn't given up for a backup that's too large to be saved anyway" {
+  set_time_limit(120s)
+  var register = sample.blank()
+  register.district.streets.push(Street { ..town.streets[0], name: "x".repeat(5_242_880) })
+  text = "y".repeat(2_900_000)
+  tab = open_unreadable(text)
+  restore_from(tab, json.encode(register).bytes)
+  expect tab.count(css("dialog")) == 0 and tab.has_text(css("body"), "couldn't be saved")
+  for step in ["Start a blank register", "Replace"] { tab.click(step) }
+
+  tab.reload()
+  expect tab.texts(css(".brand, .alert.danger")) == ["Historic District"]
+  expect downloads(tab, from_setup, text)
+}
+
+test "the text stays where it is while the browser will store nothing" {
+  tab = open_unreadable("not a register")
+  tab.set_storage_full(true)
+  for step in ["Start a blank register", "Replace"] { tab.click(step) }
+
+  expect tab.has_text(css("body"), "couldn't be saved")
+  expect tab.stored(:unsent, "register") == "not a register"
+}
+
+test "a tab that hasn't heard of a restored register doesn't take it for the unreadable text" {
+  tab = open_unreadable("not a register")
+  tab.store(:unsent, "register", json.encode(sample.blank()), is_heard: false)
+  tab.type("Name on letters", "Old Town")
+  tab.click("Rename")
+  expect after_reload(tab) == ["Old Town"] and not tab.is_visible("Remove Canal Road")
+}
+
+test "a choice in the table goes back if the clerk keeps the text instead" {
+  set_time_limit(120s)
+  tab = open_crowded(100, false).0
+  tab.click("Rules")
+  tab.type("Repaint, landmark", "No review")
+  tab.click("Cancel")
+  expect tab.value("Repaint, landmark") == "staff" and tab.is_disabled("Undo")
 }

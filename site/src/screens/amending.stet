@@ -45,7 +45,7 @@ view Amendment(id: CaseId, case: Case) {
     </hgroup>
   </header>
   <div class="spread">
-    <form class="stack" on.submit={save(id, @work)}>
+    <form class="stack" on.submit={await save(id, @work)}>
       <WorkEditor lines={edit @lines} listing={copy site.listing}/>
       <footer>
         <button class="primary" disabled={not @is_changed or @lines.is_empty()}>
@@ -70,7 +70,8 @@ view Amendment(id: CaseId, case: Case) {
 }
 
 fn save(id: CaseId, work: [Work]) {
-  saved = desk.change("Amendment saved.", (edit register, today) => register.amend(id, work, today))
+  saved =
+    await desk.change("Amendment saved.", (edit register, today) => register.amend(id, work, today))
   if saved is not none { router.replace("/cases/{Int(id)}") }
 }
 

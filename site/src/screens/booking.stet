@@ -17,7 +17,10 @@ pub action book(offer: Offer) {
     if not await dialog.confirm(question, detail: detail, accept: "Record and book") { return }
   }
 
-  _ = desk.change("Booked for {day}.", (edit register, today) => offer.accept(edit register, today))
+  _ = await desk.change(
+    "Booked for {day}.",
+    (edit register, today) => offer.accept(edit register, today),
+  )
 }
 
 pub view HearingChoices(id: CaseId, case: Case, plan: Plan, request: Request) {

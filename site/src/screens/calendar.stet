@@ -89,7 +89,7 @@ view HearingCard(hearing: Hearing, on.change) {
 }
 
 fn save(opened: Hearing?, hearing: Hearing) -> Bool {
-  saved = desk.change("Hearing saved.", (edit register, _) => {
+  saved = await desk.change("Hearing saved.", (edit register, _) => {
     if opened is none { return register.add_hearing(hearing) }
     desk.refuse_if_changed(opened, register.hearings.get(hearing.date))
     register.change_hearing(hearing)
@@ -99,7 +99,7 @@ fn save(opened: Hearing?, hearing: Hearing) -> Bool {
 }
 
 fn call_off(date: Date) -> Bool {
-  desk.change("Hearing called off.", (edit register, _) => register.cancel_hearing(date))
+  await desk.change("Hearing called off.", (edit register, _) => register.cancel_hearing(date))
     is not none
 }
 
@@ -129,7 +129,7 @@ view HearingDialog(saved: Hearing?, on.close) {
   }
 
   <FormDialog label="Hearing's details" is_edited={@fields != @first_fields} on.close={on.close()}>
-    <form on.submit={if save(saved, entered() else return) { on.close() }}>
+    <form on.submit={if await save(saved, entered() else return) { on.close() }}>
       <h2>"Hearing's details"</h2>
       <label>
         "Date"
@@ -145,7 +145,7 @@ view HearingDialog(saved: Hearing?, on.close) {
           <button
             type="button"
             class="ghost danger"
-            on.click={if call_off(hearing.date) { on.close() }}
+            on.click={if await call_off(hearing.date) { on.close() }}
           >
             "Call it off"
           </button>

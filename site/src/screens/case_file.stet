@@ -40,7 +40,7 @@ view CaseFile(id: CaseId, case: Case) {
         <DecisionButton id={id} label="Withdraw" outcomes={[:withdrawn]} class="ghost"/>
         <a class="button" href="/cases/{Int(id)}/amend">"Amend"</a>
       } else {
-        <button on.click={deciding.reopen(id)}>"Reopen"</button>
+        <button on.click={await deciding.reopen(id)}>"Reopen"</button>
       }
     </div>
   </header>

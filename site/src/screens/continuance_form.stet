@@ -3,7 +3,9 @@ import ../desk
 import ../rules/notices { Days }
 
 fn save(days: Days) {
-  _ = desk.change("Limit saved.", (edit register, _) => { register.longest_continuance = days })
+  _ = await desk.change("Limit saved.", (edit register, _) => {
+    register.longest_continuance = days
+  })
 }
 
 pub view ContinuanceForm(saved: Days) {
@@ -16,7 +18,7 @@ pub view ContinuanceForm(saved: Days) {
         "The limit is counted from a hearing's first session. A change leaves recorded ones alone."
       </p>
     </hgroup>
-    <form on.submit={save(@days else return)}>
+    <form on.submit={await save(@days else return)}>
       <div class="row">
         <label for="longest-continuance">"Longest continuance"</label>
         <input id="longest-continuance" inputmode="numeric" required value={edit @days}/>

@@ -8,10 +8,13 @@ import ./form_dialog { FormDialog }
 import ./wording
 
 fn record(id: CaseId, opened: Case?, to: Date, reason: Str) -> Bool {
-  continued = desk.change("Continued to {locale.date(to, :long)}.", (edit register, today) => {
-    deciding.refuse_if_changed(opened, register.cases.get(id))
-    register.continue_hearing(id, to, reason, today)
-  })
+  continued = await desk.change(
+    "Continued to {locale.date(to, :long)}.",
+    (edit register, today) => {
+      deciding.refuse_if_changed(opened, register.cases.get(id))
+      register.continue_hearing(id, to, reason, today)
+    },
+  )
 
   continued is not none
 }
@@ -33,7 +36,9 @@ view ContinueDialog(id: CaseId, case: Case, on.close) {
     desk.coming_hearings.map(it => (it, desk.register.bar_to_continuing(case, it, desk.today)))
 
   <FormDialog label="Continuance" is_edited={not @reason.is_blank()} on.close={on.close()}>
-    <form on.submit={if record(id, @opened, @chosen else return, @reason.trim()) { on.close() }}>
+    <form
+      on.submit={if await record(id, @opened, @chosen else return, @reason.trim()) { on.close() }}
+    >
       <h2>"Continuance"</h2>
       <p class="muted">
         "Pick the session that the committee announced. It has to be within "

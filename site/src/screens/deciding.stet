@@ -4,7 +4,7 @@ import ../rules/cases { Case, CaseId, Outcome }
 import ./form_dialog { FormDialog }
 
 pub fn reopen(id: CaseId) {
-  _ = desk.change("Case reopened.", (edit register, today) => register.reopen(id, today))
+  _ = await desk.change("Case reopened.", (edit register, today) => register.reopen(id, today))
 }
 
 pub fn refuse_if_changed(opened: Case?, now: Case?) {
@@ -12,7 +12,7 @@ pub fn refuse_if_changed(opened: Case?, now: Case?) {
 }
 
 fn decide(id: CaseId, opened: Case?, outcome: Outcome, note: Str) -> Bool {
-  decided = desk.change("Case closed.", (edit register, today) => {
+  decided = await desk.change("Case closed.", (edit register, today) => {
     refuse_if_changed(opened, register.cases.get(id))
     register.decide(id, outcome, note, today)
   })
@@ -36,7 +36,7 @@ view DecisionDialog(id: CaseId, label: Str, outcomes: List<Outcome>, on.close) {
   var note = ""
 
   <FormDialog label={label} is_edited={not @note.is_blank()} on.close={on.close()}>
-    <form on.submit={if decide(id, @opened, @outcome, @note.trim()) { on.close() }}>
+    <form on.submit={if await decide(id, @opened, @outcome, @note.trim()) { on.close() }}>
       <h2>{label}</h2>
       if outcomes.size > 1 {
         <label>

@@ -28,7 +28,7 @@ view NewApplication(parcel: Int? = none) at "/apply" in Layout {
   fn file() {
     (id, all_work) = (ParcelId(@chosen else return), copy @work)
     name: Text = if @applicant.is_blank() { @owner } else { @applicant.trim() }
-    filed = desk.change(
+    filed = await desk.change(
       "Application filed.",
       (edit register, today) => register.file(id, name, all_work, today),
     )
@@ -38,7 +38,7 @@ view NewApplication(parcel: Int? = none) at "/apply" in Layout {
   <title>"New application"</title>
   <header><h1>"New application"</h1></header>
   <div class="spread">
-    <form class="stack" on.submit={file()}>
+    <form class="stack" on.submit={await file()}>
       <Picker
         label="Property"
         choices={desk.register.parcels.map((id, it) => Choice { id: Int(id), label: it.address })}

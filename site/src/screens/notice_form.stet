@@ -16,7 +16,9 @@ fn entered_rules(for_hearing: Entry, for_full: Entry) -> NoticeRules? {
 }
 
 fn save(rules: NoticeRules) {
-  _ = desk.change("Notice rules saved.", (edit register, _) => { register.notice_rules = rules })
+  _ = await desk.change("Notice rules saved.", (edit register, _) => {
+    register.notice_rules = rules
+  })
 }
 
 pub view NoticeForm(saved: NoticeRules) {
@@ -31,7 +33,7 @@ pub view NoticeForm(saved: NoticeRules) {
         "Distance runs between parcel edges. The period counts neither the day of mailing nor the day of the hearing."
       </p>
     </hgroup>
-    <form on.submit={save(@rules else return)}>
+    <form on.submit={await save(@rules else return)}>
       <RuleFields level={:hearing} entry={edit @hearing}/>
       <RuleFields level={:full} entry={edit @full}/>
       if @rules is none and @hearing.rule() is not none and @full.rule() is not none {

@@ -48,14 +48,14 @@ view OwnerList() at "/owners" in Layout {
 
 fn save(id: OwnerId?, opened: Owner?, name: Str, address: Str) -> OwnerId? {
   owner = Owner { name: unicode.trim(name), address: unicode.trim(address) }
-  desk.change("Owner saved.", (edit register, _) => {
+  await desk.change("Owner saved.", (edit register, _) => {
     if id is some(known) { desk.refuse_if_changed(opened, register.owners.get(known)) }
     register.save_owner(id, owner)
   })
 }
 
 fn remove(id: OwnerId) -> Bool {
-  desk.change("Owner removed.", (edit register, _) => register.remove_owner(id)) is not none
+  await desk.change("Owner removed.", (edit register, _) => register.remove_owner(id)) is not none
 }
 
 // With no id, it adds an owner. `on.close` is given the one that was saved, if any was.
@@ -67,14 +67,20 @@ pub view OwnerDialog(id: OwnerId?, on.close: OwnerId?) {
 
   <FormDialog label="Owner's details" is_edited={@is_edited} on.close={on.close(none)}>
     <form
-      on.submit={if save(id, @opened, @name, @address) is some(saved_id) { on.close(saved_id) }}
+      on.submit={
+        if await save(id, @opened, @name, @address) is some(saved_id) { on.close(saved_id) }
+      }
     >
       <h2>"Owner's details"</h2>
       <label>"Name" <input value={edit @name}/></label>
       <label>"Address for letters" <input value={edit @address}/></label>
       <footer>
         if id is some(known) {
-          <button type="button" class="ghost danger" on.click={if remove(known) { on.close(none) }}>
+          <button
+            type="button"
+            class="ghost danger"
+            on.click={if await remove(known) { on.close(none) }}
+          >
             "Remove"
           </button>
         }

@@ -36,12 +36,12 @@ fn Draft.finished(self) -> Parcel? {
 }
 
 fn save(id: ParcelId?, parcel: Parcel) {
-  saved = desk.change("Parcel saved.", (edit register, _) => register.save_parcel(id, parcel))
+  saved = await desk.change("Parcel saved.", (edit register, _) => register.save_parcel(id, parcel))
   if saved is not none { router.replace("/parcels") }
 }
 
 fn remove(id: ParcelId) {
-  removed = desk.change("Parcel removed.", (edit register, _) => register.remove_parcel(id))
+  removed = await desk.change("Parcel removed.", (edit register, _) => register.remove_parcel(id))
   if removed is not none { router.replace("/parcels") }
 }
 
@@ -81,7 +81,7 @@ view ParcelForm(id: ParcelId?, title: Str, saved: Draft) {
     </hgroup>
     <div class="row">
       if id is some(known) {
-        <button class="ghost danger" on.click={remove(known)}>"Remove parcel"</button>
+        <button class="ghost danger" on.click={await remove(known)}>"Remove parcel"</button>
       }
       <a class="button" href="/parcels">"Cancel"</a>
       <button class="primary" form="outline" disabled={@draft.finished() is none}>
@@ -97,7 +97,7 @@ view ParcelForm(id: ParcelId?, title: Str, saved: Draft) {
       <ListingFields listing={edit @draft.listing}/>
     </div>
     // A form isn't sent while one of its corners has text that isn't a coordinate.
-    <form id="outline" on.submit={save(id, @draft.finished() else return)}>
+    <form id="outline" on.submit={await save(id, @draft.finished() else return)}>
       <OutlineEditor register={desk.register} parcel={id} corners={edit @draft.corners}/>
     </form>
   </div>

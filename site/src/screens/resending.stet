@@ -22,7 +22,7 @@ pub action send_again(id: CaseId, owner: OwnerId) {
     "It goes to {letter.address}. It's recorded as mailed today, and replaces their last letter."
   if not await dialog.confirm(question, detail: detail, accept: "Record the letter") { return }
 
-  _ = desk.change("Sent again to {letter.name}.", (edit register, today) => {
+  _ = await desk.change("Sent again to {letter.name}.", (edit register, today) => {
     due = register.replacement(id, owner, today)
     if due.letters != shown.letters or register.cases.get(id) != opened {
       fail Refusal.letter_changed

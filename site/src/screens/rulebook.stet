@@ -21,7 +21,7 @@ const new_kind = WorkKind {
 }
 
 fn save(id: KindId?, opened: WorkKind, kind: WorkKind) -> Bool {
-  saved = desk.change("Review table changed.", (edit register, _) => {
+  saved = await desk.change("Review table changed.", (edit register, _) => {
     if id is some(known) and register.kinds.get(known) is some(now) {
       desk.refuse_if_changed(opened, now)
     }
@@ -33,7 +33,7 @@ fn save(id: KindId?, opened: WorkKind, kind: WorkKind) -> Bool {
 }
 
 fn remove(id: KindId) -> Bool {
-  desk.change("Row removed.", (edit register, _) => register.remove_kind(id)) is not none
+  await desk.change("Row removed.", (edit register, _) => register.remove_kind(id)) is not none
 }
 
 view Rulebook() at "/rules" in Layout {
@@ -93,22 +93,22 @@ view LevelCell(id: KindId, kind: WorkKind, field: Str) {
     "kind.non_contributing" => <LevelSelect
       label="{kind.name}, non-contributing"
       level={kind.non_contributing}
-      on.choose={_ = save(id, kind, WorkKind { ..kind, non_contributing: value })}
+      on.choose={_ = await save(id, kind, WorkKind { ..kind, non_contributing: value })}
     />
     "kind.contributing" => <LevelSelect
       label="{kind.name}, contributing"
       level={kind.contributing}
-      on.choose={_ = save(id, kind, WorkKind { ..kind, contributing: value })}
+      on.choose={_ = await save(id, kind, WorkKind { ..kind, contributing: value })}
     />
     "kind.landmark" => <LevelSelect
       label="{kind.name}, landmark"
       level={kind.landmark}
-      on.choose={_ = save(id, kind, WorkKind { ..kind, landmark: value })}
+      on.choose={_ = await save(id, kind, WorkKind { ..kind, landmark: value })}
     />
     else => <LevelSelect
       label="{kind.name}, protected"
       level={kind.protected}
-      on.choose={_ = save(id, kind, WorkKind { ..kind, protected: value })}
+      on.choose={_ = await save(id, kind, WorkKind { ..kind, protected: value })}
     />
   }
 }
@@ -134,7 +134,7 @@ view KindDialog(id: KindId?, saved: WorkKind, on.close) {
   }
 
   <FormDialog label="Kind of work" is_edited={@is_edited} on.close={on.close()}>
-    <form on.submit={if save(id, saved, entered()) { on.close() }}>
+    <form on.submit={if await save(id, saved, entered()) { on.close() }}>
       <h2>"Kind of work"</h2>
       <label>"Name" <input placeholder="Hang a sign" value={edit @name}/></label>
       <fieldset>
@@ -152,7 +152,11 @@ view KindDialog(id: KindId?, saved: WorkKind, on.close) {
       </fieldset>
       <footer>
         if id is some(known) {
-          <button type="button" class="ghost danger" on.click={if remove(known) { on.close() }}>
+          <button
+            type="button"
+            class="ghost danger"
+            on.click={if await remove(known) { on.close() }}
+          >
             "Remove"
           </button>
         }

@@ -10,22 +10,26 @@ import ../desk
 import ../rules/edges { Edge }
 import ../rules/register { Register, Street }
 import ../sample/sample
+import ../unreadable
 
 type Name = Text where not it.is_blank(), "Enter a name."
 
 fn rename(name: Name) {
-  _ = desk.change("District renamed.", (edit register, _) => {
+  _ = await desk.change("District renamed.", (edit register, _) => {
     register.district.name = name.trim()
   })
 }
 
 fn add_street(name: Name, line: Edge) {
   street = Street { name: name.trim(), line }
-  _ = desk.change("Street added.", (edit register, _) => register.district.streets.push(street))
+  _ = await desk.change(
+    "Street added.",
+    (edit register, _) => register.district.streets.push(street),
+  )
 }
 
 fn remove_street(street: Street) {
-  _ = desk.change(
+  _ = await desk.change(
     "Street removed.",
     (edit register, _) => register.district.streets.retain(it => it != street),
   )
@@ -37,7 +41,7 @@ action replace_with(next: Register, question: Text) {
   detail =
     "This replaces everything in the register. Download a backup first if you want to keep it."
   if await dialog.confirm(question, detail: detail, accept: "Replace", is_destructive: true) {
-    _ = desk.change("Register replaced.", (edit register, _) => { register = copy next })
+    _ = await desk.change("Register replaced.", (edit register, _) => { register = copy next })
   }
 }
 
@@ -46,7 +50,7 @@ view Setup() at "/setup" in Layout {
   <header><h1>"Setup"</h1></header>
   <div class="spread">
     <div class="sections">
-      <form key={desk.register.district.name} on.submit={rename(form)}>
+      <form key={desk.register.district.name} on.submit={await rename(form)}>
         <h2>"District"</h2>
         <div class="field-row">
           <label>"Name on letters" <input name="name" value={desk.register.district.name}/></label>
@@ -74,11 +78,6 @@ fn back_up() {
   Files.download(File([json.encode(desk.register)], "register-{desk.today}.json"))
 }
 
-fn download_unreadable() {
-  text = desk.unreadable_text() else return
-  Files.download(File([text], "unreadable-register.txt"))
-}
-
 action restore(file: File) {
   skip if running
 
@@ -99,10 +98,10 @@ view Backups() {
         "Restore a backup"
       </uploads.FileButton>
     </div>
-    if desk.keeps_unreadable {
+    if unreadable.is_kept {
       <p class="muted">"This browser still has the text of a register that couldn't be read."</p>
       <div class="row">
-        <button on.click={download_unreadable()}>"Download the unreadable register"</button>
+        <button on.click={unreadable.download()}>"Download the unreadable register"</button>
       </div>
     }
   </section>
@@ -122,7 +121,7 @@ view Streets() {
           <button
             class="ghost icon small"
             aria-label="Remove {street.name}"
-            on.click={remove_street(street)}
+            on.click={await remove_street(street)}
           >
             <Icon name={icons.x}/>
           </button>
@@ -131,7 +130,7 @@ view Streets() {
     </ul>
     <form
       on.submit={
-        add_street(form)
+        await add_street(form)
         form.reset()
       }
     >
