@@ -1,6 +1,6 @@
 // Page tests begin at 09:00 UTC on March 1, 2027.
 import test_tabs { BrowserTab, css, open_blank_tab, open_tab, wait }
-import ./helpers { sell, set_period }
+import ./helpers { next_step, sell, set_period }
 
 with test_tabs
 
@@ -140,6 +140,47 @@ test "redoing a sale after midnight doesn't undo the day's hearing" {
   expect tab.is_visible("Redone: Parcel saved.")
   tab.reload()
   expect next_step_at(tab, "14 Elm") == heard_on_march_9
+}
+
+test "a case that was heard stays so through several Undos, and Redos or a reload" {
+  set_time_limit(120s)
+  tab = open_after(24h * 7 + 14h + 59m, "UTC", "/cases/4")
+  for step in ["Withdraw", "Close the case", "Reopen", "Book the hearing"] { tab.click(step) }
+
+  wait(24h + 2m)
+  expect next_step(tab) == ["Decision to record", heard_on_march_9]
+  for _ in 0..3 { tab.click("Undo") }
+
+  expect next_step(tab) == ["Decision to record", heard_on_march_9]
+  if each(true, false) {
+    for _ in 0..3 { tab.click("Redo") }
+  } else {
+    tab.reload()
+  }
+
+  expect next_step(tab) == ["Decision to record", heard_on_march_9]
+}
+
+test "a case that wasn't heard stays so through several Undos and Redos, past its approval" {
+  set_time_limit(120s)
+  tab = open_before_midnight("/cases/4")
+  for step in ["Record decision", "Close the case", "Reopen"] { tab.click(step) }
+
+  sell(tab, "13")
+  tab.click("Cases")
+  tab.click(css(".row-link", text: "14 Elm Street"))
+  wait(2m)
+  unheard = "It can't be decided on the Mar 9 hearing. {put_off_to_april_6}"
+  expect next_step(tab)[1] == unheard
+  for button in ["Undo", "Redo"] {
+    for _ in 0..4 { tab.click(button) }
+
+    expect next_step(tab)[1] == unheard
+  }
+
+  for step in ["Undo", "Undo", "Undo", "Reopen"] { tab.click(step) }
+
+  expect next_step(tab)[1] == unheard
 }
 
 test "Undo gives back a hearing that was held, after it's been called off" {
