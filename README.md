@@ -89,8 +89,10 @@ then choose Amend and add a demolition.
   the table or its parcel has made it "Ready to sign". Another case may be offered a later hearing.
 - A denial can be reopened and approved with no new hearing, at any time, so that a slip can be
   corrected. Both decisions stay in the case's history.
-- Undoing or redoing an earlier change doesn't alter how a hearing's day ended, except that a case
-  wasn't heard if its letters are taken back, including one that was sent again.
+- **However many changes are undone or redone, a hearing's day stays as it ended,** except that a
+  case wasn't heard if its letters are taken back, including one that was sent again. So if Undo
+  brings back a decision from a day that the case ended unheard, reopening it needs a new hearing.
+  A case that was in a replaced register when its day ended goes by how it stood when replaced.
 - A register with no record of how that day ended, such as an older backup, goes by its records as
   they stand when loaded. That includes its closed cases, and the work that each case then lists.
 
@@ -106,7 +108,8 @@ then choose Amend and add a demolition.
   that day comes after the hearing.
 - **Only Undo takes a continuance back.** The session that it was continued from then counts as
   heard, even after midnight. Redo brings a continuance back as it was recorded, but the case wasn't
-  heard at a new session whose day ended in between.
+  heard at a new session whose day ended in between. If the earlier session's day ended in between
+  too, undoing the continuance again leaves that day as it ended.
 - While it stands, no change to owners, addresses, the parcels in range, or the notice distance or
   period makes a letter due. Anyone who wasn't on the first session's list is marked "In range since
   the hearing".

@@ -11,14 +11,14 @@ import ./unreadable
 pub const register_key = "register"
 
 pub var today = local_today()
-var history = Timeline()
+var history = Timeline(@today)
 
 // Nothing is saved until the first change, so an untouched sample keeps up with the calendar.
 live saved = storage.slot(
   register_key,
   sample.alder_mills(@today),
   area: :unsent,
-  on.outside_change: @history = Timeline(),
+  on.outside_change: @history = Timeline(@today),
 )
 
 pub live register = as_of(@saved.value, @today)
@@ -70,7 +70,7 @@ pub fn change<R: Owned>(
     return none
   }
 
-  if @saved.value != before { @history.record(before, done) }
+  if @saved.value != before { @history.record(before, done, now) }
   if not is_quiet { toasts.show(done, kind: :success) }
   warn_of_new_notices(before, @saved.value, now)
   made

@@ -63,12 +63,12 @@ pub type Register {
     every id, was in old @cases { @cases.get(id) is some(now) and cases.keeps_past(was, now) }
   }
   // A closed case stays just as it is until it's reopened, but for noting how its hearing ended.
-  claim every method except [reopen, end_days] {
+  claim every method except [reopen, end_days, end_days_as] {
     every id, was in old @cases { was.decision is none or @cases.get(id) == was }
   }
   // Only `decide` closes a case, only `book` and `send_again` record a letter, and only `book` or a
   // continuance gives a case a hearing.
-  claim every method except [decide, end_days] {
+  claim every method except [decide, end_days, end_days_as] {
     every id, now in @cases { now.decision is none or (old @cases).get(id) == now }
   }
   claim every method except [book, send_again] {

@@ -175,7 +175,7 @@ type Entry = row | owner | parcel | go(Direction)
 test "however Undo and Redo are mixed with new records, no id is given twice" (
   entries: List<Entry>,
 ) {
-  var register = elm_street(), history = Timeline(), given = List<Int>()
+  var register = elm_street(), history = Timeline(march(1)), given = List<Int>()
   for at, entry in entries {
     before = copy register
     id = match entry {
@@ -190,7 +190,7 @@ test "however Undo and Redo are mixed with new records, no id is given twice" (
 
     expect not given.has(id)
     given.push(id)
-    history.record(before, "")
+    history.record(before, "", march(1))
   }
 }
 
@@ -656,11 +656,17 @@ test "a continued case has no letter to send again, even if older ones announced
   expect register.send_again(first_case, bo, march(15)) fails Refusal.not_waiting
 }
 
+// What Undo brings back on `day`, if `present` took the place of `earlier` on the day `changed`.
+fn after_undo(take present: Register, earlier: Register, changed: Int, day: Int) -> Register {
+  var history = Timeline(march(changed))
+  history.record(earlier, "", march(changed))
+  present.end_days(march(day))
+  history.go(:back, present, march(day))?.register else panic("there's a step to undo")
+}
+
 // Where the first case stands on the 16th, if Undo then goes from `present` back to `earlier`.
-fn stage_after_undo(take present: Register, take earlier: Register) -> Stage {
-  present.end_days(march(16))
-  earlier.end_days_as(present, march(16))
-  plan_on(earlier, 16).0
+fn stage_after_undo(present: Register, earlier: Register) -> Stage {
+  plan_on(after_undo(present, earlier, 15, 16), 16).0
 }
 
 test "Undo can't bring back work that was dropped before the hearing as if it had been heard" {
@@ -707,18 +713,45 @@ test "Undo takes back a continuance, and leaves what was heard on that day" {
 }
 
 test "Redo doesn't make a case heard at a session that ended while it wasn't continued there" {
-  var present = with_heard_porch()
+  present = with_heard_porch()
   var redone = copy present
   redone.continue_hearing(first_case, march(25), "", march(16))
-  present.end_days(march(26))
-  redone.end_days_as(present, march(26))
-  expect plan_on(redone, 26) == (:fresh_notices, none, [ann, bo])
+  expect plan_on(after_undo(present, redone, 16, 26), 26) == (:fresh_notices, none, [ann, bo])
 }
 
 test "a register that Undo brings back in place of some other goes by its own records" {
   var other = elm_street()
   if each(true, false) { _ = other.file(ParcelId(5), "Bo", [porch], march(1)) }
   expect stage_after_undo(other, with_booked_porch()) == :to_decide
+}
+
+test "a case that was away when its day ended goes by how it stood when it went" {
+  var sold = with_booked_porch(), history = Timeline(march(15))
+  history.record(sold, "", march(15))
+  sell_next_door(edit sold)
+  history.record(sold, "", march(15))
+
+  // It's replaced, and the next day a backup from before the sale is restored.
+  history.record(elm_street(), "", march(16))
+  var register = with_heard_porch()
+  for _ in ["the backup", "the replacement", "the sale"] {
+    register = history.go(:back, register, march(16))?.register else panic("there's a step")
+  }
+
+  expect register.cases[first_case].day_end == :unheard
+}
+
+test "a case whose filing and booking are redone after the day wasn't heard" {
+  var register = elm_street(), history = Timeline(march(1))
+  history.record(register, "", march(1))
+  _ = register.file(site, "Ann", [porch], march(1))
+  history.record(register, "", march(1))
+  register.book(first_case, march(15), march(1))
+  for (direction, day) in [(Direction.back, 1), (:back, 1), (:forward, 16), (:forward, 16)] {
+    register = history.go(direction, register, march(day))?.register else panic("there's a step")
+  }
+
+  expect register.cases[first_case].day_end == :unheard
 }
 
 type Pick = Int where 0 <= it <= 2
@@ -1111,7 +1144,7 @@ fn Sitting.new(day: Int) -> Sitting {
   var register = with_dropped_paint()
   for date in [16, 31] { register.add_hearing(hearing_on(date)) }
 
-  Sitting { register, history: Timeline(), day }
+  Sitting { register, history: Timeline(march(day)), day }
 }
 
 fn Sitting.go(edit self, direction: Direction) {
@@ -1129,7 +1162,7 @@ fn Sitting.step(edit self, act: Act) {
     else => {
       before = copy @register
       perform(edit @register, act, march(@day)) catch _ { return }
-      if @register != before { @history.record(before, "") }
+      if @register != before { @history.record(before, "", march(@day)) }
     }
   }
 

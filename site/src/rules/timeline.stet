@@ -1,29 +1,50 @@
 // The changes that Undo and Redo go through.
 import time { Date }
 import extra/undo
-import ./register { Register }
+import ./register { Endings, Register }
 
-// The register at one point in its history, and what was said of the change that led there.
-data Snapshot { register: Register, done: Text }
+// The register at one point in its history, what was said of the change that led there, and the day
+// on which it was put aside.
+data Snapshot { register: Register, done: Text, taken: Date }
 
 // Where Undo or Redo leads, and what was said of the change that it moves.
 pub data Arrival { register: Register, moved: Text }
 
 pub type Direction = back | forward
 
-pub type Timeline { history: undo.History<Snapshot>, last_done: Text = "" }
+// The present register has stood unchanged from `since` on.
+pub type Timeline {
+  history: undo.History<Snapshot>,
+  last_done: Text = "",
+  since: Date,
+  endings: Endings = Map(),
+}
+  // Once a day has been passed, no number of changes, Undos or Redos alters what's noted of it.
+  claim every method {
+    every booking, ending in old @endings {
+      if booking.date < old @since and booking.date < @since { @endings.get(booking) == ending }
+    }
+  }
 
-pub fn Timeline.new() -> Timeline {
-  Timeline { history: undo.History<Snapshot>.new(max_steps: 50) }
+pub fn Timeline.new(today: Date) -> Timeline {
+  Timeline { history: undo.History<Snapshot>.new(max_steps: 50), since: today }
 }
 
 pub fn Timeline.can_undo(self) -> Bool { @history.can_undo() }
 
 pub fn Timeline.can_redo(self) -> Bool { @history.can_redo() }
 
+// Any day that ended while `present` stood was judged by it, and that's noted before it's replaced.
+fn Timeline.put_aside(edit self, present: Register, today: Date) -> Snapshot {
+  present.note_endings(edit @endings, min(@since, today))
+  @since = today
+  Snapshot { register: present, done: @last_done, taken: today }
+}
+
 // Adds a step for a change that has been made.
-pub fn Timeline.record(edit self, before: Register, done: Str) {
-  @history.record(Snapshot { register: before, done: @last_done })
+pub fn Timeline.record(edit self, before: Register, done: Str, today: Date) {
+  snapshot = @put_aside(before, today)
+  @history.record(snapshot)
   @last_done = done
 }
 
@@ -32,7 +53,7 @@ pub fn Timeline.go(edit self, direction: Direction, present: Register, today: Da
   // An open form may still hold the id of what's undone, so no later record may be given it.
   claim if result is some(next) { next.register.last_id >= present.last_id }
 
-  var snapshot = Snapshot { register: present, done: @last_done }
+  var snapshot = @put_aside(present, today)
   has_step = match direction {
     :back => @history.undo(edit snapshot)
     :forward => @history.redo(edit snapshot)
@@ -41,7 +62,7 @@ pub fn Timeline.go(edit self, direction: Direction, present: Register, today: Da
   if not has_step { return none }
   moved = if direction == :back { copy @last_done } else { copy snapshot.done }
   @last_done = snapshot.done
-  snapshot.register.end_days_as(present, today)
+  snapshot.register.end_days_as(@endings, snapshot.taken, today)
   snapshot.register.skip_ids_of(present)
   Arrival { register: snapshot.register, moved }
 }

@@ -50,59 +50,100 @@ fn Register.day_end_of(self, case: Case, today: Date) -> DayEnd? {
 
   date = try case.hearing
   if case.is_open() and date >= today { return none }
+  @judge_day(case, date)
+}
+
+fn Register.judge_day(self, case: Case, date: Date) -> DayEnd {
   if case.day_end is some(kept) { return kept }
 
   heard = @plan(Case { ..case, decision: none }, date).as_heard() else return :unheard
   :heard(heard)
 }
 
-// Undo and Redo bring back a register that may have been put aside before a hearing's day ended.
-// That day ended as it did in `present`, the register that this one replaces.
-pub fn Register.end_days_as(edit self, present: Register, today: Date) {
+// A case's place on one day's agenda. If the whole register is replaced, its id may go to some
+// other case, so that isn't enough to know it by.
+pub data Booking { id: CaseId, parcel: ParcelId, filed: Date, date: Date }
+
+fn booking_of(id: CaseId, case: Case, date: Date) -> Booking {
+  Booking { id, parcel: case.parcel, filed: case.filed(), date }
+}
+
+// How a booking's day ended, with the letters and continuances that had led to it.
+pub data Ending { day_end: DayEnd, mailings: List<Mailing>, continuances: List<Continuance> }
+
+// Undo and Redo can end a booking and bring it back, so these are kept outside the register.
+pub type Endings = Map<Booking, Ending>
+
+// Notes how each day from `since` on ends if this register stands until then. A booking that it
+// lacks is noted too, if it has the case and some other register had the booking.
+pub fn Register.note_endings(self, edit endings: Endings, since: Date) {
+  claim every booking, ending in old endings {
+    if booking.date < since { endings.get(booking) == ending }
+  }
+
+  var bookings = Set.of(endings.keys())
+  for id, case in @cases {
+    if case.hearing is some(date) { bookings.add(booking_of(id, case, date)) }
+  }
+
+  for booking in bookings {
+    case = @cases.get(booking.id) else continue
+    if booking.date >= since and booking_of(booking.id, case, booking.date) == booking {
+      endings[booking] = @ending_of(case, booking.date)
+    }
+  }
+}
+
+fn Register.ending_of(self, case: Case, date: Date) -> Ending {
+  (mailings, continuances) = (case.mailings, case.continuances)
+  if case.hearing == date {
+    return Ending { day_end: @judge_day(case, date), mailings, continuances }
+  }
+
+  at = continuances.find_where(it => it.from == date)
+    else return Ending { day_end: :unheard, mailings, continuances }
+
+  // A continuance has the record of the session that it's from.
+  link = continuances[at]
+  Ending {
+    day_end: :heard(link.heard),
+    mailings: mailings[..link.mailings_before],
+    continuances: continuances[..at],
+  }
+}
+
+// Undo and Redo bring back a register that was put aside on `taken`. Each day that has ended since
+// then stays as it ended, even for a case that the register has as closed.
+pub fn Register.end_days_as(edit self, endings: Endings, taken: Date, today: Date) {
   claim changes_only_day_ends(old self, self)
 
-  // A case that didn't have a record is heard only if `present` says so, on these very letters.
-  // Redo may add some that were sent again, which no hearing needs.
+  // Only the loss of a letter, or a different chain of continuances, takes a hearing away.
   claim every id, was in old @cases {
     @cases.get(id) is some(now)
-      and if was.day_end is none and now.day_end is some(:heard(_)) {
-        present.cases.get(id) is some(source)
-          and source.mailings.is_prefix_of(now.mailings)
-          and (every at in source.mailings.size..now.mailings.size { now.mailings[at].is_resent })
-          and ((source.hearing, source.day_end) == (now.hearing, now.day_end)
-            or any link in source.continuances {
-              now.hearing == link.from and now.day_end == :heard(link.heard)
-            })
+      and if ending_since(id, was, endings, taken, today) is some(ending) {
+        if was.mailings.starts_with(ending.mailings) and ending.continuances == was.continuances {
+          now.day_end == ending.day_end
+        } else {
+          now.day_end == :unheard
+        }
       } else {
-        was.day_end is none or now.day_end == was.day_end
+        now.day_end == was.day_end
       }
   }
 
   for id, edit case in @cases {
-    case.day_end = carried_day_end(case, present.cases.get(id), today)
+    if ending_since(id, case, endings, taken, today) is some(ending) {
+      is_intact =
+        case.mailings.starts_with(ending.mailings) and case.continuances == ending.continuances
+      case.day_end = if is_intact { ending.day_end } else { :unheard }
+    }
   }
 }
 
-fn carried_day_end(case: Case, present: read Case?, today: Date) -> DayEnd? {
-  if case.day_end is some(kept) { return kept }
+// How the case's day ended, if that was after its register was put aside.
+fn ending_since(id: CaseId, case: Case, endings: Endings, taken: Date, today: Date) -> Ending? {
   date = try case.hearing
-  now = try present
-
-  // If the whole register was replaced, that id may belong to some other case.
-  is_same_case = now.parcel == case.parcel and now.filed() == case.filed()
-  if date >= today or not case.is_open() or not is_same_case { return none }
-  if not adds_only_resent(now.mailings, case.mailings) { return :unheard }
-  if now.hearing == date and now.continuances == case.continuances { return now.day_end }
-
-  // The continuance that's being taken back has the record of that session.
-  next = now.continuances.get(case.continuances.size) else return :unheard
-  if next.from == date { :heard(next.heard) } else { :unheard }
-}
-
-fn adds_only_resent(earlier: [Mailing], later: [Mailing]) -> Bool {
-  earlier.size <= later.size
-    and later[..earlier.size] == earlier
-    and later[earlier.size..].all(it => it.is_resent)
+  if taken <= date < today { endings.get(booking_of(id, case, date)) } else { none }
 }
 
 spec fn has_same_earlier_sessions(was: Register, now: Register, case: Case) -> Bool {
