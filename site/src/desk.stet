@@ -70,7 +70,7 @@ pub fn change<R: Owned>(
     return none
   }
 
-  if @saved.value != before { @history.record(before, done, now) }
+  if @saved.value != before { @history.record(before, @saved.value, done, now) }
   if not is_quiet { toasts.show(done, kind: :success) }
   warn_of_new_notices(before, @saved.value, now)
   made

@@ -190,7 +190,7 @@ test "however Undo and Redo are mixed with new records, no id is given twice" (
 
     expect not given.has(id)
     given.push(id)
-    history.record(before, "", march(1))
+    history.record(before, register, "", march(1))
   }
 }
 
@@ -659,7 +659,7 @@ test "a continued case has no letter to send again, even if older ones announced
 // What Undo brings back on `day`, if `present` took the place of `earlier` on the day `changed`.
 fn after_undo(take present: Register, earlier: Register, changed: Int, day: Int) -> Register {
   var history = Timeline(march(changed))
-  history.record(earlier, "", march(changed))
+  history.record(earlier, present, "", march(changed))
   present.end_days(march(day))
   history.go(:back, present, march(day))?.register else panic("there's a step to undo")
 }
@@ -727,13 +727,13 @@ test "a register that Undo brings back in place of some other goes by its own re
 
 test "a case that was away when its day ended goes by how it stood when it went" {
   var sold = with_booked_porch(), history = Timeline(march(15))
-  history.record(sold, "", march(15))
   sell_next_door(edit sold)
-  history.record(sold, "", march(15))
+  history.record(with_booked_porch(), sold, "", march(15))
 
   // It's replaced, and the next day a backup from before the sale is restored.
-  history.record(elm_street(), "", march(16))
   var register = with_heard_porch()
+  history.record(sold, elm_street(), "", march(15))
+  history.record(elm_street(), register, "", march(16))
   for _ in ["the backup", "the replacement", "the sale"] {
     register = history.go(:back, register, march(16))?.register else panic("there's a step")
   }
@@ -742,11 +742,10 @@ test "a case that was away when its day ended goes by how it stood when it went"
 }
 
 test "a case whose filing and booking are redone after the day wasn't heard" {
-  var register = elm_street(), history = Timeline(march(1))
-  history.record(register, "", march(1))
-  _ = register.file(site, "Ann", [porch], march(1))
-  history.record(register, "", march(1))
-  register.book(first_case, march(15), march(1))
+  var filed = elm_street(), register = with_booked_porch(), history = Timeline(march(1))
+  _ = filed.file(site, "Ann", [porch], march(1))
+  history.record(elm_street(), filed, "", march(1))
+  history.record(filed, register, "", march(1))
   for (direction, day) in [(Direction.back, 1), (:back, 1), (:forward, 16), (:forward, 16)] {
     register = history.go(direction, register, march(day))?.register else panic("there's a step")
   }
@@ -1162,7 +1161,7 @@ fn Sitting.step(edit self, act: Act) {
     else => {
       before = copy @register
       perform(edit @register, act, march(@day)) catch _ { return }
-      if @register != before { @history.record(before, "", march(@day)) }
+      if @register != before { @history.record(before, @register, "", march(@day)) }
     }
   }
 

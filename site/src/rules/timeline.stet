@@ -22,7 +22,7 @@ pub type Timeline {
   // Once a day has been passed, no number of changes, Undos or Redos alters what's noted of it.
   claim every method {
     every booking, ending in old @endings {
-      if booking.date < old @since and booking.date < @since { @endings.get(booking) == ending }
+      if booking.date < old @since and booking.date < @since { @endings.get(booking) == some(ending) }
     }
   }
 
@@ -34,17 +34,15 @@ pub fn Timeline.can_undo(self) -> Bool { @history.can_undo() }
 
 pub fn Timeline.can_redo(self) -> Bool { @history.can_redo() }
 
-// Any day that ended while `present` stood was judged by it, and that's noted before it's replaced.
-fn Timeline.put_aside(edit self, present: Register, today: Date) -> Snapshot {
-  present.note_endings(edit @endings, min(@since, today))
+fn Timeline.note_change(edit self, before: Register, after: Register, today: Date) {
+  before.note_endings(edit @endings, after, min(@since, today), today)
   @since = today
-  Snapshot { register: present, done: @last_done, taken: today }
 }
 
 // Adds a step for a change that has been made.
-pub fn Timeline.record(edit self, before: Register, done: Str, today: Date) {
-  snapshot = @put_aside(before, today)
-  @history.record(snapshot)
+pub fn Timeline.record(edit self, before: Register, after: Register, done: Str, today: Date) {
+  @note_change(before, after, today)
+  @history.record(Snapshot { register: before, done: @last_done, taken: today })
   @last_done = done
 }
 
@@ -53,7 +51,7 @@ pub fn Timeline.go(edit self, direction: Direction, present: Register, today: Da
   // An open form may still hold the id of what's undone, so no later record may be given it.
   claim if result is some(next) { next.register.last_id >= present.last_id }
 
-  var snapshot = @put_aside(present, today)
+  var snapshot = Snapshot { register: present, done: @last_done, taken: today }
   has_step = match direction {
     :back => @history.undo(edit snapshot)
     :forward => @history.redo(edit snapshot)
@@ -62,6 +60,7 @@ pub fn Timeline.go(edit self, direction: Direction, present: Register, today: Da
   if not has_step { return none }
   moved = if direction == :back { copy @last_done } else { copy snapshot.done }
   @last_done = snapshot.done
+  @note_change(present, snapshot.register, today)
   snapshot.register.end_days_as(@endings, snapshot.taken, today)
   snapshot.register.skip_ids_of(present)
   Arrival { register: snapshot.register, moved }

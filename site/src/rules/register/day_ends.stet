@@ -71,25 +71,36 @@ fn booking_of(id: CaseId, case: Case, date: Date) -> Booking {
 // How a booking's day ended, with the letters and continuances that had led to it.
 pub data Ending { day_end: DayEnd, mailings: List<Mailing>, continuances: List<Continuance> }
 
-// Undo and Redo can end a booking and bring it back, so these are kept outside the register.
-pub type Endings = Map<Booking, Ending>
+// Undo and Redo can end a booking and bring it back, so these are kept outside the register. They
+// have every booking that's been seen, with none until there's an ending to note.
+pub type Endings = Map<Booking, Ending?>
 
-// Notes how each day from `since` on ends if this register stands until then. A booking that it
-// lacks is noted too, if it has the case and some other register had the booking.
-pub fn Register.note_endings(self, edit endings: Endings, since: Date) {
+fn Register.case_of(self, booking: Booking) -> read Case? {
+  case = try @cases.get(booking.id)
+  if booking_of(booking.id, case, booking.date) == booking { case } else { none }
+}
+
+// This register has stood from `since` on, and `next` is taking its place today. It judges the days
+// that ended in that time, and those to come of any case that `next` doesn't have.
+pub fn Register.note_endings(
+  self,
+  edit endings: Endings,
+  next: Register,
+  since: Date,
+  today: Date,
+) {
   claim every booking, ending in old endings {
-    if booking.date < since { endings.get(booking) == ending }
+    if booking.date < since { endings.get(booking) == some(ending) }
   }
 
-  var bookings = Set.of(endings.keys())
   for id, case in @cases {
-    if case.hearing is some(date) { bookings.add(booking_of(id, case, date)) }
+    if case.hearing is some(date) { _ = endings.get_or_insert(booking_of(id, case, date), none) }
   }
 
-  for booking in bookings {
-    case = @cases.get(booking.id) else continue
-    if booking.date >= since and booking_of(booking.id, case, booking.date) == booking {
-      endings[booking] = @ending_of(case, booking.date)
+  for booking, edit ending in endings {
+    is_final = booking.date < today or next.case_of(booking) is none
+    if booking.date >= since and is_final and @case_of(booking) is some(case) {
+      ending = @ending_of(case, booking.date)
     }
   }
 }
@@ -143,7 +154,7 @@ pub fn Register.end_days_as(edit self, endings: Endings, taken: Date, today: Dat
 // How the case's day ended, if that was after its register was put aside.
 fn ending_since(id: CaseId, case: Case, endings: Endings, taken: Date, today: Date) -> Ending? {
   date = try case.hearing
-  if taken <= date < today { endings.get(booking_of(id, case, date)) } else { none }
+  if taken <= date < today { try endings.get(booking_of(id, case, date)) } else { none }
 }
 
 spec fn has_same_earlier_sessions(was: Register, now: Register, case: Case) -> Bool {
