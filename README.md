@@ -173,6 +173,9 @@ stop" gives the gaps that they share.
   it's not past, has room, has the full committee if that's needed, and leaves every owner on the
   list the full period. A case is offered the earliest, unless it can keep its booking. Every
   eligible hearing can be booked, and no other.
+- **A booking records only the letters that the clerk was asked about.** It's accepted just when the
+  hearing is eligible, and the case, the hearing's details and the owners owed a letter are those
+  that the screen gave as its terms. No screen can book in any other way.
 - The last day to mail is exactly the last one that leaves the full period.
 - When a hearing is booked, every owner then in range has full notice: their latest letter was
   mailed in time, and gives that hearing, the property's address and all the work. The same holds
@@ -232,7 +235,10 @@ stop" gives the gaps that they share.
   Every letter stays as it was sent. Only a booking or sending again records letters, and only a
   decision closes a case.
 - Saving or removing an owner, a parcel, a hearing or a row of the table leaves the others of its
-  sort alone, and a new one never gets an old one's id.
+  sort alone, and a new one never gets an old one's id. Undo and Redo free no id.
+- **Work that isn't in the table never gains a row** by any change to the register, even in one that
+  was saved with such work. Work from a form is kept from a row that has its id and began with
+  another name.
 - No agenda has more cases than seats. A session that a case was continued from stays on the
   calendar, and no chain has a gap. Every parcel has an owner, and every case a parcel.
 
@@ -250,8 +256,10 @@ stop" gives the gaps that they share.
   hearing's day or earlier, the next change erases an open case's record, and that day is judged
   again (REVIEWS.md, bug 3).
 - Undo, Redo, restoring a backup and starting afresh replace the whole register, so they can remove
-  history. That Undo and Redo keep how a hearing's day ended isn't proved, and several Undos in a
-  row can change it (REVIEWS.md, bug 2).
+  history, and the last two bring their own ids.
+- What's been noted of a past hearing's day isn't altered by any number of changes, Undos or Redos.
+  A register that they bring back from before then gets just that record, unless it lacks one of the
+  letters or has other continuances. That each day is noted, and rightly, is only tested.
 - A register that's loaded or restored is checked against the last rule under "Records" just above.
   Much else in a hand-edited backup is taken on trust, such as its letters, whether a case was
   heard, what a continuance says was heard, a second record of an owner, or an outline that crosses
@@ -267,6 +275,12 @@ stop" gives the gaps that they share.
 - That the page records each day that has ended before it makes any change, Undo or Redo, so that
   the day is judged by the records as it left them. The rules are also tried on generated histories,
   against a clerk who looks at every midnight, with and without continuances.
+- That Undo and Redo leave a hearing's day as it ended, against a clerk who writes it down at
+  midnight: after every three changes of eleven kinds, and on generated histories.
+- That a booking's question gives the terms that it books on, and that both forms know their work's
+  row through Undo, renaming, removal and backups.
+- That a picker keeps its choice, after every pair of nine gestures.
+- That an unreadable text goes only for want of room and after a yes, with Chromium's real limit.
 - That an agenda's count includes the cases continued from it, since the claims share that count
   with the code.
 - Which differences are only spelling, on examples and against a slow model.

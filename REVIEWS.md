@@ -1,5 +1,8 @@
 # Reviews
 
+Bugs 1, 2, 4, 6 and 10 below have been fixed, and 3, 5, 7, 8, 9, 11 and 12 are open. The owner has
+settled both lists of questions as the page behaves.
+
 ## January 8, 2027, of 5e60da1
 
 I read the rules, their claims and the screens, and tried the page in page tests and in Chromium:
