@@ -22,7 +22,9 @@ pub type Timeline {
   // Once a day has been passed, no number of changes, Undos or Redos alters what's noted of it.
   claim every method {
     every booking, ending in old @endings {
-      if booking.date < old @since and booking.date < @since { @endings.get(booking) == some(ending) }
+      if booking.date < old @since and booking.date < @since {
+        @endings.get(booking) == some(ending)
+      }
     }
   }
 
