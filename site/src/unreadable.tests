@@ -218,3 +218,18 @@ test "a choice in the table goes back if the clerk keeps the text instead" {
   tab.click("Cancel")
   expect tab.value("Repaint, landmark") == "staff" and tab.is_disabled("Undo")
 }
+
+test "a new street stays in its form if the clerk keeps the text instead" {
+  set_time_limit(120s)
+  tab = open_crowded(100, false).0
+  for field in ["Street name", "Start, east", "Start, south", "End, east", "End, south"] {
+    tab.type(field, "1")
+  }
+
+  for step in ["Add street", "Cancel"] { tab.click(step) }
+
+  expect tab.value("Street name") == "1" and tab.is_disabled("Undo")
+  for step in ["Add street", give_up] { tab.click(step) }
+
+  expect tab.value("Street name") == "" and tab.is_visible("From 1, 1 to 1, 1")
+}

@@ -20,12 +20,12 @@ fn rename(name: Name) {
   })
 }
 
-fn add_street(name: Name, line: Edge) {
+fn add_street(name: Name, line: Edge) -> Bool {
   street = Street { name: name.trim(), line }
-  _ = await desk.change(
-    "Street added.",
-    (edit register, _) => register.district.streets.push(street),
-  )
+  added =
+    await desk.change("Street added.", (edit register, _) => register.district.streets.push(street))
+
+  added is not none
 }
 
 fn remove_street(street: Street) {
@@ -128,12 +128,7 @@ view Streets() {
         </li>
       }
     </ul>
-    <form
-      on.submit={
-        await add_street(form)
-        form.reset()
-      }
-    >
+    <form on.submit={if await add_street(form) { form.reset() }}>
       <label>"Street name" <input name="name"/></label>
       <div class="field-row">
         <label>"Start, east" <input name="line.from.x" inputmode="numeric"/></label>
