@@ -128,8 +128,8 @@ then choose Amend and add a demolition.
 ### Records
 
 - Outlines are in whole feet, from 0 to 10,000. Parcels that overlap are no distance apart.
-- **Work takes its review only from its own row of the table.** If Undo or another tab takes that row
-  away while the work is being entered, it's "not in the table" and needs the full committee,
+- **Work takes its review only from its own row of the table.** If Undo or another tab takes that
+  row away while the work is being entered, it's "not in the table" and needs the full committee,
   whatever rows are added later. Redo gives it the row back. A restored backup's row is the same one
   if it has the same id and began with the same name.
 - **A booking records only the letters that the clerk was asked about.** It's refused if another tab
