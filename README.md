@@ -72,7 +72,7 @@ then choose Amend and add a demolition.
   can cost a case its date. The page warns when a change makes notices due.
 - **A case was heard if it stood at "Decision to record" when its hearing's day ended,** whether or
   not the page was open. One that was closed by then goes by how it stood when closed. If it wasn't
-  heard, no later change makes it so.
+  heard, no later change makes it so. That holds unless the computer's date goes back.
 - Once it was heard, no change to owners, addresses, the parcels in range, the notice distance or
   period, or the hearing's time and place takes that away or makes a letter due, even after
   reopening. Its notice list shows today's owners in range, and marks one who wasn't on that day's
@@ -82,8 +82,9 @@ then choose Amend and add a demolition.
 - A heard case's level still follows today's table and listing. It can't be decided on that hearing
   while it has work that wasn't heard, its level is stricter than on that day, or the session is
   marked as one that can't take it. It then needs another hearing, with today's owners.
-- Dropped work can be put back up to the day of the hearing, on the letters that announced it. The
-  register keeps no time of day, so an amendment on the day itself comes before the hearing.
+- Dropped work can be put back up to the day of the hearing, on the letters that announced it,
+  unless its row has been renamed. The register keeps no time of day, so an amendment on the day
+  itself comes before the hearing.
 - A booking ends when the hearing is called off, or the case is booked again, amended down to the
   staff or closed unheard. Until then it holds its seat, even if it has lost its date or a change to
   the table or its parcel has made it "Ready to sign". Another case may be offered a later hearing.
@@ -138,7 +139,8 @@ then choose Amend and add a demolition.
 - A chosen property or owner stays until the clerk types, or picks another by mouse or arrow keys.
   It comes first in its list.
 - A dialog won't save a record, or decide a case, that another tab has changed since it opened. The
-  parcel and amendment forms start over instead, and lose what was typed.
+  parcel and amendment forms start over instead, and lose what was typed. "Known limits" has an
+  exception for the amendment form, and one for a decision's dialog.
 - Two owners are the same if their names and addresses differ only in capitals, spacing, commas and
   periods. "St" and "Street" make two owners, who get a letter each.
 - A hand-edited backup is restored with no warning of a second record of an owner, or of an outline
@@ -151,6 +153,23 @@ then choose Amend and add a demolition.
   other change, Undo or Redo needs the text's room, the page first says that the text will go, and
   offers to download it or cancel. Cancelling changes nothing, and nor does a yes if another tab has
   changed the register meanwhile. The text isn't given up for a register that's too large anyway.
+
+## Known limits
+
+- If the computer's date goes back to a hearing's day or earlier, the next change erases the record
+  that an open case was heard and the day is judged again, so put the date right before changing
+  anything, or else restore a backup or book the case again.
+- A case that was filed while the computer's date was ahead stays at "Hearing to book" even with
+  full notice, so put the date right and amend it by its hearing's day, if only in its spelling.
+- Dropped work that's put back after its row was renamed, even by one capital, needs fresh notices
+  and can cost the case its date, so give the row its old name while you put the work back.
+- An open amendment form keeps its old list, and would save it, if another tab restores a backup in
+  which the case has been amended just as many times, so after a restore, cancel the form and choose
+  Amend again.
+- If another tab changes a case so that it can't be decided, an open "Record decision" dialog
+  vanishes with its text and no message, so finish the decision first, or type its conditions again.
+- On the first screen's map, a click on a small lot's pin can go to the neighbor and start an
+  application there, so open that case from the list beside the map.
 
 ## What's proved
 
@@ -252,9 +271,7 @@ stop" gives the gaps that they share.
 - The record that a case was heard, like a continuance, lasts only as long as its booking. That
   saving an owner, a parcel, a row of the table or a hearing's details never ends a booking isn't
   proved. Tests try such changes.
-- A day is judged just once only if the computer's date never goes back. If it goes back to the
-  hearing's day or earlier, the next change erases an open case's record, and that day is judged
-  again (REVIEWS.md, bug 3).
+- A day is judged just once only if the computer's date never goes back (see "Known limits").
 - Undo, Redo, restoring a backup and starting afresh replace the whole register, so they can remove
   history, and the last two bring their own ids.
 - What's been noted of a past hearing's day isn't altered by any number of changes, Undos or Redos.
