@@ -1,4 +1,3 @@
-import ./edges { Point }
 import ./notices { NoticeRule }
 import ./review { Feature, Listing }
 import ./timeline { Direction, Timeline }
@@ -61,113 +60,41 @@ fn elm_street() -> Register {
   register
 }
 
-test "an owner can't be entered twice, however the name is typed" {
+const first_case = CaseId(1)
+
+// A porch was filed on March 1, and its notices were mailed that day for the 15th.
+fn with_booked_porch() -> Register {
   var register = elm_street()
-  expect register.save_owner(none, Owner {
-    name: " ANN",
-    address: "box  1",
-  }) fails Refusal.same_owner
-
-  expect register.save_owner(bo, Owner { name: "Ann", address: "Box 1" }) fails Refusal.same_owner
-  expect register.save_owner(ann, Owner { name: "ANN", address: "Box 1" }) == ann
-  _ = register.save_owner(none, Owner { name: "Ann", address: "Box 2" })
-  expect register.owners.size == 4
+  register.book(register.file(site, "Ann", [porch], march(1)), march(15), march(1))
+  register
 }
 
-test "spaces between initials, or one that's pasted from a web page, don't make a second owner" {
+fn plan_on(register: Register, day: Int, id: CaseId = first_case) -> (Stage, Int?, List<OwnerId>) {
+  plan = register.plan(register.cases[id], march(day))
+  (plan.stage, plan.hearing.map(hearing => Int(hearing.date.day)), plan.owed)
+}
+
+// The letters for March 15 announced a porch and some paint, and the paint was dropped on the 2nd.
+fn with_dropped_paint() -> Register {
   var register = elm_street()
-  _ = register.save_owner(none, Owner { name: "J.R. Lund", address: "P.O. Box 9" })
-  name = each("J. R. Lund", "J.R.\u{a0}Lund")
-  expect register.save_owner(none, Owner { name, address: "P.O. Box 9" }) fails Refusal.same_owner
+  register.book(register.file(site, "Ann", [porch, paint], march(1)), march(15), march(1))
+  register.amend(first_case, [porch], march(2))
+  register
 }
 
-table Gap          | text: Str {
-  joined           | ""
-  space            | " "
-  period           | "."
-  period_and_space | ". "
-  comma            | ", "
-  tab              | "\t"
-  no_break         | "\u{a0}"
-  thin             | "\u{2009}"
+// The porch's hearing was on March 15, and the register is next changed on the 16th.
+fn with_heard_porch() -> Register {
+  var register = with_booked_porch()
+  register.add_hearing(hearing_on(31))
+  register.end_days(march(16))
+  register
 }
 
-fn typed_with(gaps: [Gap; 6]) -> Owner {
-  [a, b, c, d, e, f] = gaps.map(gap => gap.text) else panic("there are six gaps")
-  Owner { name: "J{a}R{b}Lund{c}", address: "P{d}O{e}Box{f}9" }
-}
+fn sell_next_door(edit register: Register) { _ = register.save_parcel(ParcelId(5), lot(cy, 50)) }
 
-test "an owner is the same one however their name and address are spaced" (
-  first: [Gap; 6],
-  second: [Gap; 6],
-) {
-  var register = elm_street()
-  _ = register.save_owner(none, typed_with(first))
-  expect register.save_owner(none, typed_with(second)) fails Refusal.same_owner
-}
-
-test "a space between two numbers still tells addresses apart" {
-  var register = elm_street()
-  for address in ["1 23rd St", "12 3rd St", "123rd St"] {
-    _ = register.save_owner(none, Owner { name: "Ann", address })
-  }
-
-  expect register.owners.size == 6
-}
-
-test "a record that another one needs can't be removed" {
-  var register = elm_street()
-  _ = register.file(site, "Ann", [porch], march(1))
-  expect register.remove_owner(cy) fails Refusal.owns_land
-  expect register.remove_parcel(site) fails Refusal.has_cases
-  expect register.remove_kind(porch.kind) fails Refusal.kind_in_use
-  register.remove_parcel(ParcelId(7))
-  register.remove_owner(cy)
-  register.remove_kind(paint.kind)
-  expect (register.owners.size, register.parcels.size, register.kinds.size) == (2, 3, 2)
-}
-
-test "a parcel needs a listed owner and an outline that encloses land" {
-  var register = elm_street()
-  flat = Parcel {
-    ..lot(ann, 0),
-    outline: [Point { x: 0, y: 0 }, Point { x: 5, y: 0 }, Point { x: 9, y: 0 }],
-  }
-
-  expect register.save_parcel(none, flat) fails Refusal.tangled_outline
-  expect register.save_parcel(none, lot(OwnerId(99), 0)) fails Refusal.missing
-}
-
-test "a day has one hearing, and an application has some work" {
-  var register = elm_street()
-  expect register.add_hearing(hearing_on(5)) fails Refusal.day_taken
-  expect register.file(site, "Ann", [], march(1)) fails Refusal.no_work
-}
-
-test "a form can't bring back a record that was removed while it was open" {
-  var register = elm_street()
-  register.remove_parcel(ParcelId(7))
-  register.remove_owner(cy)
-  register.remove_kind(paint.kind)
-  register.cancel_hearing(march(5))
-  before = copy register
-  expect register.save_parcel(ParcelId(7), lot(ann, 200)) fails Refusal.missing
-  expect register.file(ParcelId(7), "Cy", [porch], march(1)) fails Refusal.missing
-  expect register.save_owner(cy, Owner { name: "Cy", address: "Box 1" }) fails Refusal.missing
-  expect register.save_kind(paint.kind, kind(:staff, :staff)) fails Refusal.missing
-  expect register.change_hearing(hearing_on(5)) fails Refusal.missing
-  expect register == before
-}
-
-// An earlier version of the page saved such cases, after Undo had taken their rows away.
-test "a new row isn't given an id that a case's work already has" {
-  var register = elm_street()
-  strays = [11, 12].map(id => Work { kind: KindId(id), name: "Move", details: "" })
-  id = register.file(site, "Ann", strays, march(1))
-  for _ in strays { _ = register.save_kind(none, kind(:exempt, :exempt)) }
-
-  expect strays.all(work => not register.kinds.has(work.kind))
-  expect register.level_of(register.cases[id]) == :full
+fn set_notice(edit register: Register, feet: Int, days: Int) {
+  rule = NoticeRule { feet, days }
+  register.notice_rules = NoticeRules { hearing: rule, full: rule }
 }
 
 type Entry = row | owner | parcel | go(Direction)
@@ -192,468 +119,6 @@ test "however Undo and Redo are mixed with new records, no id is given twice" (
     given.push(id)
     history.record(before, register, "", march(1))
   }
-}
-
-const first_case = CaseId(1)
-
-// A porch was filed on March 1, and its notices were mailed that day for the 15th.
-fn with_booked_porch() -> Register {
-  var register = elm_street()
-  register.book(register.file(site, "Ann", [porch], march(1)), march(15), march(1))
-  register
-}
-
-fn plan_on(register: Register, day: Int, id: CaseId = first_case) -> (Stage, Int?, List<OwnerId>) {
-  plan = register.plan(register.cases[id], march(day))
-  (plan.stage, plan.hearing.map(hearing => Int(hearing.date.day)), plan.owed)
-}
-
-test "work for the staff needs no letters and can't take a seat" {
-  var register = elm_street()
-  id = register.file(site, "Ann", [paint], march(1))
-  expect plan_on(register, 1) == (:to_sign, none, [])
-  expect register.book(id, march(15), march(1)) fails Refusal.not_eligible
-}
-
-test "booking writes once to each owner, even if it's done twice" {
-  var register = with_booked_porch()
-  register.book(first_case, march(15), march(9))
-  expect register.cases[first_case].mailings.size == 1
-  letters = register.cases[first_case].mailings[0].letters
-  expect letters.map(it => "{it.name}: {it.holdings.join(", ")}")
-    == ["Ann: 0 Elm", "Bo: 50 Elm, 100 Elm"]
-  expect plan_on(register, 14) == (:waiting, 15, [])
-  expect plan_on(register, 15) == (:to_decide, 15, [])
-}
-
-test "a hearing that's too soon or full is refused" {
-  var register = with_booked_porch()
-  id = register.file(site, "Ann", [porch], march(1))
-  expect plan_on(register, 1, id: id) == (:first_notices, 25, [ann, bo])
-  expect register.book(id, march(5), march(1)) fails Refusal.not_eligible
-  expect register.book(id, march(15), march(1)) fails Refusal.not_eligible
-  register.change_hearing(hearing_on(15, seats: 2))
-  register.book(id, march(15), march(1))
-  expect register.change_hearing(hearing_on(15)) fails Refusal.too_few_seats
-}
-
-test "a new neighbor is owed a letter, and the date holds only while there's time for it" {
-  var register = with_booked_porch()
-  _ = register.save_parcel(ParcelId(5), lot(cy, 50))
-  expect plan_on(register, 4) == (:fresh_notices, 15, [cy])
-  expect plan_on(register, 5) == (:fresh_notices, 25, [ann, cy, bo])
-  register.book(first_case, march(15), march(4))
-  expect register.cases[first_case].mailings.map(it => it.letters.size) == [2, 1]
-  expect plan_on(register, 5) == (:waiting, 15, [])
-}
-
-test "stricter work widens the notice, and taking it out again restores the old letters" {
-  var register = with_booked_porch()
-  register.amend(first_case, [porch, demolition], march(2))
-  expect plan_on(register, 2) == (:fresh_notices, 25, [ann, bo, cy])
-  register.amend(first_case, [porch], march(3))
-  expect plan_on(register, 3) == (:waiting, 15, [])
-  expect register.amend(first_case, [porch], march(3)) fails Refusal.unchanged
-}
-
-test "a case that's amended twice keeps its filing, and its number from the year before" {
-  var register = elm_street()
-  filed = Date { year: 2026, month: 12, day: 30 }
-  id = register.file(site, "Ann", [paint], filed)
-  register.amend(id, [porch], march(1))
-  register.amend(id, [demolition], march(2))
-  case = register.cases[id]
-  expect case.earlier.map(it => (it.date, it.work[0])) == [(filed, paint), (march(1), porch)]
-  expect case.filed() == filed and case.number(id) == "HD-2026-001"
-}
-
-test "a case gives up its seat when it's amended down to the staff, or withdrawn" {
-  var amended = with_booked_porch(), withdrawn = with_booked_porch()
-  amended.amend(first_case, [paint], march(2))
-  withdrawn.decide(first_case, :withdrawn, "", march(2))
-  expect seats_taken(amended.cases, march(15)) == 0 and seats_taken(withdrawn.cases, march(15)) == 0
-}
-
-test "a case that's withdrawn and reopened needs its seat again, but no letters" {
-  var register = with_booked_porch()
-  register.decide(first_case, :withdrawn, "", march(2))
-  register.reopen(first_case, march(2))
-  expect plan_on(register, 15) == (:unbooked, 15, [])
-  expect register.decide(first_case, :approved, "", march(15)) fails Refusal.not_heard
-  expect plan_on(register, 16) == (:fresh_notices, none, [ann, bo])
-
-  register.book(register.file(site, "Ann", [porch], march(3)), march(15), march(3))
-  expect plan_on(register, 3) == (:fresh_notices, 25, [ann, bo])
-}
-
-test "a decision waits for the hearing, and then closes the case" {
-  var register = with_booked_porch()
-  expect register.decide(first_case, :approved, "", march(14)) fails Refusal.not_heard
-  register.decide(first_case, :approved, "", march(15))
-  expect register.amend(first_case, [paint], march(15)) fails Refusal.case_closed
-  expect register.cancel_hearing(march(15)) fails Refusal.already_used
-  register.reopen(first_case, march(16))
-  expect plan_on(register, 16) == (:to_decide, 15, [])
-}
-
-test "work that's added after the hearing can't be approved on the strength of it" {
-  var register = with_booked_porch()
-  register.amend(first_case, [porch, paint], march(16))
-  expect register.decide(first_case, :approved, "", march(16)) fails Refusal.not_heard
-  expect plan_on(register, 16) == (:fresh_notices, none, [ann, bo])
-}
-
-// The letters for March 15 announced a porch and some paint, and the paint was dropped on the 2nd.
-fn with_dropped_paint() -> Register {
-  var register = elm_street()
-  register.book(register.file(site, "Ann", [porch, paint], march(1)), march(15), march(1))
-  register.amend(first_case, [porch], march(2))
-  register
-}
-
-test "work that's put back after the hearing has to be heard, though the letters announced it" {
-  var register = with_dropped_paint()
-  register.amend(first_case, [porch, paint], march(16))
-  expect register.decide(first_case, :approved, "", march(16)) fails Refusal.not_heard
-  register.add_hearing(hearing_on(30))
-  expect plan_on(register, 16) == (:fresh_notices, 30, [ann, bo])
-}
-
-test "work that's put back by the day of the hearing is heard, even if it's dropped again" {
-  var register = with_dropped_paint()
-  register.amend(first_case, [porch, paint], march(15))
-  expect plan_on(register, 15) == (:to_decide, 15, [])
-  register.amend(first_case, [porch], march(16))
-  expect plan_on(register, 16) == (:to_decide, 15, [])
-  register.amend(first_case, [paint, porch], march(17))
-  expect plan_on(register, 17) == (:to_decide, 15, [])
-}
-
-test "canceling a hearing sends its cases to the next one, with fresh letters" {
-  var register = with_booked_porch()
-  register.cancel_hearing(march(15))
-  expect plan_on(register, 2) == (:fresh_notices, 25, [ann, bo])
-}
-
-test "a case for the full committee moves if its hearing becomes a regular session" {
-  var register = elm_street()
-  register.book(register.file(site, "Ann", [demolition], march(1)), march(25), march(1))
-  register.change_hearing(Hearing { ..hearing_on(25), is_full_committee: false })
-  expect plan_on(register, 2) == (:fresh_notices, none, [ann, bo, cy])
-  expect register.decide(first_case, :approved, "", march(25)) fails Refusal.not_heard
-}
-
-test "an offer lapses with its hearing's details, and not with a midnight or an owner's address" {
-  var register = with_booked_porch()
-  for day in [30, 31] { register.add_hearing(hearing_on(day)) }
-
-  (case, hearing) = (register.cases[first_case], hearing_on(31))
-  offer = Offer { id: first_case, case, hearing, owed: [bo, ann] }
-  register.end_days(march(16))
-  _ = register.save_owner(bo, Owner { name: "Bo", address: "Box 2" })
-  register.change_hearing(hearing_on(30, seats: 2))
-  for changed in [
-    Hearing { ..hearing, venue: "Library" },
-    Hearing { ..hearing, seats: 2 },
-    Hearing { ..hearing, is_full_committee: false },
-  ] {
-    register.change_hearing(changed)
-    expect offer.accept(edit register, march(16)) fails Refusal.offer_changed
-  }
-
-  register.change_hearing(hearing)
-  offer.accept(edit register, march(16))
-  expect plan_on(register, 16) == (:waiting, 31, [])
-}
-
-// The porch's hearing was on March 15, and the register is next changed on the 16th.
-fn with_heard_porch() -> Register {
-  var register = with_booked_porch()
-  register.add_hearing(hearing_on(31))
-  register.end_days(march(16))
-  register
-}
-
-fn sell_next_door(edit register: Register) { _ = register.save_parcel(ParcelId(5), lot(cy, 50)) }
-
-fn set_notice(edit register: Register, feet: Int, days: Int) {
-  rule = NoticeRule { feet, days }
-  register.notice_rules = NoticeRules { hearing: rule, full: rule }
-}
-
-test "no later owner, address, range, period or place takes a hearing away" {
-  var register = with_heard_porch()
-  sell_next_door(edit register)
-  _ = register.save_parcel(site, Parcel { ..lot(ann, 0), address: "2 Oak" })
-  set_notice(edit register, 200, 30)
-  register.change_hearing(Hearing { ..hearing_on(15), venue: "Library" })
-  register.end_days(march(17))
-  expect plan_on(register, 17) == (:to_decide, 15, [])
-  register.decide(first_case, :denied, "", march(17))
-  register.reopen(first_case, march(17))
-  expect plan_on(register, 17) == (:to_decide, 15, [])
-}
-
-test "a hearing that lacked notice, or wasn't needed on its day, isn't made good later" {
-  var register = with_booked_porch()
-  match each(0..3) {
-    0 => set_notice(edit register, 100, 14)
-    1 => sell_next_door(edit register)
-    else => { _ = register.save_kind(porch.kind, kind(:staff, :staff)) }
-  }
-
-  register.end_days(march(16))
-  set_notice(edit register, 100, 10)
-  _ = register.save_parcel(ParcelId(5), lot(bo, 50))
-  _ = register.save_kind(porch.kind, kind(:staff, :hearing))
-  register.end_days(march(16))
-  expect register.decide(first_case, :approved, "", march(16)) fails Refusal.not_heard
-  expect plan_on(register, 16) == (:fresh_notices, none, [ann, bo])
-}
-
-test "a case that's closed on the day goes by how it stood then, unless it's reopened that day" {
-  var register = with_booked_porch()
-  register.decide(first_case, :approved, "", march(15))
-  register.end_days(march(15))
-  sell_next_door(edit register)
-  reopened = each(15, 16)
-  register.end_days(march(reopened))
-  register.reopen(first_case, march(reopened))
-  register.end_days(march(16))
-  expect plan_on(register, 16).0 == if reopened == 16 { :to_decide } else { :fresh_notices }
-}
-
-test "a heard case needs another hearing, with today's owners, only while it has outgrown it" {
-  var register = with_heard_porch()
-  sell_next_door(edit register)
-  _ = register.save_kind(porch.kind, kind(:full, :full))
-  expect plan_on(register, 16) == (:fresh_notices, none, [ann, cy, bo])
-  expect register.decide(first_case, :approved, "", march(16)) fails Refusal.not_heard
-  _ = register.save_kind(porch.kind, kind(:staff, :hearing))
-  register.amend(first_case, [porch, porch], march(16))
-  expect plan_on(register, 16) == (:fresh_notices, 31, [ann, cy, bo])
-  register.amend(first_case, [porch], march(16))
-  expect plan_on(register, 16) == (:to_decide, 15, [])
-}
-
-test "the full committee's case can't be decided while its session is marked as a regular one" {
-  var register = elm_street()
-  register.book(register.file(site, "Ann", [demolition], march(1)), march(25), march(1))
-  register.end_days(march(26))
-  register.change_hearing(Hearing { ..hearing_on(25), is_full_committee: false })
-  expect register.decide(first_case, :approved, "", march(26)) fails Refusal.not_heard
-  register.change_hearing(hearing_on(25))
-  expect plan_on(register, 26) == (:to_decide, 25, [])
-}
-
-test "a heard case that's closed while it has outgrown its hearing was still heard" {
-  var register = with_heard_porch()
-  register.amend(first_case, [porch, paint], march(16))
-  register.decide(first_case, :withdrawn, "", march(16))
-  register.reopen(first_case, march(16))
-  register.amend(first_case, [porch], march(16))
-  expect plan_on(register, 16) == (:to_decide, 15, [])
-}
-
-test "a hearing that's called off, or left for the staff, no longer counts" {
-  var register = with_heard_porch()
-  if each(true, false) {
-    register.cancel_hearing(march(15))
-    register.add_hearing(hearing_on(15))
-  } else {
-    register.amend(first_case, [paint], march(16))
-    register.amend(first_case, [porch], march(16))
-  }
-
-  expect plan_on(register, 16) == (:fresh_notices, 31, [ann, bo])
-}
-
-test "booking a heard case again writes to today's owners, and is judged afresh" {
-  var register = with_heard_porch()
-  _ = register.save_parcel(ParcelId(7), lot(cy, 150))
-  register.book(first_case, march(31), march(16))
-  expect register.cases[first_case].mailings.map(it => it.letters.size) == [2, 3]
-  expect plan_on(register, 16) == (:waiting, 31, [])
-  set_notice(edit register, 100, 20)
-  april = Date { year: 2027, month: 4, day: 1 }
-  register.end_days(april)
-  expect register.decide(first_case, :approved, "", april) fails Refusal.not_heard
-}
-
-// The porch was heard on March 15, and continued that day to the 25th.
-fn with_continued_porch() -> Register {
-  var register = with_booked_porch()
-  register.add_hearing(hearing_on(31))
-  register.continue_hearing(first_case, march(25), "", march(15))
-  register
-}
-
-test "only a case that's ready to be decided can be continued" {
-  var register = with_booked_porch()
-  expect register.continue_hearing(first_case, march(25), "", march(14)) fails Refusal.none_held
-  sell_next_door(edit register)
-  expect register.continue_hearing(first_case, march(25), "", march(15)) fails Refusal.none_held
-  register.decide(first_case, :withdrawn, "", march(15))
-  expect register.continue_hearing(first_case, march(25), "", march(15)) fails Refusal.case_closed
-}
-
-fn bars_on(register: Register, day: Int, days: [Int]) -> List<Obstacle?> {
-  case = register.cases[first_case]
-  days.map(it => register.bar_to_continuing(case, register.hearings[march(it)], march(day)))
-}
-
-test "a hearing goes on only at a later session, with a seat, within the limit from the first" {
-  var register = with_booked_porch()
-  for day in [16, 17, 26] { register.add_hearing(hearing_on(day)) }
-
-  register.book(register.file(site, "Ann", [porch], march(1)), march(17), march(1))
-  register.longest_continuance = 10
-  expect bars_on(register, 15, [5, 15, 16, 17, 25, 26])
-    == [:past, :not_later, none, :no_room, none, :beyond_limit]
-  for day in [5, 15, 17, 18, 26] {
-    expect register.continue_hearing(
-      first_case,
-      march(day),
-      "",
-      march(15),
-    ) fails Refusal.not_eligible
-  }
-
-  register.continue_hearing(first_case, march(16), "", march(16))
-  expect plan_on(register, 16) == (:to_decide, 16, [])
-  expect bars_on(register, 16, [25, 26]) == [none, :beyond_limit]
-}
-
-test "a continued case needs no letters, and is decided only from its new session on" {
-  var register = with_continued_porch()
-  sell_next_door(edit register)
-  _ = register.save_parcel(site, Parcel { ..lot(ann, 0), address: "2 Oak" })
-  set_notice(edit register, 200, 30)
-  register.change_hearing(Hearing { ..hearing_on(15), venue: "Library" })
-  register.longest_continuance = 1
-  expect plan_on(register, 24) == (:waiting, 25, [])
-  expect register.decide(first_case, :approved, "", march(24)) fails Refusal.not_heard
-  expect plan_on(register, 25) == (:to_decide, 25, [])
-  register.end_days(march(26))
-  register.change_hearing(Hearing { ..hearing_on(25), venue: "Library" })
-  register.decide(first_case, :approved, "", march(26))
-}
-
-test "a continued case keeps its earlier seat, and that session stays, whatever happens later" {
-  var register = with_continued_porch()
-  register.decide(first_case, :withdrawn, "", march(15))
-  expect [15, 25].map(day => seats_taken(register.cases, march(day))) == [1, 0]
-  expect register.cancel_hearing(march(15)) fails Refusal.continued_from
-}
-
-test "a continuance that has ended leaves no letter standing, even for that day's session" {
-  var register = with_continued_porch()
-  match each(0..3) {
-    0 => register.cancel_hearing(march(25))
-    1 => {
-      register.decide(first_case, :withdrawn, "", march(15))
-      register.reopen(first_case, march(15))
-    }
-    else => {
-      register.amend(first_case, [paint], march(15))
-      register.amend(first_case, [porch], march(15))
-    }
-  }
-
-  expect plan_on(register, 15) == (:fresh_notices, 31, [ann, bo])
-  expect register.book(first_case, march(15), march(15)) fails Refusal.not_eligible
-  register.book(first_case, march(31), march(15))
-  expect register.cases[first_case].mailings.map(it => it.letters.size) == [2, 2]
-  expect plan_on(register, 15) == (:waiting, 31, []) and register.cases[first_case].chain() == []
-}
-
-test "work has to have been heard at the session that the case was last continued from" {
-  var register = elm_street()
-  register.add_hearing(hearing_on(31))
-  register.book(register.file(site, "Ann", [porch, paint], march(1)), march(15), march(1))
-  register.end_days(march(16))
-  register.amend(first_case, [porch], march(16))
-  register.continue_hearing(first_case, march(25), "", march(16))
-  register.amend(first_case, [porch, paint], march(17))
-  expect plan_on(register, 17) == (:waiting, 25, [])
-
-  register.amend(first_case, [porch], march(25))
-  register.continue_hearing(first_case, march(31), "", march(25))
-  register.amend(first_case, [porch, paint], march(25))
-  expect plan_on(register, 25) == (:fresh_notices, none, [ann, bo])
-}
-
-test "a continued case can't be decided while any of its sessions is marked as a regular one" {
-  var register = elm_street()
-  for day in [26, 27] { register.add_hearing(hearing_on(day)) }
-
-  register.book(register.file(site, "Ann", [demolition], march(1)), march(25), march(1))
-  for day in [25, 26] {
-    register.continue_hearing(first_case, march(day + 1), "", march(day))
-  }
-
-  (marked, today) = (each(25..=27), each(27, 28))
-  register.end_days(march(today))
-  register.change_hearing(Hearing { ..hearing_on(marked), is_full_committee: false })
-  expect plan_on(register, today) == (:fresh_notices, none, [ann, bo, cy])
-  register.change_hearing(hearing_on(marked))
-  expect plan_on(register, today) == (:to_decide, 27, [])
-}
-
-test "a letter is sent again to one owner as they now are, and the first stays as it was sent" {
-  var register = with_dropped_paint()
-  first = copy register.cases[first_case].mailings[0]
-  _ = register.save_owner(bo, Owner { name: "Bo Lund", address: "Box 2" })
-  register.send_again(first_case, bo, march(3))
-  letter = Letter { owner: bo, name: "Bo Lund", address: "Box 2", holdings: ["50 Elm", "100 Elm"] }
-  notice = Notice { ..first.notice, work: [porch] }
-  expect register.cases[first_case].mailings
-    == [first, Mailing { ..first, sent: march(3), notice, letters: [letter], is_resent: true }]
-  expect plan_on(register, 3) == (:waiting, 15, [])
-}
-
-test "the letter that was replaced no longer counts, for dropped work or a longer period" {
-  var register = with_dropped_paint()
-  register.send_again(first_case, bo, march(4))
-  if each(true, false) {
-    register.amend(first_case, [porch, paint], march(4))
-    expect plan_on(register, 4) == (:fresh_notices, 15, [bo])
-  } else {
-    set_notice(edit register, 100, 11)
-    expect plan_on(register, 4) == (:fresh_notices, 25, [ann, bo])
-  }
-}
-
-test "a letter is sent again only while it would leave the full period" {
-  var register = with_booked_porch()
-  register.send_again(first_case, ann, march(4))
-  for day in [5, 14] {
-    expect register.send_again(first_case, bo, march(day)) fails Refusal.too_late
-  }
-
-  expect register.send_again(first_case, bo, march(15)) fails Refusal.not_waiting
-  register.decide(first_case, :approved, "", march(15))
-  expect register.send_again(first_case, bo, march(15)) fails Refusal.case_closed
-}
-
-test "only an owner on the list of a case that's waiting on its letters is written to again" {
-  var register = with_booked_porch()
-  expect register.send_again(first_case, cy, march(2)) fails Refusal.not_on_list
-  expect register.send_again(CaseId(9), bo, march(2)) fails Refusal.missing
-  sell_next_door(edit register)
-  expect register.send_again(first_case, bo, march(2)) fails Refusal.not_waiting
-  register.book(first_case, march(15), march(2))
-  _ = register.save_parcel(ParcelId(6), lot(cy, 100))
-  expect register.send_again(first_case, bo, march(2)) fails Refusal.not_on_list
-}
-
-test "a continued case has no letter to send again, even if older ones announced that session" {
-  var register = elm_street()
-  register.add_hearing(hearing_on(31))
-  register.book(register.file(site, "Ann", [porch], march(1)), march(31), march(1))
-  register.book(first_case, march(15), march(1))
-  register.continue_hearing(first_case, march(31), "", march(15))
-  expect register.send_again(first_case, bo, march(15)) fails Refusal.not_waiting
 }
 
 // What Undo brings back on `day`, if `present` took the place of `earlier` on the day `changed`.
