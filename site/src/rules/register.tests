@@ -1,25 +1,27 @@
+// Elm Street, the small register that the rules' tests start from. Each part's examples are beside
+// it in register/.
 import ./notices { NoticeRule }
 import ./review { Feature, Listing }
 import ./timeline { Direction, Timeline }
 
-const ann = OwnerId(1)
-const bo = OwnerId(2)
-const cy = OwnerId(3)
-const site = ParcelId(4)
-const paint = Work { kind: KindId(8), name: "Paint", details: "" }
-const porch = Work { kind: KindId(9), name: "Porch", details: "" }
-const demolition = Work { kind: KindId(10), name: "Demolish", details: "" }
+pub const ann = OwnerId(1)
+pub const bo = OwnerId(2)
+pub const cy = OwnerId(3)
+pub const site = ParcelId(4)
+pub const paint = Work { kind: KindId(8), name: "Paint", details: "" }
+pub const porch = Work { kind: KindId(9), name: "Porch", details: "" }
+pub const demolition = Work { kind: KindId(10), name: "Demolish", details: "" }
 
-fn march(day: Int) -> Date { Date { year: 2027, month: 3, day } }
+pub fn march(day: Int) -> Date { Date { year: 2027, month: 3, day } }
 
-fn lot(owner: OwnerId, left: Int) -> Parcel {
+pub fn lot(owner: OwnerId, left: Int) -> Parcel {
   features: List<Feature> = [Feature { element: :porch, description: "" }]
   outline = outlines.rectangle(left, 0, left + 50, 100)
   listing = Listing { significance: :contributing, features }
   Parcel { address: "{left} Elm", description: "", owner, listing, outline }
 }
 
-fn kind(usual: Level, protected: Level) -> WorkKind {
+pub fn kind(usual: Level, protected: Level) -> WorkKind {
   WorkKind {
     name: "",
     touches: [:porch],
@@ -30,13 +32,13 @@ fn kind(usual: Level, protected: Level) -> WorkKind {
   }
 }
 
-fn hearing_on(day: Int, seats: Int = 1) -> Hearing {
+pub fn hearing_on(day: Int, seats: Int = 1) -> Hearing {
   Hearing { date: march(day), venue: "Hall", seats, is_full_committee: true }
 }
 
 // Ann owns the site, and Bo the next two lots. Cy's is 150 feet off, so only a full review reaches
 // it.
-fn elm_street() -> Register {
+pub fn elm_street() -> Register {
   rules = NoticeRules {
     hearing: NoticeRule { feet: 100, days: 10 },
     full: NoticeRule { feet: 200, days: 15 },
@@ -60,22 +62,26 @@ fn elm_street() -> Register {
   register
 }
 
-const first_case = CaseId(1)
+pub const first_case = CaseId(1)
 
 // A porch was filed on March 1, and its notices were mailed that day for the 15th.
-fn with_booked_porch() -> Register {
+pub fn with_booked_porch() -> Register {
   var register = elm_street()
   register.book(register.file(site, "Ann", [porch], march(1)), march(15), march(1))
   register
 }
 
-fn plan_on(register: Register, day: Int, id: CaseId = first_case) -> (Stage, Int?, List<OwnerId>) {
+pub fn plan_on(
+  register: Register,
+  day: Int,
+  id: CaseId = first_case,
+) -> (Stage, Int?, List<OwnerId>) {
   plan = register.plan(register.cases[id], march(day))
   (plan.stage, plan.hearing.map(hearing => Int(hearing.date.day)), plan.owed)
 }
 
 // The letters for March 15 announced a porch and some paint, and the paint was dropped on the 2nd.
-fn with_dropped_paint() -> Register {
+pub fn with_dropped_paint() -> Register {
   var register = elm_street()
   register.book(register.file(site, "Ann", [porch, paint], march(1)), march(15), march(1))
   register.amend(first_case, [porch], march(2))
@@ -83,139 +89,20 @@ fn with_dropped_paint() -> Register {
 }
 
 // The porch's hearing was on March 15, and the register is next changed on the 16th.
-fn with_heard_porch() -> Register {
+pub fn with_heard_porch() -> Register {
   var register = with_booked_porch()
   register.add_hearing(hearing_on(31))
   register.end_days(march(16))
   register
 }
 
-fn sell_next_door(edit register: Register) { _ = register.save_parcel(ParcelId(5), lot(cy, 50)) }
+pub fn sell_next_door(edit register: Register) {
+  _ = register.save_parcel(ParcelId(5), lot(cy, 50))
+}
 
-fn set_notice(edit register: Register, feet: Int, days: Int) {
+pub fn set_notice(edit register: Register, feet: Int, days: Int) {
   rule = NoticeRule { feet, days }
   register.notice_rules = NoticeRules { hearing: rule, full: rule }
-}
-
-type Entry = row | owner | parcel | go(Direction)
-
-test "however Undo and Redo are mixed with new records, no id is given twice" (
-  entries: List<Entry>,
-) {
-  var register = elm_street(), history = Timeline(march(1)), given = List<Int>()
-  for at, entry in entries {
-    before = copy register
-    id = match entry {
-      :row => Int(register.save_kind(none, kind(:staff, :staff)))
-      :owner => Int(register.save_owner(none, Owner { name: "Owner {at}", address: "Box 1" }))
-      :parcel => Int(register.save_parcel(none, lot(ann, 300)))
-      :go(direction) => {
-        if history.go(direction, before, march(1)) is some(next) { register = next.register }
-        continue
-      }
-    }
-
-    expect not given.has(id)
-    given.push(id)
-    history.record(before, register, "", march(1))
-  }
-}
-
-// What Undo brings back on `day`, if `present` took the place of `earlier` on the day `changed`.
-fn after_undo(take present: Register, earlier: Register, changed: Int, day: Int) -> Register {
-  var history = Timeline(march(changed))
-  history.record(earlier, present, "", march(changed))
-  present.end_days(march(day))
-  history.go(:back, present, march(day))?.register else panic("there's a step to undo")
-}
-
-// Where the first case stands on the 16th, if Undo then goes from `present` back to `earlier`.
-fn stage_after_undo(present: Register, earlier: Register) -> Stage {
-  plan_on(after_undo(present, earlier, 15, 16), 16).0
-}
-
-test "Undo can't bring back work that was dropped before the hearing as if it had been heard" {
-  var register = elm_street()
-  register.book(register.file(site, "Ann", [porch, paint], march(1)), march(15), march(1))
-  expect stage_after_undo(register, register) == :to_decide
-  expect stage_after_undo(with_dropped_paint(), register) == :fresh_notices
-}
-
-test "a case wasn't heard if Undo takes back a letter that it needed" {
-  var sold = with_booked_porch()
-  sell_next_door(edit sold)
-  var mailed = copy sold
-  mailed.book(first_case, march(15), march(2))
-  expect stage_after_undo(mailed, mailed) == :to_decide
-  expect stage_after_undo(mailed, sold) == :fresh_notices
-}
-
-test "after the day, Redo of a letter that was sent again leaves the case heard, and Undo doesn't" {
-  var resent = with_booked_porch()
-  resent.send_again(first_case, bo, march(2))
-  expect stage_after_undo(with_booked_porch(), resent) == :to_decide
-  expect stage_after_undo(resent, with_booked_porch()) == :fresh_notices
-}
-
-test "Redo of a letter that was sent again doesn't make good a hearing that lacked notice" {
-  var sold = with_booked_porch()
-  sell_next_door(edit sold)
-  var resent = copy sold
-  resent.book(first_case, march(15), march(2))
-  resent.send_again(first_case, cy, march(3))
-  expect stage_after_undo(sold, resent) == :fresh_notices
-}
-
-test "Undo takes back a continuance, and leaves what was heard on that day" {
-  var earlier = elm_street()
-  earlier.book(earlier.file(site, "Ann", [porch, paint], march(1)), march(15), march(1))
-  var dropped = with_dropped_paint()
-  var continued = copy dropped
-  continued.continue_hearing(first_case, march(25), "", march(15))
-  sell_next_door(edit continued)
-  expect stage_after_undo(continued, dropped) == :to_decide
-  expect stage_after_undo(continued, earlier) == :fresh_notices
-}
-
-test "Redo doesn't make a case heard at a session that ended while it wasn't continued there" {
-  present = with_heard_porch()
-  var redone = copy present
-  redone.continue_hearing(first_case, march(25), "", march(16))
-  expect plan_on(after_undo(present, redone, 16, 26), 26) == (:fresh_notices, none, [ann, bo])
-}
-
-test "a register that Undo brings back in place of some other goes by its own records" {
-  var other = elm_street()
-  if each(true, false) { _ = other.file(ParcelId(5), "Bo", [porch], march(1)) }
-  expect stage_after_undo(other, with_booked_porch()) == :to_decide
-}
-
-test "a case that was away when its day ended goes by how it stood when it went" {
-  var sold = with_booked_porch(), history = Timeline(march(15))
-  sell_next_door(edit sold)
-  history.record(with_booked_porch(), sold, "", march(15))
-
-  // It's replaced, and the next day a backup from before the sale is restored.
-  var register = with_heard_porch()
-  history.record(sold, elm_street(), "", march(15))
-  history.record(elm_street(), register, "", march(16))
-  for _ in ["the backup", "the replacement", "the sale"] {
-    register = history.go(:back, register, march(16))?.register else panic("there's a step")
-  }
-
-  expect register.cases[first_case].day_end == :unheard
-}
-
-test "a case whose filing and booking are redone after the day wasn't heard" {
-  var filed = elm_street(), register = with_booked_porch(), history = Timeline(march(1))
-  _ = filed.file(site, "Ann", [porch], march(1))
-  history.record(elm_street(), filed, "", march(1))
-  history.record(filed, register, "", march(1))
-  for (direction, day) in [(Direction.back, 1), (:back, 1), (:forward, 16), (:forward, 16)] {
-    register = history.go(direction, register, march(day))?.register else panic("there's a step")
-  }
-
-  expect register.cases[first_case].day_end == :unheard
 }
 
 type Pick = Int where 0 <= it <= 2
