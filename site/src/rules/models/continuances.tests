@@ -4,8 +4,26 @@ import ../register {
   Register, first_case, hearing_on, kind, march, plan_on, porch, seats_on, set_notice,
   with_booked_porch,
 }
-import ./clerk { Session, Turn, sessions, take_turn }
+import ./clerk { Act, Session, perform }
 import ./day_ends { Minute }
+
+const sessions = [15, 17, 25, 31]
+
+type OnCalendar = Session where sessions.has(it.day)
+
+fn is_about_sessions(act: Act) -> Bool {
+  match act {
+    :wait(_) | :continue_to_next | :set_limit(_) => true
+    :continue_to(session) | :set_venue(session, _) | :set_body(session, _) =>
+      sessions.has(session.day)
+    else => false
+  }
+}
+
+// Most other acts end a continuance, so long chains are drawn from these.
+type SessionAct = Act where is_about_sessions(it)
+
+type AnyAct = Act where it is not :undo | :redo
 
 // A clerk's note of a continued hearing. `held` are its earlier sessions, `heard` is the minute of
 // the last of those, and `minute` is that of the new session.
@@ -65,10 +83,30 @@ fn try_continuing(edit register: Register, edit note: Note?, to: Date, day: Int)
 }
 
 test "a continuance stands, lapses and ends just when a clerk who stayed up would say so" (
-  start: Session,
+  start: OnCalendar,
   is_full: Bool,
-  turns: List<Turn>,
+  acts: List<AnyAct>,
 ) {
+  follow_by_note(start, is_full, acts.map(it => it))
+}
+
+test "a long chain of continuances goes just as a clerk who stayed up would say" (
+  start: OnCalendar,
+  is_full: Bool,
+  rounds: List<([SessionAct; 4], AnyAct?)>,
+) {
+  var acts = List<Act>()
+  for (usual, other) in rounds {
+    for act in usual { acts.push(act) }
+
+    if other is some(act) { acts.push(act) }
+  }
+
+  follow_by_note(start, is_full, acts)
+}
+
+// The case is continued from March 15 to `start`, if it can be, and is checked after each act.
+fn follow_by_note(start: Session, is_full: Bool, acts: [Act]) {
   var register = with_booked_porch(), day = 15
   for date in [17, 31] { register.add_hearing(hearing_on(date)) }
 
@@ -79,23 +117,23 @@ test "a continuance stands, lapses and ends just when a clerk who stayed up woul
   }
 
   var note: Note? = none, continued_from = List<Date>(), needs_all_letters = false
-  for turn in [Turn.carry_to(start)] + turns {
+  for act in [Act.continue_to(start)] + acts {
     was = copy register.cases[first_case]
     ready = minute_by(note, register, day)
-    match turn {
-      :next_day | :move(:sleep(_)) | :move(:step(:wait(_))) => {
-        for _ in 0..min(if turn == :move(:sleep(2)) { 8 } else { 1 }, 31 - day) {
+    match act {
+      :wait(which) => {
+        for _ in 0..min([1, 1, 8][which], 31 - day) {
           minute = minute_by(note, register, day)
           if edit note is some(it) and it.to == march(day) and was.is_open() { it.minute = minute }
           day += 1
         }
       }
-      :carry_to(which) => try_continuing(edit register, edit note, march(sessions[which]), day)
-      :carry_over => {
+      :continue_to(session) => try_continuing(edit register, edit note, march(session.day), day)
+      :continue_to_next => {
         next = sessions.first_where(it => it >= day and was.hearing != march(it)) else 31
         try_continuing(edit register, edit note, march(next), day)
       }
-      else => take_turn(edit register, turn, march(day)) catch _ { continue }
+      else => perform(edit register, act, march(day)) catch _ { continue }
     }
 
     register.end_days(march(day))

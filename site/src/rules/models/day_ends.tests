@@ -2,7 +2,11 @@
 import time { Date }
 import ../register { Register, first_case, march, plan_on, with_booked_porch }
 import ../review { Level, Work }
-import ./clerk { Move, Pick, make_move }
+import ./clerk { Act, Pick, perform }
+
+type DayAct = Act
+  where it.is_about_letters()
+    or it is :set_period(_) | :set_distance(_) | :set_level(_) | :withdraw | :reopen
 
 // What a clerk who looked at every midnight would write down, if the case was ready to be decided.
 pub data Minute { date: Date, work: List<Work>, level: Level }
@@ -20,14 +24,14 @@ fn minute_of(register: Register, day: Int) -> Minute? {
 
 test "a case can be decided after its hearing just if a clerk who stayed up would say so" (
   start: Pick,
-  moves: List<Move>,
+  acts: List<DayAct>,
 ) {
   var register = with_booked_porch(), day = [1, 14, 15][start]
   var minute: Minute? = none, when_closed: Minute? = none
-  for move in moves {
+  for act in acts {
     was = copy register.cases[first_case]
-    if move is :sleep(days) | :step(:wait(days)) {
-      for _ in 0..min([1, 1, 10][days], 31 - day) {
+    if act is :wait(which) {
+      for _ in 0..min([1, 1, 10][which], 31 - day) {
         if was.hearing == march(day) {
           minute = if was.is_open() { minute_of(register, day) } else { when_closed }
         }
@@ -37,19 +41,15 @@ test "a case can be decided after its hearing just if a clerk who stayed up woul
     } else {
       if was.is_open() { when_closed = minute_of(register, day) }
       register.end_days(march(day))
-      make_move(edit register, move, march(day)) catch _ { continue }
+      perform(edit register, act, march(day)) catch _ { continue }
     }
 
     case = register.cases[first_case]
     if case.hearing != was.hearing { minute = none }
     if case.is_open() and case.hearing is some(date) and date < march(day) {
       level = register.level_of(case)
-      is_ready = level.needs_hearing()
-        and minute is some(held)
-        and Int(level) <= Int(held.level)
-        and case.current.work.all(
-          work => case.current.work.count(it => it == work) <= held.work.count(it => it == work)
-        )
+      is_ready =
+        level.needs_hearing() and minute is some(held) and held.covers(case.current.work, level)
 
       var shown = copy register
       shown.end_days(march(day))

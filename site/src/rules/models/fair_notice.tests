@@ -1,7 +1,7 @@
 // Notice, as a neighbor would judge it from the letters.
 import ../cases { Case }
 import ../register { Register, demolition, first_case, march, plan_on, with_booked_porch }
-import ./clerk { Step, take_step }
+import ./clerk { LetterAct, perform }
 
 // This goes by the letters alone, and shares no code with the rules.
 fn could_a_neighbor_complain(register: Register, case: Case) -> Bool {
@@ -17,13 +17,13 @@ fn could_a_neighbor_complain(register: Register, case: Case) -> Bool {
 }
 
 test "whatever the clerk does, a case that's shown as in order has fair notice" (
-  steps: List<Step>,
+  acts: List<LetterAct>,
 ) {
   var register = with_booked_porch(), day = 1
-  for step in steps {
-    if step is :wait(days) { day = min(day + 2 * days + 1, 31) }
+  for act in acts {
+    if act is :wait(which) { day = min(day + [1, 3, 5][which], 31) }
     before = copy register
-    take_step(edit register, step, march(day)) catch _ { expect register == before }
+    perform(edit register, act, march(day)) catch _ { expect register == before }
     if plan_on(register, day).0 is :waiting | :to_decide {
       expect not could_a_neighbor_complain(register, register.cases[first_case])
     }

@@ -3,7 +3,7 @@ import ../parcels { OwnerId }
 import ../register {
   Register, ann, bo, cy, demolition, first_case, march, plan_on, with_booked_porch,
 }
-import ./clerk { Step, take_step }
+import ./clerk { LetterAct, perform }
 
 // This goes by README.md's rule, and shares no code with sending a letter again.
 fn could_send_again(register: Register, owner: OwnerId, day: Int) -> Bool {
@@ -16,12 +16,12 @@ fn could_send_again(register: Register, owner: OwnerId, day: Int) -> Bool {
 }
 
 test "whatever came before, sending again writes one letter or none, and the case stands" (
-  steps: List<Step>,
+  acts: List<LetterAct>,
 ) {
   var register = with_booked_porch(), day = 1
-  for step in steps {
-    if step is :wait(days) { day = min(day + days + 1, 31) }
-    take_step(edit register, step, march(day)) catch _ { continue }
+  for act in acts {
+    if act is :wait(which) { day = min(day + [1, 2, 3][which], 31) }
+    perform(edit register, act, march(day)) catch _ { continue }
     for owner in [ann, bo, cy] {
       var after = copy register
       after.send_again(first_case, owner, march(day)) catch _ {

@@ -6,6 +6,24 @@ import ../review { Work }
 import ../timeline { Direction, Timeline }
 import ./clerk { Act, perform }
 
+const changes: List<Act> = [
+  :approve,
+  :withdraw,
+  :reopen,
+  :sell(:next_door, :cy),
+  :sell(:next_door, :bo),
+  :amend(:porch, :paint),
+  :amend(:porch, none),
+  :book(:march_15),
+  :book(:march_31),
+  :send_again(:bo),
+  :continue_to(:march_16),
+]
+
+const overnight = Act.wait(0)
+
+type UndoAct = Act where changes.has(it) or it is :wait(_) | :undo | :redo
+
 // What a clerk writes down at midnight of a case that was heard that day, and of how it got there.
 data Entered { work: List<Work>, mailings: List<Mailing>, continuances: List<Continuance> }
 
@@ -42,7 +60,7 @@ fn Sitting.step(edit self, act: Act) {
   match act {
     :undo => @go(:back)
     :redo => @go(:forward)
-    :sleep => {
+    :wait(_) => {
       if entered_at_midnight(@register, @day) is some(entry) { @book[@day] = entry }
       @day = min(max(@day + 1, 15), 17)
     }
@@ -67,8 +85,8 @@ fn Sitting.step(edit self, act: Act) {
 }
 
 // Passes a midnight, and goes to each end of the history.
-fn Sitting.sleep_and_sweep(edit self, steps: Int) {
-  @step(:sleep)
+fn Sitting.wait_and_sweep(edit self, steps: Int) {
+  @step(overnight)
   for act in [Act.undo, Act.redo] {
     for _ in 0..steps { @step(act) }
   }
@@ -76,17 +94,16 @@ fn Sitting.sleep_and_sweep(edit self, steps: Int) {
 
 test "wherever Undo and Redo go, a case was heard just if a clerk who stayed up would say so" (
   is_early: Bool,
-  acts: List<Act>,
+  acts: List<UndoAct>,
 ) {
   var sitting = Sitting(if is_early { 3 } else { 15 })
   for act in acts { sitting.step(act) }
 
-  while sitting.day < 17 { sitting.sleep_and_sweep(acts.size) }
+  while sitting.day < 17 { sitting.wait_and_sweep(acts.size) }
 }
 
 test "a day stays as it ended after any three changes, however many were undone before midnight" {
   set_time_limit(120s)
-  changes = Act.all.filter(it => it is not :undo | :redo | :sleep)
   var first = Sitting(each(3, 15))
   first.step(each(changes))
   for second in changes {
@@ -96,8 +113,8 @@ test "a day stays as it ended after any three changes, however many were undone 
 
       for _ in 0..=3 {
         var later = copy sitting
-        if later.day < 15 { later.step(:sleep) }
-        later.sleep_and_sweep(3)
+        if later.day < 15 { later.step(overnight) }
+        later.wait_and_sweep(3)
         sitting.step(:undo)
       }
     }
