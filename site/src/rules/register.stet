@@ -12,7 +12,11 @@ import ./review { KindId, Level, ReviewTable, Work, WorkKind }
 import ./spelling
 
 part register/promises, register/records, register/planning, register/casework, register/day_ends
-part register/continuances, register/offers, register/resending, proofs/register
+part register/continuances
+part register/offers
+part register/resending
+part register/undo_memory
+part proofs/register
 
 // Streets are only drawn. They play no part in any distance.
 pub data Street { name: Text, line: Edge }
@@ -63,12 +67,12 @@ pub type Register {
     every id, was in old @cases { @cases.get(id) is some(now) and cases.keeps_past(was, now) }
   }
   // A closed case stays just as it is until it's reopened, but for noting how its hearing ended.
-  claim every method except [reopen, end_days, end_days_as] {
+  claim every method except [reopen, end_days, recall_after_undo] {
     every id, was in old @cases { was.decision is none or @cases.get(id) == was }
   }
   // Only `decide` closes a case, only `book` and `send_again` record a letter, and only `book` or a
   // continuance gives a case a hearing.
-  claim every method except [decide, end_days, end_days_as] {
+  claim every method except [decide, end_days, recall_after_undo] {
     every id, now in @cases { now.decision is none or (old @cases).get(id) == now }
   }
   claim every method except [book, send_again] {
@@ -87,7 +91,7 @@ pub type Register {
     }
   }
   // While a case keeps its booking, no change to the records alters how that day ended.
-  claim every method except [end_days, end_days_as, book, continue_hearing, reopen] {
+  claim every method except [end_days, recall_after_undo, book, continue_hearing, reopen] {
     every id, now in @cases {
       now.hearing is none or now.day_end == (old @cases).get(id)?.day_end
     }
@@ -131,13 +135,6 @@ fn seats_taken(all_cases: Map<CaseId, Case>, date: Date) -> Int {
 fn Register.new_id(edit self) -> Int {
   @last_id += 1
   @last_id
-}
-
-// For a register that Undo or Redo brings back in place of `present`.
-pub fn Register.skip_ids_of(edit self, present: Register) {
-  claim identical(self, Register { ..old self, last_id: max(old @last_id, present.last_id) })
-
-  @last_id = max(@last_id, present.last_id)
 }
 
 pub fn Register.site_of(self, case: Case) -> read Parcel { @parcels[case.parcel] }

@@ -1,7 +1,7 @@
 // The changes that Undo and Redo go through.
 import time { Date }
 import extra/undo
-import ./register { Endings, Register }
+import ./register { Register, UndoMemory }
 
 // The register at one point in its history, what was said of the change that led there, and the day
 // on which it was put aside.
@@ -17,14 +17,13 @@ pub type Timeline {
   history: undo.History<Snapshot>,
   last_done: Text = "",
   since: Date,
-  endings: Endings = Map(),
+  memory: UndoMemory = Map(),
 }
-  // Once a day has been passed, no number of changes, Undos or Redos alters what's noted of it.
+  // Once a day has been passed, no number of changes, Undos or Redos alters what's remembered of
+  // it.
   claim every method {
-    every booking, ending in old @endings {
-      if booking.date < old @since and booking.date < @since {
-        @endings.get(booking) == some(ending)
-      }
+    every day, remembered in old @memory {
+      if day.date < old @since and day.date < @since { @memory.get(day) == some(remembered) }
     }
   }
 
@@ -37,7 +36,7 @@ pub fn Timeline.can_undo(self) -> Bool { @history.can_undo() }
 pub fn Timeline.can_redo(self) -> Bool { @history.can_redo() }
 
 fn Timeline.note_change(edit self, before: Register, after: Register, today: Date) {
-  before.note_endings(edit @endings, after, min(@since, today), today)
+  before.remember_for_undo(edit @memory, after, min(@since, today), today)
   @since = today
 }
 
@@ -63,7 +62,7 @@ pub fn Timeline.go(edit self, direction: Direction, present: Register, today: Da
   moved = if direction == :back { copy @last_done } else { copy snapshot.done }
   @last_done = snapshot.done
   @note_change(present, snapshot.register, today)
-  snapshot.register.end_days_as(@endings, snapshot.taken, today)
+  snapshot.register.recall_after_undo(@memory, snapshot.taken, today)
   snapshot.register.skip_ids_of(present)
   Arrival { register: snapshot.register, moved }
 }

@@ -1,4 +1,4 @@
-// Keeping how each hearing's day ended, so that later changes to the records can't alter it.
+// Judging each hearing's day once, so that later changes to the records can't alter how it ended.
 part of register
 
 spec fn changes_only_day_ends(was: Register, now: Register) -> Bool {
@@ -58,103 +58,6 @@ fn Register.judge_day(self, case: Case, date: Date) -> DayEnd {
 
   heard = @plan(Case { ..case, decision: none }, date).as_heard() else return :unheard
   :heard(heard)
-}
-
-// A case's place on one day's agenda. If the whole register is replaced, its id may go to some
-// other case, so that isn't enough to know it by.
-pub data Booking { id: CaseId, parcel: ParcelId, filed: Date, date: Date }
-
-fn booking_of(id: CaseId, case: Case, date: Date) -> Booking {
-  Booking { id, parcel: case.parcel, filed: case.filed(), date }
-}
-
-// How a booking's day ended, with the letters and continuances that had led to it.
-pub data Ending { day_end: DayEnd, mailings: List<Mailing>, continuances: List<Continuance> }
-
-// Undo and Redo can end a booking and bring it back, so these are kept outside the register. They
-// have every booking that's been seen, with none until there's an ending to note.
-pub type Endings = Map<Booking, Ending?>
-
-fn Register.case_of(self, booking: Booking) -> read Case? {
-  case = try @cases.get(booking.id)
-  if booking_of(booking.id, case, booking.date) == booking { case } else { none }
-}
-
-// This register has stood from `since` on, and `next` is taking its place today. It judges the days
-// that ended in that time, and those to come of any case that `next` doesn't have.
-pub fn Register.note_endings(
-  self,
-  edit endings: Endings,
-  next: Register,
-  since: Date,
-  today: Date,
-) {
-  claim every booking, ending in old endings {
-    if booking.date < since { endings.get(booking) == some(ending) }
-  }
-
-  for id, case in @cases {
-    if case.hearing is some(date) { _ = endings.get_or_insert(booking_of(id, case, date), none) }
-  }
-
-  for booking, edit ending in endings {
-    is_final = booking.date < today or next.case_of(booking) is none
-    if booking.date >= since and is_final and @case_of(booking) is some(case) {
-      ending = @ending_of(case, booking.date)
-    }
-  }
-}
-
-fn Register.ending_of(self, case: Case, date: Date) -> Ending {
-  (mailings, continuances) = (case.mailings, case.continuances)
-  if case.hearing == date {
-    return Ending { day_end: @judge_day(case, date), mailings, continuances }
-  }
-
-  at = continuances.find_where(it => it.from == date)
-    else return Ending { day_end: :unheard, mailings, continuances }
-
-  // A continuance has the record of the session that it's from.
-  link = continuances[at]
-  Ending {
-    day_end: :heard(link.heard),
-    mailings: mailings[..link.mailings_before],
-    continuances: continuances[..at],
-  }
-}
-
-// Undo and Redo bring back a register that was put aside on `taken`. Each day that has ended since
-// then stays as it ended, even for a case that the register has as closed.
-pub fn Register.end_days_as(edit self, endings: Endings, taken: Date, today: Date) {
-  claim changes_only_day_ends(old self, self)
-
-  // Only the loss of a letter, or a different chain of continuances, takes a hearing away.
-  claim every id, was in old @cases {
-    @cases.get(id) is some(now)
-      and if ending_since(id, was, endings, taken, today) is some(ending) {
-        if was.mailings.starts_with(ending.mailings) and ending.continuances == was.continuances {
-          now.day_end == ending.day_end
-        } else {
-          now.day_end == :unheard
-        }
-      } else {
-        now.day_end == was.day_end
-      }
-  }
-
-  for id, edit case in @cases {
-    if ending_since(id, case, endings, taken, today) is some(ending) {
-      is_intact =
-        case.mailings.starts_with(ending.mailings) and case.continuances == ending.continuances
-      case.day_end = if is_intact { ending.day_end } else { :unheard }
-    }
-  }
-}
-
-// How the case's day ended, if that was after its register was put aside.
-fn ending_since(id: CaseId, case: Case, endings: Endings, taken: Date, today: Date) -> Ending? {
-  date = try case.hearing
-  if taken <= date < today { try endings.get(booking_of(id, case, date)) } else { none }
 }
 
 spec fn has_same_earlier_sessions(was: Register, now: Register, case: Case) -> Bool {
