@@ -1,6 +1,6 @@
 // Page tests begin at 09:00 UTC on March 1, 2027.
 import test_tabs { BrowserTab, css, open_blank_tab, open_tab, wait }
-import ./helpers { next_step, sell, set_period }
+import ./helpers { next_step, notice_list, sell, set_period }
 
 with test_tabs
 
@@ -65,7 +65,7 @@ test "a sale after the hearing leaves it standing, even when the case is reopene
   expect tab.is_visible("Parcel saved.") and not tab.has_text(css("body"), "Notices are now due")
   tab.visit("/cases/3")
   expect tab.is_visible("Decision to record")
-  letters = tab.texts(css(".notice-list td")).chunks(4).map(cells => "{cells[0]}: {cells[3]}")
+  letters = notice_list(tab).map(row => "{row.owner}: {row.letter}")
   expect letters.size == 11 and not tab.is_visible("Jonah Weiss")
   expect letters.filter(it => not it.ends_with(": Mailed Feb 3"))
     == ["Zed Newcomb: In range since the hearing"]

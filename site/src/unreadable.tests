@@ -48,6 +48,41 @@ const from_setup = "Download the unreadable register"
 const from_question = "Download the text"
 const give_up = "Delete the text and save"
 
+test "a saved register that can't be read isn't passed off as the clerk's own" {
+  tab = open_tab("/")
+  tab.store(:unsent, "register", "[1, 2")
+  expect tab.has_text(css(".alert.danger"), "couldn't be read")
+}
+
+test "an unreadable register can be downloaded as it was, before and after the first change" {
+  set_time_limit(120s)
+  text = each("not a register", "", "\u{feff} \{\"café\": \r\n", `"a JSON string"`)
+  tab = open_tab("/setup")
+  expect tab.is_visible("Download a backup") and not tab.is_visible(from_setup)
+  tab.store(:unsent, "register", text)
+  tab.reload()
+  expect tab.has_text(css(".alert.danger"), from_setup)
+  expect downloads(tab, from_setup, text)
+
+  tab.visit("/cases/7")
+  for step in ["Record decision", "Close the case", "Setup"] { tab.click(step) }
+
+  expect tab.count(css(".alert.danger")) == 0 and downloads(tab, from_setup, text)
+  tab.reload()
+  expect downloads(tab, from_setup, text)
+}
+
+test "every tab offers the latest unreadable register, and goes on doing so after a change" {
+  (first, second) = (open_tab("/setup"), open_tab("/setup"))
+  for text in ["the first", "the second"] {
+    first.store(:unsent, "register", text)
+    expect downloads(first, from_setup, text)
+    first.type("Name on letters", "Old Town")
+    first.click("Rename")
+    expect downloads(first, from_setup, text) and downloads(second, from_setup, text)
+  }
+}
+
 test "a large backup replaces a large unreadable register, once the clerk has let the text go" {
   set_time_limit(120s)
   backup = large_backup()

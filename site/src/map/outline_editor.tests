@@ -1,4 +1,5 @@
 import test_tabs { BrowserTab, css, open_tab, wait }
+import ../helpers { open_parcel }
 
 with test_tabs
 
@@ -7,12 +8,6 @@ fn point_at_feet(tab: BrowserTab, east: F64, south: F64) {
 }
 
 fn sketched(tab: BrowserTab) -> Text? { tab.attribute(css(".sketched"), "points") }
-
-fn open_14_elm() -> BrowserTab {
-  tab = open_tab("/parcels")
-  tab.click(css(".house-number", text: "14"))
-  tab
-}
 
 test "a new parcel is drawn by its corners, and its owner joins the notice list" {
   set_time_limit(120s)
@@ -40,7 +35,7 @@ test "a new parcel is drawn by its corners, and its owner joins the notice list"
 }
 
 test "a corner follows a drag, and stays where it's let go" {
-  tab = open_14_elm()
+  tab = open_parcel("14")
   point_at_feet(tab, 220.0, 345.0)
   tab.pointer_down()
   point_at_feet(tab, 308.0, 347.0)
@@ -51,7 +46,7 @@ test "a corner follows a drag, and stays where it's let go" {
 }
 
 test "an outline that crosses itself can't be saved" {
-  tab = open_14_elm()
+  tab = open_parcel("14")
   tab.type("Corner 1 east", "400")
   expect tab.is_visible("Its edges can't cross or overlap.") and tab.is_disabled("Save parcel")
   tab.click("Remove corner 1")
@@ -61,7 +56,7 @@ test "an outline that crosses itself can't be saved" {
 }
 
 test "a parcel isn't saved with its old corner when the new one has a fraction" {
-  tab = open_14_elm()
+  tab = open_parcel("14")
   tab.type("Corner 2 east", "260.5")
   tab.click("Save parcel")
   expect not tab.is_visible("Parcel saved.") and tab.value("Corner 2 east") == "260.5"
@@ -70,7 +65,7 @@ test "a parcel isn't saved with its old corner when the new one has a fraction" 
 test "a parcel is saved only with the corners that its fields show" {
   set_time_limit(120s)
   field = each("Corner 2 east", "Corner 3 south")
-  tab = open_14_elm()
+  tab = open_parcel("14")
   address = tab.address()
   for typed in ["", "300 ft", "-5", "10001", "300.5"] {
     tab.type(field, typed)

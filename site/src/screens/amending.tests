@@ -1,15 +1,14 @@
-import test_tabs { BrowserTab, css, open_tab, wait }
+import test_tabs { css, open_tab, wait }
+import ../helpers { amend_details, next_step, notice_list }
 
 with test_tabs
-
-fn shown_verdict(tab: BrowserTab) -> List<Text> { tab.texts(css(".next-step h2, .next-step p")) }
 
 test "dropping work needs no fresh notices" {
   tab = open_tab("/cases/4")
   tab.click("Amend")
   expect tab.is_disabled("Save amendment")
   tab.click("Remove Repaint")
-  expect shown_verdict(tab) == [
+  expect next_step(tab) == [
     "No fresh notices needed",
     "The letters already mailed cover this work. The Mar 9 hearing stands.",
   ]
@@ -24,7 +23,7 @@ test "stricter work shows who needs a letter and which hearing is lost, before i
   tab.click("Add Demolish a building")
   letters = "13 letters to mail: 4 owners not yet told, 9 owners told of different work."
   timing = "It loses the Mar 9 hearing, and the earliest is now Apr 20."
-  expect shown_verdict(tab) == ["Fresh notices needed", "{letters} {timing}"]
+  expect next_step(tab) == ["Fresh notices needed", "{letters} {timing}"]
   expect tab.count(css(".lot.tint-owed")) == 14 and tab.is_disabled("Undo")
   tab.click("Save amendment")
   expect tab.is_visible("Mail 13 letters by Mar 20 to make the Apr 20 hearing.")
@@ -33,21 +32,15 @@ test "stricter work shows who needs a letter and which hearing is lost, before i
 test "new details need fresh notices, but stray spaces don't" {
   tab = open_tab("/cases/4/amend")
   tab.type("Details of Replace a porch", " New deck and  rails, in cedar ")
-  expect shown_verdict(tab)[0] == "No fresh notices needed"
+  expect next_step(tab)[0] == "No fresh notices needed"
   tab.type("Details of Replace a porch", "New deck and rails, in vinyl")
-  expect shown_verdict(tab)[0] == "Fresh notices needed"
-}
-
-fn amend_details(tab: BrowserTab, kind: Str, details: Str) {
-  tab.click("Amend")
-  tab.type("Details of {kind}", details)
-  tab.click("Save amendment")
+  expect next_step(tab)[0] == "Fresh notices needed"
 }
 
 test "work that's been heard can be respelled, but not reworded" {
   tab = open_tab("/cases/3")
   amend_details(tab, "Build an addition", "a one-story kitchen, at the rear.")
-  expect shown_verdict(tab)[0] == "Decision to record"
+  expect next_step(tab)[0] == "Decision to record"
   expect tab.texts(css(".work small")) == ["a one-story kitchen, at the rear."]
   amend_details(tab, "Build an addition", "A two-story kitchen at the rear")
   lost = "It can't be decided on the Feb 23 hearing."
@@ -76,7 +69,7 @@ test "a second porch needs fresh notices, even if it's described just as the fir
   tab.click("Record and book")
   tab.click("Amend")
   tab.click("Add Replace a porch")
-  expect shown_verdict(tab) == [
+  expect next_step(tab) == [
     "Fresh notices needed",
     "9 letters to mail: 9 owners told of different work. The Mar 23 hearing stands.",
   ]
@@ -93,13 +86,13 @@ test "putting work back after the hearing loses that hearing" {
   tab.type("Details of Repaint", "Sage green with cream trim")
   letters = "9 letters to mail: 9 owners told of a different hearing."
   timing = "It loses the Mar 9 hearing, and the earliest is now Apr 6."
-  expect shown_verdict(tab) == ["Fresh notices needed", "{letters} {timing}"]
+  expect next_step(tab) == ["Fresh notices needed", "{letters} {timing}"]
 }
 
 test "dropping the work that needed a hearing frees the case, but it can't all be dropped" {
   tab = open_tab("/cases/4/amend")
   tab.click("Remove Replace a porch")
-  expect shown_verdict(tab)
+  expect next_step(tab)
     == ["No notices needed", "This work doesn't need a hearing. The case comes off its agenda."]
   tab.click("Remove Repaint")
   expect tab.is_disabled("Save amendment")
@@ -111,7 +104,7 @@ test "work for the staff still needs their signature beside work that needs no r
   tab.click("Save amendment")
   expect tab.texts(css(".work .level")) == ["Staff review", "No review"]
   expect tab.texts(css(".findings dd"))[0] == "Staff review"
-  expect shown_verdict(tab) == ["Ready to sign", "A staff signature is all that this work needs."]
+  expect next_step(tab) == ["Ready to sign", "A staff signature is all that this work needs."]
 }
 
 test "a closed case can't be amended" {
@@ -121,8 +114,8 @@ test "a closed case can't be amended" {
 test "an owner's distance is that of their nearest parcel" {
   tab = open_tab("/cases/7/amend")
   tab.click("Add Demolish a building")
-  expect shown_verdict(tab)[0] == "Notices to mail"
-  rows = tab.texts(css(".notice-list td")).chunks(4).map(cells => cells[..3].join(" | "))
+  expect next_step(tab)[0] == "Notices to mail"
+  rows = notice_list(tab).map(row => "{row.owner} | {row.parcels} | {row.distance}")
   expect rows.has(
     "Harlow Rentals LLC | 43 Mill Street, 16 Elm Street (180 ft), 12 Elm Street (183 ft) | 50 ft"
   )

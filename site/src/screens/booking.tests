@@ -1,7 +1,7 @@
 import json
 import test_tabs { css, open_tab, wait }
 import time { Date }
-import ../helpers { continue_to, next_step, sell }
+import ../helpers { continue_to, history, next_step, sell }
 import ../rules/hearings { Hearing }
 import ../rules/outlines
 import ../rules/parcels { Owner, Parcel }
@@ -64,12 +64,12 @@ test "a reopened case is booked again on the letters that it already has" {
   tab.click("Withdraw")
   tab.click("Close the case")
   tab.click("Reopen")
-  expect tab.texts(css(".next-step h2, .next-step p"))
+  expect next_step(tab)
     == ["Hearing to book", "The letters already mailed cover the Mar 9 hearing."]
   expect tab.texts(css(".findings dd"))[4..] == ["Mar 9, 2027", "Earliest eligible"]
   tab.click("Book the hearing")
   expect tab.is_visible("Awaiting hearing")
-  expect tab.texts(css(".history strong")) == ["Filed", "Mailed 9 letters", "Withdrawn", "Reopened"]
+  expect history(tab) == ["Filed", "Mailed 9 letters", "Withdrawn", "Reopened"]
 }
 
 // Ann was told of March 30. The case was moved to March 9 with a letter to her buyer alone, and
@@ -178,7 +178,7 @@ test "when two tabs go for the last seat, one gets it, and the other records no 
   expect first.is_visible("Every owner in range has notice of the Apr 20 hearing.")
   expect second.is_visible("That hearing can't take this case any more.")
   expect second.texts(css(".verdict"))[3] == "Agenda is full"
-  expect second.texts(css(".history strong")) == ["Filed"]
+  expect history(second) == ["Filed"]
 }
 
 const out_of_date = "changed in another tab, so nothing was recorded."
@@ -190,7 +190,7 @@ test "a booking's question can't end a continuance that was recorded after it wa
   continue_to(open_tab("/cases/3"), "Apr 6")
   tab.click("Record and book")
   expect next_step(tab)[1] == "Continued from Feb 23 to the Apr 6 hearing, which needs no letters."
-  expect tab.texts(css(".history strong")) == ["Filed", "Mailed 11 letters", "Continued"]
+  expect history(tab) == ["Filed", "Mailed 11 letters", "Continued"]
   expect tab.has_text(css(".toast"), out_of_date)
 }
 
@@ -202,11 +202,11 @@ test "a case that's amended meanwhile is booked only after a new question" {
   for step in ["Add Demolish a building", "Save amendment"] { other.click(step) }
 
   tab.click("Record and book")
-  expect tab.texts(css(".history strong")) == ["Filed", "Amended"]
+  expect history(tab) == ["Filed", "Amended"]
   tab.click("Book Apr 20")
   expect tab.is_visible("Record 7 letters as mailed today?")
   tab.click("Record and book")
-  expect tab.texts(css(".history strong")) == ["Filed", "Amended", "Mailed 7 letters"]
+  expect history(tab) == ["Filed", "Amended", "Mailed 7 letters"]
 }
 
 test "a sale meanwhile stops a booking only if it's in range" {

@@ -1,5 +1,5 @@
 import test_tabs { css, open_tab, role, wait }
-import ../helpers { sell }
+import ../helpers { next_step, notice_list, sell }
 
 with test_tabs
 
@@ -17,7 +17,7 @@ test "a protected porch gets a hearing, and each owner in range is listed once" 
     "Mar 9, 2027",
     "Booked, with full notice",
   ]
-  expect tab.texts(css(".notice-list td")).chunks(4).map(cells => cells.join(" | ")) == [
+  expect notice_list(tab).map(row => row.line()) == [
     "Marguerite Ellison | 14 Elm Street | 0 ft | Mailed Feb 17 Send again",
     "Harlow Rentals LLC | 12 Elm Street, 16 Elm Street, 43 Mill Street | 0 ft | Mailed Feb 17 Send again",
     "Felix Novak | 41 Mill Street | 0 ft | Mailed Feb 17 Send again",
@@ -40,8 +40,7 @@ test "with no hearing left to go to, every owner in range is due a letter" {
   tab.click("Reopen")
   expect tab.is_visible("No hearing on the calendar can take this case. Schedule another.")
   expect tab.texts(css(".findings dt + dd")) == ["Public hearing", "9 owners", "None eligible"]
-  expect tab.texts(css(".notice-list td")).count(it => it == "Due: told of a different hearing")
-    == 9
+  expect notice_list(tab).count(row => row.letter == "Due: told of a different hearing") == 9
 }
 
 test "the Hearing box gives the last day to mail, which is called today only on that day" {
@@ -65,8 +64,7 @@ test "a case that has lost its hearing says so once that day is past, on its own
   lost = "It can't be decided on the Mar 9 hearing. "
   (days, opening, step) = each((8, "", to_mail), (9, lost, to_mail), (90, lost, no_hearing))
   wait(24h * days)
-  expect open_tab("/cases/4").texts(css(".next-step h2, .next-step p"))
-    == ["Fresh notices needed", "{opening}{step}"]
+  expect next_step(open_tab("/cases/4")) == ["Fresh notices needed", "{opening}{step}"]
   expect open_tab("/").texts(css(".open-cases strong, .open-cases small"))[..2]
     == ["14 Elm Street · Fresh notices needed", step]
 }
@@ -92,10 +90,10 @@ test "whatever the map measures for an owner is in their row too" {
   tab = open_tab("/cases/7/amend")
   tab.click("Add Demolish a building")
   var measured = 0
-  for cells in tab.texts(css(".notice-list td")).chunks(4) {
-    tab.hover(css("td", text: cells[0]))
+  for row in notice_list(tab) {
+    tab.hover(css("td", text: row.owner))
     for tape in tab.texts(css(".tape")) {
-      expect cells[2] == tape or cells[1].contains("({tape})")
+      expect row.distance == tape or row.parcels.contains("({tape})")
       measured += 1
     }
   }

@@ -1,6 +1,9 @@
 // Page tests begin on March 1, 2027. Case 3, at 34 Elm Street, was heard on February 23.
 import test_tabs { BrowserTab, css, open_tab, role, wait }
-import ../helpers { continue_to, days_later, edit_hearing, next_step, no_session, sell, set_period }
+import ../helpers {
+  amend_details, continue_to, days_later, edit_hearing, go_to_parcel, history, next_step,
+  no_session, notice_list, sell, set_period,
+}
 
 with test_tabs
 
@@ -33,8 +36,7 @@ fn lapsed(to: Str, letters: Int, last_day: Str, day: Str) -> List<Text> {
 }
 
 fn newcomers(tab: BrowserTab) -> List<Text> {
-  rows = tab.texts(css(".notice-list td")).chunks(4)
-  rows.filter(cells => cells[3] == "In range since the hearing").map(cells => cells[0])
+  notice_list(tab).filter(row => row.letter == "In range since the hearing").map(row => row.owner)
 }
 
 // The cases on February 23's agenda, and then its seats.
@@ -46,6 +48,11 @@ fn february_23(tab: BrowserTab) -> List<Text> {
 }
 
 const beyond = "Beyond the limit"
+
+// Case 3's work, with its details as they were heard, and as they weren't.
+const addition = "Build an addition"
+const one_story = "A one-story kitchen at the rear"
+const two_story = "A two-story kitchen at the rear"
 
 test "only a case that's ready to be decided offers to continue its hearing" {
   set_time_limit(120s)
@@ -124,30 +131,22 @@ test "a session needs a seat and has to be within the limit, which spares a reco
   expect next_step(tab) == waiting("Feb 23", "Apr 20")
 }
 
-fn amend_kitchen(tab: BrowserTab, stories: Str) -> List<Text> {
-  tab.click("Amend")
-  tab.type("Details of Build an addition", "A {stories}-story kitchen at the rear")
-  verdict = next_step(tab)
-  tab.click("Save amendment")
-  verdict
-}
-
 test "work that wasn't heard makes a continuance lapse, until it's put back in time" {
   set_time_limit(120s)
   tab = case_3_continued_to("Mar 9")
   letters = "11 letters to mail: 11 owners told of different work."
   timing = "It loses the Mar 9 hearing, and the earliest is now Mar 23."
-  expect amend_kitchen(tab, "two") == ["Fresh notices needed", "{letters} {timing}"]
+  expect amend_details(tab, addition, two_story) == ["Fresh notices needed", "{letters} {timing}"]
   expect tab.is_visible("Notices are now due for HD-2027-003.")
   expect next_step(tab) == lapsed("Mar 9", 11, "Mar 8", "Mar 23")
 
   if each(true, false) {
-    expect amend_kitchen(tab, "one")
+    expect amend_details(tab, addition, one_story)
       == ["No fresh notices needed", "The continuance covers this work. The Mar 9 hearing stands."]
     expect next_step(tab) == waiting("Feb 23", "Mar 9")
   } else {
     later = days_later(tab, 9, "/cases/3")
-    expect amend_kitchen(later, "one")[0] == "Fresh notices needed"
+    expect amend_details(later, addition, one_story)[0] == "Fresh notices needed"
     expect next_step(later)
       == ended(11, "Mar 22", "Apr 6", opening: "It can't be decided on the Mar 9 hearing. ")
     expect not later.is_visible("Record decision") and not later.is_visible("Continue the hearing")
@@ -174,8 +173,7 @@ test "a new place makes a continuance lapse, and its letters make a new first se
 }
 
 fn change_34_elm(tab: BrowserTab, button: Str) {
-  tab.click("Parcels")
-  tab.click(css(".house-number", text: "34"))
+  go_to_parcel(tab, "34")
   tab.click(button)
   tab.click("Save parcel")
   tab.visit("/cases/3")
@@ -242,10 +240,10 @@ test "a day's continuances are listed in order among its decisions, amendments a
   for step in ["Record decision", "Close the case", "Reopen"] { tab.click(step) }
 
   continue_to(tab, "Apr 6")
-  _ = amend_kitchen(tab, "two")
+  amend_details(tab, addition, two_story)
   for step in ["Mail 11 letters", "Record and book"] { tab.click(step) }
 
-  expect tab.texts(css(".history strong"))[2..] == [
+  expect history(tab)[2..] == [
     "Approved", "Reopened", "Continued", "Approved", "Reopened", "Continued", "Amended",
     "Mailed 11 letters",
   ]
@@ -257,7 +255,7 @@ test "a hearing isn't continued if another tab has changed the case, or taken th
   tab.click("Continue the hearing")
   tab.click(role(:radio, "Mar 9"))
   refusal = if each(true, false) {
-    _ = amend_kitchen(other, "One")
+    amend_details(other, addition, "A One-story kitchen at the rear")
     "changed in another tab"
   } else {
     edit_hearing(other, "Mar 9", "Cases it can hear", "2")

@@ -1,4 +1,5 @@
 import test_tabs { css, open_tab, wait }
+import ../helpers { history, next_step }
 
 with test_tabs
 
@@ -8,8 +9,7 @@ test "a case that's been heard can be decided, and reopened" {
   tab.type("Outcome", "Denied")
   tab.type("Conditions or reasons", "It's too tall.")
   tab.click("Close the case")
-  expect tab.texts(css(".next-step h2, .next-step p"))
-    == ["Denied", "Public hearing, closed on Mar 1, 2027. It's too tall."]
+  expect next_step(tab) == ["Denied", "Public hearing, closed on Mar 1, 2027. It's too tall."]
   expect not tab.is_visible("Amend")
   tab.click("Reopen")
   expect tab.is_visible("Decision to record") and tab.is_visible("Amend")
@@ -45,7 +45,7 @@ test "a day's decisions are listed in order among its amendments and mailings" {
     tab.click(step)
   }
 
-  expect tab.texts(css(".history strong")) == [
+  expect history(tab) == [
     "Filed", "Withdrawn", "Reopened", "Amended", "Withdrawn", "Reopened", "Mailed 4 letters",
     "Withdrawn",
   ]
@@ -73,8 +73,7 @@ test "a full committee's case is recorded as the full committee's" {
   tab = open_tab("/cases/5")
   tab.click("Record decision")
   tab.click("Close the case")
-  expect tab.texts(css(".next-step h2, .next-step p"))
-    == ["Approved", "Full committee, closed on Apr 20, 2027."]
+  expect next_step(tab) == ["Approved", "Full committee, closed on Apr 20, 2027."]
 }
 
 test "withdrawing a case frees its seat" {

@@ -1,10 +1,11 @@
 import test_tabs { BrowserTab, css, open_tab }
+import ../helpers { go_to_parcel, history }
 
 with test_tabs
 
 test "an owner of three parcels gets one letter, which names them all" {
   tab = open_tab("/cases/4")
-  expect tab.texts(css(".history strong")) == ["Filed", "Mailed 9 letters"]
+  expect history(tab) == ["Filed", "Mailed 9 letters"]
   expect tab.texts(css(".history time")) == ["Feb 15, 2027", "Feb 17, 2027"]
   tab.click("Print the letters")
   expect tab.count(css(".letter")) == 9
@@ -24,8 +25,7 @@ test "a fresh letter says that it replaces the first, but only to those who had 
   tab = open_tab("/cases/5")
   tab.click("Mail 8 letters")
   tab.click("Record and book")
-  expect tab.texts(css(".history strong"))
-    == ["Filed", "Mailed 4 letters", "Amended", "Mailed 8 letters"]
+  expect history(tab) == ["Filed", "Mailed 4 letters", "Amended", "Mailed 8 letters"]
   tab.click("Mailed 8 letters")
   expect tab.texts(css(".letter")).count(it => it.contains("This replaces our earlier notice")) == 4
   tab.visit("/cases/5/letters/3")
@@ -70,13 +70,11 @@ test "a day's mailings and amendments are listed in the order that they happened
   tab.click("Save amendment")
   tab.click("Mail 4 letters")
   tab.click("Record and book")
-  expect tab.texts(css(".history strong"))
-    == ["Filed", "Mailed 4 letters", "Amended", "Mailed 4 letters"]
+  expect history(tab) == ["Filed", "Mailed 4 letters", "Amended", "Mailed 4 letters"]
 }
 
 fn readdress_14_elm(tab: BrowserTab, address: Str) {
-  tab.visit("/parcels")
-  tab.click(css(".house-number", text: "14"))
+  go_to_parcel(tab, "14")
   tab.type("Address", address)
   tab.click("Save parcel")
 }

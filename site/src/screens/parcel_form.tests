@@ -1,12 +1,7 @@
-import test_tabs { BrowserTab, css, open_tab }
+import test_tabs { css }
+import ../helpers { go_to_parcel, notice_list, open_parcel }
 
 with test_tabs
-
-fn open_parcel(house_number: Str) -> BrowserTab {
-  tab = open_tab("/parcels")
-  tab.click(css(".house-number", text: house_number))
-  tab
-}
 
 test "protecting a porch sends its open case to a hearing, and the clerk is told" {
   tab = open_parcel("44")
@@ -29,7 +24,7 @@ test "a neighbor who moves in after the mailing is owed a letter" {
   tab.click("Save parcel")
   expect tab.is_visible("Notices are now due for HD-2027-004.")
   tab.visit("/cases/4")
-  rows = tab.texts(css(".notice-list td")).chunks(4).map(cells => cells.join(" | "))
+  rows = notice_list(tab).map(row => row.line())
   expect rows.has("Zed Newcomb | 13 Elm Street | 50 ft | Due: not yet told")
   expect tab.is_visible("Mail 9 letters by Mar 8 to make the Mar 23 hearing.")
 }
@@ -65,8 +60,7 @@ test "letters that name another address aren't notice about this property" {
   tab.click("Save parcel")
   expect tab.is_visible("Notices are now due for HD-2027-004.")
   tab.visit("/cases/4")
-  expect tab.texts(css(".notice-list td")).count(it => it == "Due: told of a different address")
-    == 9
+  expect notice_list(tab).count(row => row.letter == "Due: told of a different address") == 9
   tab.click("Mail 9 letters")
   tab.click("Record and book")
   tab.click("Print the letters")
@@ -91,8 +85,7 @@ test "a heard case follows its parcel's listing, away from its hearing and back"
   expect tab.texts(css(".findings dd"))[0] == "Full committee"
   lost = "It can't be decided on the Feb 23 hearing."
   expect tab.is_visible("{lost} Mail 14 letters by Mar 20 to make the Apr 20 hearing.")
-  tab.click("Parcels")
-  tab.click(css(".house-number", text: "34"))
+  go_to_parcel(tab, "34")
   tab.click("Stop protecting Roof")
   tab.click("Save parcel")
   tab.visit("/cases/3")

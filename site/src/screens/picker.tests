@@ -1,4 +1,5 @@
-import test_tabs { BrowserTab, css, open_tab, role }
+import test_tabs { BrowserTab, css, role }
+import ../helpers { open_parcel }
 
 with test_tabs
 
@@ -52,8 +53,7 @@ fn make(tab: BrowserTab, gesture: Gesture) -> Text? {
 test "whatever the clerk does in a picker, it holds what they last picked" {
   set_time_limit(120s)
   first = each(Gesture.all)
-  tab = open_tab("/parcels")
-  tab.click(css(".house-number", text: "36"))
+  tab = open_parcel("36")
   var picked = "Jonah Weiss, 36 Elm Street, Alder Mills"
   for second in Gesture.all {
     for gesture in [first, second, :click_in, :enter] {

@@ -1,6 +1,6 @@
 // Page tests begin on March 1, 2027.
 import test_tabs { BrowserTab, css, open_tab, wait }
-import ../helpers { continue_to, days_later, edit_hearing, next_step }
+import ../helpers { continue_to, days_later, edit_hearing, history, next_step, notice_list }
 
 with test_tabs
 
@@ -27,11 +27,8 @@ fn readdress(tab: BrowserTab, name: Str, address: Str) {
 
 // The owners whose row says that their letter was mailed on that day.
 fn mailed_on(tab: BrowserTab, day: Str) -> List<Text> {
-  rows = tab.texts(css(".notice-list td")).chunks(4)
-  rows.filter(cells => cells[3] == "Mailed {day} Send again").map(cells => cells[0])
+  notice_list(tab).filter(row => row.letter == "Mailed {day} Send again").map(row => row.owner)
 }
-
-fn history(tab: BrowserTab) -> List<Text> { tab.texts(css(".history strong")) }
 
 fn waiting_for(day: Str) -> List<Text> {
   ["Awaiting hearing", "Every owner in range has notice of the {day} hearing."]

@@ -1,5 +1,5 @@
 import json
-import test_tabs { BrowserTab, css, open_tab }
+import test_tabs { css, open_tab }
 import time
 import ../helpers { restore_from }
 import ../rules/notices { NoticeRule, NoticeRules }
@@ -85,48 +85,6 @@ test "a backup keeps how a hearing's day ended" {
   other.click("Cases")
   expect other.is_visible("34 Elm Street · Decision to record")
   expect other.is_visible("14 Elm Street · Fresh notices needed")
-}
-
-test "a saved register that can't be read isn't passed off as the clerk's own" {
-  tab = open_tab("/")
-  tab.store(:unsent, "register", "[1, 2")
-  expect tab.has_text(css(".alert.danger"), "couldn't be read")
-}
-
-const take_away = "Download the unreadable register"
-
-fn taken_away(tab: BrowserTab) -> List<u8>? {
-  tab.click(take_away)
-  tab.downloads().last()?.body
-}
-
-test "an unreadable register can be downloaded as it was, before and after the first change" {
-  set_time_limit(120s)
-  text = each("not a register", "", "\u{feff} \{\"café\": \r\n", `"a JSON string"`)
-  tab = open_tab("/setup")
-  expect tab.is_visible("Download a backup") and not tab.is_visible(take_away)
-  tab.store(:unsent, "register", text)
-  tab.reload()
-  expect tab.has_text(css(".alert.danger"), take_away)
-  expect taken_away(tab) == text.bytes
-
-  tab.visit("/cases/7")
-  for step in ["Record decision", "Close the case", "Setup"] { tab.click(step) }
-
-  expect tab.count(css(".alert.danger")) == 0 and taken_away(tab) == text.bytes
-  tab.reload()
-  expect taken_away(tab) == text.bytes
-}
-
-test "every tab offers the latest unreadable register, and goes on doing so after a change" {
-  (first, second) = (open_tab("/setup"), open_tab("/setup"))
-  for text in ["the first", "the second"] {
-    first.store(:unsent, "register", text)
-    expect taken_away(first) == text.bytes
-    first.type("Name on letters", "Old Town")
-    first.click("Rename")
-    expect taken_away(first) == text.bytes and taken_away(second) == text.bytes
-  }
 }
 
 test "the district's name and streets are the clerk's own" {
