@@ -1,25 +1,12 @@
 // Page tests begin at 09:00 UTC on March 1, 2027.
-import test_tabs { BrowserTab, css, open_blank_tab, open_tab, wait }
-import ./helpers { next_step, notice_list, sell, set_period }
+import test_tabs { BrowserTab, css, open_tab, wait }
+import ./helpers { next_step, notice_list, open_sample_at, reopen_at, sell, set_period, wait_until }
 
 with test_tabs
 
-// Opens a case later on. Any change saves the sample, which fixes its dates.
-fn open_after(delay: Duration, zone: Str, address: Str) -> BrowserTab {
-  earlier = open_tab("/cases/7")
-  earlier.click("Record decision")
-  earlier.click("Close the case")
-  earlier.close()
-  wait(delay)
-  tab = open_blank_tab()
-  tab.set_time_zone(zone)
-  tab.visit(address)
-  tab
-}
-
 // March 8 is the last day to mail for March 23, and in Tokyo it ends at 15:00 UTC.
 test "east of Greenwich, a hearing stops being offered at the clerk's own midnight" {
-  tab = open_after(24h * 7 + 5h + 59m, "Asia/Tokyo", "/cases/6")
+  tab = open_sample_at("2027-03-08 23:59", "/cases/6", zone: :tokyo)
   expect tab.is_visible("Mail 4 letters today to make the Mar 23 hearing.")
   wait(2m)
   expect tab.is_visible("Mail 4 letters by Mar 22 to make the Apr 6 hearing.")
@@ -30,7 +17,7 @@ test "east of Greenwich, a hearing stops being offered at the clerk's own midnig
 
 // The hearing is on March 9, which in Los Angeles begins at 08:00 UTC.
 test "west of Greenwich, a decision isn't offered on the evening before its hearing" {
-  tab = open_after(24h * 7 + 22h + 59m, "America/Los_Angeles", "/cases/4")
+  tab = open_sample_at("2027-03-08 23:59", "/cases/4", zone: :los_angeles)
   expect tab.is_visible("Every owner in range has notice of the Mar 9 hearing.")
   expect not tab.is_visible("Record decision")
   wait(2m)
@@ -38,7 +25,7 @@ test "west of Greenwich, a decision isn't offered on the evening before its hear
 }
 
 test "a booking just after midnight goes by the clock, before the screen has caught up" {
-  tab = open_after(24h * 7 + 5h + 59m + 40s, "Asia/Tokyo", "/cases/6")
+  tab = open_sample_at("2027-03-08 23:59:40", "/cases/6", zone: :tokyo)
   wait(30s)
   tab.click("Book Mar 23")
   tab.click("Record and book")
@@ -84,9 +71,7 @@ test "a new notice period neither undoes a hearing nor makes one good" {
   set_period(earlier, "21")
   expect next_step_at(earlier, "34 Elm") == heard_on_february_23
   expect next_step_at(earlier, "14 Elm") == "Mail 9 letters today to make the Mar 23 hearing."
-  earlier.close()
-  wait(24h * 9)
-  tab = open_tab("/")
+  tab = reopen_at(earlier, "2027-03-10", "/")
   set_period(tab, "14")
   tab.visit("/cases/4")
   expect tab.is_visible("It can't be decided on the Mar 9 hearing. {put_off_to_april_6}")
@@ -95,15 +80,15 @@ test "a new notice period neither undoes a hearing nor makes one good" {
 
 test "a sale costs a case its hearing until that day ends, though the page is closed then" {
   set_time_limit(120s)
-  (days, expected) = each((8, put_off_to_april_6), (9, heard_on_march_9))
-  tab = open_after(24h * days, "UTC", "/")
+  (day, expected) = each(("2027-03-09", put_off_to_april_6), ("2027-03-10", heard_on_march_9))
+  tab = open_sample_at(day, "/")
   sell(tab, "13")
   expect next_step_at(tab, "14 Elm") == expected
 }
 
 // In Tokyo, March 9 ends at 15:00 UTC.
 fn open_before_midnight(address: Str) -> BrowserTab {
-  open_after(24h * 8 + 5h + 59m + 40s, "Asia/Tokyo", address)
+  open_sample_at("2027-03-09 23:59:40", address, zone: :tokyo)
 }
 
 test "a hearing's day ends at the clerk's own midnight, before the screen has caught up" {
@@ -144,10 +129,10 @@ test "redoing a sale after midnight doesn't undo the day's hearing" {
 
 test "a case that was heard stays so through several Undos, and Redos or a reload" {
   set_time_limit(120s)
-  tab = open_after(24h * 7 + 14h + 59m, "UTC", "/cases/4")
+  tab = open_sample_at("2027-03-08 23:59", "/cases/4")
   for step in ["Withdraw", "Close the case", "Reopen", "Book the hearing"] { tab.click(step) }
 
-  wait(24h + 2m)
+  wait_until("2027-03-10 00:01")
   expect next_step(tab) == ["Decision to record", heard_on_march_9]
   for _ in 0..3 { tab.click("Undo") }
 

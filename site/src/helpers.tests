@@ -1,7 +1,46 @@
 // Steps that several files of page tests take, and what they read back.
-import test_tabs { BrowserTab, css, open_tab, role, wait }
+import json
+import test_tabs { BrowserTab, css, open_blank_tab, open_tab, role, wait }
+import time { Date, TimeOfDay }
+import ./sample/sample
 
 pub const no_session = "No session on the calendar can take this continuance."
+
+// Los Angeles keeps this offset until March 14, 2027.
+pub table Zone | id: Str               | hours_ahead: Int {
+  utc          | "UTC"                 | 0
+  tokyo        | "Asia/Tokyo"          | 9
+  los_angeles  | "America/Los_Angeles" | -8
+}
+
+// Page tests begin at 09:00 UTC on March 1, 2027. `when` is a later time on the clerk's own clock,
+// such as "2027-03-08 23:59", or just a date, which means noon.
+pub fn wait_until(when: Str, zone: Zone = :utc) {
+  (day, hour) = when.cut(' ')
+  date = Date.parse(day) else panic("{when} has no date")
+  time_of_day = TimeOfDay.parse(hour else "12:00") else panic("{when} has no time of day")
+  delay = date.at(time_of_day) - 1h * zone.hours_ahead - Clock.now()
+  expect delay > 0s
+  wait(delay)
+}
+
+// Closes the tab, since an open one runs every timer of a long wait, and opens another later on.
+pub fn reopen_at(tab: BrowserTab, when: Str, address: Str, zone: Zone = :utc) -> BrowserTab {
+  tab.close()
+  wait_until(when, zone)
+  later = open_blank_tab()
+  later.set_time_zone(zone.id)
+  later.visit(address)
+  later
+}
+
+// The sample's dates follow the calendar until it's saved, so this saves it as of March 1.
+pub fn open_sample_at(when: Str, address: Str, zone: Zone = :utc) -> BrowserTab {
+  march_1 = Date { year: 2027, month: 3, day: 1 }
+  tab = open_tab("/setup")
+  tab.store(:unsent, "register", json.encode(sample.alder_mills(march_1)))
+  reopen_at(tab, when, address, zone)
+}
 
 pub fn go_to_parcel(tab: BrowserTab, house_number: Str) {
   tab.click("Parcels")
@@ -59,12 +98,6 @@ pub fn amend_details(tab: BrowserTab, kind: Str, details: Str) -> ignorable List
   verdict = next_step(tab)
   tab.click("Save amendment")
   verdict
-}
-
-pub fn days_later(tab: BrowserTab, days: Int, address: Str) -> BrowserTab {
-  tab.close()
-  wait(24h * days)
-  open_tab(address)
 }
 
 pub fn edit_hearing(tab: BrowserTab, day: Str, field: Str, text: Str) {

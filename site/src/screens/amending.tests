@@ -1,5 +1,5 @@
-import test_tabs { css, open_tab, wait }
-import ../helpers { amend_details, next_step, notice_list }
+import test_tabs { css, open_tab }
+import ../helpers { amend_details, next_step, notice_list, reopen_at }
 
 with test_tabs
 
@@ -79,9 +79,7 @@ test "putting work back after the hearing loses that hearing" {
   earlier = open_tab("/cases/4/amend")
   earlier.click("Remove Repaint")
   earlier.click("Save amendment")
-  earlier.close()
-  wait(24h * 9)
-  tab = open_tab("/cases/4/amend")
+  tab = reopen_at(earlier, "2027-03-10", "/cases/4/amend")
   tab.click("Add Repaint")
   tab.type("Details of Repaint", "Sage green with cream trim")
   letters = "9 letters to mail: 9 owners told of a different hearing."

@@ -1,7 +1,7 @@
 import json
 import test_tabs { css, open_tab, wait }
 import time { Date }
-import ../helpers { continue_to, history, next_step, sell }
+import ../helpers { continue_to, history, next_step, open_sample_at, sell }
 import ../rules/hearings { Hearing }
 import ../rules/outlines
 import ../rules/parcels { Owner, Parcel }
@@ -25,17 +25,12 @@ test "mailing the notices books the earliest hearing, and that's saved" {
 }
 
 test "the clerk is given the last day to mail, which is called today only on that day" {
-  tab = open_tab("/cases/7")
-  for step in ["Record decision", "Close the case"] { tab.click(step) }
-
-  tab.close()
-  (days, expected) = each(
-    (0, "Mail 4 letters by Mar 8 to make the Mar 23 hearing."),
-    (7, "Mail 4 letters today to make the Mar 23 hearing."),
-    (8, "Mail 4 letters by Mar 22 to make the Apr 6 hearing."),
+  (day, expected) = each(
+    ("2027-03-01", "Mail 4 letters by Mar 8 to make the Mar 23 hearing."),
+    ("2027-03-08", "Mail 4 letters today to make the Mar 23 hearing."),
+    ("2027-03-09", "Mail 4 letters by Mar 22 to make the Apr 6 hearing."),
   )
-  wait(24h * days)
-  expect open_tab("/cases/6").is_visible(expected) and open_tab("/").is_visible(expected)
+  expect open_sample_at(day, "/cases/6").is_visible(expected) and open_tab("/").is_visible(expected)
 }
 
 test "a demolition is offered only to the full committee, after thirty days" {
@@ -46,12 +41,7 @@ test "a demolition is offered only to the full committee, after thirty days" {
 }
 
 test "a hearing stops being offered overnight, even while its question is on the screen" {
-  tab = open_tab("/cases/5")
-  tab.click("Book Apr 20")
-  tab.click("Record and book")
-  tab.close()
-  wait(24h * 7 + 14h + 59m)
-  late = open_tab("/cases/6")
+  late = open_sample_at("2027-03-08 23:59", "/cases/6")
   late.click("Book Mar 23")
   wait(2m)
   late.click("Record and book")

@@ -1,5 +1,5 @@
-import test_tabs { css, open_tab, role, wait }
-import ../helpers { next_step, notice_list, sell }
+import test_tabs { css, open_tab, role }
+import ../helpers { next_step, notice_list, open_sample_at, reopen_at, sell }
 
 with test_tabs
 
@@ -34,9 +34,7 @@ test "with no hearing left to go to, every owner in range is due a letter" {
   earlier = open_tab("/cases/4")
   earlier.click("Withdraw")
   earlier.click("Close the case")
-  earlier.close()
-  wait(24h * 365)
-  tab = open_tab("/cases/4")
+  tab = reopen_at(earlier, "2028-03-01", "/cases/4")
   tab.click("Reopen")
   expect tab.is_visible("No hearing on the calendar can take this case. Schedule another.")
   expect tab.texts(css(".findings dt + dd")) == ["Public hearing", "9 owners", "None eligible"]
@@ -45,12 +43,9 @@ test "with no hearing left to go to, every owner in range is due a letter" {
 
 test "the Hearing box gives the last day to mail, which is called today only on that day" {
   set_time_limit(120s)
-  earlier = open_tab("/")
-  sell(earlier, "13")
-  earlier.close()
-  (days, deadline) = each((0, "by Mar 20"), (18, "by Mar 20"), (19, "today"))
-  wait(24h * days)
-  expect open_tab("/cases/5").texts(css(".findings dd"))[4..]
+  (day, deadline) =
+    each(("2027-03-01", "by Mar 20"), ("2027-03-19", "by Mar 20"), ("2027-03-20", "today"))
+  expect open_sample_at(day, "/cases/5").texts(css(".findings dd"))[4..]
     == ["Apr 20, 2027", "Earliest eligible if letters go out {deadline}"]
 }
 
@@ -58,13 +53,16 @@ test "a case that has lost its hearing says so once that day is past, on its own
   set_time_limit(120s)
   earlier = open_tab("/")
   sell(earlier, "13")
-  earlier.close()
   to_mail = "Mail 9 letters by Mar 22 to make the Apr 6 hearing."
   no_hearing = "No hearing on the calendar can take this case. Schedule another."
   lost = "It can't be decided on the Mar 9 hearing. "
-  (days, opening, step) = each((8, "", to_mail), (9, lost, to_mail), (90, lost, no_hearing))
-  wait(24h * days)
-  expect next_step(open_tab("/cases/4")) == ["Fresh notices needed", "{opening}{step}"]
+  (day, opening, step) = each(
+    ("2027-03-09", "", to_mail),
+    ("2027-03-10", lost, to_mail),
+    ("2027-05-30", lost, no_hearing),
+  )
+  expect next_step(reopen_at(earlier, day, "/cases/4"))
+    == ["Fresh notices needed", "{opening}{step}"]
   expect open_tab("/").texts(css(".open-cases strong, .open-cases small"))[..2]
     == ["14 Elm Street · Fresh notices needed", step]
 }

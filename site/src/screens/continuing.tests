@@ -1,8 +1,8 @@
 // Page tests begin on March 1, 2027. Case 3, at 34 Elm Street, was heard on February 23.
-import test_tabs { BrowserTab, css, open_tab, role, wait }
+import test_tabs { BrowserTab, css, open_tab, role }
 import ../helpers {
-  amend_details, continue_to, days_later, edit_hearing, go_to_parcel, history, next_step,
-  no_session, notice_list, sell, set_period,
+  amend_details, continue_to, edit_hearing, go_to_parcel, history, next_step, no_session,
+  notice_list, reopen_at, sell, set_period, wait_until,
 }
 
 with test_tabs
@@ -77,7 +77,7 @@ test "a continued case waits for its new session with no letters, and is decided
 
   expect tab.is_visible("A case was continued from this hearing, so it has to stay.")
 
-  later = days_later(tab, 8, "/cases/3")
+  later = reopen_at(tab, "2027-03-09", "/cases/3")
   later.click("Record decision")
   later.click("Close the case")
   expect later.texts(css(".history li")) == [
@@ -98,7 +98,7 @@ test "a sale and a longer period leave a continuance standing, and its limit run
   expect next_step(tab) == waiting("Feb 23", "Mar 9") and newcomers(tab) == ["Zed Newcomb"]
   expect tab.texts(css(".notice-list .success")) == List.filled(10, Text("Mailed Feb 3"))
 
-  later = days_later(tab, 9, "/cases/3")
+  later = reopen_at(tab, "2027-03-10", "/cases/3")
   expect next_step(later)[0] == "Decision to record" and newcomers(later) == ["Zed Newcomb"]
   expect sessions(later) == ["Mar 23", "Apr 6", "Apr 20", "May 4", beyond, "May 18", beyond]
   continue_to(later, "Apr 20")
@@ -145,7 +145,7 @@ test "work that wasn't heard makes a continuance lapse, until it's put back in t
       == ["No fresh notices needed", "The continuance covers this work. The Mar 9 hearing stands."]
     expect next_step(tab) == waiting("Feb 23", "Mar 9")
   } else {
-    later = days_later(tab, 9, "/cases/3")
+    later = reopen_at(tab, "2027-03-10", "/cases/3")
     expect amend_details(later, addition, one_story)[0] == "Fresh notices needed"
     expect next_step(later)
       == ended(11, "Mar 22", "Apr 6", opening: "It can't be decided on the Mar 9 hearing. ")
@@ -167,7 +167,7 @@ test "a new place makes a continuance lapse, and its letters make a new first se
 
   expect tab.count(css(".letter")) == 11
   expect tab.texts(css(".letter"))[0].contains("April 6, 2027, at 7:00 pm, Library")
-  later = days_later(tab, 36, "/cases/3")
+  later = reopen_at(tab, "2027-04-06", "/cases/3")
   continue_to(later, "May 18")
   expect next_step(later) == waiting("Apr 6", "May 18")
 }
@@ -207,9 +207,7 @@ test "a case that's continued on its hearing's day was heard, even if that's und
   earlier = open_tab("/cases/5")
   for step in ["Mail 8 letters", "Record and book"] { earlier.click(step) }
 
-  earlier.close()
-  wait(24h * 50 + 14h + 58m)
-  tab = open_tab("/cases/5")
+  tab = reopen_at(earlier, "2027-04-20 23:58", "/cases/5")
   expect sessions(tab)
     == ["Apr 20", "The session just held", "May 4", "Not the full committee", "May 18"]
   continue_to(tab, "May 18")
@@ -220,7 +218,7 @@ test "a case that's continued on its hearing's day was heard, even if that's und
   tab.click(css(".row-link", text: "64 Mill Street"))
   expect next_step(tab) == waiting("Apr 20", "May 18") and newcomers(tab) == ["Zed Newcomb"]
 
-  wait(3m)
+  wait_until("2027-04-21 00:01")
   for _ in ["the sale", "the new owner", "the continuance"] { tab.click("Undo") }
 
   expect next_step(tab) == ["Decision to record", "Record what the committee decided on Apr 20."]
@@ -234,7 +232,7 @@ test "a day's continuances are listed in order among its decisions, amendments a
   earlier = open_tab("/cases/3")
   for step in ["Record decision", "Close the case"] { earlier.click(step) }
 
-  tab = days_later(earlier, 8, "/cases/3")
+  tab = reopen_at(earlier, "2027-03-09", "/cases/3")
   tab.click("Reopen")
   continue_to(tab, "Mar 9")
   for step in ["Record decision", "Close the case", "Reopen"] { tab.click(step) }

@@ -1,5 +1,5 @@
 import test_tabs { css, open_tab, wait }
-import ../helpers { history, next_step }
+import ../helpers { history, next_step, open_sample_at, reopen_at }
 
 with test_tabs
 
@@ -52,13 +52,7 @@ test "a day's decisions are listed in order among its amendments and mailings" {
 }
 
 test "a decision isn't offered until the day of the hearing" {
-  // Any change saves the sample, which fixes its dates.
-  earlier = open_tab("/cases/7")
-  earlier.click("Record decision")
-  earlier.click("Close the case")
-  earlier.close()
-  wait(24h * 7 + 14h + 59m)
-  tab = open_tab("/cases/4")
+  tab = open_sample_at("2027-03-08 23:59", "/cases/4")
   expect not tab.is_visible("Record decision")
   wait(2m)
   expect tab.is_visible("Record decision")
@@ -68,9 +62,7 @@ test "a full committee's case is recorded as the full committee's" {
   earlier = open_tab("/cases/5")
   earlier.click("Book Apr 20")
   earlier.click("Record and book")
-  earlier.close()
-  wait(24h * 50)
-  tab = open_tab("/cases/5")
+  tab = reopen_at(earlier, "2027-04-20", "/cases/5")
   tab.click("Record decision")
   tab.click("Close the case")
   expect next_step(tab) == ["Approved", "Full committee, closed on Apr 20, 2027."]

@@ -1,6 +1,6 @@
 // Page tests begin on March 1, 2027.
 import test_tabs { BrowserTab, css, open_tab, wait }
-import ../helpers { continue_to, days_later, edit_hearing, history, next_step, notice_list }
+import ../helpers { continue_to, edit_hearing, history, next_step, notice_list, reopen_at }
 
 with test_tabs
 
@@ -36,7 +36,7 @@ fn waiting_for(day: Str) -> List<Text> {
 
 test "a letter goes again to the corrected address, and the first one stays as it was sent" {
   set_time_limit(120s)
-  tab = days_later(booked("/cases/6", "Mail 4 letters"), 4, "/")
+  tab = reopen_at(booked("/cases/6", "Mail 4 letters"), "2027-03-05", "/")
   readdress(tab, rosa, "PO Box 12, Alder Mills")
   tab.visit("/cases/6")
   expect next_step(tab) == waiting_for("Mar 23")
@@ -61,7 +61,7 @@ test "a letter goes again to the corrected address, and the first one stays as i
   expect tab.count(css(".letter")) == 4
   expect tab.texts(css("address")).has("{rosa} 50 Mill Street, Alder Mills")
 
-  later = days_later(tab, 18, "/cases/6")
+  later = reopen_at(tab, "2027-03-23", "/cases/6")
   for step in ["Record decision", "Close the case"] { later.click(step) }
 
   expect next_step(later)[0] == "Approved"
@@ -99,9 +99,9 @@ test "the new letter is about the case as it stands, so work that's put back nee
 test "a letter can be sent again more than once, and Undo takes back the last" {
   set_time_limit(120s)
   millrace = "Millrace Partners"
-  earlier = days_later(booked("/cases/5", "Mail 8 letters"), 9, "/cases/5")
+  earlier = reopen_at(booked("/cases/5", "Mail 8 letters"), "2027-03-10", "/cases/5")
   resend(earlier, millrace)
-  tab = days_later(earlier, 2, "/cases/5")
+  tab = reopen_at(earlier, "2027-03-12", "/cases/5")
   resend(tab, millrace)
   line = "Sent again to {millrace} For the Apr 20, 2027 hearing"
   expect tab.texts(css(".history li"))[4..] == ["{line} Mar 10, 2027", "{line} Mar 12, 2027"]
@@ -131,7 +131,7 @@ test "a continued case has nothing to send again, until it has lapsed and letter
   resend(tab, "Jonah Weiss")
   tab.click("Print the letters")
   expect tab.texts(css("address strong")) == ["Jonah Weiss"]
-  later = days_later(tab, 36, "/cases/3")
+  later = reopen_at(tab, "2027-04-06", "/cases/3")
   continue_to(later, "May 18")
   expect next_step(later)[1]
     == "Continued from Apr 6 to the May 18 hearing, which needs no letters."
@@ -148,9 +148,7 @@ test "after the last day to mail, the page says why it won't send a letter again
 
 test "the last day to mail can end while the question is on the screen" {
   set_time_limit(120s)
-  booked("/cases/6", "Mail 4 letters").close()
-  wait(24h * 7 + 14h + 59m)
-  tab = open_tab("/cases/6")
+  tab = reopen_at(booked("/cases/6", "Mail 4 letters"), "2027-03-08 23:59", "/cases/6")
   tab.click("Send again to {rosa}")
   wait(2m)
   tab.click("Record the letter")
