@@ -1,6 +1,8 @@
 // Page tests begin at 09:00 UTC on March 1, 2027.
 import test_tabs { BrowserTab, css, open_tab, wait }
-import ./helpers { next_step, notice_list, open_sample_at, reopen_at, sell, set_period, wait_until }
+import ./helpers {
+  add_owner, next_step, notice_list, open_sample_at, reopen_at, sell, set_period, wait_until,
+}
 
 with test_tabs
 
@@ -226,6 +228,27 @@ test "no dialog acts on a record that has changed since it was opened" {
   expect stale.value(form.field) == "Mine"
 }
 
+test "no dialog brings back a record that another tab has removed, and what was typed stays" {
+  set_time_limit(120s)
+  changed = "That record was changed in another tab. Cancel, and look at it again."
+  (form, opener, remover, refusal) = each(
+    (Form.owner, "Ann Lund", "Remove", changed),
+    (Form.hearing, "Edit Apr 6, 2027", "Call it off", changed),
+    (Form.row, "Build a fence", "Remove", "That record is no longer in the register."),
+  )
+  stale = open_tab(form.address)
+  if form == :owner { add_owner(stale, opener, "Box 1") }
+  stale.click(opener)
+  stale.type(form.field, "Mine")
+  other = open_tab(form.address)
+  for step in [opener, remover] { other.click(step) }
+
+  theirs = stale.stored(:unsent, "register")
+  stale.click(form.button)
+  is_unchanged = theirs is not none and stale.stored(:unsent, "register") == theirs
+  expect is_unchanged and stale.is_visible(refusal) and stale.value(form.field) == "Mine"
+}
+
 test "a dialog still saves after another tab has changed some other record" {
   set_time_limit(120s)
   form = each(Form.all)
@@ -279,4 +302,29 @@ test "however Undo and Redo are mixed with changes, each names the change that i
   tab.click("Undo")
   tab.click("Undo")
   expect tab.is_visible("Undone: {says[2]}") and tab.is_visible("Undone: {says[0]}")
+}
+
+test "Undo and Redo go through the last fifty changes, and no more" {
+  set_time_limit(120s)
+  tab = open_tab("/rules")
+  for days in 1..=51 {
+    tab.type("Longest continuance", "{days}")
+    tab.press("enter")
+  }
+
+  for (button, days) in [("Undo", "1"), ("Redo", "51")] {
+    for _ in 0..50 {
+      expect tab.is_enabled(button)
+      tab.click(button)
+    }
+
+    expect tab.is_disabled(button) and tab.value("Longest continuance") == days
+  }
+}
+
+test "a save that changes nothing leaves nothing to undo" {
+  tab = open_tab("/owners")
+  for step in ["Arthur Quill", "Save owner"] { tab.click(step) }
+
+  expect tab.is_visible("Owner saved.") and tab.is_disabled("Undo")
 }

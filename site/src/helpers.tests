@@ -53,6 +53,13 @@ pub fn open_parcel(house_number: Str) -> BrowserTab {
   tab
 }
 
+pub fn add_owner(tab: BrowserTab, name: Str, address: Str) {
+  tab.click("Add owner")
+  tab.type("Name", name)
+  tab.type("Address for letters", address)
+  tab.click("Save owner")
+}
+
 pub fn sell(tab: BrowserTab, house_number: Str) {
   go_to_parcel(tab, house_number)
   tab.click("New owner")

@@ -268,3 +268,23 @@ test "a new street stays in its form if the clerk keeps the text instead" {
 
   expect tab.value("Street name") == "" and tab.is_visible("From 1, 1 to 1, 1")
 }
+
+test "a change that's refused asks nothing, and Escape closes just the question" {
+  set_time_limit(120s)
+  text = "x".repeat(5_232_880)
+  tab = open_unreadable(text)
+  for step in ["Owners", "Arthur Quill", "Remove"] { tab.click(step) }
+
+  question = "Delete the unreadable register?"
+  expect tab.has_text(css(".toast"), "still has a parcel") and not tab.is_visible(question)
+  tab.type("Address for letters", "Box 2")
+  tab.click("Save owner")
+  expect tab.is_visible(question)
+  tab.press("escape")
+  expect not tab.is_visible(question) and tab.count(css("dialog")) == 1
+  expect tab.value("Address for letters") == "Box 2"
+  is_unchanged = tab.stored(:unsent, "register") == text
+  expect is_unchanged and tab.stored_keys(:unsent) == ["register"]
+  tab.click("Cancel")
+  expect tab.is_disabled("Undo")
+}

@@ -61,6 +61,19 @@ test "a period that's part of a number isn't only spelling" {
   }
 }
 
+test "a space in place of a number's period is different work" {
+  set_time_limit(120s)
+  tab = open_tab("/cases/6")
+  amend_details(tab, "Alter a storefront", "A door 1.5 feet wider")
+  for step in ["Mail 4 letters", "Record and book", "Amend"] { tab.click(step) }
+
+  tab.type("Details of Alter a storefront", "A door 1 5 feet wider")
+  expect next_step(tab) == [
+    "Fresh notices needed",
+    "4 letters to mail: 4 owners told of different work. The Mar 23 hearing stands.",
+  ]
+}
+
 test "a second porch needs fresh notices, even if it's described just as the first is" {
   tab = open_tab("/cases/4/amend")
   tab.type("Details of Replace a porch", "")

@@ -1,7 +1,7 @@
 import json
 import test_tabs { css, open_tab, wait }
 import time { Date }
-import ../helpers { continue_to, history, next_step, open_sample_at, sell }
+import ../helpers { continue_to, history, next_step, open_sample_at, sell, wait_until }
 import ../rules/hearings { Hearing }
 import ../rules/outlines
 import ../rules/parcels { Owner, Parcel }
@@ -211,4 +211,14 @@ test "a sale meanwhile stops a booking only if it's in range" {
   tab.click("Record and book")
   expect next_step(tab)[1] == step
   expect tab.is_visible("Mailed 4 letters") == (house == "13")
+}
+
+test "a midnight while the question is open isn't another tab's change" {
+  set_time_limit(120s)
+  tab = open_sample_at("2027-03-09 23:59", "/cases/4")
+  tab.click("Book Apr 6")
+  wait_until("2027-03-10 00:01")
+  tab.click("Record and book")
+  expect tab.texts(css(".history li"))[2..]
+    == ["Mailed 9 letters For the Apr 6, 2027 hearing Mar 10, 2027"]
 }

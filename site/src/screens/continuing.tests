@@ -2,7 +2,7 @@
 import test_tabs { BrowserTab, css, open_tab, role }
 import ../helpers {
   amend_details, continue_to, edit_hearing, go_to_parcel, history, next_step, no_session,
-  notice_list, reopen_at, sell, set_period, wait_until,
+  notice_list, open_sample_at, reopen_at, sell, set_period, wait_until,
 }
 
 with test_tabs
@@ -262,4 +262,16 @@ test "a hearing isn't continued if another tab has changed the case, or taken th
 
   tab.click("Record the continuance")
   expect tab.has_text(css(".toast"), refusal) and next_step(tab)[0] == "Decision to record"
+}
+
+test "a midnight while the dialog is open isn't another tab's change" {
+  set_time_limit(120s)
+  tab = open_sample_at("2027-03-09 23:59", "/cases/4")
+  for step in ["Continue the hearing", role(:radio, "Mar 23")] { tab.click(step) }
+
+  wait_until("2027-03-10 00:01")
+  tab.click("Record the continuance")
+  expect next_step(tab) == waiting("Mar 9", "Mar 23")
+  expect tab.texts(css(".history li"))[2..]
+    == ["Continued From Mar 9, 2027 to Mar 23, 2027. Mar 10, 2027"]
 }

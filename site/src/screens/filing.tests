@@ -1,4 +1,5 @@
 import test_tabs { css, open_tab }
+import ../helpers { next_step }
 
 with test_tabs
 
@@ -23,6 +24,20 @@ test "the findings follow the work as it's added and removed, and filing opens t
   tab.click("File application")
   expect tab.is_visible("HD-2027-008 · Filed Mar 1, 2027 by Beatrice Lund")
   expect tab.is_visible("Mail 5 letters by Mar 8 to make the Mar 23 hearing.")
+}
+
+test "work that needs no review is ready to sign, and is closed as that" {
+  tab = open_tab("/apply")
+  for step in [css(".house-number", text: "13"), "Add Repaint", "File application"] {
+    tab.click(step)
+  }
+
+  expect next_step(tab)
+    == ["Ready to sign", "This work needs no review. Record it to close the case."]
+  expect tab.texts(css(headlines)) == ["No review", "Not needed", "Not needed"]
+  for step in ["Record decision", "Close the case"] { tab.click(step) }
+
+  expect next_step(tab) == ["Approved", "No review, closed on Mar 1, 2027."]
 }
 
 test "a click on the map opens a parcel's case, or starts one" {

@@ -1,4 +1,5 @@
-import test_tabs { css, open_tab }
+import test_tabs { css, open_tab, wait }
+import ../helpers { add_owner }
 
 with test_tabs
 
@@ -32,6 +33,22 @@ test "a second record of an owner is refused, and what was typed stays" {
   tab.click("Save owner")
   expect tab.has_text(css(".toast"), "already listed")
   expect tab.value("Name") == "Harlow Rentals, L.L.C."
+}
+
+test "between two digits of an owner's address, a period, a comma and a space are all one gap" {
+  set_time_limit(120s)
+  tab = open_tab("/owners")
+  tab.type("Search", "Ann Lund")
+  add_owner(tab, "Ann Lund", "Lot 1.5")
+  for address in ["Lot 1 5", "Lot 1,5"] {
+    wait(15s)
+    add_owner(tab, "Ann Lund", address)
+    expect tab.has_text(css(".toast"), "That owner is already listed.")
+    tab.click("Cancel")
+  }
+
+  add_owner(tab, "Ann Lund", "Lot 15")
+  expect tab.texts(css("tbody td")).filter(it => it.starts_with("Lot")) == ["Lot 1.5", "Lot 15"]
 }
 
 test "an owner who has land can't be removed" {

@@ -1,6 +1,8 @@
 // Page tests begin on March 1, 2027.
 import test_tabs { BrowserTab, css, open_tab, wait }
-import ../helpers { continue_to, edit_hearing, history, next_step, notice_list, reopen_at }
+import ../helpers {
+  continue_to, edit_hearing, history, next_step, notice_list, reopen_at, wait_until,
+}
 
 with test_tabs
 
@@ -174,4 +176,15 @@ test "no letter is recorded if another tab has changed the case or the owner mea
   expect is_unchanged
   why = if change == "withdraw" { "This case is already closed." } else { "changed in another tab" }
   expect tab.has_text(css("body"), why)
+}
+
+test "a midnight while the question is open isn't another tab's change" {
+  set_time_limit(120s)
+  tab = reopen_at(booked("/cases/6", "Mail 4 letters"), "2027-03-01 23:59", "/cases/6")
+  tab.click("Send again to {rosa}")
+  wait_until("2027-03-02 00:01")
+  tab.click("Record the letter")
+  expect mailed_on(tab, "Mar 2") == [rosa]
+  tab.click("Print the letters")
+  expect tab.texts(css("h1")) == ["1 letter, dated Mar 2, 2027"]
 }
