@@ -88,11 +88,6 @@ fn after_change<R: Owned>(
   next
 }
 
-// A dialog holds a record as it was when it opened, so saving it could reverse a later change.
-pub fn refuse_if_changed<T: Equal>(opened: T, now: T) {
-  if opened != now { fail Refusal.changed }
-}
-
 pub fn undo_change() { await go(:back, "Undone") }
 
 pub fn redo_change() { await go(:forward, "Redone") }

@@ -68,9 +68,6 @@ pub fn Case.heard_by(self, today: Date) -> Heard? {
   if @day_end_by(today) is some(:heard(heard)) { heard } else { none }
 }
 
-// For telling whether another tab has changed a case, since the end of a day isn't such a change.
-pub fn Case.without_day_end(self) -> Case { Case { ..self, day_end: none } }
-
 pub fn Case.end_booking(edit self) {
   @hearing = none
   @day_end = none

@@ -12,11 +12,8 @@ import ./review { KindId, Level, ReviewTable, Work, WorkKind }
 import ./spelling
 
 part register/promises, register/records, register/planning, register/casework, register/day_ends
-part register/continuances
-part register/offers
-part register/resending
-part register/undo_memory
-part proofs/register
+part register/continuances, register/resending, register/other_tabs, register/offers
+part register/undo_memory, proofs/register
 
 // Streets are only drawn. They play no part in any distance.
 pub data Street { name: Text, line: Edge }

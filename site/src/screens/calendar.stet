@@ -90,8 +90,8 @@ view HearingCard(hearing: Hearing, on.change) {
 
 fn save(opened: Hearing?, hearing: Hearing) -> Bool {
   saved = await desk.change("Hearing saved.", (edit register, _) => {
-    if opened is none { return register.add_hearing(hearing) }
-    desk.refuse_if_changed(opened, register.hearings.get(hearing.date))
+    seen = opened else return register.add_hearing(hearing)
+    register.refuse_if_changed(:hearing(seen))
     register.change_hearing(hearing)
   })
 

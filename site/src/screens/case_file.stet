@@ -37,7 +37,7 @@ view CaseFile(id: CaseId, case: Case) {
     </hgroup>
     <div class="row">
       if case.is_open() {
-        <DecisionButton id={id} label="Withdraw" outcomes={[:withdrawn]} class="ghost"/>
+        <DecisionButton id={id} case={case} label="Withdraw" outcomes={[:withdrawn]} class="ghost"/>
         <a class="button" href="/cases/{Int(id)}/amend">"Amend"</a>
       } else {
         <button on.click={await deciding.reopen(id)}>"Reopen"</button>
@@ -87,6 +87,7 @@ view NextStep(id: CaseId, case: Case, plan: Plan) {
         if plan.stage == :to_decide { <ContinueButton id={id} case={case}/> }
         <DecisionButton
           id={id}
+          case={case}
           label="Record decision"
           outcomes={[:approved, :denied]}
           class="primary"

@@ -3,15 +3,14 @@ import locale
 import time { Date }
 import ../desk
 import ../rules/cases { Case, CaseId }
-import ./deciding
 import ./form_dialog { FormDialog }
 import ./wording
 
-fn record(id: CaseId, opened: Case?, to: Date, reason: Str) -> Bool {
+fn record(id: CaseId, opened: Case, to: Date, reason: Str) -> Bool {
   continued = await desk.change(
     "Continued to {locale.date(to, :long)}.",
     (edit register, today) => {
-      deciding.refuse_if_changed(opened, register.cases.get(id))
+      register.refuse_if_changed(:case(id, opened))
       register.continue_hearing(id, to, reason, today)
     },
   )
@@ -29,7 +28,7 @@ pub view ContinueButton(id: CaseId, case: Case) {
 }
 
 view ContinueDialog(id: CaseId, case: Case, on.close) {
-  var opened: Case? = case
+  var opened = case
   var chosen: Date? = none
   var reason = ""
   live sessions =

@@ -7,13 +7,9 @@ pub fn reopen(id: CaseId) {
   _ = await desk.change("Case reopened.", (edit register, today) => register.reopen(id, today))
 }
 
-pub fn refuse_if_changed(opened: Case?, now: Case?) {
-  desk.refuse_if_changed(opened?.without_day_end(), now?.without_day_end())
-}
-
-fn decide(id: CaseId, opened: Case?, outcome: Outcome, note: Str) -> Bool {
+fn decide(id: CaseId, opened: Case, outcome: Outcome, note: Str) -> Bool {
   decided = await desk.change("Case closed.", (edit register, today) => {
-    refuse_if_changed(opened, register.cases.get(id))
+    register.refuse_if_changed(:case(id, opened))
     register.decide(id, outcome, note, today)
   })
 
@@ -21,17 +17,23 @@ fn decide(id: CaseId, opened: Case?, outcome: Outcome, note: Str) -> Bool {
 }
 
 // A button that asks for one of `outcomes` and a note, and then closes the case.
-pub view DecisionButton(id: CaseId, label: Str, outcomes: List<Outcome>, ...button) {
+pub view DecisionButton(id: CaseId, case: Case, label: Str, outcomes: List<Outcome>, ...button) {
   var is_open = false
 
   <button on.click={@is_open = true} ...>{label}</button>
   if @is_open {
-    <DecisionDialog id={id} label={label} outcomes={outcomes} on.close={@is_open = false}/>
+    <DecisionDialog
+      id={id}
+      case={case}
+      label={label}
+      outcomes={outcomes}
+      on.close={@is_open = false}
+    />
   }
 }
 
-view DecisionDialog(id: CaseId, label: Str, outcomes: List<Outcome>, on.close) {
-  var opened: Case? = desk.register.cases.get(id)
+view DecisionDialog(id: CaseId, case: Case, label: Str, outcomes: List<Outcome>, on.close) {
+  var opened = case
   var outcome = outcomes[0]
   var note = ""
 

@@ -49,7 +49,7 @@ view OwnerList() at "/owners" in Layout {
 fn save(id: OwnerId?, opened: Owner?, name: Str, address: Str) -> OwnerId? {
   owner = Owner { name: unicode.trim(name), address: unicode.trim(address) }
   await desk.change("Owner saved.", (edit register, _) => {
-    if id is some(known) { desk.refuse_if_changed(opened, register.owners.get(known)) }
+    if id is some(known) { register.refuse_if_changed(:owner(known, opened)) }
     register.save_owner(id, owner)
   })
 }

@@ -4,30 +4,26 @@ import widgets/toasts
 import ../desk
 import ../rules/cases { CaseId }
 import ../rules/parcels { OwnerId }
-import ../rules/register { Refusal }
+import ../rules/register { LetterOffer }
 
 // The question isn't drawn by the notice list, which goes if another tab closes the case.
 pub action send_again(id: CaseId, owner: OwnerId) {
   skip if running
 
-  opened = copy desk.register.cases.get(id)
   shown = desk.register.replacement(id, owner, desk.today) catch refusal {
     toasts.show(refusal.message, kind: :error)
     return
   }
 
   letter = shown.letters[0]
+  offer = LetterOffer { id, case: desk.register.cases[id], letter }
   question = "Send again to {letter.name}?"
   detail =
     "It goes to {letter.address}. It's recorded as mailed today, and replaces their last letter."
   if not await dialog.confirm(question, detail: detail, accept: "Record the letter") { return }
 
-  _ = await desk.change("Sent again to {letter.name}.", (edit register, today) => {
-    due = register.replacement(id, owner, today)
-    if due.letters != shown.letters or register.cases.get(id) != opened {
-      fail Refusal.letter_changed
-    }
-
-    register.send_again(id, owner, today)
-  })
+  _ = await desk.change(
+    "Sent again to {letter.name}.",
+    (edit register, today) => offer.accept(edit register, today),
+  )
 }

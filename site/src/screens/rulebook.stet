@@ -22,10 +22,7 @@ const new_kind = WorkKind {
 
 fn save(id: KindId?, opened: WorkKind, kind: WorkKind) -> Bool {
   saved = await desk.change("Review table changed.", (edit register, _) => {
-    if id is some(known) and register.kinds.get(known) is some(now) {
-      desk.refuse_if_changed(opened, now)
-    }
-
+    if id is some(known) { register.refuse_if_changed(:row(known, opened)) }
     register.save_kind(id, kind)
   }, is_quiet: true)
 

@@ -1,4 +1,4 @@
-// Booking a case on the terms that the clerk was shown, which another tab may since have changed.
+// Recording letters on the terms that the clerk was shown, which another tab may have changed.
 part of register
 
 // `owed` are the owners whose letters the clerk is asked to mail.
@@ -37,9 +37,8 @@ pub fn Offer.accept(self, edit register: Register, today: Date) {
 
   case = register.open_case(@id)
   hearing = register.hearings.get(@hearing.date) else fail Refusal.not_eligible
-  if case.without_day_end() != @case.without_day_end() or hearing != @hearing {
-    fail Refusal.offer_changed
-  }
+  register.refuse_if_changed(:case(@id, @case), refusal: :offer_changed)
+  register.refuse_if_changed(:hearing(@hearing), refusal: :offer_changed)
 
   request = register.request(case) else fail Refusal.not_eligible
   owed = request.owed(hearing)
@@ -48,4 +47,14 @@ pub fn Offer.accept(self, edit register: Register, today: Date) {
   }
 
   register.book(@id, @hearing.date, today)
+}
+
+// `letter` is the one that the clerk is asked to send again.
+pub data LetterOffer { id: CaseId, case: Case, letter: Letter }
+
+pub fn LetterOffer.accept(self, edit register: Register, today: Date) {
+  due = register.replacement(@id, @letter.owner, today)
+  register.refuse_if_changed(:case(@id, @case), refusal: :letter_changed)
+  if due.letters[0] != @letter { fail Refusal.letter_changed }
+  register.send_again(@id, @letter.owner, today)
 }
