@@ -4,6 +4,7 @@ import router
 import widgets/dialog
 import widgets/toasts
 import ./desk
+import ./room_question { RoomQuestion }
 import ./rules/register
 import ./sample/sample
 import ./screens/amending
@@ -17,7 +18,6 @@ import ./screens/parcel_form
 import ./screens/parcel_list
 import ./screens/rulebook
 import ./screens/setup
-import ./unreadable
 
 // No screen books a case except on terms that it has shown the clerk.
 claim never uses register.Register.book except [register.Offer.accept, sample.alder_mills]
@@ -62,7 +62,7 @@ pub view Layout(children: view()) {
     </main>
     <toasts.ToastList/>
     <dialog.ConfirmDialog/>
-    <unreadable.RoomQuestion/>
+    <RoomQuestion on.download={desk.download_unreadable_text()}/>
   </div>
 }
 

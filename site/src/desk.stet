@@ -1,4 +1,5 @@
 // The page's state: the saved register, its undo history, and today's date.
+import json
 import locale
 import storage
 import time { Date }
@@ -8,7 +9,7 @@ import ./rules/timeline { Direction, Timeline }
 import ./sample/sample
 import ./unreadable
 
-pub const register_key = "register"
+const register_key = "register"
 
 pub var today = local_today()
 var history = Timeline(@today)
@@ -28,6 +29,7 @@ pub live coming_hearings =
 
 pub live is_sample = @saved.found is none
 pub live is_unreadable = @saved.is_unreadable
+pub live has_unreadable_text = @is_unreadable or unreadable.is_set_aside
 pub live can_undo = @history.can_undo()
 pub live can_redo = @history.can_redo()
 
@@ -39,12 +41,37 @@ fn as_of(take register: Register, date: Date) -> Register {
   register
 }
 
+// Reads the clock, which brings `register` up to date too.
+fn catch_up() -> ignorable Date {
+  @today = local_today()
+  @today
+}
+
 // A page that's left open overnight mustn't go on counting from yesterday.
 task follow_the_date {
   loop {
     await sleep(1m)
-    @today = local_today()
+    catch_up()
   }
+}
+
+fn slot() -> unreadable.Slot {
+  unreadable.Slot { key: register_key, is_unreadable: @is_unreadable }
+}
+
+pub fn download_unreadable_text() { unreadable.download(slot()) }
+
+// If an unreadable text is being kept, this tries a change on a copy of the register to see how
+// much room it needs. `try_out` gives none if there would be nothing to save. The result is false
+// if the change isn't to be made after all.
+fn make_room(try_out: fn(Register, Date) -> Register?) -> Bool {
+  if not @has_unreadable_text { return true }
+
+  // A tab can miss another's save, and mustn't take that for the unreadable text.
+  @saved.read_again()
+  now = catch_up()
+  next = try_out(@register, now) else return true
+  await unreadable.make_room_for(json.encode(next), slot())
 }
 
 // Makes a change as one step for Undo, and says `done`. If it's refused, this says why instead.
@@ -55,14 +82,17 @@ pub fn change<R: Owned>(
   make_change: pure fn(edit Register, Date) -> R fails Refusal,
   is_quiet: Bool = false,
 ) -> R? {
-  if unreadable.is_kept and after_change(make_change) is some(next) {
-    if not await unreadable.make_room_for(next) { return none }
-  }
+  may_go_on = await make_room((present, date) => {
+    var next = copy present
+    _ = make_change(edit next, date) catch _ { return none }
+    next
+  })
 
-  now = local_today()
-  @today = now
+  if not may_go_on { return none }
+  now = catch_up()
   before = copy @register
   made = @saved.change(it => {
+    // This is the newest saved register, which may be behind the calendar too.
     it.end_days(now)
     make_change(edit it, now)
   }) catch refusal {
@@ -76,41 +106,24 @@ pub fn change<R: Owned>(
   made
 }
 
-// The register as that change would leave it, or none if it would be refused.
-fn after_change<R: Owned>(
-  make_change: pure fn(edit Register, Date) -> R fails Refusal,
-) -> Register? {
-  // A tab can miss another's save, and mustn't take that for the unreadable text.
-  @saved.read_again()
-  now = local_today()
-  var next = as_of(@saved.value, now)
-  _ = make_change(edit next, now) catch _ { return none }
-  next
-}
-
 pub fn undo_change() { await go(:back, "Undone") }
 
 pub fn redo_change() { await go(:forward, "Redone") }
 
 // What's undone may not be on the screen, so the clerk is always told.
 fn go(direction: Direction, verb: Str) {
-  if unreadable.is_kept and after_step(direction) is some(arrived) {
-    if not await unreadable.make_room_for(arrived) { return }
-  }
+  may_go_on = await make_room((present, date) => {
+    var steps = copy @history
+    steps.go(direction, present, date)?.register
+  })
 
-  @today = local_today()
+  if not may_go_on { return }
+  now = catch_up()
   present = copy @register
-  next = @history.go(direction, present, @today) else return
+  next = @history.go(direction, present, now) else return
   toasts.show("{verb}: {next.moved}")
-  warn_of_new_notices(present, next.register, @today)
+  warn_of_new_notices(present, next.register, now)
   @saved.set(next.register)
-}
-
-// The register that Undo or Redo would bring back.
-fn after_step(direction: Direction) -> Register? {
-  @saved.read_again()
-  var steps = copy @history
-  steps.go(direction, as_of(@saved.value, local_today()), local_today())?.register
 }
 
 // A change to a parcel, a hearing or the table can reach cases that aren't on the screen.

@@ -10,7 +10,6 @@ import ../desk
 import ../rules/edges { Edge }
 import ../rules/register { Register, Street }
 import ../sample/sample
-import ../unreadable
 
 type Name = Text where not it.is_blank(), "Enter a name."
 
@@ -98,10 +97,12 @@ view Backups() {
         "Restore a backup"
       </uploads.FileButton>
     </div>
-    if unreadable.is_kept {
+    if desk.has_unreadable_text {
       <p class="muted">"This browser still has the text of a register that couldn't be read."</p>
       <div class="row">
-        <button on.click={unreadable.download()}>"Download the unreadable register"</button>
+        <button on.click={desk.download_unreadable_text()}>
+          "Download the unreadable register"
+        </button>
       </div>
     }
   </section>
