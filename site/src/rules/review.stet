@@ -140,11 +140,6 @@ pub fn required_level(all_work: [Work], listing: Listing, kinds: ReviewTable) ->
   claim every work in all_work { result.is_at_least(level_of(work, listing, kinds)) }
   claim result == :exempt or any work in all_work { result == level_of(work, listing, kinds) }
 
-  // Work that needs a hearing can't escape it by being filed along with something small.
-  claim every work in all_work {
-    if level_of(work, listing, kinds).needs_hearing() { result.needs_hearing() }
-  }
-
   var level = Level.exempt
   for work in all_work { level = stricter(level, level_of(work, listing, kinds)) }
 

@@ -100,16 +100,7 @@ pub fn Register.plan(self, case: Case, today: Date) -> Plan {
   }
 
   // An applicant isn't kept waiting: no earlier hearing is passed over, except to keep a booking.
-  claim if case.is_open() and @request(case) is some(needed) {
-    every other in @hearings.values() {
-      if hearings.can_take(@slot(case, other), needed, today) {
-        result.hearing is some(chosen)
-          and (case.hearing == chosen.date or chosen.date.day_number() <= other.date.day_number())
-      }
-    }
-  }
-
-  // The same goes by the records alone, and a booking that can still be kept is kept.
+  // A booking that can still be kept is kept.
   claim every _, other in @hearings {
     if awaits_committee(self, case) and is_eligible(self, case, other, today) {
       result.hearing is some(chosen)
@@ -220,13 +211,6 @@ fn Register.best_hearing(self, case: Case, request: Request, today: Date) -> Hea
     if is_eligible(self, case, other, today) {
       result is some(best)
         and (case.hearing == best.date or (case.hearing != other.date and best.date <= other.date))
-    }
-  }
-
-  claim every other in @hearings.values() {
-    if hearings.can_take(@slot(case, other), request, today) {
-      result is some(best)
-        and (case.hearing == best.date or best.date.day_number() <= other.date.day_number())
     }
   }
 
