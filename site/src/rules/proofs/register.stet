@@ -1,4 +1,4 @@
-// Why a case's Request can be asked in place of the records that it was made from.
+// Why a case's Request or Plan can be asked in place of the records that it was made from.
 part of register
 
 proof fn request_agrees(register: Register, case: Case, request: Request, hearing: Hearing) {
@@ -72,4 +72,14 @@ proof fn slot_agrees(
   }
 
   request_agrees(register, case, request, hearing)
+}
+
+// The plan for a copy of a case says whether the case on record is ready to be decided.
+proof fn stage_agrees(register: Register, id: CaseId, case: Case, plan: Plan, today: Date) {
+  require identical(register.cases.get(id), some(case))
+  require is_true_stage(register, case, plan, today)
+  claim chain_holds(register, case) == chain_holds(register, register.cases[id])
+  claim is_continued(case) == is_continued(register.cases[id])
+  claim (plan.stage == :to_decide) == awaits_decision(register, case, today)
+  claim (plan.stage == :to_decide) == awaits_decision(register, register.cases[id], today)
 }

@@ -246,11 +246,7 @@ pub fn Register.decide(edit self, id: CaseId, outcome: Outcome, note: Str, today
 
   var case = @open_case(id)
   plan = @plan(case, today)
-  prove identical(@cases.get(id), some(case))
-  prove chain_holds(self, case) == chain_holds(old self, (old @cases)[id])
-  prove is_continued(case) == is_continued((old @cases)[id])
-  prove awaits_decision(self, case, today) == awaits_decision(old self, (old @cases)[id], today)
-  prove (plan.stage == :to_decide) == awaits_decision(self, case, today)
+  proof stage_agrees(self, id, case, plan, today)
   if outcome != :withdrawn and not plan.can_be_decided() { fail Refusal.not_heard }
 
   // A case stays on an agenda only if it was heard.

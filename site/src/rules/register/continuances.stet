@@ -55,11 +55,7 @@ pub fn Register.continue_hearing(edit self, id: CaseId, to: Date, reason: Str, t
 
   var case = @open_case(id)
   plan = @plan(case, today)
-  prove identical(@cases.get(id), some(case))
-  prove chain_holds(self, case) == chain_holds(old self, (old @cases)[id])
-  prove is_continued(case) == is_continued((old @cases)[id])
-  prove awaits_decision(self, case, today) == awaits_decision(old self, (old @cases)[id], today)
-  prove (plan.stage == :to_decide) == awaits_decision(self, case, today)
+  proof stage_agrees(self, id, case, plan, today)
   heard = plan.as_heard() else fail Refusal.none_held
   from = case.hearing else fail Refusal.none_held
   session = @hearings.get(to) else fail Refusal.not_eligible
