@@ -1,7 +1,6 @@
 // Everything that the clerk keeps. Only this module can change it.
 import json { Json }
 import time { Date }
-import unicode
 import ./cases { Case, CaseId, Continuance, DayEnd, Decision, Heard, Outcome, Reopening, Version }
 import ./edges { Edge, Feet }
 import ./hearings { Hearing, Obstacle, Request, Slot }

@@ -22,6 +22,12 @@ test "numbers keep their meaning" {
   expect not is_alike("1 1/2 inches", "11/2 inches")
 }
 
+test "a comma or period between digits counts in a notice, but is only a gap in an owner's address" {
+  other = each("Lot 1 5", "Lot 1,5")
+  expect plain(other) != plain("Lot 1.5") and owner_key(other) == owner_key("Lot 1.5")
+  expect owner_key(other) != owner_key("Lot 15")
+}
+
 test "every other difference counts" {
   for (a, b) in [
     ("14 Elm Street", "14 Elm St"),

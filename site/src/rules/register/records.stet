@@ -1,21 +1,9 @@
 // Keeping the owners, parcels, table and calendar. A `save` with no id adds a record.
 part of register
 
-// Capitals, spacing, commas and periods don't make a different name or address. A gap between two
-// numbers does, since 1 23rd Street isn't 12 3rd Street.
-fn plain_form(text: Str) -> Text {
-  var plain = "", is_after_number = false
-  for word in unicode.words(text.replace(".", " ").replace(",", " ")) {
-    if is_after_number and word.bytes.first() is some('0'..='9') { plain.add(" ") }
-    plain.add(word)
-    is_after_number = word.bytes.last() is some('0'..='9')
-  }
-
-  unicode.name_key(plain)
-}
-
 fn is_same_owner(a: Owner, b: Owner) -> Bool {
-  plain_form(a.name) == plain_form(b.name) and plain_form(a.address) == plain_form(b.address)
+  spelling.owner_key(a.name) == spelling.owner_key(b.name)
+    and spelling.owner_key(a.address) == spelling.owner_key(b.address)
 }
 
 pub fn Register.save_owner(edit self, id: OwnerId?, owner: Owner) -> OwnerId {
