@@ -1,4 +1,6 @@
-// Everything that the clerk keeps. Only this module can change it.
+// Everything that the clerk keeps. Screens set `district`, `notice_rules` and `longest_continuance`
+// directly, since the claims below hold whatever those are. Only this module can change the other
+// fields, though Setup, Undo and Redo can put a whole other register in this one's place.
 import json { Json }
 import time { Date }
 import ./cases { Case, CaseId, Continuance, DayEnd, Decision, Heard, Outcome, Reopening, Version }

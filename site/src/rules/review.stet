@@ -37,7 +37,7 @@ pub data Feature { element: Element, description: Text }
 pub data Listing { significance: Significance, features: List<Feature> }
 
 // One row of the table. It has a level for each significance, and one for a protected feature.
-// `named_at_first` is there once it's been renamed.
+// `named_at_first` is there once it's been renamed, for the reason given at `no_row`.
 pub data WorkKind {
   name: Text,
   touches: List<Element>,
@@ -66,7 +66,16 @@ pub fn Work.plain(self) -> Work { Work { ..self, details: spelling.plain(@detail
 
 pub type ReviewTable = Map<KindId, WorkKind>
 
-// The register numbers its rows from 1.
+// Work points to its row by id, and must never take its review from some other row that comes to
+// have that id. Three things could give a row that id, and each has its own guard:
+// - Undo brings back an older count of ids, so `Register.skip_ids_of` keeps the higher one.
+// - A saved case can list an id that its register has yet to give out, so `Register.new_kind_id`
+//   passes over those.
+// - A register that's restored or started afresh numbers its own rows, perhaps under an open form.
+//   So a form keeps each row's first name, in `WorkLine.row_first_name`, and `named_at_first` keeps
+//   it through a renaming. If the two differ, `as_listed_in` points the work at `no_row`.
+//
+// The register numbers its rows from 1, so work with this id stays out of the table.
 const no_row = KindId(0)
 
 // The work as it's to be saved from a form, which took it from a row that had `first_name`, or from

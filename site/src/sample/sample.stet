@@ -41,7 +41,8 @@ pub fn blank() -> Register {
   register
 }
 
-// Its dates are counted from today, so that there's always a case at each stage.
+// Its dates are counted from today, so that there's always a case at each stage but "Hearing to
+// book". Withdrawing case 4 and reopening it leads to that one.
 pub fn alder_mills(today: Date) -> Register {
   var register = blank()
   register.district = District { name: "Alder Mills Historic District", streets: town.streets }

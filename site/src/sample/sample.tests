@@ -1,4 +1,4 @@
-test "the sample has a case at each stage, on any day of the week" {
+test "the sample's cases are at the same stages on any day of the week" {
   today = Date { year: 2027, month: 1, day: each(1..=7) }
   register = alder_mills(today)
   stages = register.cases.values().map(case => register.plan(case, today).stage)

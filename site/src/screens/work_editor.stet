@@ -4,14 +4,15 @@ import ../desk
 import ../rules/review { Listing, Work }
 import ./badges { LevelBadge }
 
-// `row` is the first name of the row that the work had when it came into the form.
-pub data WorkLine { key id: Int, work: Work, row: Text? }
+// `row_first_name` tells the row that the work had when it came into the form from any other that
+// comes to have its id. See `no_row` in review.stet.
+pub data WorkLine { key id: Int, work: Work, row_first_name: Text? }
 
 fn line_of(id: Int, work: Work) -> WorkLine {
-  WorkLine { id, work, row: desk.register.kinds.get(work.kind)?.first_name() }
+  WorkLine { id, work, row_first_name: desk.register.kinds.get(work.kind)?.first_name() }
 }
 
-fn WorkLine.listed(self) -> Work { @work.as_listed_in(desk.register.kinds, @row) }
+fn WorkLine.listed(self) -> Work { @work.as_listed_in(desk.register.kinds, @row_first_name) }
 
 pub fn lines_of(all_work: [Work]) -> List<WorkLine> {
   List.filled_by(all_work.size, id => line_of(id, all_work[id]))

@@ -71,7 +71,8 @@ fn Register.is_applied_for(self, id: KindId) -> Bool {
   @cases.any((_, case) => case.current.work.any(work => work.kind == id))
 }
 
-// A case can list work from a row that this register never had, and that id is passed over.
+// A case can list work from a row that this register never had, and that id is passed over. See
+// `no_row` in review.stet for the other ways that work is kept to its own row.
 fn Register.new_kind_id(edit self) -> KindId {
   var id = @last_id + 1
   while @is_applied_for(KindId(id)) { id += 1 }

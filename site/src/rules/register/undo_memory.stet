@@ -103,7 +103,8 @@ internal fn Register.recall_after_undo(edit self, memory: UndoMemory, taken: Dat
   }
 }
 
-// For a register that Undo or Redo brings back in place of `present`.
+// For a register that Undo or Redo brings back in place of `present`. An open form may still hold
+// the id of a record that's been undone. See `no_row` in review.stet for why that matters.
 internal fn Register.skip_ids_of(edit self, present: Register) {
   claim identical(self, Register { ..old self, last_id: max(old @last_id, present.last_id) })
 
