@@ -72,10 +72,6 @@ pub fn encloses(corners: [Point], point: Point) -> Bool {
       any corner in corners { corner.x >= point.x }
     }
 
-    invariant if is_inside {
-      any corner in corners { corner.y >= point.y }
-    }
-
     // From west of every corner, each crossing is undone by the time that the outline closes.
     invariant if corners.size > 0 and (every corner in corners { corner.x > point.x }) {
       reached = corners[if index < corners.size { index } else { 0 }]

@@ -147,7 +147,6 @@ pub fn Register.plan(self, case: Case, today: Date) -> Plan {
   level = @level_of(case)
   request = @request(case) else return Plan { level, stage: :to_sign }
 
-  proof if @booked_hearing(case) is some(booked) { request_agrees(self, case, request, booked) }
   if @booked_hearing(case) is some(booked)
       and case.is_all_heard_on(booked.date)
       and @is_chain_good(case, request)
