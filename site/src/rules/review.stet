@@ -73,7 +73,8 @@ pub type ReviewTable = Map<KindId, WorkKind>
 //   passes over those.
 // - A register that's restored or started afresh numbers its own rows, perhaps under an open form.
 //   So a form keeps each row's first name, in `WorkLine.row_first_name`, and `named_at_first` keeps
-//   it through a renaming. If the two differ, `as_listed_in` points the work at `no_row`.
+//   it through a renaming. If the row with that id began with another name, `as_listed_in`
+//   points the work at `no_row`.
 //
 // The register numbers its rows from 1, so work with this id stays out of the table.
 const no_row = KindId(0)
