@@ -2,12 +2,39 @@
 import json
 import test_tabs { css, open_tab, role }
 import time
+import ./helpers { next_step, notice_list, reopen_at }
 import ./rules/outlines
 import ./rules/parcels { Owner, Parcel }
 import ./rules/review { KindId, Listing, Work }
 import ./sample/sample
 
 with test_tabs
+
+// The sample's hearings are on Tuesdays, so each day of the week finds them differently placed.
+test "README.md's example runs as shown on any day" {
+  set_time_limit(120s)
+  tab = reopen_at(open_tab("/setup"), "2027-03-0{each(1..=7)}", "/")
+  findings = css(".findings dt + dd")
+  tab.click("New application")
+  tab.type("Property", "13 Elm")
+  tab.press("enter")
+  for step in ["Add Remove a chimney", "File application"] { tab.click(step) }
+
+  expect tab.texts(findings)[..2] == ["Public hearing", "6 owners"] and notice_list(tab).size == 6
+  expect tab.has_text(css(".findings"), "Earliest eligible")
+  for step in ["Mail 6 letters", "Record and book"] { tab.click(step) }
+
+  expect next_step(tab)[0] == "Awaiting hearing"
+  tab.click("Print the letters")
+  expect tab.count(css(".letter")) == 6
+  tab.back()
+  for step in ["Amend", "Add Demolish a building"] { tab.click(step) }
+
+  expect next_step(tab)[0] == "Fresh notices needed"
+  expect tab.texts(findings)[..2] == ["Full committee", "9 owners"]
+  tab.click("Save amendment")
+  expect tab.is_enabled("Mail 9 letters")
+}
 
 test "the cases that need the clerk come first" {
   tab = open_tab("/")
